@@ -1,0 +1,21 @@
+// A ledger of these turns, each of which lasts the given number of ticks.
+pub fn ledger_of(turns: [(Rider, Int)]) -> Ledger {
+  var ledger = Ledger()
+  for (rider, ticks) in turns {
+    for _ in 0..ticks { ledger.credit(rider) }
+  }
+
+  ledger
+}
+
+test "ticks in a row make one turn, and a rider's turns add up" {
+  ledger = ledger_of([(:bram, 3), (:you, 2), (:you, 2), (:bram, 4)])
+  expect ledger.turns.map(turn => (turn.rider, turn.ticks)) == [(:bram, 3), (:you, 4), (:bram, 4)]
+  expect ledger.ticks_led(:bram) == 7 and ledger.ticks_led(:anouk) == 0
+  expect ledger.ticks == 11
+}
+
+test "the turns spell out who led on each tick" (leaders: List<Rider>) {
+  ledger = ledger_of(leaders.map(rider => (rider, 1)))
+  expect ledger.turns.flat_map(turn => List.filled(turn.ticks, turn.rider)) == leaders
+}
