@@ -1,0 +1,108 @@
+// How a bicycle answers to its rider and to the air. There's one kind of bike, and one kind of
+// legs. Units are meters, seconds, watts and joules.
+import ./riders { ticks_per_second }
+import ./road { Wind, half_width }
+import ./shelter { FeltWind, Shelter, Spot }
+import ./vector { mix }
+
+pub const tick_seconds: F64 = 1.0 / F64(ticks_per_second)
+
+// The furthest from the center line that a bike can ride.
+pub const edge: F64 = half_width - 0.3
+
+const mass = 75.0
+const rolling_resistance = 3.0
+const drag_factor = 0.135
+const best_drag_saving = 0.52
+
+// Legs tire above this power, and recover below it.
+pub const easy_watts = 270.0
+const reserve_joules = 9000.0
+const recovery_rate = 0.36
+const sprint_watts = 820.0
+
+const slowest_speed = 4.0
+const hardest_braking = 2.2
+const steering_speed = 1.9
+
+pub data Bike {
+  along: F64,
+  across: F64,
+  speed: F64,
+  sideways_speed: F64 = 0.0,
+  // How much is left in the rider's legs, from 0 to 1.
+  legs: F64 = 1.0,
+  watts: F64 = 0.0,
+  joules_spent: F64 = 0.0,
+}
+
+// What a rider asks of the bike: to steer from -1 (left) to 1, and to go at some speed.
+pub data Controls { steer: F64, speed: F64 }
+
+pub data Air { felt: FeltWind, shelter: Shelter }
+
+pub fn centimeters(meters: F64) -> Int {
+  (meters * 100.0).round().to_int_clamped(-100_000_000, 100_000_000)
+}
+
+pub fn meters(length: Int) -> F64 { F64(length) / 100.0 }
+
+pub fn Bike.spot(self) -> Spot {
+  Spot { along: centimeters(@along), across: centimeters(@across) }
+}
+
+// The wind that a rider feels is the real one, plus the one that they make by moving.
+pub fn Bike.feels(self, wind: Wind) -> FeltWind {
+  FeltWind { head: centimeters(@speed + wind.head), cross: centimeters(wind.cross) }
+}
+
+fn resistance(head: F64, cross: F64, shelter: Shelter) -> F64 {
+  exposure = 1.0 - best_drag_saving * F64(shelter) / 100.0
+  rolling_resistance + drag_factor * head * head.hypot(cross) * exposure
+}
+
+// The speed that `watts` will hold in the open.
+pub fn cruising_speed(watts: F64, wind: Wind) -> F64 {
+  var too_slow = 0.0, too_fast = 30.0
+  for _ in 0..16 {
+    speed = (too_slow + too_fast) / 2.0
+    needed = resistance(speed + wind.head, wind.cross, 0) * speed
+    if needed < watts { too_slow = speed } else { too_fast = speed }
+  }
+
+  too_slow
+}
+
+// Empty legs can only ride easy. They pick up quickly at first, so that a tired rider can still
+// take a turn.
+pub fn Bike.most_watts(self) -> F64 { mix(easy_watts, sprint_watts, @legs.pow(0.7)) }
+
+// The bike one tick later.
+pub fn Bike.ridden(self, controls: Controls, air: Air) -> Bike {
+  cross = meters(air.felt.cross)
+  drag = resistance(meters(air.felt.head), cross, air.shelter)
+  wanted = ((controls.speed - @speed) * 3.0).clamp(-hardest_braking, 3.0)
+  force = min(drag + mass * wanted, @most_watts() / @speed)
+  speed = max(@speed + (force - drag) / mass * tick_seconds, slowest_speed)
+  watts = max(force, 0.0) * @speed
+
+  blown = cross * 0.02 * (1.0 - F64(air.shelter) / 100.0)
+  steered = controls.steer.clamp(-1.0, 1.0) * steering_speed
+  sideways_speed = mix(@sideways_speed, steered + blown, 9.0 * tick_seconds)
+
+  Bike {
+    along: @along + speed * tick_seconds,
+    across: (@across + sideways_speed * tick_seconds).clamp(-edge, edge),
+    speed,
+    sideways_speed,
+    legs: legs_after(@legs, watts),
+    watts,
+    joules_spent: @joules_spent + watts * tick_seconds,
+  }
+}
+
+fn legs_after(legs: F64, watts: F64) -> F64 {
+  strain = watts - easy_watts
+  rate = if strain > 0.0 { 1.0 } else { recovery_rate }
+  (legs - strain * rate * tick_seconds / reserve_joules).clamp(0.0, 1.0)
+}
