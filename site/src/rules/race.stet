@@ -1,0 +1,136 @@
+// The race itself. It takes everyone's controls for a tick and says what happens, and it doesn't
+// know which of them came from a keyboard.
+import ./bike { Air, Bike, Controls, cruising_speed, meters, tick_seconds }
+import ./bunch { air_around, moved }
+import ./ledger { Ledger }
+import ./riders { Rider, rider_count, seconds_of }
+import ./road { Road, Seed, Wind, race_length }
+import ./shelter { FeltWind, wake_drift, wheel_spacing }
+
+// What it takes to lead a breakaway that means to stay away.
+pub const tempo_watts = 400.0
+
+const pack_watts = 450.0
+const head_start = 105.0
+
+// The player starts in the middle, and so sees two turns before being asked for one.
+const starting_order: List<Rider> = [:anouk, :chiara, :you, :dawit, :bram]
+
+pub type Fate = racing | finished(milliseconds: Int) | caught(meters: Int)
+
+// The front of the main pack.
+pub data Pack { along: F64, speed: F64 }
+
+pub type Race {
+  pub readonly road: Frozen<Road>,
+  pub readonly bikes: List<Bike>,
+  pub readonly fates: List<Fate>,
+  pub readonly pack: Pack,
+  pub readonly ledger: Ledger = Ledger(),
+  pub readonly ticks: Int = 0,
+}
+  claim @bikes.size == rider_count and @fates.size == rider_count
+  // Until somebody wins, the ledger has every tick of the race.
+  claim @fates.any(fate => fate is :finished(_)) or @ledger.ticks == @ticks
+
+pub fn Race.new(seed: Seed) -> Race {
+  road = Road(seed)
+  wind = road.wind_at(0.0, 0.0)
+  Race {
+    road: Frozen.of(road),
+    bikes: Rider.all.map(rider => starting_bike(rider, wind)),
+    fates: List.filled(rider_count, Fate.racing),
+    pack: Pack { along: -head_start, speed: cruising_speed(pack_watts, wind) },
+  }
+}
+
+fn starting_bike(rider: Rider, wind: Wind) -> Bike {
+  place = starting_order.find(rider) else panic("everyone has a place at the start")
+  rolling = Bike { along: 0.0, across: 0.0, speed: cruising_speed(tempo_watts, wind) }
+  stagger = wake_drift(wheel_spacing, rolling.feels(wind))
+  Bike { ..rolling, along: meters(-place * wheel_spacing), across: meters((place - 2) * stagger) }
+}
+
+pub fn Race.seconds(self) -> F64 { seconds_of(@ticks) }
+pub fn Race.bike(self, rider: Rider) -> Bike { @bikes[Int(rider)] }
+pub fn Race.fate(self, rider: Rider) -> Fate { @fates[Int(rider)] }
+pub fn Race.is_racing(self, rider: Rider) -> Bool { @fate(rider) == :racing }
+pub fn Race.is_over(self) -> Bool { not @fates.has(:racing) }
+pub fn Race.is_won(self) -> Bool { @fates.any(fate => fate is :finished(_)) }
+pub fn Race.wind(self, rider: Rider) -> Wind { @road.wind_at(@bike(rider).along, @seconds()) }
+pub fn Race.felt_wind(self, rider: Rider) -> FeltWind { @bike(rider).feels(@wind(rider)) }
+pub fn Race.air(self, rider: Rider) -> Air { air_around(@bike(rider), @bikes, @road, @seconds()) }
+pub fn Race.meters_to_go(self, rider: Rider) -> F64 { max(race_length - @bike(rider).along, 0.0) }
+
+// How long the pack would take to get to where this rider is now.
+pub fn Race.seconds_clear(self, rider: Rider) -> F64 {
+  max(@bike(rider).along - @pack.along, 0.0) / @pack.speed
+}
+
+// Who's at the front. It takes a whole centimeter to pass the rider who's there already.
+pub fn Race.leader(self) -> Rider? {
+  claim (result is none) == (@is_won() or @is_over())
+  claim if result is some(leader) {
+    @is_racing(leader) and every other: Rider {
+      if @is_racing(other) { @bike(other).spot().along <= @bike(leader).spot().along }
+    }
+  }
+
+  if @is_won() { return none }
+  last_leader = @ledger.turns.last()?.rider
+  Rider.all
+    .filter(rider => @is_racing(rider))
+    .max_by(rider => (@bike(rider).spot().along, last_leader == rider))
+}
+
+// Runs one tick. `controls` are in the order of `Rider.all`.
+pub fn Race.advance(edit self, controls: [Controls]) {
+  require controls.size == rider_count
+
+  // The tick goes to whoever was in front when it began, and to nobody else.
+  claim every rider: Rider {
+    @ledger.ticks_led(rider)
+      == (old self).ledger.ticks_led(rider) + (if (old self).leader() == rider { 1 } else { 0 })
+  }
+
+  // Every bike is moved by the same rule.
+  claim if not (old self).is_over() {
+    every i in 0..rider_count {
+      identical(@bikes[i], moved(old @bikes[i], controls[i], old @bikes, old @road, old @seconds()))
+    }
+  }
+
+  // A result stands.
+  claim every i in 0..rider_count { old @fates[i] == :racing or @fates[i] == old @fates[i] }
+
+  if @is_over() { return }
+  leader = @leader()
+  seconds = @seconds()
+  bikes = List.filled_by(rider_count, i => moved(@bikes[i], controls[i], @bikes, @road, seconds))
+  pack = chased(@pack, @road.wind_at(@pack.along, seconds))
+  fates = List.filled_by(rider_count, i => fate_after(@fates[i], bikes[i], pack, seconds))
+
+  if leader is some(rider) { @ledger.credit(rider) }
+  @ticks += 1
+  @bikes = bikes
+  @pack = pack
+  @fates = fates
+}
+
+// The pack has so many legs that it never tires, and rides at one effort from start to finish.
+fn chased(pack: Pack, wind: Wind) -> Pack {
+  speed = pack.speed + (cruising_speed(pack_watts, wind) - pack.speed) * 0.5 * tick_seconds
+  Pack { along: pack.along + speed * tick_seconds, speed }
+}
+
+// A rider's fate at the end of the tick that began at `seconds`.
+fn fate_after(fate: Fate, bike: Bike, pack: Pack, seconds: F64) -> Fate {
+  if fate != :racing { return fate }
+  if bike.along >= race_length {
+    // This is the photo finish, for riders who cross the line in the same tick.
+    crossed_at = seconds + tick_seconds - (bike.along - race_length) / bike.speed
+    return :finished((crossed_at * 1000.0).round().to_int_clamped())
+  }
+
+  if pack.along >= bike.along { :caught(bike.along.to_int_clamped()) } else { :racing }
+}

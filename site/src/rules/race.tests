@@ -1,0 +1,69 @@
+import ./riders { companions }
+
+// A race that has got this far, with the riders at these places in the order of `Rider.all`.
+pub fn race_with(places: [(F64, F64)], take ledger: Ledger, pack_along: F64 = -100.0) -> Race {
+  Race {
+    road: Frozen.of(Road(1)),
+    bikes: places.map(((along, across)) => Bike { along, across, speed: 10.0 }),
+    fates: List.filled(rider_count, Fate.racing),
+    pack: Pack { along: pack_along, speed: 12.0 },
+    ticks: ledger.ticks,
+    ledger,
+  }
+}
+
+// Five abreast, at these distances along the road.
+pub fn abreast(alongs: [F64], pack_along: F64 = -100.0) -> Race {
+  places = List.filled_by(rider_count, i => (alongs[i], F64(i) - 2.0))
+  race_with(places, Ledger(), pack_along: pack_along)
+}
+
+pub fn ride_out(edit race: Race, speeds: [F64]) {
+  while not race.is_over() {
+    race.advance(speeds.map(speed => Controls { steer: 0.0, speed }))
+  }
+}
+
+test "the riders start on the road, each in the shelter of the one in front" (seed: Seed) {
+  race = Race(seed)
+  expect race.leader() == Rider.anouk and race.air(:anouk).shelter == 0
+  expect Rider.all.count(rider => race.air(rider).shelter >= 98) == 4
+  expect race.bikes.all(bike => bike.across.abs() < 3.0)
+}
+
+test "a rider who draws level hasn't taken the lead" {
+  var ledger = Ledger()
+  ledger.credit(:chiara)
+  places = [(50.0, -2.0), (50.0, -1.0), (40.0, 0.0), (50.0, 1.0), (50.0, 2.0)]
+  expect race_with(places, ledger).leader() == Rider.chiara
+  expect abreast([50.0, 50.0, 50.01, 50.0, 50.0]).leader() == Rider.bram
+}
+
+test "five riders in a dead heat are credited with each tick once between them" {
+  var race = abreast([1590.0; 5])
+  ride_out(edit race, [10.0; 5])
+  expect Rider.all.sum(rider => race.ledger.ticks_led(rider)) == race.ticks
+}
+
+test "leading ends when the winner crosses the line, and each rider is timed to it" {
+  var race = abreast([1589.9, 1570.0, 1579.95, 1560.0, 1550.0])
+  ride_out(edit race, [10.0; 5])
+  expect race.fate(:you) == :finished(1010) and race.fate(:bram) == :finished(2005)
+  expect race.ledger.ticks_led(:you) == 51
+  expect companions.all(rider => race.ledger.ticks_led(rider) == 0)
+}
+
+test "the pack catches riders who dawdle, and then nothing more happens" {
+  var race = abreast([10.0, 20.0, 30.0, 40.0, 50.0], pack_along: 0.0)
+  ride_out(edit race, [5.0; 5])
+  expect race.fates.all(fate => fate is :caught(_))
+  expect race.ledger.ticks_led(:dawit) == race.ticks
+
+  ended = copy race
+  race.advance([Controls { steer: 0.0, speed: 9.0 }; 5])
+  expect race == ended
+}
+
+test "the gap is the pack's time to reach a rider" {
+  expect abreast([20.0, 0.0, 0.0, 0.0, 0.0]).seconds_clear(:you) == 10.0
+}
