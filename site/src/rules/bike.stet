@@ -1,24 +1,27 @@
 // How a bicycle answers to its rider and to the air. There's one kind of bike, and one kind of
 // legs. Units are meters, seconds, watts and joules.
+import ./echelon { gutter }
 import ./riders { ticks_per_second }
-import ./road { Wind, half_width }
+import ./road { Wind }
 import ./shelter { FeltWind, Shelter, Spot }
 import ./vector { mix }
 
 pub const tick_seconds: F64 = 1.0 / F64(ticks_per_second)
 
 // The furthest from the center line that a bike can ride.
-pub const edge: F64 = half_width - 0.3
+pub const edge: F64 = meters(gutter)
 
-const mass = 75.0
+// A real rider takes many seconds to change speed, which feels dead under the keys. This one is
+// light.
+const mass = 24.0
 const rolling_resistance = 3.0
 const drag_factor = 0.135
 const best_drag_saving = 0.52
 
 // Legs tire above this power, and recover below it.
-pub const easy_watts = 270.0
+pub const easy_watts = 280.0
 const reserve_joules = 9000.0
-const recovery_rate = 0.36
+const recovery_rate = 0.4
 const sprint_watts = 820.0
 
 const slowest_speed = 4.0

@@ -10,8 +10,8 @@ import ./shelter { FeltWind, wake_drift, wheel_spacing }
 // What it takes to lead a breakaway that means to stay away.
 pub const tempo_watts = 400.0
 
-const pack_watts = 450.0
-const head_start = 105.0
+const pack_watts = 415.0
+const head_start = 95.0
 
 // The player starts in the middle, and so sees two turns before being asked for one.
 const starting_order: List<Rider> = [:anouk, :chiara, :you, :dawit, :bram]

@@ -1,0 +1,69 @@
+// The line of riders who are working together, and how to hold a place in it.
+import ./bike { Bike, Controls, edge, meters }
+import ./race { Race }
+import ./riders { Rider }
+import ./shelter { sweet_spot }
+
+// A rider who's nearer than this is alongside, and one who's further than that is out of reach.
+pub const alongside = 1.2
+pub const within_reach = 8.0
+
+// How many meters `other` is ahead of `rider`.
+pub fn lead_over(race: Race, other: Rider, rider: Rider) -> F64 {
+  race.bike(other).along - race.bike(rider).along
+}
+
+// The nearest of `line` who is more than `clear` meters ahead of `rider`.
+pub fn next_ahead(race: Race, line: [Rider], rider: Rider, clear: F64 = 0.0) -> Rider? {
+  line
+    .filter(other => lead_over(race, other, rider) > clear)
+    .min_by(other => race.bike(other).along)
+}
+
+// The same, if they're near enough to follow.
+pub fn wheel_for(race: Race, line: [Rider], rider: Rider, clear: F64 = 0.0) -> Rider? {
+  wheel = try next_ahead(race, line, rider, clear: clear)
+  if lead_over(race, wheel, rider) < within_reach { wheel } else { none }
+}
+
+// Where a rider wants to be, and how fast they want to go.
+pub data Aim { across: F64, speed: F64 }
+
+// Where `rider` would be best sheltered by `wheel`, as (along, across). It may be off the road.
+pub fn place_behind(race: Race, wheel: Rider, rider: Rider) -> (F64, F64) {
+  spot = sweet_spot(race.bike(wheel).spot(), race.felt_wind(rider))
+  (meters(spot.along), meters(spot.across))
+}
+
+pub fn following(race: Race, wheel: Rider, rider: Rider) -> Aim {
+  (along, across) = place_behind(race, wheel, rider)
+  closing = ((along - race.bike(rider).along) * 0.8).clamp(-1.0, 1.0)
+  Aim { across, speed: race.bike(wheel).speed + closing }
+}
+
+// Steers for `aim`, going round any slower rider who's in the way, apart from `wheel`.
+pub fn controls_for(race: Race, rider: Rider, aim: Aim, wheel: Rider?) -> Controls {
+  bike = race.bike(rider)
+  obstacle = Rider.all
+    .filter(other => other != wheel and is_in_the_way(race.bike(other), bike, aim))
+    .min_by(other => race.bike(other).along)
+  across = if obstacle is some(other) { way_round(race.bike(other), bike) } else { aim.across }
+  Controls { steer: (across.clamp(-edge, edge) - bike.across) * 1.6, speed: aim.speed }
+}
+
+const elbow_room = 0.8
+
+fn is_in_the_way(other: Bike, bike: Bike, aim: Aim) -> Bool {
+  leftmost = min(bike.across, aim.across) - elbow_room
+  rightmost = max(bike.across, aim.across) + elbow_room
+  0.5 < other.along - bike.along < 3.5
+    and leftmost < other.across < rightmost
+    and other.speed < aim.speed - 0.2
+}
+
+// Passes on the nearer side, unless there's no road there.
+fn way_round(other: Bike, bike: Bike) -> F64 {
+  side = if bike.across >= other.across { 1.0 } else { -1.0 }
+  has_room = (other.across + side * elbow_room).abs() <= edge
+  other.across + (if has_room { side } else { -side }) * elbow_room
+}

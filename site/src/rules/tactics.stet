@@ -1,0 +1,101 @@
+// How a companion rides: up the line, a turn in front, back down the side, and a sprint at the end.
+import ./bike { Controls, cruising_speed, meters }
+import ./echelon { helpful_line, lee_side }
+import ./fairness { debt }
+import ./line { Aim, controls_for, following, lead_over, next_ahead, wheel_for, within_reach }
+import ./race { Race, tempo_watts }
+import ./riders { Rider, companions, seconds_of }
+
+pub type Role = following | pulling(since: Int) | dropping_back | sprinting
+
+const chase_watts = 450.0
+const longest_turn_seconds = 13.0
+pub const dropping_speed = 1.6
+pub const spent_legs = 0.04
+pub const flat_out = 30.0
+
+// How long a turn a rider likes, and how far behind the hardest worker they'll dare to leave it.
+data Habit { turn_seconds: F64, dares_to_owe: F64 }
+
+table habit(rider: Rider) -> Habit {
+  :anouk  => Habit { turn_seconds: 7.5, dares_to_owe: 1.0 }
+  :bram   => Habit { turn_seconds: 3.5, dares_to_owe: 6.5 }
+  :chiara => Habit { turn_seconds: 7.0, dares_to_owe: 2.0 }
+  :dawit  => Habit { turn_seconds: 6.0, dares_to_owe: 4.0 }
+  :you    => Habit { turn_seconds: 6.0, dares_to_owe: 3.0 }
+}
+
+// `line` has the riders who can be followed.
+pub fn next_role(race: Race, line: [Rider], rider: Rider, role: Role) -> Role {
+  if role == :sprinting or race.meters_to_go(rider) < sprint_distance(race, rider) {
+    return :sprinting
+  }
+
+  has_wheel = wheel_for(race, line, rider) is not none
+  match role {
+    :dropping_back => if is_at_the_back(race, line, rider) { :following } else { role }
+    :pulling(since) if not has_wheel => if is_turn_over(race, line, rider, since) {
+      :dropping_back
+    } else {
+      role
+    }
+    else => if has_wheel { :following } else { :pulling(race.ticks) }
+  }
+}
+
+// Fresher legs go from further out, and each road has its own surprises.
+fn sprint_distance(race: Race, rider: Rider) -> F64 {
+  whim = F64((race.road.seed * 7 + Int(rider) * 13) % 40)
+  60.0 + whim + 120.0 * race.bike(rider).legs
+}
+
+fn is_turn_over(race: Race, line: [Rider], rider: Rider, since: Int) -> Bool {
+  if not line.any(other => 0.0 < lead_over(race, rider, other) < within_reach) { return false }
+  seconds = seconds_of(race.ticks - since)
+  owed = companions.map(judge => debt(race.ledger, judge, rider)).max() else 0
+  seconds > longest_turn_seconds
+    or race.bike(rider).legs < spent_legs
+    or (seconds > habit(rider).turn_seconds and seconds_of(owed) <= habit(rider).dares_to_owe)
+}
+
+// A player who hangs back isn't waited for, and the rider slots in ahead of them.
+fn is_at_the_back(race: Race, line: [Rider], rider: Rider) -> Bool {
+  not line.any(other => {
+    waits_within = if other == :you { 1.8 } else { within_reach }
+    -0.9 < lead_over(race, rider, other) < waits_within
+  })
+}
+
+pub fn controls(race: Race, line: [Rider], rider: Rider, role: Role) -> Controls {
+  wheel = if role == :following { wheel_for(race, line, rider) } else { none }
+  aim = match role {
+    :sprinting => Aim { across: race.bike(rider).across.clamp(-2.2, 2.2), speed: flat_out }
+    :dropping_back => dropping_back(race, line, rider)
+    else => if wheel is some(ahead) {
+      following(race, ahead, rider)
+    } else {
+      pulling(race, line, rider)
+    }
+  }
+
+  controls_for(race, rider, aim, wheel)
+}
+
+fn pulling(race: Race, line: [Rider], rider: Rider) -> Aim {
+  watts = if next_ahead(race, line, rider) is none { tempo_watts } else { chase_watts }
+  Aim {
+    across: meters(helpful_line(race.felt_wind(rider))),
+    speed: cruising_speed(watts, race.wind(rider)),
+  }
+}
+
+// Drifts down the side of the line, an arm's length from whoever is passing. Cutting across them
+// would sweep everyone into the gutter, so the rider keeps to the side that they're already on.
+fn dropping_back(race: Race, line: [Rider], rider: Rider) -> Aim {
+  bike = race.bike(rider)
+  nearest = line.min_by(other => lead_over(race, other, rider).abs())
+  passing = race.bike(nearest else rider)
+  offset = bike.across - passing.across
+  side = if offset.abs() > 0.1 { offset.sign() } else { F64(-lee_side(race.felt_wind(rider))) }
+  Aim { across: passing.across + side * 1.1, speed: passing.speed - dropping_speed }
+}
