@@ -22,7 +22,7 @@ const best_drag_saving = 0.52
 pub const easy_watts = 280.0
 const reserve_joules = 9000.0
 const recovery_rate = 0.4
-const sprint_watts = 820.0
+const sprint_watts = 1150.0
 
 const slowest_speed = 4.0
 const hardest_braking = 2.2

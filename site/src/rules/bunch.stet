@@ -6,6 +6,7 @@ import ./shelter { shelter_at }
 
 pub const bike_length = 1.7
 pub const bike_width = 0.56
+const giving_ground = 0.6
 
 // The air that `bike` is riding in, when `bikes` are on the road.
 pub fn air_around(bike: Bike, bikes: [Bike], road: Road, seconds: F64) -> Air {
@@ -16,11 +17,24 @@ pub fn air_around(bike: Bike, bikes: [Bike], road: Road, seconds: F64) -> Air {
   Air { felt, shelter: shelter_at(bike.spot(), felt, bikes.map(other => other.spot())) }
 }
 
-// One bike's tick, which depends on where the others were and not on who moves first.
+// One bike's tick, which depends on where the others were and not on who moves first. Nobody
+// crashes: a rider who touches one who's further ahead has to give ground, and shoulders are pushed
+// apart.
 pub fn moved(bike: Bike, controls: Controls, bikes: [Bike], road: Road, seconds: F64) -> Bike {
-  var next = bike.ridden(controls, air_around(bike, bikes, road, seconds))
-  for other in bikes {
-    if are_touching(bike, other) { give_way(edit next, bike, other) }
+  touching = bikes.filter(other => are_touching(bike, other))
+  var allowed = controls
+  if touching.any(other => other.along > bike.along) { allowed.speed -= giving_ground }
+  for other in touching {
+    if is_on_back_wheel(bike, other) { allowed.speed = min(allowed.speed, other.speed - 0.1) }
+  }
+
+  var next = bike.ridden(allowed, air_around(bike, bikes, road, seconds))
+  for other in touching {
+    if is_on_back_wheel(bike, other) {
+      next.speed = min(next.speed, other.speed)
+    } else if not is_on_back_wheel(other, bike) {
+      next.across = (next.across + shove(bike, other) * tick_seconds).clamp(-edge, edge)
+    }
   }
 
   next
@@ -33,15 +47,13 @@ fn are_touching(a: Bike, b: Bike) -> Bool {
     and (a.across - b.across).abs() < bike_width
 }
 
-// Nobody crashes. A rider who runs into a back wheel is held up, and two who rub shoulders are
-// pushed apart.
-fn give_way(edit next: Bike, bike: Bike, other: Bike) {
-  lengthwise = (bike_length - (bike.along - other.along).abs()) / bike_length
-  sideways = (bike_width - (bike.across - other.across).abs()) / bike_width
-  if lengthwise < sideways {
-    if bike.along < other.along { next.speed = min(next.speed, other.speed - 0.1) }
-  } else {
-    push = (bike.across - other.across).sign() * min(sideways * 14.0, 3.0)
-    next.across = (next.across + push * tick_seconds).clamp(-edge, edge)
-  }
+// Whether `bike` is touching `other` from behind, and not from the side.
+fn is_on_back_wheel(bike: Bike, other: Bike) -> Bool {
+  (other.along - bike.along) / bike_length > (other.across - bike.across).abs() / bike_width
+}
+
+// How fast `bike` is pushed to the right, which is faster the more that the two overlap.
+fn shove(bike: Bike, other: Bike) -> F64 {
+  apart = bike.across - other.across
+  apart.sign() * min((bike_width - apart.abs()) * 25.0, 3.0)
 }

@@ -22,3 +22,16 @@ pub fn helpful_line(wind: FeltWind) -> Int {
 
   (-2 * stagger(wind)).clamp(-gutter, gutter)
 }
+
+// A leader who has had enough leaves room for just `welcome` followers. The last of them rides in
+// the gutter, so the shelter behind that rider falls beyond the edge of the road.
+pub fn squeezing_line(wind: FeltWind, welcome: Followers) -> Int {
+  claim result.abs() <= gutter
+  claim if welcome * stagger(wind).abs() <= 2 * gutter {
+    result + welcome * stagger(wind) == lee_side(wind) * gutter
+  }
+
+  claim stagger(wind) == 0 or (result + (welcome + 1) * stagger(wind)).abs() > gutter
+
+  (lee_side(wind) * gutter - welcome * stagger(wind)).clamp(-gutter, gutter)
+}

@@ -41,11 +41,11 @@ pub fn following(race: Race, wheel: Rider, rider: Rider) -> Aim {
   Aim { across, speed: race.bike(wheel).speed + closing }
 }
 
-// Steers for `aim`, going round any slower rider who's in the way, apart from `wheel`.
-pub fn controls_for(race: Race, rider: Rider, aim: Aim, wheel: Rider?) -> Controls {
+// Steers for `aim`, going round any of `others` who is in the way.
+pub fn controls_for(race: Race, rider: Rider, aim: Aim, others: [Rider]) -> Controls {
   bike = race.bike(rider)
-  obstacle = Rider.all
-    .filter(other => other != wheel and is_in_the_way(race.bike(other), bike, aim))
+  obstacle = others
+    .filter(other => is_in_the_way(race.bike(other), bike, aim))
     .min_by(other => race.bike(other).along)
   across = if obstacle is some(other) { way_round(race.bike(other), bike) } else { aim.across }
   Controls { steer: (across.clamp(-edge, edge) - bike.across) * 1.6, speed: aim.speed }
@@ -56,9 +56,8 @@ const elbow_room = 0.8
 fn is_in_the_way(other: Bike, bike: Bike, aim: Aim) -> Bool {
   leftmost = min(bike.across, aim.across) - elbow_room
   rightmost = max(bike.across, aim.across) + elbow_room
-  0.5 < other.along - bike.along < 3.5
-    and leftmost < other.across < rightmost
-    and other.speed < aim.speed - 0.2
+  looks_ahead = if other.speed < aim.speed - 0.2 { 3.5 } else { 1.8 }
+  0.0 < other.along - bike.along < looks_ahead and leftmost < other.across < rightmost
 }
 
 // Passes on the nearer side, unless there's no road there.

@@ -29,7 +29,7 @@ pub fn controls(race: Race, others: [Rider], input: Input) -> Controls {
 fn steady_pace(race: Race, others: [Rider]) -> F64 {
   wheel = wheel_for(race, others, :you) else return cruising_speed(tempo_watts, race.wind(:you))
   (along, _) = place_behind(race, wheel, :you)
-  race.bike(wheel).speed + ((along - race.bike(:you).along) * 0.8).clamp(-1.0, 0.2)
+  race.bike(wheel).speed + ((along - race.bike(:you).along) * 0.4).clamp(-0.6, 0.25)
 }
 
 // The companions won't follow a player who has sat up, pulled out of the line or let a gap open.
@@ -40,5 +40,5 @@ pub fn is_in_line(race: Race, others: [Rider], input: Input) -> Bool {
   bike = race.bike(:you)
   (across - bike.across).abs() < 1.8
     and along - bike.along < 2.5
-    and others.all(other => lead_over(race, other, :you).abs() > alongside)
+    and lead_over(race, wheel, :you) > alongside
 }

@@ -5,12 +5,12 @@ import ./ride { Ride }
 import ./riders { Rider, companions, seconds_of }
 import ./road { Seed }
 
-// How long each stays in front before easing to the back.
+// How long each stays in front before easing to the back. A penitent also rides up there at once.
 pub table Style | turn_seconds: F64 {
   fair          | 6.5
-  canny         | 4.0
   shirker       | 0.0
   martyr        | 1000.0
+  penitent      | 1000.0
 }
 
 pub type Player { style: Style, is_dropping: Bool = false }
@@ -19,7 +19,7 @@ pub fn Player.new(style: Style) -> Player { Player { style } }
 
 pub fn Player.input(edit self, ride: Ride) -> Input {
   race = ride.race
-  if race.meters_to_go(:you) < 150.0 {
+  if race.meters_to_go(:you) < 90.0 {
     return Input { steer: pulling_out(ride), pedaling: :sprinting }
   }
 
@@ -31,6 +31,10 @@ pub fn Player.input(edit self, ride: Ride) -> Input {
   if @style == :shirker and is_about_to_be_passed(ride) { return Input { pedaling: :easing } }
   if not others.any(other => -1.5 < lead_over(race, :you, other) < 12.0) { @is_dropping = false }
   if @is_dropping { return Input { steer: pulling_out(ride), pedaling: :easing } }
+
+  if @style == :penitent and race.leader() != Rider.you {
+    return Input { steer: -race.wind(:you).cross.sign(), pedaling: :pushing }
+  }
 
   (along, across) = place_behind(race, wheel else return Input {}, :you)
   bike = race.bike(:you)

@@ -35,7 +35,7 @@ pub fn Ride.tick(edit self, input: Input?) {
     @roles[Int(rider)] = if rider == :you and input is not none {
       :following
     } else {
-      tactics.next_role(@race, line, rider, @role(rider))
+      tactics.next_role(@race, @line_for(rider, line), rider, @role(rider))
     }
   }
 
@@ -44,7 +44,13 @@ pub fn Ride.tick(edit self, input: Input?) {
 
 fn Ride.controls(self, rider: Rider, line: [Rider], input: Input?) -> Controls {
   if not @race.is_racing(rider) { return Controls { steer: 0.0, speed: 8.0 } }
-  others = line.filter(other => other != rider)
-  if rider == :you and input is some(keys) { return player.controls(@race, others, keys) }
-  tactics.controls(@race, others, rider, @role(rider))
+  if rider == :you and input is some(keys) {
+    return player.controls(@race, @companions_in_line(), keys)
+  }
+
+  tactics.controls(@race, @line_for(rider, line), rider, @role(rider))
+}
+
+fn Ride.line_for(self, rider: Rider, line: [Rider]) -> List<Rider> {
+  tactics.worth_following(@race, line, rider).filter(other => other != rider)
 }

@@ -1,4 +1,5 @@
-import ./players { ridden_by }
+import ./fairness { standing }
+import ./players { Player, Style, ridden_by }
 import ./riders { seconds_of }
 
 fn seconds_led(ride: Ride, rider: Rider) -> F64 { seconds_of(ride.race.ledger.ticks_led(rider)) }
@@ -26,6 +27,71 @@ test "a player who never swings off does the most work, and ends with empty legs
   ride = ridden_by(:martyr, seed)
   expect companions.all(rider => seconds_led(ride, rider) < seconds_led(ride, :you))
   expect ride.race.bike(:you).legs < 0.1
+}
+
+data Sample { is_in_gutter: Bool, shelter: Int }
+
+// Where the player is on each tick that they spend following in a crosswind, once the companions
+// have had time to form an opinion. In a plain headwind neither edge is any worse than the middle.
+fn crosswind_samples(style: Style, seed: Seed) -> List<Sample> {
+  var ride = ridden_by(style, seed, seconds: 65.0), player = Player(style), samples = List<Sample>()
+  for _ in 0..2000 {
+    input = player.input(ride)
+    ride.tick(input)
+    cross = ride.race.wind(:you).cross
+    if cross.abs() < 4.0 or input.pedaling == :easing or ride.race.leader() == Rider.you {
+      continue
+    }
+
+    is_in_gutter = ride.race.bike(:you).across * cross.sign() > 2.7
+    samples.push(Sample { is_in_gutter, shelter: ride.race.air(:you).shelter })
+  }
+
+  samples
+}
+
+// One road may have hardly any crosswind in those 40 seconds, so this takes three together.
+test "a shirker is squeezed into the lee gutter, and a worker isn't" (a: Seed, b: Seed, c: Seed) {
+  seeds: List<Seed> = [a, b, c]
+  shirker = seeds.flat_map(seed => crosswind_samples(:shirker, seed))
+  worker = seeds.flat_map(seed => crosswind_samples(:fair, seed))
+  expect shirker.count(sample => sample.is_in_gutter) * 100 > shirker.size * 40
+  expect worker.count(sample => sample.is_in_gutter) * 100 < worker.size * 20
+  expect shirker.sum(sample => sample.shelter) / shirker.size
+    < worker.sum(sample => sample.shelter) / worker.size
+}
+
+test "a player who takes every turn never has a companion stop helping" (seed: Seed) {
+  var ride = Ride(seed), player = Player(:fair)
+  while ride.race.meters_to_go(:you) > 300.0 {
+    ride.tick(player.input(ride))
+    expect standing(ride.race.ledger, companions, :you) != :fed_up
+  }
+}
+
+fn expect_forgiveness(seed: Seed) {
+  var ride = ridden_by(:shirker, seed, seconds: 50.0)
+  expect standing(ride.race.ledger, companions, :you) == :fed_up
+
+  var penitent = Player(:penitent)
+  while ride.race.seconds() < 90.0 and standing(ride.race.ledger, companions, :you) != :content {
+    ride.tick(penitent.input(ride))
+  }
+
+  expect standing(ride.race.ledger, companions, :you) == :content
+}
+
+test "a shirker who goes to the front for long enough is forgiven" (seed: Seed) {
+  expect_forgiveness(seed)
+}
+
+test "a rider who swings off in the gutter doesn't trap the one behind" { expect_forgiveness(343) }
+
+// On road 18 a rider once swung off across the line, on 5170 one was pinned behind the player, and
+// on 99999 one took the player's place.
+test "the rotation keeps its order through awkward changeovers" {
+  turns = ridden_by(:fair, each(18, 5170, 99_999), seconds: 100.0).race.ledger.turns
+  for i in 5..turns.size { expect turns[i].rider == turns[i - 5].rider }
 }
 
 test "the same road and the same keys make the same race" {

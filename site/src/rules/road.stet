@@ -53,7 +53,7 @@ fn winding_headings(edit rng: random.Rng) -> List<F64> {
   var headings = List.filled(waypoints_in(20.0 - first_meter), heading)
   while headings.size <= waypoints_in(last_meter - first_meter) {
     if rng.chance(0.55) { side = -side }
-    next = side * mix(0.35, 1.45, rng.float())
+    next = side * mix(0.6, 1.45, rng.float())
     bend = waypoints_in(30.0 + (next - heading).abs() * mix(45.0, 65.0, rng.float()))
     for i in 0..bend {
       headings.push(mix(heading, next, 0.5 - 0.5 * (pi * F64(i) / F64(bend)).cos()))

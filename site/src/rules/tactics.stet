@@ -1,14 +1,17 @@
 // How a companion rides: up the line, a turn in front, back down the side, and a sprint at the end.
-import ./bike { Controls, cruising_speed, meters }
-import ./echelon { helpful_line, lee_side }
-import ./fairness { debt }
-import ./line { Aim, controls_for, following, lead_over, next_ahead, wheel_for, within_reach }
+import ./bike { Bike, Controls, cruising_speed, edge, meters }
+import ./echelon { Followers, helpful_line, lee_side, squeezing_line }
+import ./fairness { debt, opinion }
+import ./line {
+  Aim, alongside, controls_for, following, lead_over, next_ahead, wheel_for, within_reach,
+}
 import ./race { Race, tempo_watts }
 import ./riders { Rider, companions, seconds_of }
 
 pub type Role = following | pulling(since: Int) | dropping_back | sprinting
 
 const chase_watts = 450.0
+const sulking_watts = 345.0
 const longest_turn_seconds = 13.0
 pub const dropping_speed = 1.6
 pub const spent_legs = 0.04
@@ -23,6 +26,32 @@ table habit(rider: Rider) -> Habit {
   :chiara => Habit { turn_seconds: 7.0, dares_to_owe: 2.0 }
   :dawit  => Habit { turn_seconds: 6.0, dares_to_owe: 4.0 }
   :you    => Habit { turn_seconds: 6.0, dares_to_owe: 3.0 }
+}
+
+// A shirker who has been dropped, or has ridden away, is no longer anyone's concern.
+const group_reach = 16.0
+
+// The riders in the group whom `judge` won't help.
+pub fn shirkers(race: Race, judge: Rider) -> List<Rider> {
+  claim every rider: Rider {
+    result.has(rider)
+      == (is_in_group(race, judge, rider) and opinion(race.ledger, judge, rider) == :fed_up)
+  }
+
+  Rider.all.filter(
+    rider => is_in_group(race, judge, rider) and opinion(race.ledger, judge, rider) == :fed_up
+  )
+}
+
+fn is_in_group(race: Race, judge: Rider, rider: Rider) -> Bool {
+  race.is_racing(rider) and lead_over(race, judge, rider).abs() < group_reach
+}
+
+// A rider goes round a shirker to get at the wheel beyond. But a shirker who has come to the front
+// to make amends is followed like anyone else.
+pub fn worth_following(race: Race, line: [Rider], rider: Rider) -> List<Rider> {
+  unwelcome = shirkers(race, rider)
+  line.filter(other => not unwelcome.has(other) or wheel_for(race, line, other) is none)
 }
 
 // `line` has the riders who can be followed.
@@ -46,7 +75,7 @@ pub fn next_role(race: Race, line: [Rider], rider: Rider, role: Role) -> Role {
 // Fresher legs go from further out, and each road has its own surprises.
 fn sprint_distance(race: Race, rider: Rider) -> F64 {
   whim = F64((race.road.seed * 7 + Int(rider) * 13) % 40)
-  60.0 + whim + 120.0 * race.bike(rider).legs
+  70.0 + whim + 130.0 * race.bike(rider).legs
 }
 
 fn is_turn_over(race: Race, line: [Rider], rider: Rider, since: Int) -> Bool {
@@ -62,7 +91,7 @@ fn is_turn_over(race: Race, line: [Rider], rider: Rider, since: Int) -> Bool {
 fn is_at_the_back(race: Race, line: [Rider], rider: Rider) -> Bool {
   not line.any(other => {
     waits_within = if other == :you { 1.8 } else { within_reach }
-    -0.9 < lead_over(race, rider, other) < waits_within
+    -1.3 < lead_over(race, rider, other) < waits_within
   })
 }
 
@@ -72,30 +101,85 @@ pub fn controls(race: Race, line: [Rider], rider: Rider, role: Role) -> Controls
     :sprinting => Aim { across: race.bike(rider).across.clamp(-2.2, 2.2), speed: flat_out }
     :dropping_back => dropping_back(race, line, rider)
     else => if wheel is some(ahead) {
-      following(race, ahead, rider)
+      holding_place(race, ahead, rider)
     } else {
       pulling(race, line, rider)
     }
   }
 
-  controls_for(race, rider, aim, wheel)
+  rivals = if wheel is none { [] } else { shirkers_alongside(race, rider) }
+  controls_for(
+    race,
+    rider,
+    aim,
+    Rider.all.filter(other => other != wheel and not rivals.has(other)),
+  )
+}
+
+// How a rider treats the others while leading them.
+pub data Pull { across: Int, watts: F64 }
+
+pub fn pull(race: Race, line: [Rider], rider: Rider) -> Pull {
+  spec wind = race.felt_wind(rider)
+
+  // A rider who thinks that the work is fair leaves room and rides properly, and nobody else does.
+  claim if shirkers(race, rider).is_empty() {
+    result.across == helpful_line(wind) and result.watts >= tempo_watts
+  } else {
+    result.watts < tempo_watts
+      and any welcome: Followers { result.across == squeezing_line(wind, welcome) }
+  }
+
+  felt = race.felt_wind(rider)
+  unwelcome = shirkers(race, rider)
+  if unwelcome.is_empty() {
+    is_chasing = next_ahead(race, line, rider) is not none
+    return Pull {
+      across: helpful_line(felt),
+      watts: if is_chasing { chase_watts } else { tempo_watts },
+    }
+  }
+
+  welcome = line.count(other => not unwelcome.has(other) and is_in_group(race, rider, other))
+  Pull { across: squeezing_line(felt, min(welcome, 3)), watts: sulking_watts }
 }
 
 fn pulling(race: Race, line: [Rider], rider: Rider) -> Aim {
-  watts = if next_ahead(race, line, rider) is none { tempo_watts } else { chase_watts }
-  Aim {
-    across: meters(helpful_line(race.felt_wind(rider))),
-    speed: cruising_speed(watts, race.wind(rider)),
+  Pull { across, watts } = pull(race, line, rider)
+  Aim { across: meters(across), speed: cruising_speed(watts, race.wind(rider)) }
+}
+
+// With a shirker alongside, a rider edges ahead to get the better of the rubbing.
+fn holding_place(race: Race, wheel: Rider, rider: Rider) -> Aim {
+  aim = following(race, wheel, rider)
+  if shirkers_alongside(race, rider).is_empty() {
+    aim
+  } else {
+    Aim { ..aim, speed: aim.speed + 0.3 }
   }
 }
 
-// Drifts down the side of the line, an arm's length from whoever is passing. Cutting across them
-// would sweep everyone into the gutter, so the rider keeps to the side that they're already on.
+fn shirkers_alongside(race: Race, rider: Rider) -> List<Rider> {
+  shirkers(race, rider).filter(other => lead_over(race, other, rider).abs() < alongside)
+}
+
+// Drifts down the side of the line, an arm's length from whoever is passing.
 fn dropping_back(race: Race, line: [Rider], rider: Rider) -> Aim {
   bike = race.bike(rider)
-  nearest = line.min_by(other => lead_over(race, other, rider).abs())
+  nearest =
+    Rider.all.filter(other => other != rider).min_by(other => lead_over(race, other, rider).abs())
   passing = race.bike(nearest else rider)
-  offset = bike.across - passing.across
-  side = if offset.abs() > 0.1 { offset.sign() } else { F64(-lee_side(race.felt_wind(rider))) }
-  Aim { across: passing.across + side * 1.1, speed: passing.speed - dropping_speed }
+  side = side_to_drop(race, rider, passing)
+  pace = line.map(other => race.bike(other).speed).max() else bike.speed
+  slowest = cruising_speed(sulking_watts, race.wind(rider)) - dropping_speed
+  Aim { across: passing.across + side * 1.1, speed: max(pace - dropping_speed, slowest) }
+}
+
+// Cutting across the line would sweep everyone into the gutter, so a rider keeps to the side that
+// they're already on. One who's dead ahead swings into the wind, unless there's no road there.
+fn side_to_drop(race: Race, rider: Rider, passing: Bike) -> F64 {
+  offset = race.bike(rider).across - passing.across
+  if offset.abs() > 0.1 { return offset.sign() }
+  if passing.across.abs() > edge - 0.8 { return -passing.across.sign() }
+  F64(-lee_side(race.felt_wind(rider)))
 }

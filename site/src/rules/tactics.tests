@@ -1,0 +1,43 @@
+import ./echelon
+import ./ledger { ledger_of }
+import ./race { race_with }
+
+// Anouk leads Bram, Chiara and Dawit, with the player last and this far behind her.
+fn anouk_leading(player_ticks: Int, player_gap: F64) -> Race {
+  ledger =
+    ledger_of([(:you, player_ticks), (:bram, 900), (:chiara, 900), (:dawit, 900), (:anouk, 900)])
+  race_with([(50.0 - player_gap, 0.0), (50.0, 0.0), (48.0, 0.0), (46.0, 0.0), (44.0, 0.0)], ledger)
+}
+
+const behind_anouk: List<Rider> = [:bram, :chiara, :dawit, :you]
+
+test "the leader makes room for a worker, and puts the last wheel in the gutter for a shirker" {
+  fair = anouk_leading(900, 8.0)
+  step = echelon.stagger(fair.felt_wind(:anouk))
+  expect step.abs() > 20
+  expect pull(fair, behind_anouk, :anouk) == Pull { across: -2 * step, watts: 400.0 }
+
+  unfair = anouk_leading(0, 8.0)
+  squeeze = pull(unfair, behind_anouk, :anouk)
+  next_step = echelon.stagger(unfair.felt_wind(:anouk))
+  expect squeeze.across + 3 * next_step == 310 * next_step / next_step.abs()
+  expect squeeze.watts == 345.0
+}
+
+test "a shirker who has been dropped is forgotten" {
+  expect shirkers(anouk_leading(0, 8.0), :anouk) == [Rider.you]
+  expect shirkers(anouk_leading(0, 20.0), :anouk).is_empty()
+}
+
+test "a companion who shirks is treated just as the player would be" {
+  ledger = ledger_of([(:you, 900), (:chiara, 900), (:dawit, 900), (:anouk, 900)])
+  race = race_with([(42.0, 0.0), (50.0, 0.0), (48.0, 0.0), (46.0, 0.0), (44.0, 0.0)], ledger)
+  expect shirkers(race, :anouk) == [Rider.bram]
+  expect pull(race, behind_anouk, :anouk) == pull(anouk_leading(0, 8.0), behind_anouk, :anouk)
+}
+
+test "nobody follows a shirker, unless the shirker is leading" {
+  everyone = behind_anouk + [Rider.anouk]
+  expect not worth_following(anouk_leading(0, 3.0), everyone, :dawit).has(:you)
+  expect worth_following(anouk_leading(0, -2.0), everyone, :dawit).has(:you)
+}
