@@ -1,0 +1,70 @@
+// The placings, and the figures behind the chart of who did the work.
+import ./ledger { Ledger }
+import ./race { Fate, Race }
+import ./riders { Rider }
+
+// Finishers come first, by their times, and then the riders who were caught, by how far they got.
+fn rank(fate: Fate) -> (Int, Int) {
+  match fate {
+    :finished(milliseconds) => (0, milliseconds)
+    :racing => (1, 0)
+    :caught(meters) => (2, -meters)
+  }
+}
+
+spec fn beats(a: Fate, b: Fate) -> Bool {
+  match (a, b) {
+    (:finished(mine), :finished(theirs)) => mine < theirs
+    (:caught(mine), :caught(theirs)) => mine > theirs
+    (:finished(_), _) | (:racing, :caught(_)) => true
+    else => false
+  }
+}
+
+// A rider's place is one more than the number who beat them, so a dead heat is shared.
+pub fn place_of(race: Race, rider: Rider) -> Int {
+  claim result == 1 + race.fates.count(other => beats(other, race.fate(rider)))
+
+  1 + race.fates.count(other => rank(other) < rank(race.fate(rider)))
+}
+
+pub fn finishing_order(race: Race) -> List<Rider> {
+  claim is_permutation(result, Rider.all)
+  claim every later in 0..result.size {
+    every earlier in 0..later {
+      not beats(race.fate(result[later]), race.fate(result[earlier]))
+    }
+  }
+
+  Rider.all.sorted_by(rider => rank(race.fate(rider)))
+}
+
+// A rider's share of the time at the front, to the nearest percent.
+pub fn percent_led(ledger: Ledger, rider: Rider) -> Int {
+  claim 2 * (result * ledger.ticks - 100 * ledger.ticks_led(rider)).abs() <= ledger.ticks
+
+  if ledger.ticks == 0 { return 0 }
+  (200 * ledger.ticks_led(rider) + ledger.ticks) / (2 * ledger.ticks)
+}
+
+// A turn, with the tick on which it began.
+pub data Spell { rider: Rider, start: Int, ticks: Int }
+
+pub fn timeline(ledger: Ledger) -> List<Spell> {
+  claim result.size == ledger.turns.size
+  claim every i, turn in ledger.turns {
+    result[i] == Spell {
+      rider: turn.rider,
+      start: ledger.turns[..i].sum(it => it.ticks),
+      ticks: turn.ticks,
+    }
+  }
+
+  var spells = List<Spell>(), start = 0
+  for turn in ledger.turns {
+    spells.push(Spell { rider: turn.rider, start, ticks: turn.ticks })
+    start += turn.ticks
+  }
+
+  spells
+}
