@@ -4,9 +4,9 @@ import ./game
 import ./scene/brush { Brush }
 import ./scene/camera { Camera, Framing }
 import ./scene/cast { along_now }
-import ./scene/scene { draw_scene }
+import ./scene/scene { draw_figures, draw_ground }
 
-const chase = Framing { distance: 14.0, altitude: 7.0, horizon: 0.13, subject_y: 0.66 }
+const chase = Framing { distance: 19.0, altitude: 7.6, horizon: 0.15, subject_y: 0.64 }
 
 // Makes the canvas this many CSS pixels in size, and as sharp as the screen within reason.
 fn fit(canvas: HTMLCanvasElement, pen: CanvasRenderingContext2D, width: F64, height: F64) {
@@ -35,7 +35,8 @@ fn animate(canvas: HTMLCanvasElement) {
       F64(width),
       F64(height),
     )
-    draw_scene(Brush { pen, camera }, race, along, game.spare_seconds)
+    draw_ground(Brush { pen, camera }, race, along)
+    draw_figures(Brush { pen, camera }, race, along, game.spare_seconds)
   }
 }
 
