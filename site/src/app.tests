@@ -1,13 +1,61 @@
-import test_tabs { css, open_tab, wait }
+import test_tabs { css, role, wait }
+import ./steps { open_page, start_race }
 
 with test_tabs
 
 test "the picture has sky at the top and road at the bottom" {
-  tab = open_tab("/")
-  tab.resize(1200, 800)
-  wait(100ms)
+  tab = start_race()
   sky = tab.color_at(css("#stage"), 600.0, 1.0)
   expect sky.b > 200 and sky.r < 150
-  road = tab.color_at(css("#stage"), 750.0, 790.0)
+  road = tab.color_at(css("#stage"), 840.0, 790.0)
   expect (road.r - 86).abs() < 12 and (road.b - 102).abs() < 12
+}
+
+test "Enter starts the race, after a countdown" {
+  tab = open_page("/")
+  tab.press("enter")
+  expect tab.texts(css(".countdown")) == ["3"]
+  wait(2s)
+  expect tab.texts(css(".countdown")) == ["1"]
+  wait(1s)
+  expect tab.count(css(".countdown")) == 0 and not tab.is_visible("Start the race")
+}
+
+test "a link chooses the road, and starting puts the road in the address" {
+  tab = open_page("/?road=42")
+  expect tab.value("Road") == "42"
+  tab.type("Road", "99999")
+  tab.click("Start the race")
+  expect tab.address() == "/?road=99999"
+}
+
+test "a link to a road that doesn't exist gets one that does" {
+  tab = open_page(each("/?road=0", "/?road=100000", "/?road=cobbles"))
+  expect 1 <= (tab.value("Road").to_int() else 0) <= 9999
+}
+
+test "a road that doesn't exist can't be started, until another is picked" {
+  tab = open_page("/?road=42")
+  tab.type("Road", each("", "0", "100000", "x"))
+  expect tab.is_disabled("Start the race") and tab.is_visible("Pick a road from 1 to 99999.")
+  tab.click("Another road")
+  expect tab.is_enabled("Start the race") and tab.value("Road") != "42"
+}
+
+test "a pause holds the countdown, and Escape ends the pause" {
+  tab = open_page("/")
+  tab.click("Start the race")
+  tab.press(each("p", "escape"))
+  wait(5s)
+  expect tab.is_visible(role(:dialog, "Paused")) and tab.texts(css(".countdown")) == ["3"]
+  tab.press("escape")
+  wait(1s)
+  expect not tab.is_visible(role(:dialog, "Paused")) and tab.texts(css(".countdown")) == ["2"]
+}
+
+test "giving up goes back to the menu, on the same road" {
+  tab = start_race()
+  tab.press("p")
+  tab.click("Give up")
+  expect tab.value("Road") == "7" and not tab.is_visible(role(:dialog, "Paused"))
 }

@@ -1,19 +1,98 @@
 // The page's state: which race is on, and the clock that drives it.
+import router
+import ./controls
 import ./rules/bike { tick_seconds }
+import ./rules/race { Race }
 import ./rules/ride { Ride }
+import ./rules/road { Seed }
 
 // After a longer gap between frames than this, the race slows down and doesn't jump.
 const longest_frame_seconds = 0.25
+const countdown_seconds = 3.0
 
-pub var ride = Ride(1)
+// Behind the menu, the riders race by themselves. At the finish the picture freezes where the
+// player's race ended, and `result` is the race as it went on to end for everyone.
+pub type Phase = menu | countdown(seconds: F64) | racing | finished(result: Race)
+
+pub var phase = Phase.menu
+pub var is_paused = false
+pub var ride = Ride(first_road())
 
 // The time that has passed since the last tick.
 pub var spare_seconds = 0.0
 
-pub fn pass_time(seconds: F64) {
-  @spare_seconds += min(seconds, longest_frame_seconds)
-  while @spare_seconds >= tick_seconds {
-    @spare_seconds -= tick_seconds
+pub live road_number = @ride.race.road.seed
+pub live is_riding = @phase is :countdown(_) | :racing
+
+fn first_road() -> Seed {
+  linked = router.query("road")?.to_int() else 0
+  Seed.of(linked) else random_road()
+}
+
+fn random_road() -> Seed { 1 + Random.below(9999) }
+
+pub fn open_menu(seed: Seed) {
+  @ride = Ride(seed)
+  @phase = :menu
+  @is_paused = false
+}
+
+pub fn start(seed: Seed) {
+  open_menu(seed)
+  @phase = :countdown(countdown_seconds)
+  @spare_seconds = 0.0
+  controls.release_all()
+  router.replace("?road={seed}")
+}
+
+pub fn another_road() -> Seed {
+  loop {
+    seed = random_road()
+    if seed != @road_number { return seed }
+  }
+}
+
+// A key that's let go during a pause may never be reported, so this lets go of them all.
+pub fn pause() {
+  controls.release_all()
+  if @is_riding { @is_paused = true }
+}
+
+pub fn resume() { @is_paused = false }
+
+task pause_when_left {
+  loop {
+    await Window.wait_for(["blur"])
+    pause()
+  }
+}
+
+pub fn pass_time(frame_seconds: F64) {
+  if @is_paused { return }
+  seconds = min(frame_seconds, longest_frame_seconds)
+  match @phase {
+    :countdown(left) => @phase = if left > seconds { :countdown(left - seconds) } else { :racing }
+    :finished(_) => return
+    :menu | :racing => {
+      @spare_seconds += seconds
+      while @spare_seconds >= tick_seconds {
+        @spare_seconds -= tick_seconds
+        tick()
+      }
+    }
+  }
+}
+
+fn tick() {
+  if @phase is :menu {
     @ride.tick(none)
+    if @ride.race.meters_to_go(:you) < 250.0 { @ride = Ride(@road_number) }
+    return
+  }
+
+  @ride.tick(controls.input)
+  if not @ride.race.is_racing(:you) {
+    @spare_seconds = 0.0
+    @phase = :finished(@ride.played_out())
   }
 }

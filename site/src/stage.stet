@@ -2,11 +2,18 @@
 import browser
 import ./game
 import ./scene/brush { Brush }
-import ./scene/camera { Camera, Framing }
 import ./scene/cast { along_now }
+import ./scene/director { Director, Shot }
 import ./scene/scene { draw_figures, draw_ground }
 
-const chase = Framing { distance: 19.0, altitude: 7.6, horizon: 0.15, subject_y: 0.64 }
+// From this width, style.css puts the panels at the side.
+const wide_screen = 900
+
+live shot: Shot = match game.phase {
+  :menu => :portrait
+  :finished(_) => :photo_finish
+  else => :chase
+}
 
 // Makes the canvas this many CSS pixels in size, and as sharp as the screen within reason.
 fn fit(canvas: HTMLCanvasElement, pen: CanvasRenderingContext2D, width: F64, height: F64) {
@@ -19,25 +26,26 @@ fn fit(canvas: HTMLCanvasElement, pen: CanvasRenderingContext2D, width: F64, hei
 
 fn animate(canvas: HTMLCanvasElement) {
   pen = canvas.get_context("2d") else return
-  var last_frame = await Window.next_frame()
+  var director = Director(), last_frame = await Window.next_frame()
   loop {
     now = await Window.next_frame()
-    game.pass_time((now - last_frame) / 1000.0)
+    seconds = (now - last_frame) / 1000.0
     last_frame = now
+    game.pass_time(seconds)
+
     (width, height) = Window.size()
+    director.follow(game.ride.race, @shot, width >= wide_screen, seconds)
     fit(canvas, pen, F64(width), F64(height))
-    race = game.ride.race
-    along = along_now(race, :you, game.spare_seconds)
-    camera = Camera.on(
-      race.road.point_at(along, 0.0),
-      race.road.heading_at(along),
-      chase,
-      F64(width),
-      F64(height),
-    )
-    draw_ground(Brush { pen, camera }, race, along)
-    draw_figures(Brush { pen, camera }, race, along, game.spare_seconds)
+    paint(pen, director, F64(width), F64(height))
   }
+}
+
+fn paint(pen: CanvasRenderingContext2D, director: Director, width: F64, height: F64) {
+  (race, extra) = (game.ride.race, game.spare_seconds)
+  along = along_now(race, :you, extra) + director.offset
+  brush = Brush { pen, camera: director.camera(race, along, width, height) }
+  draw_ground(brush, race, along)
+  draw_figures(brush, race, along, extra)
 }
 
 pub view Stage() {

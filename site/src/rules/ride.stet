@@ -54,3 +54,12 @@ fn Ride.controls(self, rider: Rider, line: [Rider], input: Input?) -> Controls {
 fn Ride.line_for(self, rider: Rider, line: [Rider]) -> List<Rider> {
   tactics.worth_following(@race, line, rider).filter(other => other != rider)
 }
+
+// How the race ends if everyone rides on by themselves from here.
+pub fn Ride.played_out(self) -> Race {
+  claim result.is_over()
+
+  var rest = copy self
+  while not rest.race.is_over() { rest.tick(none) }
+  rest.race
+}

@@ -1,0 +1,87 @@
+// The first screen, and the dialog for a pause.
+import icons { Icon }
+import widgets/dialog
+import ./game
+import ./rules/road { Seed }
+
+pub view Menu() {
+  var road: Seed? = game.road_number
+
+  fn choose(seed: Seed) {
+    @road = seed
+    game.open_menu(seed)
+  }
+
+  <section class="panel menu">
+    <p class="kicker">"Five riders · 1.6 km · one crosswind"</p>
+    <h1>"Your Turn " <em>"in Front"</em></h1>
+    <p class="lede">
+      "You're in the breakaway, and the pack is closing. You need the other four to stay away, and you need to beat them at the line."
+    </p>
+    <ul class="lessons">
+      <li>
+        <Icon name={icons.wind}/>
+        <p>
+          <strong>"Find the shelter."</strong>
+          " It trails behind each rider, and a crosswind blows it to one side."
+        </p>
+      </li>
+      <li>
+        <Icon name={icons.timer}/>
+        <p>
+          <strong>"Take your turn."</strong>
+          " The others count every second. Shirk, and they'll ride you into the gutter."
+        </p>
+      </li>
+      <li>
+        <Icon name={icons.zap}/>
+        <p><strong>"Save something."</strong> " What's left in your legs is your sprint."</p>
+      </li>
+    </ul>
+    <Keys/>
+    <form on.submit={if @road is some(seed) { game.start(seed) }}>
+      <button class="primary" autofocus disabled={@road is none}>"Start the race"</button>
+      <label>
+        "Road"
+        <input
+          inputmode="numeric"
+          value={edit @road}
+          on.change={if @road is some(seed) { choose(seed) }}
+        />
+      </label>
+      <button
+        type="button"
+        class="icon"
+        aria-label="Another road"
+        on.click={choose(game.another_road())}
+      >
+        <Icon name={icons.dices}/>
+      </button>
+    </form>
+    if @road is none {
+      <p role="alert" class="warning">"Pick a road from 1 to 99999."</p>
+    }
+  </section>
+}
+
+view Keys() {
+  <dl class="keys">
+    <div><dt><kbd>"←"</kbd><kbd>"→"</kbd></dt><dd>"Steer"</dd></div>
+    <div><dt><kbd>"↑"</kbd></dt><dd>"Pedal harder"</dd></div>
+    <div><dt><kbd>"↓"</kbd></dt><dd>"Ease off"</dd></div>
+    <div><dt><kbd>"Space"</kbd></dt><dd>"Sprint"</dd></div>
+  </dl>
+}
+
+pub view Paused() {
+  <dialog.Dialog class="paused" aria-label="Paused" on.close={game.resume()}>
+    <h2>"Paused"</h2>
+    <Keys/>
+    <p class="muted">"With nothing held, you keep pace with the wheel in front."</p>
+    <div class="row">
+      <button class="primary" autofocus on.click={game.resume()}>"Ride on"</button>
+      <button on.click={game.start(game.road_number)}>"Start again"</button>
+      <button on.click={game.open_menu(game.road_number)}>"Give up"</button>
+    </div>
+  </dialog.Dialog>
+}

@@ -1,0 +1,58 @@
+// Chooses where the camera is, and glides it from one shot to the next.
+import ../rules/line { lead_over }
+import ../rules/race { Race }
+import ../rules/riders { Rider }
+import ../rules/vector { mix }
+import ./camera { Camera, Framing }
+
+pub type Shot = portrait | chase | photo_finish
+
+// The portrait and the photo finish keep the riders clear of the panel that's beside or below them.
+fn framing(shot: Shot, is_wide: Bool) -> Framing {
+  match shot {
+    :chase => Framing { distance: 15.5, altitude: 7.4, horizon: 0.14, subject_y: 0.62 }
+    :portrait if is_wide => Framing {
+      swing: -0.38,
+      distance: 13.0,
+      altitude: 3.7,
+      horizon: 0.3,
+      subject_x: 0.7,
+      subject_y: 0.7,
+    }
+    :photo_finish if is_wide => Framing {
+      swing: -2.6,
+      distance: 12.0,
+      altitude: 4.2,
+      horizon: 0.26,
+      subject_x: 0.2,
+      subject_y: 0.68,
+    }
+    else => Framing { swing: -0.45, distance: 14.0, altitude: 2.6, horizon: 0.1, subject_y: 0.24 }
+  }
+}
+
+pub type Director {
+  framing: Framing? = none,
+  // How many meters ahead of the player the camera is looking.
+  pub readonly offset: F64 = 0.0,
+}
+
+pub fn Director.new() -> Director { Director {} }
+
+pub fn Director.follow(edit self, race: Race, shot: Shot, is_wide: Bool, seconds: F64) {
+  wanted = framing(shot, is_wide)
+  share = 1.0 - (-2.2 * seconds).exp()
+  @framing = (@framing else wanted).toward(wanted, share)
+  @offset = mix(@offset, if shot == :photo_finish { 0.0 } else { group_offset(race) }, share)
+}
+
+// The middle of the group, as far as the player can stay in the picture.
+fn group_offset(race: Race) -> F64 {
+  leads = Rider.all.map(rider => lead_over(race, rider, :you).clamp(-9.0, 9.0))
+  (leads.sum() / F64(leads.size)).clamp(-4.5, 3.5)
+}
+
+pub fn Director.camera(self, race: Race, along: F64, width: F64, height: F64) -> Camera {
+  chosen = @framing else framing(:chase, true)
+  Camera.on(race.road.point_at(along, 0.0), race.road.heading_at(along), chosen, width, height)
+}
