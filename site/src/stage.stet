@@ -1,6 +1,7 @@
 // The canvas, which fills the window, and the loop that keeps it painted.
 import browser
 import ./game
+import ./scene/air { draw_marker, draw_sweet_spot, draw_wakes, draw_wind }
 import ./scene/brush { Brush }
 import ./scene/cast { along_now }
 import ./scene/director { Director, Shot }
@@ -45,7 +46,14 @@ fn paint(pen: CanvasRenderingContext2D, director: Director, width: F64, height: 
   along = along_now(race, :you, extra) + director.offset
   brush = Brush { pen, camera: director.camera(race, along, width, height) }
   draw_ground(brush, race, along)
+  if game.is_riding {
+    draw_wakes(brush, race, extra)
+    if game.ride.wheel_for_player() is some(wheel) { draw_sweet_spot(brush, race, wheel, extra) }
+  }
+
   draw_figures(brush, race, along, extra)
+  if game.phase is not :finished(_) { draw_wind(brush, race, extra) }
+  draw_marker(brush, race, extra)
 }
 
 pub view Stage() {

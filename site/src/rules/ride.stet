@@ -1,5 +1,6 @@
 // A race with riders on the bikes.
 import ./bike { Controls }
+import ./line { wheel_for }
 import ./player { Input }
 import ./race { Race }
 import ./riders { Rider, companions, rider_count }
@@ -63,3 +64,6 @@ pub fn Ride.played_out(self) -> Race {
   while not rest.race.is_over() { rest.tick(none) }
   rest.race
 }
+
+// The companion whom the player would do best to follow.
+pub fn Ride.wheel_for_player(self) -> Rider? { wheel_for(@race, @companions_in_line(), :you) }

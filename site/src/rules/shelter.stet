@@ -16,14 +16,16 @@ pub type Shelter = Int where 0 <= it <= 100
 // The distance from one rider to the next in a tight line.
 pub const wheel_spacing = 210
 
-// A wake is at its strongest between the first two of these distances, and is gone by the third.
-const wake_start = 100
+// At these distances behind its rider, a wake begins, reaches its full strength, starts to fade and
+// is gone.
+const wake_start = 60
+const wake_peak_start = 150
 const wake_peak_end = 230
 pub const wake_length = 700
 
 // It's at its strongest this close to its middle, and is gone this far from it.
 const wake_core = 15
-pub const wake_reach = 85
+const wake_reach = 85
 
 // How far to the right the middle of a wake has blown, at this distance behind its rider.
 pub fn wake_drift(behind: Int, wind: FeltWind) -> Int {
@@ -60,7 +62,11 @@ pub fn shelter_from(other: Spot, spot: Spot, wind: FeltWind) -> Shelter {
   behind = other.along - spot.along
   if behind < wake_start or wind.head <= 0 { return 0 }
   miss = (spot.across - other.across - wake_drift(behind, wind)).abs()
-  fade(behind, wake_peak_end, wake_length) * fade(miss, wake_core, wake_reach) / 100
+  strength_at(behind) * fade(miss, wake_core, wake_reach) / 100
+}
+
+fn strength_at(behind: Int) -> Shelter {
+  min(100 - fade(behind, wake_start, wake_peak_start), fade(behind, wake_peak_end, wake_length))
 }
 
 // A rider has the shelter of the best wake that they're in. `riders` may include the rider's own

@@ -12,6 +12,7 @@ test shelter_behind {
   210, 50, 0     => 50
   465, -50, 0    => 25
   210, 85, 0     => 0
+  105, 0, 0      => 50
   50, 0, 0       => 0
   -210, 0, 0     => 0
   210, 84, 600   => 100
