@@ -34,6 +34,7 @@ main {
 h1,
 h2,
 .countdown {
+  pointer-events: none;
   font-style: italic;
   font-weight: 900;
   letter-spacing: -0.02em;
@@ -87,6 +88,7 @@ main :where(h1, h2, h3, p, ul, dl, dd, figure, form) { margin: 0 }
 }
 
 .countdown {
+  pointer-events: none;
   position: absolute;
   inset: 20% 0 auto;
   font-size: 8rem;

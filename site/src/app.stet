@@ -2,6 +2,7 @@
 import widgets/shortcuts
 import ./controls
 import ./game
+import ./hud { Hud }
 import ./menu { Menu, Paused }
 import ./stage { Stage }
 
@@ -33,6 +34,7 @@ view Page() {
     on.keyup={controls.release(event.code)}
   >
     <Stage/>
+    if game.is_riding { <Hud/> }
     match game.phase {
       :menu => <Menu/>
       :countdown(seconds) => <p class="countdown" role="timer">{seconds.ceil().to_fixed(0)}</p>

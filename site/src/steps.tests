@@ -1,5 +1,8 @@
 // Steps that the page tests share.
-import test_tabs { BrowserTab, open_blank_tab, wait }
+import test_tabs { BrowserTab, css, open_blank_tab, wait }
+import ./rules/player { Input }
+import ./rules/race { Race }
+import ./rules/ride { Ride }
 
 // Four frames a second is the fewest at which the race keeps real time.
 pub fn open_page(address: Str, width: Int = 1200, height: Int = 800) -> BrowserTab {
@@ -17,4 +20,24 @@ pub fn start_race(width: Int = 1200, height: Int = 800) -> BrowserTab {
   tab.click("Start the race")
   wait(3s)
   tab
+}
+
+// The first number in the text of the one element that `selector` matches.
+pub fn figure(tab: BrowserTab, selector: Str) -> F64 {
+  [text] = tab.texts(css(selector)) else panic("{selector} should match one element")
+  number = text.replace(",", "").replace("%", "").words().list().filter_map(word => word.to_float()).first()
+  number else panic("there's no number in {text}")
+}
+
+pub fn hold_for(tab: BrowserTab, key: Str, time: Duration) {
+  tab.key_down(key)
+  wait(time)
+  tab.key_up(key)
+}
+
+// The race on road 7 after so many seconds with no key held, worked out without the page.
+pub fn untouched_race(seconds: Int) -> Race {
+  var ride = Ride(7)
+  for _ in 0..seconds * 50 { ride.tick(Input {}) }
+  ride.race
 }

@@ -1,0 +1,152 @@
+.hud {
+  position: absolute;
+  inset: 0;
+  display: grid;
+  grid-template:
+    "progress buttons" auto
+    "turns turns" auto
+    "coach coach" auto
+    ". ." 1fr
+    "gauges gauges" auto
+    "pads pads" auto / minmax(0, 1fr) auto;
+  gap: 0.4rem;
+  padding: 0.5rem;
+  user-select: none;
+  -webkit-user-select: none;
+}
+
+.plate {
+  padding: 0.55rem 0.8rem;
+  border-radius: 12px;
+  background: var(--glass);
+  color: var(--faint);
+}
+
+.plate strong { color: #fff }
+
+.bar {
+  display: block;
+  height: 6px;
+  overflow: hidden;
+  border-radius: 3px;
+  background: var(--track);
+}
+
+.bar > span { display: block; height: 100%; background: var(--rider) }
+
+.buttons { grid-area: buttons; display: flex; justify-content: end; gap: 0.4rem }
+.buttons button { width: 2.75rem; height: 2.75rem; border: 0; background: var(--glass); color: #fff }
+
+.progress {
+  grid-area: progress;
+  display: grid;
+  grid-template-columns: auto auto;
+  justify-content: stretch;
+  gap: 0.35rem;
+  font-size: 0.75rem;
+  white-space: nowrap;
+}
+
+.progress strong { font-size: 1.25em }
+.to-go { text-align: right }
+.gap.close strong { color: var(--bad) }
+
+.route {
+  position: relative;
+  grid-column: 1 / -1;
+  height: 6px;
+  margin-bottom: 0.2rem;
+  border-radius: 3px;
+  background: var(--track);
+}
+
+.route .pack { position: absolute; inset: 0 auto 0 0; border-radius: 3px; background: var(--bad) }
+
+.route .you {
+  position: absolute;
+  top: -3px;
+  width: 12px;
+  height: 12px;
+  margin-left: -6px;
+  border-radius: 50%;
+  background: var(--yellow);
+}
+
+.turns { grid-area: turns; padding: 0.3rem; font-size: 0.75rem }
+.turns h3 { display: none; font-style: normal }
+.turns ul { display: grid; grid-template-columns: repeat(5, 1fr); padding: 0; list-style: none }
+
+.turns li {
+  display: grid;
+  grid-template: "name name" "seconds mood" "bar bar" / 1fr auto;
+  align-items: center;
+  margin: 0;
+  padding: 0.2rem 0.4rem 0.35rem;
+  border-radius: 8px;
+}
+
+.turns li.leading { background: var(--track) }
+.turns .name { grid-area: name; color: var(--rider); font-weight: 700 }
+.turns .seconds { grid-area: seconds; color: #fff }
+.turns .bar { grid-area: bar }
+
+.mood { grid-area: mood; display: flex; align-items: center; gap: 0.3rem; color: var(--good) }
+.mood.wary { color: var(--caution) }
+.mood.fed_up { color: var(--bad); font-weight: 700 }
+
+/* A phone shows only the face, and keeps the word for screen readers. */
+.mood > span { width: 0; overflow: hidden; white-space: nowrap }
+
+.gauges {
+  grid-area: gauges;
+  display: grid;
+  grid-template-columns: auto 1fr 1fr;
+  align-items: center;
+  gap: 0.2rem 0.9rem;
+}
+
+.gauge { display: grid; grid-template-columns: 1fr auto; gap: 0.15rem }
+.gauge .bar { grid-column: 1 / -1; height: 10px; border-radius: 5px }
+.gauge.Shelter { --rider: #82f0ff }
+.gauge.Legs { --rider: var(--yellow) }
+.gauge.low { --rider: var(--bad) }
+
+.speed { display: none; justify-content: space-between }
+
+.dial { width: 2.25rem; text-align: center }
+.dial figcaption { display: none; font-size: inherit; color: inherit }
+.dial svg { width: 100%; fill: none; stroke: var(--track); stroke-width: 2 }
+.dial .arrow { stroke: #fff; stroke-width: 4; stroke-linecap: round; stroke-linejoin: round }
+
+@media (min-width: 640px) {
+  .hud {
+    grid-template:
+      "rear progress buttons" auto
+      "rear coach turns" auto
+      ". . turns" 1fr
+      "gauges . ." auto
+      "pads pads pads" auto / clamp(10rem, 21vw, 17rem) minmax(0, 1fr) clamp(10rem, 21vw, 17rem);
+  }
+
+  .progress, .gauges { font-size: 0.85rem }
+  .progress { justify-self: center; width: min(100%, 30rem) }
+  .turns { align-self: start }
+  .turns ul { grid-template-columns: 1fr }
+  .turns li { grid-template: "name seconds mood" "bar bar mood" / 1fr auto 1.4rem; column-gap: 0.6rem }
+  .gauges { grid-template-columns: auto 1fr }
+  .dial { grid-row: span 2 }
+}
+
+@media (min-width: 900px) and (min-height: 521px) {
+  .hud { gap: 0.6rem; padding: 1rem }
+  .progress, .gauges, .turns { font-size: 0.95rem }
+  .turns { padding: 0.5rem }
+  .turns h3 { display: block; padding: 0.3rem 0.4rem }
+  .turns li { grid-template-columns: 1fr auto 4.7rem; padding-block: 0.3rem 0.45rem }
+  .mood { font-size: 0.85rem }
+  .mood > span { width: auto }
+  .gauges { gap: 0.5rem 1rem; padding: 0.9rem 1rem }
+  .dial { grid-row: span 3; width: 4rem }
+  .dial figcaption { display: block }
+  .speed { display: flex }
+}

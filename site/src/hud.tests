@@ -1,0 +1,96 @@
+import test_tabs { BrowserTab, css, wait }
+import ./steps { figure, hold_for, start_race, untouched_race }
+
+with test_tabs
+
+fn shelter(tab: BrowserTab) -> F64 { figure(tab, ".Shelter strong") }
+fn legs(tab: BrowserTab) -> F64 { figure(tab, ".Legs strong") }
+
+test "the player starts third, 4.2 m behind the start, fresh and sheltered" {
+  tab = start_race()
+  expect tab.texts(css(".to-go")) == ["1,605 m to go"]
+  expect shelter(tab) == 100.0 and legs(tab) == 100.0
+  expect tab.texts(css(".turns .seconds")) == ["0 s", "0 s", "0 s", "0 s", "0 s"]
+  expect tab.texts(css(".leading .name")) == ["Anouk"]
+}
+
+test "the figures are the player's own, 24 seconds in" {
+  tab = start_race()
+  wait(24s)
+  race = untouched_race(24)
+  bike = race.bike(:you)
+  expect figure(tab, ".to-go").is_near(1600.0 - bike.along, 1.5)
+  expect figure(tab, ".gap").is_near((bike.along - race.pack.along) / race.pack.speed, 0.07)
+  expect legs(tab).is_near(bike.legs * 100.0, 0.7) and shelter(tab) == 0.0
+  expect figure(tab, ".speed span:first-child").is_near(bike.speed * 3.6, 0.6)
+  expect figure(tab, ".speed span:last-child").is_near(bike.watts, 10.0)
+  expect tab.texts(css(".leading .name")) == ["You"]
+  expect tab.texts(css(".turns .seconds"))
+    == Rider.all.map(rider => "{race.ledger.ticks_led(rider) / 50} s")
+
+  route = tab.bounding_box(css(".route"))
+  marker = tab.bounding_box(css(".route .you"))
+  expect ((marker.x + 6.0 - route.x) / route.width).is_near(bike.along / 1600.0, 0.005)
+  expect (tab.bounding_box(css(".route .pack")).width / route.width).is_near(
+    race.pack.along / 1600.0,
+    0.005,
+  )
+}
+
+test "the dial shows a wind that blows to the left as coming from the right" {
+  tab = start_race()
+  felt = untouched_race(0).felt_wind(:you)
+  degrees = (F64(-felt.cross) / F64(felt.head)).atan().to_degrees().to_fixed(0)
+  expect felt.cross < 0 and tab.name_of(css(".dial svg")) == "The wind is {degrees}° from the right"
+  expect tab.attribute(css(".dial .arrow"), "transform") == "rotate({degrees})"
+}
+
+test "steering out of the wake loses the shelter, and steering back finds it" {
+  (out, back) = each(("left", "right"), ("a", "d"))
+  tab = start_race()
+  hold_for(tab, out, 500ms)
+  wait(500ms)
+  expect shelter(tab) < 10.0
+  hold_for(tab, back, 500ms)
+  wait(250ms)
+  expect shelter(tab) > 50.0
+}
+
+// The meters to go and the legs left, after pulling out of the line and holding a key for 4
+// seconds.
+fn after_holding(key: Str) -> (F64, F64) {
+  tab = start_race()
+  hold_for(tab, "right", 1500ms)
+  hold_for(tab, key, 4s)
+  reading = (figure(tab, ".to-go"), legs(tab))
+  tab.close()
+  reading
+}
+
+test "each harder gear goes further, and costs more" {
+  efforts = ["down", "x", "up", "space"].map(key => after_holding(key))
+  for i in 1..4 {
+    expect efforts[i].0 < efforts[i - 1].0 and efforts[i].1 < efforts[i - 1].1
+  }
+}
+
+test "a pause stops the race and lets go of the keys" {
+  tab = start_race()
+  tab.key_down("space")
+  tab.click("Pause")
+  to_go = figure(tab, ".to-go")
+  wait(10s)
+  expect figure(tab, ".to-go") == to_go
+  tab.click("Ride on")
+  wait(3s)
+  expect figure(tab, ".to-go") < to_go - 20.0 and legs(tab) > 97.0
+}
+
+test "starting again wipes the ledger" {
+  tab = start_race()
+  wait(5s)
+  tab.press("p")
+  tab.click("Start again")
+  expect tab.texts(css(".to-go")) == ["1,605 m to go"] and tab.texts(css(".countdown")) == ["3"]
+  expect tab.texts(css(".turns .seconds")).all(text => text == "0 s")
+}
