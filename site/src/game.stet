@@ -2,6 +2,7 @@
 import router
 import ./controls
 import ./rules/bike { tick_seconds }
+import ./rules/coach { Advice }
 import ./rules/race { Race }
 import ./rules/ride { Ride }
 import ./rules/road { Seed }
@@ -10,6 +11,9 @@ import ./rules/road { Seed }
 const longest_frame_seconds = 0.25
 const countdown_seconds = 3.0
 
+// Advice that changed on every tick would flicker too fast to read.
+const ticks_per_advice = 20
+
 // Behind the menu, the riders race by themselves. At the finish the picture freezes where the
 // player's race ended, and `result` is the race as it went on to end for everyone.
 pub type Phase = menu | countdown(seconds: F64) | racing | finished(result: Race)
@@ -17,6 +21,7 @@ pub type Phase = menu | countdown(seconds: F64) | racing | finished(result: Race
 pub var phase = Phase.menu
 pub var is_paused = false
 pub var ride = Ride(first_road())
+pub var advice = Advice.sheltered
 
 // The time that has passed since the last tick.
 pub var spare_seconds = 0.0
@@ -40,6 +45,7 @@ pub fn open_menu(seed: Seed) {
 pub fn start(seed: Seed) {
   open_menu(seed)
   @phase = :countdown(countdown_seconds)
+  @advice = :sheltered
   @spare_seconds = 0.0
   controls.release_all()
   router.replace("?road={seed}")
@@ -91,6 +97,7 @@ fn tick() {
   }
 
   @ride.tick(controls.input)
+  if @ride.race.ticks % ticks_per_advice == 0 { @advice = coach.advice(@ride, controls.input) }
   if not @ride.race.is_racing(:you) {
     @spare_seconds = 0.0
     @phase = :finished(@ride.played_out())

@@ -72,6 +72,20 @@
   background: var(--yellow);
 }
 
+.coach {
+  grid-area: coach;
+  align-self: start;
+  justify-self: center;
+  padding-block: 0.4rem;
+  color: #fff;
+  font-weight: 600;
+  text-align: center;
+  transition: background-color 0.2s, color 0.2s;
+}
+
+.coach.prompt { background: #fff; color: var(--navy) }
+.coach.alarm { background: #c22f24 }
+
 .turns { grid-area: turns; padding: 0.3rem; font-size: 0.75rem }
 .turns h3 { display: none; font-style: normal }
 .turns ul { display: grid; grid-template-columns: repeat(5, 1fr); padding: 0; list-style: none }
@@ -140,6 +154,7 @@
 @media (min-width: 900px) and (min-height: 521px) {
   .hud { gap: 0.6rem; padding: 1rem }
   .progress, .gauges, .turns { font-size: 0.95rem }
+  .coach { padding-inline: 1.1rem; font-size: 1.1rem }
   .turns { padding: 0.5rem }
   .turns h3 { display: block; padding: 0.3rem 0.4rem }
   .turns li { grid-template-columns: 1fr auto 4.7rem; padding-block: 0.3rem 0.45rem }

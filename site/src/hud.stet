@@ -15,6 +15,7 @@ pub view Hud() {
       </button>
     </div>
     <Turns/>
+    <p class="plate coach {game.advice.tone.name}" role="status">{game.advice.words}</p>
     <Gauges/>
   </div>
 }

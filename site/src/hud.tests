@@ -94,3 +94,34 @@ test "starting again wipes the ledger" {
   expect tab.texts(css(".to-go")) == ["1,605 m to go"] and tab.texts(css(".countdown")) == ["3"]
   expect tab.texts(css(".turns .seconds")).all(text => text == "0 s")
 }
+
+test "the coach points the way to the shelter" {
+  (key, said) =
+    each(("left", "The shelter is to your right."), ("right", "The shelter is to your left."))
+  tab = start_race()
+  hold_for(tab, key, 750ms)
+  wait(500ms)
+  expect tab.texts(css(".coach")) == [said]
+}
+
+test "the coach calls the player's turn, and says when it's been long enough" {
+  tab = start_race()
+  wait(20s)
+  expect tab.texts(css(".coach")) == ["Your turn in front. Hold this pace."]
+  wait(6s)
+  expect tab.texts(css(".coach")) == ["That's a fair turn. Move aside and ease off."]
+}
+
+test "the companions sour on a player who won't lead, each by their own count" {
+  set_time_limit(2m)
+  tab = start_race(width: 900, height: 530)
+  expect tab.texts(css(".mood")) == ["Happy", "Happy", "Happy", "Happy"]
+  while figure(tab, ".turns li:nth-child(4) .seconds") < 15.0 {
+    if tab.has_text(css(".coach"), "Your turn") { hold_for(tab, "down", 6s) } else { wait(500ms) }
+  }
+
+  // Anouk is more than 14 seconds ahead of the player, and Chiara between 11 and 15.
+  expect tab.texts(css(".turns .seconds")) == ["3 s", "17 s", "6 s", "15 s", "9 s"]
+  expect tab.texts(css(".mood")) == ["Fed up", "Happy", "Wary", "Happy"]
+  expect tab.texts(css(".coach")) == ["They've stopped helping you. Ride up and take a turn."]
+}

@@ -1,10 +1,11 @@
 // The canvas, which fills the window, and the loop that keeps it painted.
 import browser
 import ./game
-import ./scene/air { draw_marker, draw_sweet_spot, draw_wakes, draw_wind }
+import ./scene/air { draw_sweet_spot, draw_wakes, draw_wind }
 import ./scene/brush { Brush }
 import ./scene/cast { along_now }
 import ./scene/director { Director, Shot }
+import ./scene/labels { draw_player_marker, draw_remark }
 import ./scene/scene { draw_figures, draw_ground }
 
 // From this width, style.css puts the panels at the side.
@@ -53,7 +54,8 @@ fn paint(pen: CanvasRenderingContext2D, director: Director, width: F64, height: 
 
   draw_figures(brush, race, along, extra)
   if game.phase is not :finished(_) { draw_wind(brush, race, extra) }
-  draw_marker(brush, race, extra)
+  draw_player_marker(brush, race, extra)
+  if game.is_riding { draw_remark(brush, race, extra) }
 }
 
 pub view Stage() {

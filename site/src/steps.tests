@@ -25,7 +25,13 @@ pub fn start_race(width: Int = 1200, height: Int = 800) -> BrowserTab {
 // The first number in the text of the one element that `selector` matches.
 pub fn figure(tab: BrowserTab, selector: Str) -> F64 {
   [text] = tab.texts(css(selector)) else panic("{selector} should match one element")
-  number = text.replace(",", "").replace("%", "").words().list().filter_map(word => word.to_float()).first()
+  number = text
+    .replace(",", "")
+    .replace("%", "")
+    .words()
+    .list()
+    .filter_map(word => word.to_float())
+    .first()
   number else panic("there's no number in {text}")
 }
 

@@ -9,7 +9,6 @@ import ../rules/shelter {
 }
 import ../rules/vector { Vector }
 import ./brush { Brush, noise }
-import ./camera { Pixel }
 import ./cast { along_now, position_now }
 
 // How far to either side of its middle a wake gives some amount of shelter, in centimeters.
@@ -86,21 +85,5 @@ pub fn draw_wind(brush: Brush, race: Race, extra: F64) {
     if brush.camera.depth(head) < 5.0 { continue }
     ends = [head, head - flow * 0.14].map(point => brush.camera.project(point, up: 0.5))
     brush.line(ends, 0.03, "rgb(255 255 255 / {2.0 * age * (1.0 - age)})")
-  }
-}
-
-// A marker over the player's head.
-pub fn draw_marker(brush: Brush, race: Race, extra: F64) {
-  tip = brush.camera.project(position_now(race, :you, extra), up: 1.8)
-  for (size, drop, color) in [(11.0, 3.0, "#111a30"), (7.5, 0.0, Rider.you.color)] {
-    top = tip.y + drop - size * 1.35
-    brush.polygon(
-      [
-        Pixel { ..tip, y: tip.y + drop },
-        Pixel { ..tip, x: tip.x - size, y: top },
-        Pixel { ..tip, x: tip.x + size, y: top },
-      ],
-      color,
-    )
   }
 }

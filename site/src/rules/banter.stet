@@ -1,0 +1,29 @@
+// What the companions say to the player when the lead changes hands.
+import ./fairness { opinion }
+import ./ledger { Ledger }
+import ./riders { Rider, ticks_per_second }
+
+pub data Remark { speaker: Rider, words: Literal }
+
+const remark_ticks: Int = 3 * ticks_per_second
+
+pub fn remark(ledger: Ledger) -> Remark? {
+  [.., previous, turn] = ledger.turns else return none
+  if turn.ticks > remark_ticks or previous.ticks < ticks_per_second / 2 { return none }
+  if turn.rider == :you {
+    is_overdue = opinion(ledger, previous.rider, :you) != :content
+    return Remark {
+      speaker: previous.rider,
+      words: if is_overdue { "About time!" } else { "Your turn!" },
+    }
+  }
+
+  speaker = turn.rider
+  match opinion(ledger, speaker, :you) {
+    :fed_up => Remark { speaker, words: "No more free rides!" }
+    :wary => Remark { speaker, words: "You owe us a turn." }
+    :content if previous.rider != :you => none
+    :content if previous.ticks < 4 * ticks_per_second => Remark { speaker, words: "Is that all?" }
+    :content => Remark { speaker, words: "Good turn!" }
+  }
+}

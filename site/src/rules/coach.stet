@@ -1,0 +1,76 @@
+// One line of advice for the player, whatever is going on.
+import ./bike { edge }
+import ./fairness { Opinion, standing }
+import ./line { lead_over, next_ahead, place_behind, within_reach }
+import ./player { Input }
+import ./race { Race }
+import ./ride { Ride }
+import ./riders { Rider, companions, seconds_of }
+
+pub type Tone = calm | prompt | alarm
+
+pub table Advice | tone: Tone | words: Str {
+  sheltered      | :calm      | "You're in the shelter. Stay in the ring as the wind moves it."
+  move_left      | :prompt    | "The shelter is to your left."
+  move_right     | :prompt    | "The shelter is to your right."
+  close_up       | :prompt    | "Pedal harder to close up to the wheel."
+  no_room        | :alarm     | "The shelter is off the edge of the road."
+  lead_on        | :prompt    | "Your turn in front. Hold this pace."
+  swing_off      | :prompt    | "That's a fair turn. Move aside and ease off."
+  drop_back      | :calm      | "Ease down the line, then tuck in behind the last wheel."
+  alone          | :calm      | "You're clear of the others, with all the wind to yourself."
+  chase          | :alarm     | "You've lost the wheel. Pedal harder to get back."
+  make_amends    | :alarm     | "They've stopped helping you. Ride up and take a turn."
+  get_ready      | :prompt    | "The sprint is coming. Get near the front, and stay hidden."
+  sprint         | :alarm     | "Pull out and sprint!"
+}
+
+const fair_turn_seconds = 6.0
+
+pub fn advice(ride: Ride, input: Input) -> Advice {
+  race = ride.race
+  if race.meters_to_go(:you) < 100.0 { return :sprint }
+  if race.meters_to_go(:you) < 250.0 { return :get_ready }
+  if race.leader() == Rider.you { return advice_in_front(race, input) }
+
+  others = ride.companions_in_line()
+  is_being_passed = others.any(other => -1.0 < lead_over(race, :you, other) < within_reach)
+  if input.pedaling == :easing and is_being_passed { return :drop_back }
+  if reputation(race) == :fed_up { return :make_amends }
+  wheel = ride.wheel_for_player()
+    else return if next_ahead(race, others, :you) is none { :lead_on } else { :chase }
+  advice_behind(race, wheel)
+}
+
+// The worst that any companion who's still racing thinks of the player.
+fn reputation(race: Race) -> Opinion {
+  standing(race.ledger, companions.filter(rider => race.is_racing(rider)), :you)
+}
+
+fn advice_in_front(race: Race, input: Input) -> Advice {
+  if companions.all(other => lead_over(race, :you, other) > within_reach) { return :alone }
+  is_paid_up = seconds_in_turn(race, :you) >= fair_turn_seconds and reputation(race) == :content
+  if not is_paid_up { return :lead_on }
+  if input.pedaling == :easing { :drop_back } else { :swing_off }
+}
+
+// How long the turn that's going on has lasted, if it's this rider's.
+fn seconds_in_turn(race: Race, rider: Rider) -> F64 {
+  if race.ledger.turns.last() is some(turn) and turn.rider == rider {
+    seconds_of(turn.ticks)
+  } else {
+    0.0
+  }
+}
+
+fn advice_behind(race: Race, wheel: Rider) -> Advice {
+  if race.air(:you).shelter >= 60 { return :sheltered }
+  (along, across) = place_behind(race, wheel, :you)
+  bike = race.bike(:you)
+  if across.abs() > edge + 0.3 { return :no_room }
+  if (across - bike.across).abs() > 0.3 {
+    return if across < bike.across { :move_left } else { :move_right }
+  }
+
+  if along > bike.along { :close_up } else { :drop_back }
+}
