@@ -40,6 +40,13 @@ h2,
   letter-spacing: -0.02em;
 }
 
+button:not(.primary, .ghost),
+input {
+  background: #27324d;
+}
+
+button:not(.primary):hover { background: #364363 }
+
 button.primary {
   background: var(--yellow);
   color: var(--navy);
@@ -68,7 +75,7 @@ main :where(h1, h2, h3, p, ul, dl, dd, figure, form) { margin: 0 }
   overflow-y: auto;
   border-radius: 18px 18px 0 0;
   outline: none;
-  background: rgb(17 26 48 / 0.95);
+  background: var(--navy);
   box-shadow: 0 20px 60px rgb(10 20 40 / 0.35);
 }
 

@@ -1,6 +1,7 @@
 // Your Turn in Front: a bicycle race about shelter, and about who has paid for it.
 import widgets/shortcuts
 import ./controls
+import ./finish { Finish }
 import ./game
 import ./hud { Hud }
 import ./menu { Menu, Paused }
@@ -38,7 +39,8 @@ view Page() {
     match game.phase {
       :menu => <Menu/>
       :countdown(seconds) => <p class="countdown" role="timer">{seconds.ceil().to_fixed(0)}</p>
-      else => {}
+      :racing => {}
+      :finished(race) => <Finish race={race}/>
     }
     if game.is_paused { <Paused/> }
   </main>

@@ -36,7 +36,6 @@ pub data Bike {
   // How much is left in the rider's legs, from 0 to 1.
   legs: F64 = 1.0,
   watts: F64 = 0.0,
-  joules_spent: F64 = 0.0,
 }
 
 // What a rider asks of the bike: to steer from -1 (left) to 1, and to go at some speed.
@@ -100,7 +99,6 @@ pub fn Bike.ridden(self, controls: Controls, air: Air) -> Bike {
     sideways_speed,
     legs: legs_after(@legs, watts),
     watts,
-    joules_spent: @joules_spent + watts * tick_seconds,
   }
 }
 

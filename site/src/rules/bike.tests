@@ -15,7 +15,6 @@ test "12 m/s takes 269 watts in the open, and 148 in full shelter" {
   steady = Controls { steer: 0.0, speed: 12.0 }
   expect after_riding(fresh, 10, steady, 0).watts.is_near(269.3, 0.1)
   expect after_riding(fresh, 10, steady, 100).watts.is_near(148.0, 0.1)
-  expect after_riding(fresh, 10, steady, 100).joules_spent.is_near(1480.0, 1.0)
   expect after_riding(fresh, 10, steady, 100).along.is_near(120.0, 0.01)
   expect cruising_speed(269.3, still_air).is_near(12.0, 0.01)
 }

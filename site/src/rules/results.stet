@@ -39,6 +39,16 @@ pub fn finishing_order(race: Race) -> List<Rider> {
   Rider.all.sorted_by(rider => rank(race.fate(rider)))
 }
 
+// The riders, from the one who led longest to the one who led least.
+pub fn workers(ledger: Ledger) -> List<Rider> {
+  claim is_permutation(result, Rider.all)
+  claim every i in 1..result.size {
+    ledger.ticks_led(result[i - 1]) >= ledger.ticks_led(result[i])
+  }
+
+  Rider.all.sorted_by(rider => -ledger.ticks_led(rider))
+}
+
 // A rider's share of the time at the front, to the nearest percent.
 pub fn percent_led(ledger: Ledger, rider: Rider) -> Int {
   claim 2 * (result * ledger.ticks - 100 * ledger.ticks_led(rider)).abs() <= ledger.ticks

@@ -24,7 +24,7 @@ fn framing(shot: Shot, is_wide: Bool) -> Framing {
       distance: 12.0,
       altitude: 4.2,
       horizon: 0.26,
-      subject_x: 0.2,
+      subject_x: 0.32,
       subject_y: 0.68,
     }
     else => Framing { swing: -0.45, distance: 14.0, altitude: 2.6, horizon: 0.1, subject_y: 0.24 }

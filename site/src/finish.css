@@ -1,0 +1,56 @@
+.finish { max-height: 80%; animation: arrive 0.5s 0.6s backwards }
+
+@keyframes arrive {
+  from { opacity: 0; translate: 0 1.5rem; pointer-events: none }
+  to { pointer-events: none }
+}
+
+@media (prefers-reduced-motion: reduce) {
+  @keyframes arrive {
+    from { opacity: 0; pointer-events: none }
+  }
+}
+
+header { display: grid; gap: 0.15rem }
+h2 { color: var(--yellow); font-size: clamp(1.7rem, 4vw, 2.6rem); line-height: 1.1; text-transform: uppercase }
+h3 { font-size: 1.05rem }
+.verdict { font-size: 1rem }
+.name { color: var(--rider); font-weight: 700 }
+
+.placings {
+  --border: var(--track);
+  --muted-foreground: var(--faint);
+  min-height: max-content;
+}
+
+.placings :global(th),
+.placings :global(td) { height: 2rem; padding-block: 0 }
+.placings :global(th) { background: var(--navy) }
+.placings :global(tr) { --row-background: var(--navy) }
+.placings :global(tr:has(.you)) { --row-background: #2c2f30 }
+
+.work { display: grid; gap: 0.5rem }
+figcaption { display: flex; flex-wrap: wrap; align-items: baseline; justify-content: space-between; color: inherit }
+.legend { padding-left: 0.5rem; border-left: 2px solid #fff; color: var(--faint); font-size: 0.8rem; line-height: 1.1 }
+
+ol { margin: 0; padding: 0; list-style: none }
+li { display: grid; grid-template-columns: 3.6rem 1fr 3.7rem 2.6rem; align-items: center; margin: 0 }
+.lane { position: relative; height: 1.65rem }
+.led { position: absolute; inset: 0.25rem auto 0.25rem 0; border-radius: 0 4px 4px 0; background: var(--rider) }
+.equal { position: absolute; inset-block: 0; width: 2px; margin-left: -1px; background: #fff }
+.seconds, .percent { text-align: right }
+.percent { color: var(--faint) }
+
+.timeline { width: 100%; height: 1.7rem; margin-top: 0.3rem }
+.axis { display: flex; justify-content: space-between; margin-top: -0.3rem; color: var(--faint); font-size: 0.8rem }
+
+footer button { height: 2.6rem }
+footer .primary { flex: 1 }
+
+@media (min-width: 900px) {
+  .finish { inset-inline: auto 3vw; width: 33rem; max-height: calc(100% - 1.5rem); padding-block: 1.4rem }
+}
+
+@media (max-height: 520px) {
+  .finish { max-height: 96% }
+}

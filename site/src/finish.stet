@@ -1,0 +1,106 @@
+// The placings, and the chart of who really did the work.
+import fields
+import extra/data_table
+import ./game
+import ./rules/ledger { Ledger }
+import ./rules/race { Race }
+import ./rules/report { headline, ordinal, outcome, verdict }
+import ./rules/results { finishing_order, percent_led, place_of, timeline, workers }
+import ./rules/riders { Rider, rider_count, seconds_of }
+
+// The focus goes to the panel and not to a button, which a Space that's still held would press.
+pub view Finish(race: Race) {
+  <section class="panel finish" aria-label="Results" tabindex="-1" autofocus>
+    <header>
+      <p class="kicker">"Road {race.road.seed}"</p>
+      <h2>{headline(race)}</h2>
+      <p class="verdict">{verdict(race)}</p>
+    </header>
+    <Placings race={race}/>
+    <Work ledger={race.ledger}/>
+    <footer class="row">
+      <button class="primary" on.click={game.start(race.road.seed)}>"Ride it again"</button>
+      <button on.click={game.start(game.another_road())}>"Try another road"</button>
+      <button class="ghost" on.click={game.open_menu(race.road.seed)}>"Menu"</button>
+    </footer>
+  </section>
+}
+
+data Placing { place: Text, rider: Rider, time: Text }
+Placing is fields.Fields
+
+fn placings(race: Race) -> List<Placing> {
+  finishing_order(race).map(rider => Placing {
+    place: ordinal(place_of(race, rider)),
+    rider,
+    time: outcome(race, rider),
+  })
+}
+
+view Placings(race: Race) {
+  live columns = [
+    data_table.column("place", "Place", sortable: false),
+    data_table.column("rider", "Rider", sortable: false),
+    data_table.column("time", "Time", sortable: false, numeric: true),
+  ]
+  live table = data_table.table(placings(race), row => row.rider.name, @columns)
+
+  <data_table.Table table={@table} label="Placings" cards={false} class="placings">
+    view cell(row, field) {
+      match field {
+        "place" => "{row.place}"
+        "rider" => <span class="name {row.rider.name}" style.--rider={row.rider.color}>
+          {row.rider.label}
+        </span>
+        else => "{row.time}"
+      }
+    }
+  </data_table.Table>
+}
+
+view Work(ledger: Ledger) {
+  // The bars are scaled to the longest, which is never shorter than an equal share.
+  live longest = F64(max(ledger.ticks_led(workers(ledger)[0]), 1))
+  live equal_share = F64(ledger.ticks) / F64(rider_count) / @longest * 100.0
+
+  <figure class="work">
+    <figcaption>
+      <h3>"Who really did the work"</h3>
+      <span class="legend">"An equal share"</span>
+    </figcaption>
+    <ol>
+      for rider in workers(ledger) {
+        ticks = ledger.ticks_led(rider)
+        <li style.--rider={rider.color}>
+          <span class="name">{rider.label}</span>
+          <span class="lane">
+            <span class="led" style.width="{F64(ticks) / @longest * 100.0}%"></span>
+            <span class="equal" style.left="{@equal_share}%"></span>
+          </span>
+          <span class="seconds">"{seconds_of(ticks).to_fixed(1)} s"</span>
+          <span class="percent">"{percent_led(ledger, rider)}%"</span>
+        </li>
+      }
+    </ol>
+    <Timeline ledger={ledger}/>
+  </figure>
+}
+
+// The player's turns stand taller than the rest.
+view Timeline(ledger: Ledger) {
+  <svg
+    class="timeline"
+    viewBox="0 0 {ledger.ticks} 10"
+    preserveAspectRatio="none"
+    role="img"
+    aria-label="In front, in order: {ledger.turns.map(turn => turn.rider.label).join(", ")}"
+  >
+    for spell in timeline(ledger) key spell.start {
+      top = if spell.rider == :you { 0 } else { 4 }
+      <rect x={spell.start} y={top} width={spell.ticks} height={10 - top} fill={spell.rider.color}/>
+    }
+  </svg>
+  <p class="axis">
+    <span>"Start"</span><span>"Who was in front, turn by turn"</span><span>"End"</span>
+  </p>
+}

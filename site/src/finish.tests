@@ -1,0 +1,131 @@
+import test_tabs { BrowserTab, css, wait }
+import ./rules/player { Input }
+import ./rules/ride { Ride }
+import ./rules/riders { companions }
+import ./steps { start_race }
+
+with test_tabs
+
+// A small window makes a whole race much quicker to draw.
+fn start_small_race() -> BrowserTab { start_race(width: 200, height: 150) }
+
+fn see_results(tab: BrowserTab) {
+  while tab.count(css(".finish")) == 0 { wait(2s) }
+  tab.resize(1200, 800)
+  wait(1500ms)
+}
+
+// Road 7 with no key held, worked out without the page.
+fn untouched_result() -> Race {
+  var ride = Ride(7)
+  while not ride.race.is_over() { ride.tick(Input {}) }
+  ride.race
+}
+
+fn finish_time(race: Race, rider: Rider) -> Int {
+  :finished(time) = race.fate(rider) else panic("every companion finishes this race")
+  time
+}
+
+fn expect_placings(tab: BrowserTab, race: Race) {
+  times = companions.map(rider => (finish_time(race, rider), rider)).sorted_by(((time, _)) => time)
+  expect tab.texts(css("tbody td:nth-child(1)")) == ["1st", "2nd", "3rd", "4th", "5th"]
+  expect tab.texts(css("tbody .name")) == times.map(((_, rider)) => "{rider.label}") + ["You"]
+  shown = tab.texts(css("tbody td:nth-child(3)"))
+  expect shown[0] == "2:{(F64(times[0].0 / 10) / 100.0 - 120.0).to_fixed(2)}"
+  for i in 1..4 {
+    gap = shown[i].replace("+", "").replace(" s", "").to_float() else panic("that isn't a gap")
+    expect gap.is_near(F64(times[i].0 - times[0].0) / 1000.0, 0.01)
+  }
+
+  :caught(meters) = race.fate(:you) else panic("a player who does nothing is caught")
+  expect shown[4] == "Caught at 1,{meters - 1000} m"
+}
+
+fn expect_bars(tab: BrowserTab, race: Race) {
+  names = tab.texts(css(".work .name"))
+  expect names[0] == "You" and Set.of(names).size == 5
+  (bars, lines) = (tab.bounding_boxes(css(".led")), tab.bounding_boxes(css(".equal")))
+  pixels_per_tick = bars.sum(bar => bar.width) / F64(race.ledger.ticks)
+  for i, name in names {
+    ticks = F64(race.ledger.turns.filter(turn => turn.rider.label == name).sum(turn => turn.ticks))
+    expect tab.texts(css(".work .seconds"))[i] == "{(ticks / 50.0).to_fixed(1)} s"
+    expect tab.texts(css(".percent"))[i]
+      == "{(ticks * 100.0 / F64(race.ledger.ticks)).to_fixed(0)}%"
+    expect bars[i].width.is_near(ticks * pixels_per_tick, 1.0)
+    expect (lines[i].x + 1.0 - bars[i].x).is_near(bars.sum(bar => bar.width) / 5.0, 1.0)
+  }
+}
+
+fn expect_timeline(tab: BrowserTab, race: Race) {
+  (whole, blocks) = (tab.bounding_box(css(".timeline")), tab.bounding_boxes(css(".timeline rect")))
+  expect blocks.size == race.ledger.turns.size
+  var left = whole.x
+  for i, turn in race.ledger.turns {
+    width = whole.width * F64(turn.ticks) / F64(race.ledger.ticks)
+    expect blocks[i].x.is_near(left, 1.0) and blocks[i].width.is_near(width, 1.0)
+    expect tab.attribute(css(".timeline rect:nth-of-type({i + 1})"), "fill") == "{turn.rider.color}"
+    left += width
+  }
+}
+
+test "the finish gives the placings and the work of the race that was ridden" {
+  set_time_limit(5m)
+  tab = start_small_race()
+  see_results(tab)
+  race = untouched_result()
+  expect tab.texts(css(".finish h2")) == ["Caught by the pack"]
+  expect tab.texts(css(".verdict")) == ["You did more than your share. Nobody did more."]
+  expect_placings(tab, race)
+  expect_bars(tab, race)
+  expect_timeline(tab, race)
+
+  tab.click("Ride it again")
+  expect tab.address() == "/?road=7" and tab.texts(css(".to-go")) == ["1,605 m to go"]
+}
+
+test "a player who sits up is caught, and a Space that's still held doesn't skip the results" {
+  set_time_limit(5m)
+  tab = start_small_race()
+  tab.key_down("down")
+  tab.key_down("space")
+  see_results(tab)
+  tab.key_repeat("space")
+  tab.key_up("space")
+  expect tab.texts(css(".finish h2")) == ["Caught by the pack"]
+  expect tab.has_text(css(".verdict"), "You never took a turn.")
+  expect tab.texts(css("tbody .name"))[4] == "You"
+  expect tab.has_text(css("tbody tr:last-child"), "Caught at")
+
+  tab.click("Try another road")
+  expect tab.address() != "/?road=7" and tab.texts(css(".countdown")) == ["3"]
+}
+
+table keys_for(advice: Str) -> List<Text> {
+  "The shelter is to your left."           => ["left"]
+  "The shelter is to your right."          => ["right"]
+  "Pedal harder to close up to the wheel." => ["up"]
+  "You've lost the wheel. Pedal harder to get back." => ["up"]
+  "That's a fair turn. Move aside and ease off." => ["left", "down"]
+  "Ease down the line, then tuck in behind the last wheel." => ["down"]
+  "Pull out and sprint!"                   => ["space"]
+  else                                     => []
+}
+
+test "a player who does as the coach says reaches the line, with a share of the work" {
+  set_time_limit(5m)
+  tab = start_small_race()
+  while tab.texts(css(".coach")).first() is some(advice) {
+    for key in keys_for(advice) { tab.key_down(key) }
+    wait(250ms)
+    for key in keys_for(advice) { tab.key_up(key) }
+  }
+
+  see_results(tab)
+  [place] = tab.texts(css("tr:has(.you) td:first-child")) else panic("the player has one row")
+  expect tab.texts(css(".finish h2")) == [if place == "1st" { "You win!" } else { "{place} place" }]
+  expect tab.has_text(css(".verdict"), "You did your share.")
+
+  tab.click("Menu")
+  expect tab.value("Road") == "7"
+}
