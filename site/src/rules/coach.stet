@@ -21,7 +21,7 @@ pub table Advice | tone: Tone | words: Str {
   alone          | :calm      | "You're clear of the others, with all the wind to yourself."
   chase          | :alarm     | "You've lost the wheel. Pedal harder to get back."
   make_amends    | :alarm     | "They've stopped helping you. Ride up and take a turn."
-  get_ready      | :prompt    | "The sprint is coming. Get near the front, and stay hidden."
+  get_ready      | :prompt    | "They will sprint early. Follow a wheel, and wait."
   sprint         | :alarm     | "Pull out and sprint!"
 }
 
@@ -30,7 +30,7 @@ const fair_turn_seconds = 6.0
 pub fn advice(ride: Ride, input: Input) -> Advice {
   race = ride.race
   if race.meters_to_go(:you) < 100.0 { return :sprint }
-  if race.meters_to_go(:you) < 250.0 { return :get_ready }
+  if 260.0 < race.meters_to_go(:you) < 310.0 { return :get_ready }
   if race.leader() == Rider.you { return advice_in_front(race, input) }
 
   others = ride.companions_in_line()

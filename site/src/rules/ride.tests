@@ -1,5 +1,6 @@
 import ./fairness { standing }
 import ./players { Player, Style, ridden_by }
+import ./results { place_of }
 import ./riders { seconds_of }
 
 fn seconds_led(ride: Ride, rider: Rider) -> F64 { seconds_of(ride.race.ledger.ticks_led(rider)) }
@@ -114,4 +115,9 @@ test "whatever the player does, the race ends and every tick is credited" (
   }
 
   expect Rider.all.sum(rider => ride.race.ledger.ticks_led(rider)) == contested_ticks
+}
+
+test "a player who shares the work and times the sprint wins on some roads, but not on most" {
+  races = List.filled_by(20, i => ridden_by(:fair, i + 1).race)
+  expect 2 <= races.count(race => place_of(race, :you) == 1) <= 10
 }

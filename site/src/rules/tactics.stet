@@ -72,10 +72,11 @@ pub fn next_role(race: Race, line: [Rider], rider: Rider, role: Role) -> Role {
   }
 }
 
-// Fresher legs go from further out, and each road has its own surprises.
+// Fresher legs go from further out, and each road has its own surprises. They all go a little too
+// soon, which is the player's chance.
 fn sprint_distance(race: Race, rider: Rider) -> F64 {
   whim = F64((race.road.seed * 7 + Int(rider) * 13) % 40)
-  70.0 + whim + 130.0 * race.bike(rider).legs
+  130.0 + whim + 130.0 * race.bike(rider).legs
 }
 
 fn is_turn_over(race: Race, line: [Rider], rider: Rider, since: Int) -> Bool {

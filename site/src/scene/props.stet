@@ -17,7 +17,7 @@ const navy: Literal = "#16203a"
 pub fn draw_prop(brush: Brush, prop: Prop, breeze: Vector, seconds: F64) {
   // Far things fade into the haze, and near ones get out of the camera's way.
   depth = brush.camera.depth(prop.position)
-  brush.pen.global_alpha = min((230.0 - depth) / 130.0, (depth - 4.0) / 4.0).clamp(0.0, 1.0)
+  brush.pen.global_alpha = min((230.0 - depth) / 130.0, depth - 4.5).clamp(0.0, 1.0)
   match prop.kind {
     :poplar => draw_poplar(brush, prop, breeze, seconds)
     :flag => draw_flag(brush, prop, breeze, seconds)
