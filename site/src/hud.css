@@ -34,6 +34,30 @@
 
 .bar > span { display: block; height: 100%; background: var(--rider) }
 
+.rear {
+  position: relative;
+  display: none;
+  grid-area: rear;
+  align-self: start;
+  overflow: hidden;
+  border: 3px solid var(--navy);
+  border-radius: 12px;
+  background: var(--navy);
+}
+
+.rear :global(canvas) { display: block; width: 100%; aspect-ratio: 16 / 9 }
+
+.rear figcaption {
+  position: absolute;
+  inset: 0 auto auto 0;
+  padding: 0.1rem 0.6rem 0.2rem 0.45rem;
+  border-bottom-right-radius: 8px;
+  background: var(--navy);
+  color: #fff;
+  font-size: 0.8rem;
+  font-weight: 700;
+}
+
 .buttons { grid-area: buttons; display: flex; justify-content: end; gap: 0.4rem }
 .buttons button { width: 2.75rem; height: 2.75rem; border: 0; background: var(--glass); color: #fff }
 
@@ -137,11 +161,12 @@
     grid-template:
       "rear progress buttons" auto
       "rear coach turns" auto
-      ". . turns" 1fr
+      "rear . turns" 1fr
       "gauges . ." auto
       "pads pads pads" auto / clamp(10rem, 21vw, 17rem) minmax(0, 1fr) clamp(10rem, 21vw, 17rem);
   }
 
+  .rear { display: block }
   .progress, .gauges { font-size: 0.85rem }
   .progress { justify-self: center; width: min(100%, 30rem) }
   .turns { align-self: start }

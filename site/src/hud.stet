@@ -5,9 +5,11 @@ import ./rules/fairness { Opinion, opinion }
 import ./rules/riders { Rider, seconds_of }
 import ./rules/road { race_length }
 import ./rules/shelter { FeltWind }
+import ./stage { PackCamera }
 
 pub view Hud() {
   <div class="hud">
+    <figure class="rear"><PackCamera/><figcaption>"The pack"</figcaption></figure>
     <Progress/>
     <div class="buttons">
       <button class="icon" aria-label="Pause" on.click={game.pause()}>

@@ -125,3 +125,10 @@ test "the companions sour on a player who won't lead, each by their own count" {
   expect tab.texts(css(".mood")) == ["Fed up", "Happy", "Wary", "Happy"]
   expect tab.texts(css(".coach")) == ["They've stopped helping you. Ride up and take a turn."]
 }
+
+test "the second camera has the road below the pack, and the sky above" {
+  tab = start_race()
+  wait(1s)
+  expect tab.color_at(css("#pack"), 230.0, 1.0).b > 200
+  expect (tab.color_at(css("#pack"), 120.0, 136.0).r - 86).abs() < 40
+}

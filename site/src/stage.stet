@@ -1,10 +1,10 @@
-// The canvas, which fills the window, and the loop that keeps it painted.
+// The canvases, and the loops that keep them painted.
 import browser
 import ./game
 import ./scene/air { draw_sweet_spot, draw_wakes, draw_wind }
 import ./scene/brush { Brush }
-import ./scene/cast { along_now }
-import ./scene/director { Director, Shot }
+import ./scene/cast { along_now, pack_along_now }
+import ./scene/director { Director, Shot, facing_pack }
 import ./scene/labels { draw_player_marker, draw_remark }
 import ./scene/scene { draw_figures, draw_ground }
 
@@ -65,4 +65,27 @@ pub view Stage() {
     aria-label="The breakaway"
     on.mount={await animate(element)}
   ></canvas>
+}
+
+// Below this width, hud.css has no room for the picture of the pack.
+const pack_camera_screen = 640
+
+fn watch_pack(canvas: HTMLCanvasElement) {
+  pen = canvas.get_context("2d") else return
+  (width, height) = (272.0, 153.0)
+  loop {
+    _ = await Window.next_frame()
+    if Window.size().0 < pack_camera_screen { continue }
+    (race, extra) = (game.ride.race, game.spare_seconds)
+    along = pack_along_now(race, extra) - 3.0
+    brush = Brush { pen, camera: facing_pack(race, along, width, height) }
+    fit(canvas, pen, width, height)
+    draw_ground(brush, race, along)
+    draw_figures(brush, race, along, extra)
+  }
+}
+
+// A second camera, on a motorbike ahead of the pack.
+pub view PackCamera() {
+  <canvas id="pack" role="img" aria-label="The pack, chasing" on.mount={await watch_pack(element)}></canvas>
 }

@@ -56,3 +56,8 @@ pub fn Director.camera(self, race: Race, along: F64, width: F64, height: F64) ->
   chosen = @framing else framing(:chase, true)
   Camera.on(race.road.point_at(along, 0.0), race.road.heading_at(along), chosen, width, height)
 }
+
+pub fn facing_pack(race: Race, along: F64, width: F64, height: F64) -> Camera {
+  head_on = Framing { swing: 2.95, distance: 16.0, altitude: 2.9, horizon: 0.24, subject_y: 0.74 }
+  Camera.on(race.road.point_at(along, 0.0), race.road.heading_at(along), head_on, width, height)
+}
