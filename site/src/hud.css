@@ -102,6 +102,7 @@
   justify-self: center;
   padding-block: 0.4rem;
   color: #fff;
+  font-size: 0.85rem;
   font-weight: 600;
   text-align: center;
   transition: background-color 0.2s, color 0.2s;

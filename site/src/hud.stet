@@ -1,6 +1,7 @@
 // The figures around the edge of the picture while the player is riding.
 import icons { Icon }
 import ./game
+import ./pads { Pads }
 import ./rules/fairness { Opinion, opinion }
 import ./rules/riders { Rider, seconds_of }
 import ./rules/road { race_length }
@@ -19,6 +20,7 @@ pub view Hud() {
     <Turns/>
     <p class="plate coach {game.advice.tone.name}" role="status">{game.advice.words}</p>
     <Gauges/>
+    <Pads/>
   </div>
 }
 

@@ -47,12 +47,14 @@ fn paint(pen: CanvasRenderingContext2D, director: Director, width: F64, height: 
   along = along_now(race, :you, extra) + director.offset
   brush = Brush { pen, camera: director.camera(race, along, width, height) }
   draw_ground(brush, race, along)
-  if game.is_riding {
-    draw_wakes(brush, race, extra)
-    if game.ride.wheel_for_player() is some(wheel) { draw_sweet_spot(brush, race, wheel, extra) }
+  if game.is_riding { draw_wakes(brush, race, extra) }
+  draw_figures(brush, race, along, extra)
+
+  // The ring goes over the riders, since in a headwind they would hide it.
+  if game.is_riding and game.ride.wheel_for_player() is some(wheel) {
+    draw_sweet_spot(brush, race, wheel, extra)
   }
 
-  draw_figures(brush, race, along, extra)
   if game.phase is not :finished(_) { draw_wind(brush, race, extra) }
   draw_player_marker(brush, race, extra)
   if game.is_riding { draw_remark(brush, race, extra) }

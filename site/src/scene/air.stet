@@ -66,7 +66,7 @@ pub fn draw_sweet_spot(brush: Brush, race: Race, wheel: Rider, extra: F64) {
     brush.camera.project(race.road.point_at(along + out.y * 0.75, across + out.x * 0.42))
   })
 
-  brush.line(ring, 0.05, if across.abs() > edge + 0.15 { "#ff5a4a" } else { "#ffffff" })
+  brush.line(ring, 0.04, if across.abs() > edge + 0.15 { "#ff5a4a" } else { "#ffffffd0" })
 }
 
 const streak_count = 46

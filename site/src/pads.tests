@@ -1,0 +1,47 @@
+import test_tabs { BrowserTab, css, open_blank_tab, wait }
+import ./steps { figure }
+
+with test_tabs
+
+fn open_phone(width: Int, height: Int) -> BrowserTab {
+  tab = open_blank_tab()
+  tab.add_touch_screen()
+  tab.resize(width, height)
+  tab.set_frame_rate(4)
+  tab.visit("/?road=7")
+  wait(500ms)
+  tab.tap("Start the race")
+  wait(3s)
+  tab
+}
+
+test "two thumbs steer and sprint at once, and each lets go by itself" {
+  tab = open_phone(390, 800)
+  tab.finger_down("Right", 20.0, 20.0, finger: 1)
+  tab.finger_down("Sprint", 20.0, 20.0, finger: 2)
+  wait(1500ms)
+  expect figure(tab, ".Shelter strong") == 0.0 and figure(tab, ".Legs strong") < 95.0
+  tab.finger_up(finger: 1)
+  expect tab.texts(css(".held")) == ["Sprint"]
+  tab.finger_move(css("#stage"), 100.0, 300.0, finger: 2)
+  tab.finger_up(finger: 2)
+  expect tab.count(css(".held")) == 0
+}
+
+test "a touch that the browser takes back is let go" {
+  tab = open_phone(390, 800)
+  tab.finger_down("Left", 20.0, 20.0)
+  expect tab.texts(css(".held")) == ["Left"]
+  tab.cancel_touch()
+  expect tab.count(css(".held")) == 0
+}
+
+test "everything fits on a phone, held either way, without overlapping" {
+  (width, height) = each((340, 640), (390, 800), (800, 360))
+  tab = open_phone(width, height)
+  boxes = tab.bounding_boxes(css(".plate, .pad, .buttons button"))
+  for i, box in boxes {
+    expect box.x >= 0.0 and box.x + box.width <= F64(width) and box.y + box.height <= F64(height)
+    expect boxes[..i].all(other => not other.overlaps(box))
+  }
+}
