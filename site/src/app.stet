@@ -5,21 +5,29 @@ import ./finish { Finish }
 import ./game
 import ./hud { Hud }
 import ./menu { Menu, Paused }
+import ./sound
 import ./stage { Stage }
 
-type Shortcut = pause
+type Shortcut = pause | sound
 
 const commands = [
   shortcuts.Command { id: Shortcut.pause, label: "Pause", keys: "escape" },
   shortcuts.Command { id: Shortcut.pause, label: "Pause", keys: "p" },
+  shortcuts.Command { id: Shortcut.sound, label: "Sound on or off", keys: "m" },
 ]
 
 var listener = shortcuts.Listener()
 
 fn press(event: KeyEvent) {
   if not game.is_riding { return }
-  if @listener.press(event, commands) is some(:pause) { game.pause() }
+  match @listener.press(event, commands) {
+    some(:pause) => game.pause()
+    some(:sound) => sound.toggle()
+    none => steer_or_pedal(event)
+  }
+}
 
+fn steer_or_pedal(event: KeyEvent) {
   // These belong to the browser, and on a Mac their letters are never reported as let go.
   if event.ctrl or event.meta or event.alt { return }
   control = controls.control_for(event.code) else return
@@ -38,7 +46,7 @@ view Page() {
     if game.is_riding { <Hud/> }
     match game.phase {
       :menu => <Menu/>
-      :countdown(seconds) => <p class="countdown" role="timer">{seconds.ceil().to_fixed(0)}</p>
+      :countdown(_) => <p class="countdown" role="timer">{game.count}</p>
       :racing => {}
       :finished(race) => <Finish race={race}/>
     }

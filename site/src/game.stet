@@ -29,6 +29,9 @@ pub var spare_seconds = 0.0
 pub live road_number = @ride.race.road.seed
 pub live is_riding = @phase is :countdown(_) | :racing
 
+// The number that the countdown has got to.
+pub live count = if @phase is :countdown(seconds) { seconds.ceil().to_int_clamped() } else { 0 }
+
 fn first_road() -> Seed {
   linked = router.query("road")?.to_int() else 0
   Seed.of(linked) else random_road()

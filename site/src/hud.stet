@@ -6,6 +6,7 @@ import ./rules/fairness { Opinion, opinion }
 import ./rules/riders { Rider, seconds_of }
 import ./rules/road { race_length }
 import ./rules/shelter { FeltWind }
+import ./sound
 import ./stage { PackCamera }
 
 pub view Hud() {
@@ -13,6 +14,9 @@ pub view Hud() {
     <figure class="rear"><PackCamera/><figcaption>"The pack"</figcaption></figure>
     <Progress/>
     <div class="buttons">
+      <button class="icon" aria-label="Sound" aria-pressed={sound.is_on} on.click={sound.toggle()}>
+        if sound.is_on { <Icon name={icons.volume_2}/> } else { <Icon name={icons.volume_x}/> }
+      </button>
       <button class="icon" aria-label="Pause" on.click={game.pause()}>
         <Icon name={icons.pause}/>
       </button>

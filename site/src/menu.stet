@@ -77,7 +77,9 @@ pub view Paused() {
   <dialog.Dialog class="paused" aria-label="Paused" on.close={game.resume()}>
     <h2>"Paused"</h2>
     <Keys/>
-    <p class="muted">"With nothing held, you keep pace with the wheel in front."</p>
+    <p class="muted">
+      "With nothing held, you keep pace with the wheel in front. P pauses, and M switches the sound."
+    </p>
     <div class="row">
       <button class="primary" autofocus on.click={game.resume()}>"Ride on"</button>
       <button on.click={game.start(game.road_number)}>"Start again"</button>

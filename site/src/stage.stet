@@ -89,5 +89,10 @@ fn watch_pack(canvas: HTMLCanvasElement) {
 
 // A second camera, on a motorbike ahead of the pack.
 pub view PackCamera() {
-  <canvas id="pack" role="img" aria-label="The pack, chasing" on.mount={await watch_pack(element)}></canvas>
+  <canvas
+    id="pack"
+    role="img"
+    aria-label="The pack, chasing"
+    on.mount={await watch_pack(element)}
+  ></canvas>
 }
