@@ -59,3 +59,25 @@ test "giving up goes back to the menu, on the same road" {
   tab.click("Give up")
   expect tab.value("Road") == "7" and not tab.is_visible(role(:dialog, "Paused"))
 }
+
+test "going to another tab pauses the race" {
+  tab = start_race()
+  tab.hide()
+  wait(10s)
+  tab.show()
+  expect tab.is_visible(role(:dialog, "Paused"))
+}
+
+test "going to another tab from the menu doesn't" {
+  tab = open_page("/")
+  tab.hide()
+  tab.show()
+  expect tab.is_visible("Start the race") and not tab.is_visible(role(:dialog, "Paused"))
+}
+
+test "random clicks and keys don't break the page" {
+  set_time_limit(2m)
+  tab = open_page("/", width: 700, height: 600)
+  tab.run_random_steps(60)
+  expect tab.count(css("#stage")) == 1
+}

@@ -71,7 +71,7 @@ pub fn resume() { @is_paused = false }
 
 task pause_when_left {
   loop {
-    await Window.wait_for(["blur"])
+    await Window.wait_for(["blur", "visibilitychange"])
     pause()
   }
 }

@@ -1,0 +1,44 @@
+import test_tabs { BrowserTab, TestColor, css, wait }
+import ./rules/race { Race }
+import ./rules/riders { Rider }
+import ./rules/vector { Vector }
+import ./scene/camera { Camera }
+import ./steps { start_race, untouched_race }
+
+with test_tabs
+
+// The race paused after so many seconds, once the camera has come to rest.
+fn paused_at(seconds: Int) -> (BrowserTab, Race, Camera) {
+  tab = start_race()
+  wait(1s * seconds)
+  tab.press("p")
+  wait(4s)
+
+  race = untouched_race(seconds)
+  var director = Director()
+  director.follow(race, :chase, true, 60.0)
+  (tab, race, director.camera(race, race.bike(:you).along + director.offset, 1200.0, 800.0))
+}
+
+fn color_over(tab: BrowserTab, camera: Camera, point: Vector, up: F64) -> TestColor {
+  pixel = camera.project(point, up: up)
+  tab.color_at(css("#stage"), pixel.x, pixel.y)
+}
+
+test "each rider is drawn where they are, in their own jersey" {
+  (tab, race, camera) = paused_at(each(0, 3))
+  for rider in Rider.all {
+    bike = race.bike(rider)
+    seen = color_over(tab, camera, race.road.point_at(bike.along + 0.05, bike.across), 1.18)
+    expect "#{seen.r.hex(2)}{seen.g.hex(2)}{seen.b.hex(2)}" == "{rider.color}"
+  }
+}
+
+test "the shelter is painted on the lee side of the last wheel, and not on the windward side" {
+  (tab, race, camera) = paused_at(0)
+  last = race.bike(:bram)
+  expect race.wind(:you).cross < -3.0
+  lee = color_over(tab, camera, race.road.point_at(last.along - 2.1, last.across - 0.55), 0.0)
+  windward = color_over(tab, camera, race.road.point_at(last.along - 2.1, last.across + 0.55), 0.0)
+  expect lee.b > 160 and windward.b < 120
+}
