@@ -123,7 +123,7 @@ test "the companions sour on a player who won't lead, each by their own count" {
   // Anouk is more than 14 seconds ahead of the player, and Chiara between 11 and 15.
   expect tab.texts(css(".turns .seconds")) == ["3 s", "17 s", "6 s", "15 s", "9 s"]
   expect tab.texts(css(".mood")) == ["Fed up", "Happy", "Wary", "Happy"]
-  expect tab.texts(css(".coach")) == ["They've stopped helping you. Ride up and take a turn."]
+  expect tab.texts(css(".coach")) == ["You've sat in for too long. Ride up and take a turn."]
 }
 
 test "the second camera has the road below the pack, and the sky above" {

@@ -20,7 +20,7 @@ pub table Advice | tone: Tone | words: Str {
   drop_back      | :calm      | "Ease down the line, then tuck in behind the last wheel."
   alone          | :calm      | "You're clear of the others, with all the wind to yourself."
   chase          | :alarm     | "You've lost the wheel. Pedal harder to get back."
-  make_amends    | :alarm     | "They've stopped helping you. Ride up and take a turn."
+  make_amends    | :alarm     | "You've sat in for too long. Ride up and take a turn."
   get_ready      | :prompt    | "They will sprint early. Follow a wheel, and wait."
   sprint         | :alarm     | "Pull out and sprint!"
 }

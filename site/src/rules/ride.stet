@@ -1,5 +1,6 @@
 // A race with riders on the bikes.
 import ./bike { Controls }
+import ./help { worth_following }
 import ./line { wheel_for }
 import ./player { Input }
 import ./race { Race }
@@ -53,7 +54,7 @@ fn Ride.controls(self, rider: Rider, line: [Rider], input: Input?) -> Controls {
 }
 
 fn Ride.line_for(self, rider: Rider, line: [Rider]) -> List<Rider> {
-  tactics.worth_following(@race, line, rider).filter(other => other != rider)
+  worth_following(@race, line, rider).filter(other => other != rider)
 }
 
 // How the race ends if everyone rides on by themselves from here.

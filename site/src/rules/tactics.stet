@@ -1,17 +1,14 @@
 // How a companion rides: up the line, a turn in front, back down the side, and a sprint at the end.
 import ./bike { Bike, Controls, cruising_speed, edge, meters }
-import ./echelon { Followers, helpful_line, lee_side, squeezing_line }
-import ./fairness { debt, opinion }
-import ./line {
-  Aim, alongside, controls_for, following, lead_over, next_ahead, wheel_for, within_reach,
-}
-import ./race { Race, tempo_watts }
+import ./echelon { lee_side }
+import ./fairness { debt }
+import ./help { Pull, pull, shirkers, sulking_watts }
+import ./line { Aim, alongside, controls_for, following, lead_over, wheel_for, within_reach }
+import ./race { Race }
 import ./riders { Rider, companions, seconds_of }
 
 pub type Role = following | pulling(since: Int) | dropping_back | sprinting
 
-const chase_watts = 450.0
-const sulking_watts = 345.0
 const longest_turn_seconds = 13.0
 pub const dropping_speed = 1.6
 pub const spent_legs = 0.04
@@ -26,32 +23,6 @@ table habit(rider: Rider) -> Habit {
   :chiara => Habit { turn_seconds: 7.0, dares_to_owe: 2.0 }
   :dawit  => Habit { turn_seconds: 6.0, dares_to_owe: 4.0 }
   :you    => Habit { turn_seconds: 6.0, dares_to_owe: 3.0 }
-}
-
-// A shirker who has been dropped, or has ridden away, is no longer anyone's concern.
-const group_reach = 16.0
-
-// The riders in the group whom `judge` won't help.
-pub fn shirkers(race: Race, judge: Rider) -> List<Rider> {
-  claim every rider: Rider {
-    result.has(rider)
-      == (is_in_group(race, judge, rider) and opinion(race.ledger, judge, rider) == :fed_up)
-  }
-
-  Rider.all.filter(
-    rider => is_in_group(race, judge, rider) and opinion(race.ledger, judge, rider) == :fed_up
-  )
-}
-
-fn is_in_group(race: Race, judge: Rider, rider: Rider) -> Bool {
-  race.is_racing(rider) and lead_over(race, judge, rider).abs() < group_reach
-}
-
-// A rider goes round a shirker to get at the wheel beyond. But a shirker who has come to the front
-// to make amends is followed like anyone else.
-pub fn worth_following(race: Race, line: [Rider], rider: Rider) -> List<Rider> {
-  unwelcome = shirkers(race, rider)
-  line.filter(other => not unwelcome.has(other) or wheel_for(race, line, other) is none)
 }
 
 // `line` has the riders who can be followed.
@@ -115,34 +86,6 @@ pub fn controls(race: Race, line: [Rider], rider: Rider, role: Role) -> Controls
     aim,
     Rider.all.filter(other => other != wheel and not rivals.has(other)),
   )
-}
-
-// How a rider treats the others while leading them.
-pub data Pull { across: Int, watts: F64 }
-
-pub fn pull(race: Race, line: [Rider], rider: Rider) -> Pull {
-  spec wind = race.felt_wind(rider)
-
-  // A rider who thinks that the work is fair leaves room and rides properly, and nobody else does.
-  claim if shirkers(race, rider).is_empty() {
-    result.across == helpful_line(wind) and result.watts >= tempo_watts
-  } else {
-    result.watts < tempo_watts
-      and any welcome: Followers { result.across == squeezing_line(wind, welcome) }
-  }
-
-  felt = race.felt_wind(rider)
-  unwelcome = shirkers(race, rider)
-  if unwelcome.is_empty() {
-    is_chasing = next_ahead(race, line, rider) is not none
-    return Pull {
-      across: helpful_line(felt),
-      watts: if is_chasing { chase_watts } else { tempo_watts },
-    }
-  }
-
-  welcome = line.count(other => not unwelcome.has(other) and is_in_group(race, rider, other))
-  Pull { across: squeezing_line(felt, min(welcome, 3)), watts: sulking_watts }
 }
 
 fn pulling(race: Race, line: [Rider], rider: Rider) -> Aim {

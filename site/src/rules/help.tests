@@ -31,7 +31,7 @@ test "a shirker who has been dropped is forgotten" {
 
 test "a companion who shirks is treated just as the player would be" {
   ledger = ledger_of([(:you, 900), (:chiara, 900), (:dawit, 900), (:anouk, 900)])
-  race = race_with([(42.0, 0.0), (50.0, 0.0), (48.0, 0.0), (46.0, 0.0), (44.0, 0.0)], ledger)
+  race = race_with([(48.0, 0.0), (50.0, 0.0), (42.0, 0.0), (46.0, 0.0), (44.0, 0.0)], ledger)
   expect shirkers(race, :anouk) == [Rider.bram]
   expect pull(race, behind_anouk, :anouk) == pull(anouk_leading(0, 8.0), behind_anouk, :anouk)
 }
@@ -40,4 +40,11 @@ test "nobody follows a shirker, unless the shirker is leading" {
   everyone = behind_anouk + [Rider.anouk]
   expect not worth_following(anouk_leading(0, 3.0), everyone, :dawit).has(:you)
   expect worth_following(anouk_leading(0, -2.0), everyone, :dawit).has(:you)
+}
+
+test "a shirker in the middle of the line isn't left the room that was meant for those behind" {
+  race = anouk_leading(0, 3.5)
+  step = echelon.stagger(race.felt_wind(:anouk))
+  line: List<Rider> = [:bram, :dawit]
+  expect pull(race, line, :anouk).across + step == 310 * step / step.abs()
 }
