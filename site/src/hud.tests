@@ -37,6 +37,26 @@ test "the figures are the player's own, 24 seconds in" {
   )
 }
 
+// How full each bar that `selector` matches is, from 0 to 1.
+fn fullness(tab: BrowserTab, selector: Str) -> List<F64> {
+  bars = tab.bounding_boxes(css("{selector} .bar"))
+  List.filled_by(
+    bars.size,
+    i => tab.bounding_boxes(css("{selector} .bar > span"))[i].width / bars[i].width,
+  )
+}
+
+test "the bars are as long as their figures say" {
+  tab = start_race(width: 900, height: 530)
+  wait(40s)
+  race = untouched_race(40)
+  expect fullness(tab, ".Legs")[0].is_near(race.bike(:you).legs, 0.02)
+  for i, share in fullness(tab, ".turns") {
+    led = F64(race.ledger.ticks_led(Rider.all[i])) / F64(race.ledger.ticks_led(:you))
+    expect share.is_near(led, 0.02)
+  }
+}
+
 test "the dial shows a wind that blows to the left as coming from the right" {
   tab = start_race()
   felt = untouched_race(0).felt_wind(:you)

@@ -42,3 +42,11 @@ test "the shelter is painted on the lee side of the last wheel, and not on the w
   windward = color_over(tab, camera, race.road.point_at(last.along - 2.1, last.across + 0.55), 0.0)
   expect lee.b > 160 and windward.b < 120
 }
+
+test "the ring is around the player, who starts on the sweet spot" {
+  (tab, race, camera) = paused_at(0)
+  bike = race.bike(:you)
+  rim = color_over(tab, camera, race.road.point_at(bike.along, bike.across + 0.42), 0.0)
+  outside = color_over(tab, camera, race.road.point_at(bike.along, bike.across + 0.6), 0.0)
+  expect rim.r > 170 and outside.r < 130
+}
