@@ -41,18 +41,18 @@ the same wind.
   more ahead. In a wind that's felt from ahead, the sweet spot has full shelter. The lee side of a
   wheel is never worse than the windward side, and a wind from the left mirrors one from the right.
 - Only tested: how the felt wind follows from the real wind and the rider's speed, how far it moves
-  the wake, that the bike is then ridden in that air, what shelter saves in watts, and
-  what happens when riders touch.
+  the wake, that the bike is then ridden in that air, what shelter saves in watts, and what happens
+  when riders touch.
 
 **Companions decide whether to help from recorded turns at the front.** Each compares their own time
 in front with everyone else's, the other companions' included.
 
-- Proved: a companion is happy with anyone who's within 10 seconds of them, is never fed up within
-  14, and is always fed up beyond 17. Whoever has led longer is thought of at least as well, and
-  leading never lowers anyone's opinion of you. A leader who isn't fed up with anyone nearby
+- Proved: a companion is happy with anyone who's at most 10 seconds behind them, is never fed up
+  within 14, and is always fed up beyond 17. Whoever has led longer is thought of at least as well,
+  and leading never lowers anyone's opinion of you. A leader who isn't fed up with anyone nearby
   chooses full pace, and a line that leaves room for four followers if the road is wide enough. Any
-  other leader chooses a slower pace, and a line whose shelter runs off the lee edge after some number of
-  followers, if there's enough crosswind to move it at all.
+  other leader chooses a slower pace, and a line whose shelter runs off the lee edge after some
+  number of followers, if there's enough crosswind to move it at all.
 - Only tested: that this number ends at the shirker, and that the riders steer as they've chosen.
   Whole races on generated roads check that a shirker ends up in the gutter and a worker doesn't,
   and that a shirker who goes to the front is forgiven.

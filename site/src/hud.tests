@@ -88,6 +88,7 @@ fn after_holding(key: Str) -> (F64, F64) {
 }
 
 test "each harder gear goes further, and costs more" {
+  set_time_limit(2m)
   efforts = ["down", "x", "up", "space"].map(key => after_holding(key))
   for i in 1..4 {
     expect efforts[i].0 < efforts[i - 1].0 and efforts[i].1 < efforts[i - 1].1

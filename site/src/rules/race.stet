@@ -88,6 +88,7 @@ pub fn Race.advance(edit self, controls: [Controls]) {
   require controls.size == rider_count
 
   claim @ticks == old @ticks + (if (old self).is_over() { 0 } else { 1 })
+
   // The tick goes to whoever was in front when it began, and to nobody else.
   claim every rider: Rider {
     @ledger.ticks_led(rider)
