@@ -32,6 +32,9 @@ pub fn wake_drift(behind: Int, wind: FeltWind) -> Int {
   claim if behind >= 0 and wind.cross >= 0 { result >= 0 }
   claim if behind >= 0 and wind.cross <= 0 { result <= 0 }
 
+  // The wake points straight down the felt wind, to within a centimeter.
+  claim if wind.head > 0 { (result * wind.head - behind * wind.cross).abs() < wind.head }
+
   if wind.head <= 0 { return 0 }
   behind * wind.cross / wind.head
 }
@@ -39,6 +42,12 @@ pub fn wake_drift(behind: Int, wind: FeltWind) -> Int {
 // The best place to follow the rider at `wheel`.
 pub fn sweet_spot(wheel: Spot, wind: FeltWind) -> Spot {
   claim if wind.head > 0 { shelter_from(wheel, result, wind) == 100 }
+
+  // It's 2.1 m back, and straight down the felt wind from the wheel.
+  claim result.along == wheel.along - 210
+  claim if wind.head > 0 {
+    ((result.across - wheel.across) * wind.head - 210 * wind.cross).abs() < wind.head
+  }
 
   Spot {
     along: wheel.along - wheel_spacing,
@@ -57,7 +66,17 @@ fn fade(distance: Int, full: Int, gone: Int) -> Shelter {
 
 // The shelter that a rider at `other` gives to one at `spot`, who feels `wind`.
 pub fn shelter_from(other: Spot, spot: Spot, wind: FeltWind) -> Shelter {
+  spec gap = other.along - spot.along
+
+  // How far the spot is from the line of the wind through `other`, times `wind.head`.
+  spec off_line = ((spot.across - other.across) * wind.head - gap * wind.cross).abs()
+
   claim if other.along <= spot.along or other.along - spot.along >= 700 { result == 0 }
+
+  // The shelter lies along that line, and nowhere else.
+  claim if off_line >= 86 * wind.head { result == 0 }
+  claim if wind.head > 0 and 150 <= gap <= 230 and off_line <= 14 * wind.head { result == 100 }
+  claim if wind.head > 0 and 70 <= gap <= 600 and off_line <= 60 * wind.head { result > 0 }
 
   behind = other.along - spot.along
   if behind < wake_start or wind.head <= 0 { return 0 }
@@ -87,6 +106,14 @@ pub proof fn lee_side_is_better(wheel: Spot, right: Spot, left: Spot, wind: Felt
   require are_mirrored(wheel, right, left), right.across >= left.across, wind.cross >= 0
 
   claim shelter_from(wheel, right, wind) >= shelter_from(wheel, left, wind)
+}
+
+// Sitting straight behind a wheel is no use in a crosswind that's half as strong as the headwind.
+pub proof fn crosswind_uncovers_the_wheel(wheel: Spot, spot: Spot, wind: FeltWind) {
+  require spot.across == wheel.across, wheel.along - spot.along >= 210
+  require 2 * wind.cross.abs() >= wind.head
+
+  claim shelter_from(wheel, spot, wind) == 0
 }
 
 // A wind from the right does just what one from the left does, on the other side.
