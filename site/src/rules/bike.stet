@@ -44,17 +44,37 @@ pub data Controls { steer: F64, speed: F64 }
 pub data Air { felt: FeltWind, shelter: Shelter }
 
 pub fn centimeters(meters: F64) -> Int {
+  claim if meters.abs() <= 100_000.0 { is_in_centimeters(result, meters) }
+
   (meters * 100.0).round().to_int_clamped(-100_000_000, 100_000_000)
 }
 
-pub fn meters(length: Int) -> F64 { F64(length) / 100.0 }
+pub fn meters(length: Int) -> F64 {
+  claim if length.abs() <= 10_000_000 { (result * 100.0 - F64(length)).abs() <= 0.001 }
+
+  F64(length) / 100.0
+}
+
+// Whether `rounded` is `exact` meters to the nearest centimeter.
+spec fn is_in_centimeters(rounded: Int, exact: F64) -> Bool {
+  (F64(rounded) - exact * 100.0).abs() <= 0.501
+}
 
 pub fn Bike.spot(self) -> Spot {
+  claim if @along.abs() <= 100_000.0 { is_in_centimeters(result.along, @along) }
+  claim if @across.abs() <= 100_000.0 { is_in_centimeters(result.across, @across) }
+
   Spot { along: centimeters(@along), across: centimeters(@across) }
 }
 
 // The wind that a rider feels is the real one, plus the one that they make by moving.
 pub fn Bike.feels(self, wind: Wind) -> FeltWind {
+  claim if @speed.abs() <= 1000.0 and wind.head.abs() <= 1000.0 {
+    is_in_centimeters(result.head, @speed + wind.head)
+  }
+
+  claim if wind.cross.abs() <= 1000.0 { is_in_centimeters(result.cross, wind.cross) }
+
   FeltWind { head: centimeters(@speed + wind.head), cross: centimeters(wind.cross) }
 }
 

@@ -21,13 +21,10 @@ pub fn air_around(bike: Bike, bikes: [Bike], road: Road, seconds: F64) -> Air {
 // crashes: a rider who touches one who's further ahead has to give ground, and shoulders are pushed
 // apart.
 pub fn moved(bike: Bike, controls: Controls, bikes: [Bike], road: Road, seconds: F64) -> Bike {
-  touching = bikes.filter(other => are_touching(bike, other))
-  var allowed = controls
-  if touching.any(other => other.along > bike.along) { allowed.speed -= giving_ground }
-  for other in touching {
-    if is_on_back_wheel(bike, other) { allowed.speed = min(allowed.speed, other.speed - 0.1) }
-  }
+  claim is_ridden_in(air_around(bike, bikes, road, seconds), result, bike, controls, bikes)
 
+  touching = bikes.filter(other => are_touching(bike, other))
+  allowed = held_back(bike, controls, touching)
   var next = bike.ridden(allowed, air_around(bike, bikes, road, seconds))
   for other in touching {
     if is_on_back_wheel(bike, other) {
@@ -40,8 +37,43 @@ pub fn moved(bike: Bike, controls: Controls, bikes: [Bike], road: Road, seconds:
   next
 }
 
+// Whether `after` is `before`, ridden for a tick in `air`. Touching another bike can hold it back
+// and push it aside, but it still pays for that air.
+pub spec fn is_ridden_in(
+  air: Air,
+  after: Bike,
+  before: Bike,
+  controls: Controls,
+  bikes: [Bike],
+) -> Bool {
+  touching = bikes.filter(other => are_touching(before, other))
+  if touching.is_empty() { return identical(after, before.ridden(controls, air)) }
+  free = before.ridden(held_back(before, controls, touching), air)
+  identical(after, Bike { ..free, speed: after.speed, across: after.across })
+}
+
+// What's left of `controls` for a rider who's touching these bikes.
+fn held_back(bike: Bike, controls: Controls, touching: [Bike]) -> Controls {
+  claim identical(result.steer, controls.steer)
+  claim if touching.is_empty() { identical(result, controls) }
+
+  var allowed = controls
+  if touching.any(other => other.along > bike.along) { allowed.speed -= giving_ground }
+  for other in touching {
+    if is_on_back_wheel(bike, other) { allowed.speed = min(allowed.speed, other.speed - 0.1) }
+  }
+
+  allowed
+}
+
 // A bike is in exactly its own place, and doesn't touch itself.
 fn are_touching(a: Bike, b: Bike) -> Bool {
+  claim if result {
+    (a.along - b.along).abs() < 1.7 and (a.across - b.across).abs() < 0.56
+  }
+
+  claim if a.along == b.along and a.across == b.across { not result }
+
   (a.along, a.across) != (b.along, b.across)
     and (a.along - b.along).abs() < bike_length
     and (a.across - b.across).abs() < bike_width

@@ -1,11 +1,11 @@
 // The race itself. It takes everyone's controls for a tick and says what happens, and it doesn't
 // know which of them came from a keyboard.
 import ./bike { Air, Bike, Controls, cruising_speed, meters, tick_seconds }
-import ./bunch { air_around, moved }
+import ./bunch { air_around, is_ridden_in, moved }
 import ./ledger { Ledger }
 import ./riders { Rider, rider_count, seconds_of }
 import ./road { Road, Seed, Wind, race_length }
-import ./shelter { FeltWind, wake_drift, wheel_spacing }
+import ./shelter { FeltWind, shelter_at, wake_drift, wheel_spacing }
 
 // What it takes to lead a breakaway that means to stay away.
 pub const tempo_watts = 400.0
@@ -57,10 +57,29 @@ pub fn Race.fate(self, rider: Rider) -> Fate { @fates[Int(rider)] }
 pub fn Race.is_racing(self, rider: Rider) -> Bool { @fate(rider) == :racing }
 pub fn Race.is_over(self) -> Bool { not @fates.has(:racing) }
 pub fn Race.is_won(self) -> Bool { @fates.any(fate => fate is :finished(_)) }
-pub fn Race.wind(self, rider: Rider) -> Wind { @road.wind_at(@bike(rider).along, @seconds()) }
-pub fn Race.felt_wind(self, rider: Rider) -> FeltWind { @bike(rider).feels(@wind(rider)) }
-pub fn Race.air(self, rider: Rider) -> Air { air_around(@bike(rider), @bikes, @road, @seconds()) }
 pub fn Race.meters_to_go(self, rider: Rider) -> F64 { max(race_length - @bike(rider).along, 0.0) }
+
+pub fn Race.wind(self, rider: Rider) -> Wind {
+  // It's the wind where this rider is, at this moment.
+  claim identical(result, @road.wind_at(@bikes[Int(rider)].along, seconds_of(@ticks)))
+
+  @road.wind_at(@bike(rider).along, @seconds())
+}
+
+pub fn Race.felt_wind(self, rider: Rider) -> FeltWind {
+  claim result == @bikes[Int(rider)].feels(@wind(rider))
+
+  @bike(rider).feels(@wind(rider))
+}
+
+// What the page shows, and what `advance` has the rider ride in.
+pub fn Race.air(self, rider: Rider) -> Air {
+  claim result.felt == @felt_wind(rider)
+  claim result.shelter
+    == shelter_at(@bikes[Int(rider)].spot(), @felt_wind(rider), @bikes.map(bike => bike.spot()))
+
+  air_around(@bike(rider), @bikes, @road, @seconds())
+}
 
 // How long the pack would take to get to where this rider is now.
 pub fn Race.seconds_clear(self, rider: Rider) -> F64 {
@@ -101,6 +120,17 @@ pub fn Race.advance(edit self, controls: [Controls]) {
       identical(@bikes[i], moved(old @bikes[i], controls[i], old @bikes, old @road, old @seconds()))
     }
   }
+
+  // Each is ridden in its own rider's air.
+  claim if not (old self).is_over() {
+    every rider: Rider {
+      if (old self).air(rider) returns air {
+        is_ridden_in(air, @bike(rider), (old self).bike(rider), controls[Int(rider)], old @bikes)
+      }
+    }
+  }
+
+  claim identical(@road, old @road)
 
   // A result stands.
   claim every i in 0..rider_count { old @fates[i] == :racing or @fates[i] == old @fates[i] }

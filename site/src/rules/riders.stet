@@ -13,4 +13,8 @@ pub table Rider | label: Str | color: Literal {
 
 pub const companions: List<Rider> = [:anouk, :bram, :chiara, :dawit]
 
-pub fn seconds_of(ticks: Int) -> F64 { F64(ticks) / F64(ticks_per_second) }
+pub fn seconds_of(ticks: Int) -> F64 {
+  claim result == F64(ticks) / 50.0
+
+  F64(ticks) / F64(ticks_per_second)
+}
