@@ -30,3 +30,15 @@ test "the right of the road is to the east when it runs north" (seed: Seed) {
   across = road.point_at(500.0, 3.0) - road.point_at(500.0, 0.0)
   expect across.x > 0.0 and across.length().is_near(3.0, 0.001)
 }
+
+test "the wind gusts and veers, but stays near its usual strength and direction" (seed: Seed) {
+  road = Road(seed)
+  breezes = List.filled_by(150, second => road.breeze(F64(second)))
+  strengths = breezes.map(breeze => breeze.length() / road.wind_speed).sorted()
+  expect 0.8 < strengths[0] < 0.9 and 1.1 < strengths[149] < 1.2
+
+  // How far each has swung to the right, in radians.
+  right = Vector.toward(road.wind_heading).to_right()
+  swings = breezes.map(breeze => (breeze.dot(right) / breeze.length()).asin()).sorted()
+  expect swings[0].is_near(-0.1, 0.01) and swings[149].is_near(0.1, 0.01)
+}
