@@ -140,7 +140,10 @@ pub fn Race.advance(edit self, controls: [Controls]) {
   seconds = @seconds()
   bikes = List.filled_by(rider_count, i => moved(@bikes[i], controls[i], @bikes, @road, seconds))
   pack = chased(@pack, @road.wind_at(@pack.along, seconds))
-  fates = List.filled_by(rider_count, i => fate_after(@fates[i], bikes[i], pack, seconds))
+  fates = List.filled_by(
+    rider_count,
+    i => fate_after(@fates[i], @bikes[i].along, bikes[i].along, pack, seconds),
+  )
 
   if leader is some(rider) { @ledger.credit(rider) }
   @ticks += 1
@@ -155,14 +158,16 @@ fn chased(pack: Pack, wind: Wind) -> Pack {
   Pack { along: pack.along + speed * tick_seconds, speed }
 }
 
-// A rider's fate at the end of the tick that began at `seconds`.
-fn fate_after(fate: Fate, bike: Bike, pack: Pack, seconds: F64) -> Fate {
+// The fate of a rider who rode from `from` to `to`, in the tick that began at `seconds`.
+fn fate_after(fate: Fate, from: F64, to: F64, pack: Pack, seconds: F64) -> Fate {
   if fate != :racing { return fate }
-  if bike.along >= race_length {
-    // This is the photo finish, for riders who cross the line in the same tick.
-    crossed_at = seconds + tick_seconds - (bike.along - race_length) / bike.speed
-    return :finished((crossed_at * 1000.0).round().to_int_clamped())
-  }
+  if to >= race_length { return :finished(crossing_time(from, to, seconds)) }
+  if pack.along >= to { :caught(to.to_int_clamped()) } else { :racing }
+}
 
-  if pack.along >= bike.along { :caught(bike.along.to_int_clamped()) } else { :racing }
+// This is the photo finish, in milliseconds, for riders who cross the line in the same tick. It
+// goes by the ground covered, since touching a wheel cuts a bike's speed after it has moved.
+fn crossing_time(from: F64, to: F64, seconds: F64) -> Int {
+  crossed_at = seconds + tick_seconds * (race_length - from) / (to - from)
+  (crossed_at * 1000.0).round().to_int_clamped()
 }

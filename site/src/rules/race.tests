@@ -2,6 +2,8 @@ import ./riders { companions }
 
 // A race that has got this far, with the riders at these places in the order of `Rider.all`.
 pub fn race_with(places: [(F64, F64)], take ledger: Ledger, pack_along: F64 = -100.0) -> Race {
+  require places.size == rider_count
+
   Race {
     road: Frozen.of(Road(1)),
     bikes: places.map(((along, across)) => Bike { along, across, speed: 10.0 }),
@@ -51,6 +53,17 @@ test "leading ends when the winner crosses the line, and each rider is timed to 
   expect race.fate(:you) == :finished(1010) and race.fate(:bram) == :finished(2005)
   expect race.ledger.ticks_led(:you) == 51
   expect companions.all(rider => race.ledger.ticks_led(rider) == 0)
+}
+
+test "touching a slower wheel on the line doesn't win a photo finish" {
+  // Bram and the player both do 10 m/s, and Bram is 2 cm ahead. The player is held to Anouk's 7.
+  places = [(1599.94, 0.0), (1601.0, 0.0), (1599.96, 2.0), (1500.0, 0.0), (1510.0, 0.0)]
+  var race = race_with(places, Ledger())
+  race.bikes[Int(Rider.anouk)].speed = 7.0
+  race.fates[Int(Rider.anouk)] = :finished(0)
+  race.advance([Controls { steer: 0.0, speed: 10.0 }; 5])
+  expect race.bike(:you).speed == 7.0
+  expect (race.fate(:bram), race.fate(:you)) == (:finished(4), :finished(6))
 }
 
 test "the pack catches riders who dawdle, and then nothing more happens" {
