@@ -14,6 +14,7 @@ pub fn Ledger.new() -> Ledger { Ledger {} }
 
 pub fn Ledger.ticks_led(self, rider: Rider) -> Int {
   claim result >= 0
+  claim result == @turns.filter(turn => turn.rider == rider).sum(turn => turn.ticks)
 
   @turns.sum(turn => if turn.rider == rider { turn.ticks } else { 0 })
 }
@@ -24,6 +25,11 @@ pub fn Ledger.credit(edit self, leader: Rider) {
   claim every rider: Rider {
     @ticks_led(rider) == (old self).ticks_led(rider) + (if rider == leader { 1 } else { 0 })
   }
+
+  // The tick goes on the end, and the turns before it stay as they were.
+  claim @turns.last()?.rider == leader
+  claim old @turns.size <= @turns.size <= old @turns.size + 1
+  claim @turns[..@turns.size - 1] == (old @turns)[..@turns.size - 1]
 
   @ticks += 1
   if @turns.last() is some(turn) and turn.rider == leader {

@@ -34,6 +34,11 @@ pub type Race {
   claim @fates.any(fate => fate is :finished(_)) or @ledger.ticks == @ticks
 
 pub fn Race.new(seed: Seed) -> Race {
+  claim result.ticks == 0 and result.road.seed == seed
+  claim every rider: Rider {
+    result.is_racing(rider) and result.ledger.ticks_led(rider) == 0
+  }
+
   road = Road(seed)
   wind = road.wind_at(0.0, 0.0)
   Race {
@@ -81,6 +86,16 @@ pub fn Race.air(self, rider: Rider) -> Air {
   air_around(@bike(rider), @bikes, @road, @seconds())
 }
 
+// The other claims ask these questions of a race, so here is what their answers mean.
+pub proof fn questions_are_answered(race: Race, rider: Rider) {
+  claim identical(race.bike(rider), race.bikes[Int(rider)])
+  claim race.fate(rider) == race.fates[Int(rider)]
+  claim race.is_racing(rider) == (race.fates[Int(rider)] is :racing)
+  claim race.is_over() == race.fates.all(fate => fate is :finished(_) | :caught(_))
+  claim race.is_won() == any fate in race.fates { fate is :finished(_) }
+  claim race.seconds() == F64(race.ticks) / 50.0
+}
+
 // How long the pack would take to get to where this rider is now.
 pub fn Race.seconds_clear(self, rider: Rider) -> F64 {
   max(@bike(rider).along - @pack.along, 0.0) / @pack.speed
@@ -93,6 +108,13 @@ pub fn Race.leader(self) -> Rider? {
     @is_racing(leader) and every other: Rider {
       if @is_racing(other) { @bike(other).spot().along <= @bike(leader).spot().along }
     }
+  }
+
+  // A rider who draws level hasn't taken the lead.
+  claim if result is some(leader) and @ledger.turns.last() is some(turn) {
+    leader == turn.rider
+      or not @is_racing(turn.rider)
+      or @bike(leader).spot().along > @bike(turn.rider).spot().along
   }
 
   if @is_won() { return none }
@@ -135,6 +157,19 @@ pub fn Race.advance(edit self, controls: [Controls]) {
   // A result stands.
   claim every i in 0..rider_count { old @fates[i] == :racing or @fates[i] == old @fates[i] }
 
+  // A rider finishes on reaching the line, and is caught when the pack reaches them, and no sooner.
+  claim every i in 0..rider_count {
+    if old @fates[i] == :racing {
+      is_due(@fates[i], old @bikes[i].along, @bikes[i].along, @pack.along, old @seconds())
+    }
+  }
+
+  claim if not (old self).is_over() {
+    identical(@pack, chased(old @pack, @road.wind_at(old @pack.along, old @seconds())))
+  }
+
+  claim if (old self).is_over() { identical(self, old self) }
+
   if @is_over() { return }
   leader = @leader()
   seconds = @seconds()
@@ -154,12 +189,26 @@ pub fn Race.advance(edit self, controls: [Controls]) {
 
 // The pack has so many legs that it never tires, and rides at one effort from start to finish.
 fn chased(pack: Pack, wind: Wind) -> Pack {
+  claim identical(result.along, pack.along + result.speed * 0.02)
+
   speed = pack.speed + (cruising_speed(pack_watts, wind) - pack.speed) * 0.5 * tick_seconds
   Pack { along: pack.along + speed * tick_seconds, speed }
 }
 
+// Whether this is the right fate for a rider who rode from `from` to `to`, in the tick that began
+// at `seconds`, and at whose end the pack was at `pack`.
+spec fn is_due(fate: Fate, from: F64, to: F64, pack: F64, seconds: F64) -> Bool {
+  match fate {
+    :racing => not (to >= 1600.0) and not (pack >= to)
+    :caught(meters) => to < 1600.0 and pack >= to and (to < 0.0 or F64(meters) == to.floor())
+    :finished(milliseconds) => to >= 1600.0 and milliseconds == crossing_time(from, to, seconds)
+  }
+}
+
 // The fate of a rider who rode from `from` to `to`, in the tick that began at `seconds`.
 fn fate_after(fate: Fate, from: F64, to: F64, pack: Pack, seconds: F64) -> Fate {
+  claim if fate == :racing { is_due(result, from, to, pack.along, seconds) } else { result == fate }
+
   if fate != :racing { return fate }
   if to >= race_length { return :finished(crossing_time(from, to, seconds)) }
   if pack.along >= to { :caught(to.to_int_clamped()) } else { :racing }
@@ -168,6 +217,14 @@ fn fate_after(fate: Fate, from: F64, to: F64, pack: Pack, seconds: F64) -> Fate 
 // This is the photo finish, in milliseconds, for riders who cross the line in the same tick. It
 // goes by the ground covered, since touching a wheel cuts a bike's speed after it has moved.
 fn crossing_time(from: F64, to: F64, seconds: F64) -> Int {
+  // It falls within the tick, when a rider who moved evenly was on the line, to the millisecond.
+  spec elapsed = F64(result) - seconds * 1000.0
+  claim if 1599.0 <= from < 1600.0 <= to <= 1601.0
+      and to - from >= 0.01
+      and 0.0 <= seconds <= 1000.0 {
+    -0.51 <= elapsed <= 20.51 and (elapsed - 20.0 * (1600.0 - from) / (to - from)).abs() <= 0.51
+  }
+
   crossed_at = seconds + tick_seconds * (race_length - from) / (to - from)
   (crossed_at * 1000.0).round().to_int_clamped()
 }
