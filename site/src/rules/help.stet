@@ -70,12 +70,13 @@ pub fn pull(race: Race, line: [Rider], rider: Rider) -> Pull {
 }
 
 // The road has to run out at the first shirker, so a worker who's further back gets no room either.
-// One who's alongside does, and can fight for it.
+// One who's alongside does, and can fight for it. One who's ahead of the leader needs none.
 fn room_to_leave(race: Race, line: [Rider], leader: Rider, unwelcome: [Rider]) -> Followers {
   behind = unwelcome.filter(shirker => lead_over(race, leader, shirker) > 0.0)
   welcome = line.count(other => {
     not unwelcome.has(other)
       and is_in_group(race, leader, other)
+      and lead_over(race, leader, other) >= 0.0
       and behind.all(shirker => lead_over(race, shirker, other) < alongside)
   })
 

@@ -48,3 +48,11 @@ test "a shirker in the middle of the line isn't left the room that was meant for
   line: List<Rider> = [:bram, :dawit]
   expect pull(race, line, :anouk).across + step == 310 * step / step.abs()
 }
+
+test "a worker who's up the road doesn't earn a shirker a place behind the leader" {
+  // Bram is 10 m clear, and the player is on Anouk's wheel.
+  ledger = ledger_of([(:bram, 900), (:chiara, 900), (:dawit, 900), (:anouk, 900)])
+  race = race_with([(48.0, 0.0), (50.0, 0.0), (60.0, 0.0), (46.0, 0.0), (44.0, 0.0)], ledger)
+  step = echelon.stagger(race.felt_wind(:anouk))
+  expect pull(race, [:bram, :chiara, :dawit], :anouk).across == 310 * step / step.abs()
+}
