@@ -1,6 +1,6 @@
 // Where the leader rides decides how many can shelter behind. In a crosswind each follower sits
 // further to the lee side, until there's no road left. Lengths are in centimeters.
-import ./shelter { FeltWind, wake_drift, wheel_spacing }
+import ./shelter { FeltWind, Spot, sweet_spot, wake_drift, wheel_spacing }
 
 // The furthest from the center line that a bike can ride.
 pub const gutter = 310
@@ -8,10 +8,16 @@ pub const gutter = 310
 pub type Followers = Int where 0 <= it <= 4
 
 // How far to the right of a wheel the next rider sits.
-pub fn stagger(wind: FeltWind) -> Int { wake_drift(wheel_spacing, wind) }
+pub fn stagger(wind: FeltWind) -> Int {
+  claim result == sweet_spot(Spot { along: 0, across: 0 }, wind).across
+
+  wake_drift(wheel_spacing, wind)
+}
 
 // 1 if the wind blows toward the right of the road, and -1 if toward the left.
 pub fn lee_side(wind: FeltWind) -> Int {
+  claim result.abs() == 1 and result * wind.cross >= 0
+
   if wind.cross >= 0 { 1 } else { -1 }
 }
 

@@ -10,6 +10,8 @@ pub const within_reach = 8.0
 
 // How many meters `other` is ahead of `rider`.
 pub fn lead_over(race: Race, other: Rider, rider: Rider) -> F64 {
+  claim identical(result, race.bikes[Int(other)].along - race.bikes[Int(rider)].along)
+
   race.bike(other).along - race.bike(rider).along
 }
 
@@ -17,11 +19,21 @@ pub fn lead_over(race: Race, other: Rider, rider: Rider) -> F64 {
 pub fn next_ahead(race: Race, line: [Rider], rider: Rider, clear: F64 = 0.0) -> Rider? {
   line
     .filter(other => lead_over(race, other, rider) > clear)
-    .min_by(other => race.bike(other).along)
+    .min_by(other => lead_over(race, other, rider))
 }
 
 // The same, if they're near enough to follow.
 pub fn wheel_for(race: Race, line: [Rider], rider: Rider, clear: F64 = 0.0) -> Rider? {
+  claim (result is none)
+    == every other in line { not (clear < lead_over(race, other, rider) < 8.0) }
+  claim if result is some(wheel) {
+    line.has(wheel) and clear < lead_over(race, wheel, rider) < 8.0 and every other in line {
+      if lead_over(race, other, rider) > clear {
+        lead_over(race, wheel, rider) <= lead_over(race, other, rider)
+      }
+    }
+  }
+
   wheel = try next_ahead(race, line, rider, clear: clear)
   if lead_over(race, wheel, rider) < within_reach { wheel } else { none }
 }
