@@ -43,11 +43,16 @@ pub data Aim { across: F64, speed: F64 }
 
 // Where `rider` would be best sheltered by `wheel`, as (along, across). It may be off the road.
 pub fn place_behind(race: Race, wheel: Rider, rider: Rider) -> (F64, F64) {
+  spec best = sweet_spot(race.bike(wheel).spot(), race.felt_wind(rider))
+  claim result == (meters(best.along), meters(best.across))
+
   spot = sweet_spot(race.bike(wheel).spot(), race.felt_wind(rider))
   (meters(spot.along), meters(spot.across))
 }
 
 pub fn following(race: Race, wheel: Rider, rider: Rider) -> Aim {
+  claim result.across == place_behind(race, wheel, rider).1
+
   (along, across) = place_behind(race, wheel, rider)
   closing = ((along - race.bike(rider).along) * 0.8).clamp(-1.0, 1.0)
   Aim { across, speed: race.bike(wheel).speed + closing }
@@ -55,12 +60,27 @@ pub fn following(race: Race, wheel: Rider, rider: Rider) -> Aim {
 
 // Steers for `aim`, going round any of `others` who is in the way.
 pub fn controls_for(race: Race, rider: Rider, aim: Aim, others: [Rider]) -> Controls {
+  claim identical(result.speed, aim.speed)
+  claim if others.all(other => not is_just_ahead(race, other, rider)) {
+    steers_for(result, race.bike(rider), aim.across)
+  }
+
   bike = race.bike(rider)
   obstacle = others
     .filter(other => is_in_the_way(race.bike(other), bike, aim))
     .min_by(other => race.bike(other).along)
   across = if obstacle is some(other) { way_round(race.bike(other), bike) } else { aim.across }
   Controls { steer: (across.clamp(-edge, edge) - bike.across) * 1.6, speed: aim.speed }
+}
+
+// Nobody is steered round unless they're this close.
+pub spec fn is_just_ahead(race: Race, other: Rider, rider: Rider) -> Bool {
+  0.0 < lead_over(race, other, rider) < 3.5
+}
+
+// Whether `controls` steer toward `across`, or as near to it as the road goes.
+pub spec fn steers_for(controls: Controls, bike: Bike, across: F64) -> Bool {
+  identical(controls.steer, (across.clamp(-3.1, 3.1) - bike.across) * 1.6)
 }
 
 const elbow_room = 0.8

@@ -3,7 +3,10 @@ import ./bike { Bike, Controls, cruising_speed, edge, meters }
 import ./echelon { lee_side }
 import ./fairness { debt }
 import ./help { Pull, pull, shirkers, sulking_watts }
-import ./line { Aim, alongside, controls_for, following, lead_over, wheel_for, within_reach }
+import ./line {
+  Aim, alongside, controls_for, following, is_just_ahead, lead_over, place_behind, steers_for,
+  wheel_for, within_reach,
+}
 import ./race { Race }
 import ./riders { Rider, companions, seconds_of }
 
@@ -27,6 +30,19 @@ table habit(rider: Rider) -> Habit {
 
 // `line` has the riders who can be followed.
 pub fn next_role(race: Race, line: [Rider], rider: Rider, role: Role) -> Role {
+  // Until the sprint, a rider with no wheel to follow takes a turn, and one who has a wheel
+  // doesn't.
+  claim if role == :following and result != :sprinting {
+    result
+      == if wheel_for(race, line, rider) is none {
+        Role.pulling(race.ticks)
+      } else {
+        Role.following
+      }
+  }
+
+  claim if result is :pulling(_) { wheel_for(race, line, rider) is none }
+
   if role == :sprinting or race.meters_to_go(rider) < sprint_distance(race, rider) {
     return :sprinting
   }
@@ -68,6 +84,33 @@ fn is_at_the_back(race: Race, line: [Rider], rider: Rider) -> Bool {
 }
 
 pub fn controls(race: Race, line: [Rider], rider: Rider, role: Role) -> Controls {
+  spec in_front = wheel_for(race, line, rider)
+  spec is_rubbing = shirkers(race, rider).any(other => lead_over(race, other, rider).abs() < 1.2)
+
+  // A leader rides at the effort that `pull` chose, and on its line unless someone is in the way.
+  claim if role is :pulling(_) or (role == :following and in_front is none) {
+    chosen = pull(race, line, rider)
+    is_clear = Rider.all.all(other => not is_just_ahead(race, other, rider))
+    identical(result.speed, cruising_speed(chosen.watts, race.wind(rider)))
+      and (not is_clear or steers_for(result, race.bike(rider), meters(chosen.across)))
+  }
+
+  // A follower edges ahead of a shirker who's alongside, and of nobody else.
+  claim if role == :following and in_front is some(ahead) {
+    pace = following(race, ahead, rider).speed
+    identical(result.speed, if is_rubbing { pace + 0.3 } else { pace })
+  }
+
+  // A follower steers for the shelter, and doesn't give way to that shirker.
+  claim if role == :following and in_front is some(ahead) {
+    is_clear = Rider.all.all(
+      other => other == ahead
+        or is_rival(race, rider, other)
+        or not is_just_ahead(race, other, rider)
+    )
+    not is_clear or steers_for(result, race.bike(rider), place_behind(race, ahead, rider).1)
+  }
+
   wheel = if role == :following { wheel_for(race, line, rider) } else { none }
   aim = match role {
     :sprinting => Aim { across: race.bike(rider).across.clamp(-2.2, 2.2), speed: flat_out }
@@ -80,12 +123,16 @@ pub fn controls(race: Race, line: [Rider], rider: Rider, role: Role) -> Controls
   }
 
   rivals = if wheel is none { [] } else { shirkers_alongside(race, rider) }
-  controls_for(
-    race,
-    rider,
-    aim,
-    Rider.all.filter(other => other != wheel and not rivals.has(other)),
-  )
+  obstacles = Rider.all.filter(other => other != wheel and not rivals.has(other))
+  prove if wheel is some(ahead) {
+    every other in obstacles { other != ahead and not is_rival(race, rider, other) }
+  }
+
+  controls_for(race, rider, aim, obstacles)
+}
+
+spec fn is_rival(race: Race, rider: Rider, other: Rider) -> Bool {
+  shirkers(race, rider).has(other) and lead_over(race, other, rider).abs() < 1.2
 }
 
 fn pulling(race: Race, line: [Rider], rider: Rider) -> Aim {
@@ -104,6 +151,10 @@ fn holding_place(race: Race, wheel: Rider, rider: Rider) -> Aim {
 }
 
 fn shirkers_alongside(race: Race, rider: Rider) -> List<Rider> {
+  claim every other: Rider { result.has(other) == is_rival(race, rider, other) }
+  claim result.is_empty()
+    != shirkers(race, rider).any(other => lead_over(race, other, rider).abs() < 1.2)
+
   shirkers(race, rider).filter(other => lead_over(race, other, rider).abs() < alongside)
 }
 
