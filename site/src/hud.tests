@@ -137,13 +137,14 @@ test "the companions sour on a player who won't lead, each by their own count" {
   set_time_limit(2m)
   tab = start_race(width: 900, height: 530)
   expect tab.texts(css(".mood")) == ["Happy", "Happy", "Happy", "Happy"]
-  while figure(tab, ".turns li:nth-child(4) .seconds") < 15.0 {
+  while figure(tab, ".turns li:nth-child(2) .seconds") < 18.0 {
     if tab.has_text(css(".coach"), "Your turn") { hold_for(tab, "down", 6s) } else { wait(500ms) }
   }
 
-  // Anouk is more than 14 seconds ahead of the player, and Chiara between 11 and 15.
-  expect tab.texts(css(".turns .seconds")) == ["3 s", "17 s", "6 s", "15 s", "9 s"]
-  expect tab.texts(css(".mood")) == ["Fed up", "Happy", "Wary", "Happy"]
+  // Anouk is more than 14 seconds ahead of the player, Bram less than 13, Chiara between 11 and 15,
+  // and Dawit just over 12.
+  expect tab.texts(css(".turns .seconds")) == ["3 s", "18 s", "13 s", "17 s", "15 s"]
+  expect tab.texts(css(".mood")) == ["Fed up", "Happy", "Wary", "Wary"]
   expect tab.texts(css(".coach")) == ["You've sat in for too long. Ride up and take a turn."]
 }
 

@@ -89,9 +89,11 @@ test "a shirker who goes to the front for long enough is forgiven" (seed: Seed) 
 test "a rider who swings off in the gutter doesn't trap the one behind" { expect_forgiveness(343) }
 
 // On road 18 a rider once swung off across the line, on 5170 one was pinned behind the player, and
-// on 99999 one took the player's place.
+// on 99999 one took the player's place. On 8109, 10154 and 12566, two who were dropping back walled
+// in the next leader.
 test "the rotation keeps its order through awkward changeovers" {
-  turns = ridden_by(:fair, each(18, 5170, 99_999), seconds: 100.0).race.ledger.turns
+  turns =
+    ridden_by(:fair, each(18, 5170, 99_999, 8109, 10_154, 12_566), seconds: 100.0).race.ledger.turns
   for i in 5..turns.size { expect turns[i].rider == turns[i - 5].rider }
 }
 

@@ -1,5 +1,6 @@
 // How a companion rides: up the line, a turn in front, back down the side, and a sprint at the end.
 import ./bike { Bike, Controls, cruising_speed, edge, meters }
+import ./bunch { bike_length, bike_width }
 import ./echelon { lee_side }
 import ./fairness { debt }
 import ./help { Pull, pull, shirkers, sulking_watts }
@@ -161,13 +162,30 @@ fn shirkers_alongside(race: Race, rider: Rider) -> List<Rider> {
 // Drifts down the side of the line, an arm's length from whoever is passing.
 fn dropping_back(race: Race, line: [Rider], rider: Rider) -> Aim {
   bike = race.bike(rider)
-  nearest =
-    Rider.all.filter(other => other != rider).min_by(other => lead_over(race, other, rider).abs())
-  passing = race.bike(nearest else rider)
+  passing = race.bike(rider_to_let_by(race, line, rider))
   side = side_to_drop(race, rider, passing)
   pace = line.map(other => race.bike(other).speed).max() else bike.speed
   slowest = cruising_speed(sulking_watts, race.wind(rider)) - dropping_speed
   Aim { across: passing.across + side * 1.1, speed: max(pace - dropping_speed, slowest) }
+}
+
+// That's usually the nearest. But an arm's length from the nearest can be just where it walls in
+// the new leader, and the whole line would then slow down behind.
+fn rider_to_let_by(race: Race, line: [Rider], rider: Rider) -> Rider {
+  others = Rider.all.filter(other => other != rider)
+  nearest = others.min_by(other => lead_over(race, other, rider).abs()) else rider
+  walled_in = line.first_where(other => {
+    is_held_up(race.bike(other), race.bike(rider))
+      and lead_over(race, nearest, other).abs() < alongside
+      and wheel_for(race, line, other) is none
+  })
+
+  walled_in else nearest
+}
+
+fn is_held_up(follower: Bike, ahead: Bike) -> Bool {
+  0.0 < ahead.along - follower.along < bike_length + 0.1
+    and (ahead.across - follower.across).abs() < bike_width
 }
 
 // Cutting across the line would sweep everyone into the gutter, so a rider keeps to the side that

@@ -45,3 +45,10 @@ test "a follower closes a gap to the wheel, and backs off from one that's too ne
     race_with([(10.0, 0.0), (50.0, 0.0), (along, 0.0), (30.0, 0.0), (20.0, 0.0)], ledger_of([]))
   expect controls(race, [:anouk], :bram, :following).speed.is_near(speed, 1e-9)
 }
+
+test "a rider who's dropping back makes way for a new leader who's stuck on their wheel" {
+  // Dawit is dropping back too, and is the nearer to Bram. He shuts off Anouk's way by on the left.
+  places = [(44.2, -2.0), (48.3, -2.3), (50.0, -2.0), (46.2, -2.1), (48.6, -3.1)]
+  race = race_with(places, ledger_of([]))
+  expect controls(race, [:anouk, :chiara, :you], :bram, :dropping_back).steer > 1.0
+}
