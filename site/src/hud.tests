@@ -65,6 +65,21 @@ test "the dial shows a wind that blows to the left as coming from the right" {
   expect tab.attribute(css(".dial .arrow"), "transform") == "rotate({degrees})"
 }
 
+test "the shelter and the dial follow the air that the player is in, as the road bends" {
+  tab = start_race()
+
+  // At 9 seconds nobody else has the player's shelter, and at 18 nobody else has their wind.
+  wait(9s)
+  air = untouched_race(9).air(:you)
+  expect 20 < air.shelter < 80 and shelter(tab).is_near(F64(air.shelter), 1.0)
+
+  wait(9s)
+  felt = untouched_race(18).felt_wind(:you)
+  degrees = (F64(felt.cross) / F64(felt.head)).atan().to_degrees().to_fixed(0)
+  expect felt.cross > 0 and tab.name_of(css(".dial svg")) == "The wind is {degrees}° from the left"
+  expect tab.attribute(css(".dial .arrow"), "transform") == "rotate(-{degrees})"
+}
+
 test "steering out of the wake loses the shelter, and steering back finds it" {
   (out, back) = each(("left", "right"), ("a", "d"))
   tab = start_race()

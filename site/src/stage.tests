@@ -1,6 +1,6 @@
 import test_tabs { BrowserTab, TestColor, css, wait }
 import ./rules/race { Race }
-import ./rules/riders { Rider }
+import ./rules/riders { Rider, companions }
 import ./rules/vector { Vector }
 import ./scene/camera { Camera }
 import ./steps { start_race, untouched_race }
@@ -40,6 +40,15 @@ test "the shelter is painted on the lee side of the last wheel, and not on the w
   expect race.wind(:you).cross < -3.0
   lee = color_over(tab, camera, race.road.point_at(last.along - 2.1, last.across - 0.55), 0.0)
   windward = color_over(tab, camera, race.road.point_at(last.along - 2.1, last.across + 0.55), 0.0)
+  expect lee.b > 160 and windward.b < 120
+}
+
+test "the painted shelter swings over when a bend puts the wind on the other side" {
+  (tab, race, camera) = paused_at(24)
+  last = race.bike(companions.min_by(rider => race.bike(rider).along) else panic("there are four"))
+  expect race.wind(:you).cross > 3.0
+  lee = color_over(tab, camera, race.road.point_at(last.along - 2.1, last.across + 0.65), 0.0)
+  windward = color_over(tab, camera, race.road.point_at(last.along - 2.1, last.across - 0.65), 0.0)
   expect lee.b > 160 and windward.b < 120
 }
 
