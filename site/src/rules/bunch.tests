@@ -28,6 +28,17 @@ test "a rider who leans on another moves them over, and doesn't overlap them" {
   expect bikes[0].across > 1.0 and bikes[0].across - bikes[1].across > 0.45
 }
 
+test "of two riders who rub shoulders, the one who's behind gives ground" {
+  start: List<Bike> = [
+    Bike { along: 0.3, across: 0.0, speed: 9.0 },
+    Bike { along: 0.0, across: 0.4, speed: 9.0 },
+  ]
+
+  // The one behind aims 0.6 m/s lower, and makes up 6% of that in a tick.
+  bikes = ride_together(start, [Controls { steer: 0.0, speed: 9.0 }; 2], 1)
+  expect bikes[0].speed.is_near(9.0, 1e-9) and bikes[1].speed.is_near(8.964, 1e-9)
+}
+
 type Place = Int where -30 <= it <= 30
 type Places = List<(Place, Place)> where it.size <= 5
 

@@ -56,3 +56,8 @@ test "a worker who's up the road doesn't earn a shirker a place behind the leade
   step = echelon.stagger(race.felt_wind(:anouk))
   expect pull(race, [:bram, :chiara, :dawit], :anouk).across == 310 * step / step.abs()
 }
+
+test "a companion chases a worker who's up the road, but won't chase for a shirker" {
+  expect pull(anouk_leading(900, -10.0), behind_anouk, :anouk).watts == 450.0
+  expect pull(anouk_leading(0, -10.0), behind_anouk, :anouk).watts == 345.0
+}
