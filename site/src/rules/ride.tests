@@ -5,12 +5,30 @@ import ./riders { seconds_of }
 
 fn seconds_led(ride: Ride, rider: Rider) -> F64 { seconds_of(ride.race.ledger.ticks_led(rider)) }
 
-test "five who share the work take turns in order and stay away" (seed: Seed) {
-  ride = ridden_by(:fair, seed)
+fn expect_shared_work(seed: Seed) {
+  var ride = Ride(seed), player = Player(:fair)
+  while companions.all(rider => ride.role(rider) != :sprinting) and not ride.race.is_over() {
+    ride.tick(player.input(ride))
+  }
+
+  // Nobody swings off once the sprint has begun, so its 20 seconds or so may all go to one rider.
+  expect Rider.all.all(rider => seconds_led(ride, rider) < 36.0)
+
+  while not ride.race.is_over() { ride.tick(player.input(ride)) }
   first_turns = ride.race.ledger.turns[..5].map(turn => turn.rider)
   expect first_turns == [:anouk, :chiara, :you, :dawit, :bram]
   expect ride.race.fates.all(fate => fate is :finished(_))
-  expect Rider.all.all(rider => 15.0 < seconds_led(ride, rider) < 45.0)
+  expect Rider.all.all(rider => seconds_led(ride, rider) > 15.0)
+}
+
+test "five who share the work take turns in order and stay away" (seed: Seed) {
+  expect_shared_work(seed)
+}
+
+// On roads 1007 and 2065 one rider leads for most of the sprint, and 20124 has the most uneven
+// shares before it.
+test "a long sprint from the front isn't a failure to share" {
+  expect_shared_work(each(1007, 2065, 20_124))
 }
 
 test "left to themselves, the riders are in shelter for most of the way" (seed: Seed) {
