@@ -1,4 +1,5 @@
 import ./fairness { standing }
+import ./ledger { Ledger }
 import ./players { Player, Style, ridden_by }
 import ./results { place_of }
 import ./riders { seconds_of }
@@ -80,12 +81,28 @@ test "a shirker is squeezed into the lee gutter, and a worker isn't" (a: Seed, b
     < worker.sum(sample => sample.shelter) / worker.size
 }
 
-test "a player who takes every turn never has a companion stop helping" (seed: Seed) {
+// The ledger when a companion first stops helping the fair player, if one does before the finale.
+fn falling_out(seed: Seed) -> Ledger? {
   var ride = Ride(seed), player = Player(:fair)
   while ride.race.meters_to_go(:you) > 300.0 {
     ride.tick(player.input(ride))
-    expect standing(ride.race.ledger, companions, :you) != :fed_up
+    if standing(ride.race.ledger, companions, :you) == :fed_up { return ride.race.ledger }
   }
+
+  none
+}
+
+// On this one road of them all, the scripted player loses the wheel in a gust and so misses a turn.
+const road_of_the_missed_turn = 51_719
+
+test "a player who takes every turn never has a companion stop helping" (seed: Seed) {
+  expect (falling_out(seed) is none) == (seed != road_of_the_missed_turn)
+}
+
+test "a player who misses a turn is judged by the record, however willing they were" {
+  ledger = falling_out(road_of_the_missed_turn) else panic("Anouk gets fed up")
+  expect ledger.turns.count(turn => turn.rider == :you) == 2
+  expect ledger.turns.count(turn => turn.rider == :anouk) == 4
 }
 
 fn expect_forgiveness(seed: Seed) {
