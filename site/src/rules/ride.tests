@@ -132,6 +132,12 @@ test "the rotation keeps its order through awkward changeovers" {
   for i in 5..turns.size { expect turns[i].rider == turns[i - 5].rider }
 }
 
+// Two who were dropping back once rode abreast in front of the line for half a minute.
+test "riders who swing off together don't block the road" {
+  turns = ridden_by(:martyr, 16_619).race.ledger.turns
+  expect turns.all(turn => turn.rider == :you or seconds_of(turn.ticks) < 13.0)
+}
+
 test "the same road and the same keys make the same race" {
   expect ridden_by(:fair, 5) == ridden_by(:fair, 5)
 }

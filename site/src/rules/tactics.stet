@@ -169,18 +169,14 @@ fn dropping_back(race: Race, line: [Rider], rider: Rider) -> Aim {
   Aim { across: passing.across + side * 1.1, speed: max(pace - dropping_speed, slowest) }
 }
 
-// That's usually the nearest. But an arm's length from the nearest can be just where it walls in
-// the new leader, and the whole line would then slow down behind.
+// That's usually the nearest. But a new leader who's stuck on the back wheel comes first, since two
+// who only kept clear of each other could block the road, and the whole line would slow down.
 fn rider_to_let_by(race: Race, line: [Rider], rider: Rider) -> Rider {
+  stuck = line.first_where(
+    other => is_held_up(race.bike(other), race.bike(rider)) and wheel_for(race, line, other) is none
+  )
   others = Rider.all.filter(other => other != rider)
-  nearest = others.min_by(other => lead_over(race, other, rider).abs()) else rider
-  walled_in = line.first_where(other => {
-    is_held_up(race.bike(other), race.bike(rider))
-      and lead_over(race, nearest, other).abs() < alongside
-      and wheel_for(race, line, other) is none
-  })
-
-  walled_in else nearest
+  stuck else others.min_by(other => lead_over(race, other, rider).abs()) else rider
 }
 
 fn is_held_up(follower: Bike, ahead: Bike) -> Bool {
