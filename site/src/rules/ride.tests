@@ -43,10 +43,21 @@ test "left to themselves, the riders are in shelter for most of the way" (seed: 
   expect sheltered > 5000 * 5 / 2
 }
 
-test "a player who never swings off does the most work, and ends with empty legs" (seed: Seed) {
-  ride = ridden_by(:martyr, seed)
-  expect companions.all(rider => seconds_led(ride, rider) < seconds_led(ride, :you))
+fn expect_martyrdom(seed: Seed) {
+  var ride = Ride(seed), player = Player(:martyr)
+  while ride.race.is_racing(:you) { ride.tick(player.input(ride)) }
   expect ride.race.bike(:you).legs < 0.1
+
+  while not ride.race.is_over() { ride.tick(player.input(ride)) }
+  expect companions.all(rider => seconds_led(ride, rider) < seconds_led(ride, :you))
+}
+
+test "a player who never swings off does the most work, and ends with empty legs" (seed: Seed) {
+  expect_martyrdom(seed)
+}
+
+test "that holds for one who's caught early, and then rests while the others ride on" {
+  expect_martyrdom(14_683)
 }
 
 data Sample { is_in_gutter: Bool, shelter: Int }
