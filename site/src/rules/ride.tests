@@ -81,15 +81,25 @@ fn crosswind_samples(style: Style, seed: Seed) -> List<Sample> {
   samples
 }
 
-// One road may have hardly any crosswind in those 40 seconds, so this takes three together.
-test "a shirker is squeezed into the lee gutter, and a worker isn't" (a: Seed, b: Seed, c: Seed) {
-  seeds: List<Seed> = [a, b, c]
+// One road may have hardly any crosswind in those 40 seconds, so this takes three in a row.
+fn expect_squeeze(first: Seed) {
+  seeds: List<Seed> = List.filled_by(3, i => (first + i - 1) % 99_999 + 1)
   shirker = seeds.flat_map(seed => crosswind_samples(:shirker, seed))
   worker = seeds.flat_map(seed => crosswind_samples(:fair, seed))
   expect shirker.count(sample => sample.is_in_gutter) * 100 > shirker.size * 40
   expect worker.count(sample => sample.is_in_gutter) * 100 < worker.size * 20
   expect shirker.sum(sample => sample.shelter) / shirker.size
     < worker.sum(sample => sample.shelter) / worker.size
+}
+
+test "a shirker is squeezed into the lee gutter, and a worker isn't" (seed: Seed) {
+  set_time_limit(2m)
+  expect_squeeze(seed)
+}
+
+// The worker never follows in a crosswind on road 600, and on 1877 only while coming to the front.
+test "the squeeze still shows when one of the roads has little crosswind" {
+  expect_squeeze(each(600, 1877))
 }
 
 // The ledger when a companion first stops helping the fair player, if one does before the finale.
