@@ -35,47 +35,65 @@ the same wind.
 
 **Shelter depends on position and the wind that each rider feels, under the same rules for everyone.**
 
-- Proved: one function moves all five bikes on every tick, and it isn't told whose bike it has. The
-  air round a bike is worked out from the riders' places and the wind that it feels. Its shelter is
-  that of the best wake that it's in, and there's none from a rider who's level, behind, or 7 m or
-  more ahead. In a wind that's felt from ahead, the sweet spot has full shelter. The lee side of a
-  wheel is never worse than the windward side, and a wind from the left mirrors one from the right.
-- Only tested: how the felt wind follows from the real wind and the rider's speed, how far it moves
-  the wake, that the bike is then ridden in that air, what shelter saves in watts, and what happens
-  when riders touch.
+- Proved: a rider feels the wind at their own place and moment, plus their own speed. A wake points
+  straight down that felt wind, so a crosswind moves it to the lee side. The sweet spot is on that
+  line, 2.1 m behind the wheel, and has full shelter if the wind is felt from ahead. There's none
+  86 cm or more to the side of the line, or from a rider who's level, behind, or 7 m or more ahead.
+  A rider has the best wake that they're in. The lee side of a wheel is never worse than the
+  windward side, and a wind from the left mirrors one from the right.
+- Proved: one function moves all five bikes on every tick, and it isn't told whose bike it has. Each
+  is ridden in its own air, which is the same air that the race gives the page to show.
+- Only tested: how the breeze gusts and meets the road, how evenly a wake fades, what the air costs
+  in watts and speed, and what happens when riders touch. Whole races are compared with a plain
+  model of the felt wind and the shelter.
 
 **Companions decide whether to help from recorded turns at the front.** Each compares their own time
 in front with everyone else's, the other companions' included.
 
 - Proved: a companion is happy with anyone who's at most 10 seconds behind them, is never fed up
   within 14, and is always fed up beyond 17. Whoever has led longer is thought of at least as well,
-  and leading never lowers anyone's opinion of you. A leader who isn't fed up with anyone nearby
-  chooses full pace, and a line that leaves room for four followers if the road is wide enough. Any
-  other leader chooses a slower pace, and a line whose shelter runs off the lee edge after some
-  number of followers, if there's enough crosswind to move it at all.
-- Only tested: that this number ends at the shirker, and that the riders steer as they've chosen.
-  Whole races on generated roads check that a shirker ends up in the gutter and a worker doesn't,
-  and that a shirker who goes to the front is forgiven.
+  and leading never lowers anyone's opinion of you. A companion's shirkers are exactly the riders
+  whom they're fed up with, and who are still racing within 16 m.
+- Proved: a companion who's taking a turn, and has no shirker, chooses full effort and a line that
+  leaves room for four followers if the road is wide enough. One who has a shirker chooses less
+  effort, and leaves room for just the workers in line who are behind them and less than 1.2 m behind
+  the first shirker, and for three at most. The next place is off the lee edge, if there's enough
+  crosswind to move the shelter at all.
+- Proved: a companion won't follow their shirker, unless that rider has nobody in line within 8 m
+  ahead. A follower asks for more speed when a shirker is alongside, and doesn't steer round them.
+- Proved: these choices are the controls that move the companion's own bike. A leader steers for the
+  chosen line, and a follower for the sweet spot, unless someone else is less than 3.5 m ahead.
+- Only tested: the speed that an effort gives, that the bike gets to where it's steered, going round
+  others, how long a turn lasts, dropping back, the sprint, and when the player or a spent rider
+  counts as being in line. Whole races on generated roads check that a shirker ends up in the gutter
+  and a worker doesn't, that a shirker who goes to the front is forgiven, and that five who share
+  the work each lead for under 36 seconds before the sprint.
 
 **Every tick of leading is credited to exactly one rider.**
 
 - Proved: each tick adds one to the total of the rider who's furthest up the road, of those still
-  racing, and nothing to anyone else's. The five totals add up to every tick until somebody wins.
-  Nobody leads after that.
-- Only tested: that a rider who draws level, to the centimeter, hasn't yet taken the lead.
+  racing, and nothing to anyone else's. A rider who draws level, to the centimeter, hasn't yet taken
+  the lead. Earlier turns stay as they were. The five totals add up to every tick until somebody
+  wins. Nobody leads after that.
+- Only tested: that the page runs 50 ticks a second, and none while it's paused.
 
 **The results are those of the race.** A rider whom the pack reaches is out. If that's you, the
 others ride on unseen, so the chart covers the whole race.
 
-- Proved: a result never changes. The placings list each rider once, with the finishers first by
-  time, and then those who were caught by how far they got. A dead heat shares a place. The chart's
-  order, percentages and timeline match the recorded turns.
-- Only tested: the timing and the catching themselves, that a race always ends, and everything that
-  the page shows. Page tests read back the figures, the bars and some pixels of the canvas.
+- Proved: a rider finishes on the tick when they reach 1,600 m, and is otherwise caught on the tick
+  when the pack draws level, and never sooner. Their time is when they crossed the line within that
+  tick, to the millisecond, provided that the race is under 1,000 seconds old and the tick took them
+  from 1 cm to 1 m. A result never changes, even while the others ride on unseen.
+- Proved: the placings list each rider once, with the finishers first by time, and then those who
+  were caught by how many whole meters they got. A dead heat shares a place. The chart's order,
+  percentages and timeline match the recorded turns.
+- Only tested: the pack's pace, that a race always ends, and everything that the page shows. Page
+  tests read back the figures, the bars and some pixels of the canvas.
 
-The proofs are about calls that return, so they don't rule out a panic. The sound is neither proved
-nor tested, apart from its switch, and nobody has listened to it. The difficulty was tuned with
-scripted players, and not with people.
+The proofs are about calls that return, so they don't rule out a panic, and those that round meters
+to centimeters cover 100 km of road. No rule relies on a check at run time. The sound is neither
+proved nor tested, apart from its switch, and nobody has listened to it. The difficulty was tuned
+with scripted players, and not with people.
 
 ## The code
 
