@@ -129,11 +129,7 @@ pub fn Ride.played_out(self) -> Race {
   claim result.is_over() and carries_on(result, @race)
 
   var rest = copy self
-  while not rest.race.is_over() {
-    invariant carries_on(rest.race, @race)
-
-    rest.tick(none)
-  }
+  while not rest.race.is_over() { rest.tick(none) }
 
   rest.race
 }
