@@ -1,5 +1,5 @@
-import test_tabs { css, role, wait }
-import ./steps { start_race }
+import test_tabs { BrowserTab, css, role, wait }
+import ./steps { open_page, start_race }
 
 with test_tabs
 
@@ -33,4 +33,63 @@ test "a Space that's still held from the sprint doesn't scroll the result out of
   }
 
   expect tab.bounding_box(css(".finish h2")).y > 0.0
+}
+
+// All that a press can change, when no time passes.
+fn state_of(tab: BrowserTab) -> Text {
+  sound = tab.stored_keys(:local).map(key => tab.stored(:local, key) else "").join(" ")
+  "{tab.address()} {sound} {tab.screen()}"
+}
+
+// A new browser, on the screen that has this button.
+fn with_focus_on(button: Str, browser: Str) -> BrowserTab {
+  tab = open_page("/?road=7", width: 400, height: 300, browser: browser)
+  if button != "Start the race" { tab.click("Start the race") }
+  if button is "Ride on" | "Start again" | "Give up" { tab.click("Pause") }
+  tab.focus(button)
+  tab
+}
+
+test "a key that's held does just what it does when it's tapped" {
+  set_time_limit(5m)
+  button = each("Start the race", "Sound", "Pause", "Ride on", "Start again", "Give up")
+  key = each("enter", "space", "escape", "p", "m")
+  tapped = with_focus_on(button, "tapping")
+  tapped.press(key)
+  expected = state_of(tapped)
+  tapped.close()
+
+  holding = with_focus_on(button, "holding")
+  holding.key_down(key)
+  for _ in 0..3 { holding.key_repeat(key) }
+  holding.key_up(key)
+  expect state_of(holding) == expected
+}
+
+const riding_keys: List<Text> = ["left", "right", "up", "down", "space", "a", "d", "w", "s"]
+
+fn expect_nothing_from_held_keys(tab: BrowserTab, heading: Str) {
+  (state, place) = (state_of(tab), tab.bounding_box(css(heading)))
+  for key in riding_keys {
+    for _ in 0..3 { tab.key_repeat(key) }
+    tab.key_up(key)
+    wait(500ms)
+    expect (key, state_of(tab), tab.bounding_box(css(heading))) == (key, state, place)
+  }
+}
+
+test "keys that are still held from riding do nothing in a pause, or to the results" {
+  set_time_limit(5m)
+  tab = start_race(width: 200, height: 150)
+  for key in riding_keys { tab.key_down(key) }
+  if each(true, false) {
+    tab.hide()
+    tab.show()
+    wait(500ms)
+    expect_nothing_from_held_keys(tab, ".paused h2")
+  } else {
+    while tab.count(css(".finish")) == 0 { wait(2s) }
+    wait(1500ms)
+    expect_nothing_from_held_keys(tab, ".finish h2")
+  }
 }
