@@ -19,7 +19,9 @@ const commands = [
 var listener = shortcuts.Listener()
 
 fn press(event: KeyEvent) {
+  controls.mute_repeat(event)
   if not game.is_riding { return }
+  if event.repeat { return steer_or_pedal(event) }
   match @listener.press(event, commands) {
     some(:pause) => game.pause()
     some(:sound) => sound.toggle()

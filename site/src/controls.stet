@@ -30,6 +30,14 @@ pub table control_for(code: Str) -> Control? {
   else                   => none
 }
 
+// A keyboard repeats a key that's held, and the browser would press a button, close a dialog or
+// scroll for each repeat, even on a screen that came up after the key went down.
+pub fn mute_repeat(event: KeyEvent) {
+  if not event.repeat or event.ctrl or event.meta or event.alt { return }
+  is_for_riding = control_for(event.code) is not none and not event.in_text_field
+  if is_for_riding or event.key is "Enter" | "Escape" { event.prevent_default() }
+}
+
 pub fn hold(holder: Str, control: Control) { @held[holder] = control }
 pub fn release(holder: Str) { _ = @held.swap_remove(holder) }
 pub fn release_all() { @held = Map() }

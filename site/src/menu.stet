@@ -1,6 +1,7 @@
 // The first screen, and the dialog for a pause.
 import icons { Icon }
 import widgets/dialog
+import ./controls
 import ./game
 import ./rules/road { Seed }
 
@@ -74,7 +75,7 @@ view Keys() {
 }
 
 pub view Paused() {
-  <dialog.Dialog class="paused" aria-label="Paused" on.close={game.resume()}>
+  <dialog.Dialog class="paused" aria-label="Paused" on.close={game.resume()} on.keydown={controls.mute_repeat(event)}>
     <h2>"Paused"</h2>
     <Keys/>
     <p class="muted">
