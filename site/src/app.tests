@@ -29,6 +29,12 @@ test "a link chooses the road, and starting puts the road in the address" {
   expect tab.address() == "/?road=99999"
 }
 
+test "picking another road doesn't leave the old one in the address" {
+  tab = open_page("/?road=42")
+  tab.click("Another road")
+  expect tab.address() == "/?road={tab.value("Road")}"
+}
+
 test "a link to a road that doesn't exist gets one that does" {
   tab = open_page(each("/?road=0", "/?road=100000", "/?road=cobbles"))
   expect 1 <= (tab.value("Road").to_int() else 0) <= 9999
