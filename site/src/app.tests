@@ -1,4 +1,5 @@
-import test_tabs { css, role, wait }
+import test_tabs { BrowserTab, css, role, wait }
+import ./rules/road { Seed }
 import ./steps { open_page, start_race }
 
 with test_tabs
@@ -33,6 +34,32 @@ test "picking another road doesn't leave the old one in the address" {
   tab = open_page("/?road=42")
   tab.click("Another road")
   expect tab.address() == "/?road={tab.value("Road")}"
+}
+
+type RoadChange = roll | enter(Seed) | ride_and_give_up | reload
+
+fn change_road(tab: BrowserTab, change: RoadChange) {
+  match change {
+    :roll => tab.click("Another road")
+    :enter(seed) => {
+      tab.type("Road", "{seed}")
+      tab.press("tab")
+    }
+    :ride_and_give_up => for button in ["Start the race", "Pause", "Give up"] { tab.click(button) }
+    :reload => tab.reload()
+  }
+}
+
+const road_changes: List<RoadChange> = [:roll, :enter(99_999), :ride_and_give_up, :reload]
+
+test "however a road was come by, the address is a link to it" {
+  set_time_limit(5m)
+  tab = open_page(each("/", "/?road=42", "/?road=cobbles"), width: 400, height: 600)
+  expect tab.address() == "/?road={tab.value("Road")}"
+  for change in road_changes + road_changes.reversed() {
+    change_road(tab, change)
+    expect tab.address() == "/?road={tab.value("Road")}"
+  }
 }
 
 test "a link to a road that doesn't exist gets one that does" {
