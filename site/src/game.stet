@@ -39,6 +39,12 @@ fn first_road() -> Seed {
 
 fn random_road() -> Seed { 1 + Random.below(9999) }
 
+task keep_road_in_address {
+  restart on @road_number
+
+  router.replace("?road={@road_number}")
+}
+
 pub fn open_menu(seed: Seed) {
   @ride = Ride(seed)
   @phase = :menu
@@ -51,7 +57,6 @@ pub fn start(seed: Seed) {
   @advice = :sheltered
   @spare_seconds = 0.0
   controls.release_all()
-  router.replace("?road={seed}")
 }
 
 pub fn another_road() -> Seed {
