@@ -1,3 +1,7 @@
+import ./ledger { ledger_of }
+import ./players { Player }
+import ./race { race_with }
+import ./ride { ride_of }
 import ./road { Seed }
 
 // What someone presses who knows nothing but the coach's last line.
@@ -29,4 +33,35 @@ test "someone who only does as the coach says takes a fair share, and finishes" 
   race = coached_race(each(1..=30))
   expect race.fate(:you) is :finished(_)
   expect 15.0 < seconds_of(race.ledger.ticks_led(:you)) < 45.0
+}
+
+// The player has led for 7 seconds, and the others are in a line that begins `gap` meters back.
+fn after_a_turn(to_go: F64, gap: F64, pack_along: F64 = -100.0) -> Ride {
+  along = 1600.0 - to_go
+  places = [(along, 0.0)] + List.filled_by(4, i => (along - gap - 2.1 * F64(i), 0.0))
+  ride_of(race_with(places, ledger_of([(:you, 350)]), pack_along: pack_along))
+}
+
+test "a player who leads with 110 m to go isn't told to move aside and ease off" {
+  expect advice(after_a_turn(500.0, 2.1), Input {}) == :swing_off
+  expect advice(after_a_turn(110.0, 2.1), Input {}) != :swing_off
+}
+
+test "nor is one whose companions have all been caught" {
+  var ride = after_a_turn(500.0, 5.0, pack_along: 1096.0)
+  ride.tick(Input {})
+  expect ride.race.is_racing(:you) and companions.all(rider => not ride.race.is_racing(rider))
+  expect advice(ride, Input {}) == :alone
+}
+
+test "a player who's far from everyone isn't told to follow a wheel and wait" {
+  expect advice(after_a_turn(280.0, 2.1), Input {}) == :get_ready
+  expect advice(after_a_turn(280.0, each(30.0, -30.0)), Input {}) != :get_ready
+}
+
+test "a player who's last, after the others have finished, isn't told that they're in front" {
+  var ride = Ride(85), player = Player(:martyr)
+  while companions.any(rider => ride.race.is_racing(rider)) { ride.tick(player.input(ride)) }
+  expect ride.race.is_racing(:you) and ride.race.meters_to_go(:you) > 100.0
+  expect advice(ride, Input {}) != :lead_on
 }

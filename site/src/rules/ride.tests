@@ -4,6 +4,11 @@ import ./players { Player, Style, ridden_by }
 import ./results { place_of }
 import ./riders { seconds_of }
 
+// A race that has got this far, in which every rider is just following.
+pub fn ride_of(take race: Race) -> Ride {
+  Ride { race, roles: List.filled(rider_count, Role.following) }
+}
+
 fn seconds_led(ride: Ride, rider: Rider) -> F64 { seconds_of(ride.race.ledger.ticks_led(rider)) }
 
 fn expect_shared_work(seed: Seed) {
