@@ -75,7 +75,12 @@ view Keys() {
 }
 
 pub view Paused() {
-  <dialog.Dialog class="paused" aria-label="Paused" on.close={game.resume()} on.keydown={controls.mute_repeat(event)}>
+  <dialog.Dialog
+    class="paused"
+    aria-label="Paused"
+    on.close={game.resume()}
+    on.keydown={controls.mute_repeat(event)}
+  >
     <h2>"Paused"</h2>
     <Keys/>
     <p class="muted">

@@ -5,7 +5,12 @@ import ./rules/race { Race }
 import ./rules/ride { Ride }
 
 // Four frames a second is the fewest at which the race keeps real time.
-pub fn open_page(address: Str, width: Int = 1200, height: Int = 800, browser: Str = "tab") -> BrowserTab {
+pub fn open_page(
+  address: Str,
+  width: Int = 1200,
+  height: Int = 800,
+  browser: Str = "tab",
+) -> BrowserTab {
   tab = open_blank_tab(browser: browser)
   tab.resize(width, height)
   tab.set_frame_rate(4)
