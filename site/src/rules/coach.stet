@@ -28,6 +28,28 @@ pub table Advice | tone: Tone | words: Str {
 const fair_turn_seconds = 6.0
 
 pub fn advice(ride: Ride, input: Input) -> Advice {
+  spec to_go = ride.race.meters_to_go(:you)
+  spec is_leading = ride.race.leader() == Rider.you
+  spec is_with_others = any other: Rider {
+    other != :you and ride.race.is_racing(other) and lead_over(ride.race, :you, other).abs() <= 8.0
+  }
+
+  claim (result == :sprint) == (to_go < 100.0)
+
+  // Nobody is told to take a turn, or to give one up, when the time for turns is over.
+  claim if result is :lead_on | :swing_off | :drop_back | :make_amends {
+    not (to_go < 310.0) and not ride.race.is_won()
+  }
+
+  // What's said about the others is true.
+  claim if result == :get_ready { is_with_others }
+  claim if result == :swing_off { is_leading and is_with_others }
+  claim if result == :alone { is_leading and not is_with_others }
+  claim if result == :lead_on {
+    is_leading
+      or every other in ride.companions_in_line() { not (lead_over(ride.race, other, :you) > 0.0) }
+  }
+
   race = ride.race
   if race.meters_to_go(:you) < 100.0 { return :sprint }
   if 260.0 < race.meters_to_go(:you) < 310.0 { return :get_ready }
