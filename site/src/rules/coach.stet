@@ -22,6 +22,7 @@ pub table Advice | tone: Tone | words: Str {
   chase          | :alarm     | "You've lost the wheel. Pedal harder to get back."
   make_amends    | :alarm     | "You've sat in for too long. Ride up and take a turn."
   get_ready      | :prompt    | "They will sprint early. Follow a wheel, and wait."
+  keep_going     | :calm      | "No more turns. Keep going, and sprint from 100 m."
   sprint         | :alarm     | "Pull out and sprint!"
 }
 
@@ -52,7 +53,7 @@ pub fn advice(ride: Ride, input: Input) -> Advice {
 
   race = ride.race
   if race.meters_to_go(:you) < 100.0 { return :sprint }
-  if 260.0 < race.meters_to_go(:you) < 310.0 { return :get_ready }
+  if race.meters_to_go(:you) < 310.0 or race.is_won() { return advice_before_sprint(ride) }
   if race.leader() == Rider.you { return advice_in_front(race, input) }
 
   others = ride.companions_in_line()
@@ -69,8 +70,24 @@ fn reputation(race: Race) -> Opinion {
   standing(race.ledger, companions.filter(rider => race.is_racing(rider)), :you)
 }
 
+fn has_company(race: Race) -> Bool {
+  companions.any(
+    other => race.is_racing(other) and lead_over(race, :you, other).abs() <= within_reach
+  )
+}
+
+// The companions are about to sprint, or already are, so a turn would be no use to anyone.
+fn advice_before_sprint(ride: Ride) -> Advice {
+  race = ride.race
+  if race.meters_to_go(:you) > 260.0 and has_company(race) { return :get_ready }
+  is_anyone_ahead = next_ahead(race, ride.companions_in_line(), :you) is not none
+  wheel = ride.wheel_for_player() else return if is_anyone_ahead { :chase } else { :keep_going }
+  behind = advice_behind(race, wheel)
+  if behind == :drop_back { :keep_going } else { behind }
+}
+
 fn advice_in_front(race: Race, input: Input) -> Advice {
-  if companions.all(other => lead_over(race, :you, other) > within_reach) { return :alone }
+  if not has_company(race) { return :alone }
   is_paid_up = seconds_in_turn(race, :you) >= fair_turn_seconds and reputation(race) == :content
   if not is_paid_up { return :lead_on }
   if input.pedaling == :easing { :drop_back } else { :swing_off }

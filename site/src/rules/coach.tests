@@ -15,7 +15,7 @@ fn obeying(said: Advice, race: Race) -> Input {
     :drop_back => Input { pedaling: :easing }
     :make_amends => Input { steer: upwind, pedaling: :pushing }
     :sprint => Input { pedaling: :sprinting }
-    :sheltered | :no_room | :lead_on | :alone | :get_ready => Input {}
+    :sheltered | :no_room | :lead_on | :alone | :get_ready | :keep_going => Input {}
   }
 }
 
@@ -44,7 +44,7 @@ fn after_a_turn(to_go: F64, gap: F64, pack_along: F64 = -100.0) -> Ride {
 
 test "a player who leads with 110 m to go isn't told to move aside and ease off" {
   expect advice(after_a_turn(500.0, 2.1), Input {}) == :swing_off
-  expect advice(after_a_turn(110.0, 2.1), Input {}) != :swing_off
+  expect advice(after_a_turn(110.0, 2.1), Input {}) == :keep_going
 }
 
 test "nor is one whose companions have all been caught" {
@@ -56,12 +56,13 @@ test "nor is one whose companions have all been caught" {
 
 test "a player who's far from everyone isn't told to follow a wheel and wait" {
   expect advice(after_a_turn(280.0, 2.1), Input {}) == :get_ready
-  expect advice(after_a_turn(280.0, each(30.0, -30.0)), Input {}) != :get_ready
+  expect advice(after_a_turn(280.0, 30.0), Input {}) == :keep_going
+  expect advice(after_a_turn(280.0, -30.0), Input {}) == :chase
 }
 
 test "a player who's last, after the others have finished, isn't told that they're in front" {
   var ride = Ride(85), player = Player(:martyr)
   while companions.any(rider => ride.race.is_racing(rider)) { ride.tick(player.input(ride)) }
   expect ride.race.is_racing(:you) and ride.race.meters_to_go(:you) > 100.0
-  expect advice(ride, Input {}) != :lead_on
+  expect advice(ride, Input {}) == :keep_going
 }
