@@ -1,4 +1,5 @@
 import ./ledger { ledger_of }
+import ./players { ridden_by }
 
 fn said_after(turns: List<(Rider, Int)>) -> Text {
   said = remark(ledger_of(turns)) else return ""
@@ -15,4 +16,9 @@ test said_after {
   [(:you, 100), (:bram, 10)]   => "Bram: Is that all?"
   [(:anouk, 600), (:bram, 100), (:anouk, 10)] => "Anouk: You owe us a turn."
   [(:anouk, 800), (:bram, 100), (:anouk, 10)] => "Anouk: No more free rides!"
+}
+
+test "a remark doesn't hang over a rider who has gone over the line" {
+  race = ridden_by(:fair, 115).race
+  expect race.ticks > race.ledger.ticks and remark(race.ledger) is none
 }
