@@ -1,13 +1,22 @@
 // What the companions say to the player when the lead changes hands.
 import ./fairness { opinion }
-import ./ledger { Ledger }
+import ./race { Race }
 import ./riders { Rider, ticks_per_second }
 
 pub data Remark { speaker: Rider, words: Literal }
 
 const remark_ticks: Int = 3 * ticks_per_second
 
-pub fn remark(ledger: Ledger) -> Remark? {
+pub fn remark(race: Race) -> Remark? {
+  // It's made by a companion, and is gone three seconds after the lead changed, by the race's
+  // clock.
+  claim if result is some(said) {
+    said.speaker != :you
+      and race.ledger.turns.last() is some(latest)
+      and race.ticks - (race.ledger.ticks - latest.ticks) <= 150
+  }
+
+  ledger = race.ledger
   [.., previous, turn] = ledger.turns else return none
   if turn.ticks > remark_ticks or previous.ticks < ticks_per_second / 2 { return none }
   if turn.rider == :you {

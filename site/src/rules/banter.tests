@@ -1,8 +1,9 @@
 import ./ledger { ledger_of }
 import ./players { ridden_by }
+import ./race { race_with }
 
 fn said_after(turns: List<(Rider, Int)>) -> Text {
-  said = remark(ledger_of(turns)) else return ""
+  said = remark(race_with([(0.0, 0.0); 5], ledger_of(turns))) else return ""
   "{said.speaker.label}: {said.words}"
 }
 
@@ -20,5 +21,5 @@ test said_after {
 
 test "a remark doesn't hang over a rider who has gone over the line" {
   race = ridden_by(:fair, 115).race
-  expect race.ticks > race.ledger.ticks and remark(race.ledger) is none
+  expect race.ticks > race.ledger.ticks and remark(race) is none
 }

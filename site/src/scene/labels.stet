@@ -26,7 +26,7 @@ pub fn draw_player_marker(brush: Brush, race: Race, extra: F64) {
 }
 
 pub fn draw_remark(brush: Brush, race: Race, extra: F64) {
-  said = remark(race.ledger) else return
+  said = remark(race) else return
   if brush.camera.depth(position_now(race, said.speaker, extra)) < 6.0 { return }
   tip = above(brush, race, said.speaker, extra)
   brush.set_font(15.0)
