@@ -16,6 +16,8 @@ pub fn remark(race: Race) -> Remark? {
       and race.ticks - (race.ledger.ticks - latest.ticks) <= 150
   }
 
+  // The ledger stops when somebody wins, and there are no more turns to speak of.
+  if race.is_won() { return none }
   ledger = race.ledger
   [.., previous, turn] = ledger.turns else return none
   if turn.ticks > remark_ticks or previous.ticks < ticks_per_second / 2 { return none }
