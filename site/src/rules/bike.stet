@@ -78,9 +78,19 @@ pub fn Bike.feels(self, wind: Wind) -> FeltWind {
   FeltWind { head: centimeters(@speed + wind.head), cross: centimeters(wind.cross) }
 }
 
+// The air's drag on a rider who has no shelter, in newtons.
+fn open_drag(head: F64, cross: F64) -> F64 { drag_factor * head * head.hypot(cross) }
+
 fn resistance(head: F64, cross: F64, shelter: Shelter) -> F64 {
+  spec in_the_open = open_drag(head, cross)
+
+  // Each percent of shelter takes 0.52% off the air's drag, and nothing off the tires'.
+  claim if 0.0 <= in_the_open <= 1000.0 {
+    (result - 3.0 - in_the_open * (1.0 - 0.0052 * F64(shelter))).abs() <= 1e-9
+  }
+
   exposure = 1.0 - best_drag_saving * F64(shelter) / 100.0
-  rolling_resistance + drag_factor * head * head.hypot(cross) * exposure
+  rolling_resistance + open_drag(head, cross) * exposure
 }
 
 // The speed that `watts` will hold in the open.
@@ -101,12 +111,26 @@ pub fn Bike.most_watts(self) -> F64 { mix(easy_watts, sprint_watts, @legs.pow(0.
 
 // The bike one tick later.
 pub fn Bike.ridden(self, controls: Controls, air: Air) -> Bike {
+  spec needed = resistance(meters(air.felt.head), meters(air.felt.cross), air.shelter)
+
+  // A rider who holds their speed, and has the legs for it, pays for just the air that they're in.
+  claim if controls.speed == @speed
+      and 4.0 <= @speed <= 100.0
+      and 0.0 < needed < @most_watts() / @speed {
+    result.watts == needed * @speed
+  }
+
+  // However hard it's braked, it keeps rolling. The `not` lets off a NaN, which only tests rule
+  // out.
+  claim if @along.abs() <= 100_000.0 { not (result.along < @along + 0.079) }
+
   cross = meters(air.felt.cross)
   drag = resistance(meters(air.felt.head), cross, air.shelter)
   wanted = ((controls.speed - @speed) * 3.0).clamp(-hardest_braking, 3.0)
   force = min(drag + mass * wanted, @most_watts() / @speed)
   speed = max(@speed + (force - drag) / mass * tick_seconds, slowest_speed)
   watts = max(force, 0.0) * @speed
+  prove not (speed * tick_seconds < 0.0799)
 
   blown = cross * 0.02 * (1.0 - F64(air.shelter) / 100.0)
   steered = controls.steer.clamp(-1.0, 1.0) * steering_speed

@@ -23,6 +23,10 @@ pub fn air_around(bike: Bike, bikes: [Bike], road: Road, seconds: F64) -> Air {
 pub fn moved(bike: Bike, controls: Controls, bikes: [Bike], road: Road, seconds: F64) -> Bike {
   claim is_ridden_in(air_around(bike, bikes, road, seconds), result, bike, controls, bikes)
 
+  // Whoever it touches, it stays on the road and gets further along it.
+  claim not (result.across.abs() > 3.1)
+  claim if bike.along.abs() <= 100_000.0 { not (result.along < bike.along + 0.079) }
+
   touching = bikes.filter(other => are_touching(bike, other))
   allowed = held_back(bike, controls, touching)
   var next = bike.ridden(allowed, air_around(bike, bikes, road, seconds))
@@ -38,7 +42,7 @@ pub fn moved(bike: Bike, controls: Controls, bikes: [Bike], road: Road, seconds:
 }
 
 // Whether `after` is `before`, ridden for a tick in `air`. Touching another bike can hold it back
-// and push it aside, but it still pays for that air.
+// and push it aside, but never speeds it up, and it still pays for that air.
 pub spec fn is_ridden_in(
   air: Air,
   after: Bike,
@@ -50,6 +54,7 @@ pub spec fn is_ridden_in(
   if touching.is_empty() { return identical(after, before.ridden(controls, air)) }
   free = before.ridden(held_back(before, controls, touching), air)
   identical(after, Bike { ..free, speed: after.speed, across: after.across })
+    and not (after.speed > free.speed)
 }
 
 // What's left of `controls` for a rider who's touching these bikes.
