@@ -39,6 +39,11 @@ pub fn Race.new(seed: Seed) -> Race {
     result.is_racing(rider) and result.ledger.ticks_led(rider) == 0
   }
 
+  // Everyone starts with full legs, and at the same speed.
+  claim every rider: Rider {
+    result.bike(rider).legs == 1.0 and identical(result.bike(rider).speed, result.bike(:you).speed)
+  }
+
   road = Road(seed)
   wind = road.wind_at(0.0, 0.0)
   Race {

@@ -12,6 +12,13 @@ pub table ordinal(place: Int) -> Str {
 }
 
 pub fn headline(race: Race) -> Text {
+  claim if race.is_over() {
+    (result == "You win!")
+      == (race.fate(:you) is :finished(mine) and every fate in race.fates {
+        if fate is :finished(theirs) { mine <= theirs }
+      })
+  }
+
   place = place_of(race, :you)
   if race.fate(:you) is :caught(_) { return "Caught by the pack" }
   if place == 1 { "You win!" } else { "{ordinal(place)} place" }
