@@ -31,6 +31,31 @@ it. Take six or seven seconds at the front, ease down the side, and tuck in agai
 100 m. Each road has a number, which is in the address, so a link gives a friend the same road and
 the same wind.
 
+A key that's held acts once, except while it's steering or pedaling. In the last 310 m the coach
+stops calling turns, and speaks only of the wheel and the sprint.
+
+## Questions for the owner
+
+The brief doesn't settle these, so each is as it was first built. The figures are from scripted
+players.
+
+1. **Does leading the sprint count as work?** It does, since every tick is credited. So a long sprint
+   swells a bar in the chart, and in 5% of races a face turns to "Fed up" in the last 310 m at a
+   player who took every turn. Opinions, or the chart, could stop where the sprint begins.
+2. **Does leading a chase count?** Only the rider who's furthest up the road is credited, so nobody
+   behind a lone attacker earns anything. Each group could have a leader of its own, but a tick
+   would then go to more than one rider.
+3. **Should a worker suffer for someone else's shirking?** A fed-up leader leaves no room for anyone
+   behind the shirker. The faces only show what they think of the player, so all four can be "Happy"
+   while the leader sulks (road 250, for a player who does as the coach says).
+4. **Should a rider who's dropping back wait for the player?** They wait for a companion within 8 m,
+   and for the player within 1.8 m. A player who loses the wheel can so miss a turn, and be blamed
+   for it (road 51719).
+5. **Should the pack close harder?** Five who share the work start about 8 seconds clear, finish
+   about 7 clear, and are never caught. It only catches a group that falls out, or a rider alone.
+6. **Should a rider who has finished still be in the way?** They ease off at the line, and can hold
+   up the next. That changes a placing in about 3 races in 5,000.
+
 ## The rules
 
 **Shelter depends on position and the wind that each rider feels, under the same rules for everyone.**
@@ -42,10 +67,14 @@ the same wind.
   A rider has the best wake that they're in. The lee side of a wheel is never worse than the
   windward side, and a wind from the left mirrors one from the right.
 - Proved: one function moves all five bikes on every tick, and it isn't told whose bike it has. Each
-  is ridden in its own air, which is the same air that the race gives the page to show.
-- Only tested: how the breeze gusts and meets the road, how evenly a wake fades, what the air costs
-  in watts and speed, and what happens when riders touch. Whole races are compared with a plain
-  model of the felt wind and the shelter.
+  is ridden in its own air, which is the same air that the race gives the page to show. All five
+  start at the same speed, with full legs.
+- Proved: each percent of shelter takes 0.52% off the air's drag, for a drag of up to 1,000 newtons.
+  A rider who holds their speed, and has the legs for it, pays in watts for just that drag and the
+  tires. Touching another bike never speeds one up, or pushes it off the road.
+- Only tested: how the breeze gusts and meets the road, how evenly a wake fades, the drag in the
+  open, what it costs to change speed, how legs tire, and who gives way when riders touch. Whole
+  races are compared with a plain model of the felt wind and the shelter.
 
 **Companions decide whether to help from recorded turns at the front.** Each compares their own time
 in front with everyone else's, the other companions' included.
@@ -86,14 +115,27 @@ others ride on unseen, so the chart covers the whole race.
   from 1 cm to 1 m. A result never changes, even while the others ride on unseen.
 - Proved: the placings list each rider once, with the finishers first by time, and then those who
   were caught by how many whole meters they got. A dead heat shares a place. The chart's order,
-  percentages and timeline match the recorded turns.
+  percentages and timeline match the recorded turns. The headline is "You win!" exactly when the
+  player finished and nobody was faster.
+- Proved: every tick takes every bike at least 7.9 cm further, so none can stall.
 - Only tested: the pack's pace, that a race always ends, and everything that the page shows. Page
-  tests read back the figures, the bars and some pixels of the canvas.
+  tests read back the figures, the bars, the address and some pixels of the canvas, and compare held
+  keys with tapped ones.
 
-The proofs are about calls that return, so they don't rule out a panic, and those that round meters
-to centimeters cover 100 km of road. No rule relies on a check at run time. The sound is neither
-proved nor tested, apart from its switch, and nobody has listened to it. The difficulty was tuned
-with scripted players, and not with people.
+**What the player is told fits the race.**
+
+- Proved: the coach calls the sprint in just the last 100 m, and says nothing of turns in the last
+  310 m or once somebody has won. It only says to swing off to a leader who has a companion racing
+  within 8 m, and only calls the player's turn when they lead or nobody in line is ahead. A
+  companion's remark is gone three seconds after the lead changed.
+- Only tested: that the coach does call each turn and points the right way, and which remark is made.
+  The page asks the coach every 0.4 seconds, so its line can be that much out of date.
+
+The proofs are about calls that return, so they don't rule out a panic. Nor do they rule out a speed
+or a place that isn't a number, which only whole races test for. Those about distance cover 100 km
+of road. No rule relies on a check at run time. The sound is neither proved nor tested, apart from
+its switch, and nobody has listened to it. The difficulty was tuned with scripted players, and not
+with people.
 
 ## The code
 
