@@ -35,6 +35,12 @@ test "someone who only does as the coach says takes a fair share, and finishes" 
   expect 15.0 < seconds_of(race.ledger.ticks_led(:you)) < 45.0
 }
 
+// On each of these, a companion leads for most of the sprint.
+test "someone who does as the coach says isn't blamed for another rider's sprint" {
+  race = coached_race(each(1, 2, 13, 42))
+  expect standing(race.ledger, companions, :you) == :content
+}
+
 // The player has led for 7 seconds, and the others are in a line that begins `gap` meters back.
 fn after_a_turn(to_go: F64, gap: F64, pack_along: F64 = -100.0) -> Ride {
   along = 1600.0 - to_go
@@ -65,4 +71,16 @@ test "a player who's last, after the others have finished, isn't told that they'
   while companions.any(rider => ride.race.is_racing(rider)) { ride.tick(player.input(ride)) }
   expect ride.race.is_racing(:you) and ride.race.meters_to_go(:you) > 100.0
   expect advice(ride, Input {}) == :keep_going
+}
+
+// Anouk is fed up with the player, who is 5 m behind her.
+fn advice_to_shirker(anouk_to_go: F64) -> Advice {
+  along = 1600.0 - anouk_to_go
+  places = [(along - 5.0, 3.0), (along, 0.0), (1200.0, 0.0), (1190.0, 0.0), (1180.0, 0.0)]
+  advice(ride_of(race_with(places, ledger_of([(:anouk, 900)]))), Input {})
+}
+
+test "a shirker isn't told to make amends once the leader is inside 310 m" {
+  expect advice_to_shirker(310.0) == :make_amends
+  expect advice_to_shirker(309.0) == :move_left
 }
