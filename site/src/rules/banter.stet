@@ -1,7 +1,8 @@
 // What the companions say to the player when the lead changes hands.
+import ./bike { Controls }
 import ./fairness { opinion }
 import ./race { Race }
-import ./riders { Rider, ticks_per_second }
+import ./riders { Rider, rider_count, ticks_per_second }
 
 pub data Remark { speaker: Rider, words: Literal }
 
@@ -37,4 +38,16 @@ pub fn remark(race: Race) -> Remark? {
     :content if previous.ticks < 4 * ticks_per_second => Remark { speaker, words: "Is that all?" }
     :content => Remark { speaker, words: "Good turn!" }
   }
+}
+
+// Once opinions have settled, a remark can only run its course, and no new one begins.
+pub fn no_remark_begins_late(take race: Race, controls: [Controls]) -> Bool {
+  require race.are_opinions_settled(), controls.size == rider_count
+
+  claim result
+
+  before = remark(race)
+  var after = race
+  after.advance(controls)
+  remark(after) is none or remark(after) == before
 }

@@ -42,6 +42,9 @@ pub fn advice(ride: Ride, input: Input) -> Advice {
     not (to_go < 310.0) and not ride.race.is_won()
   }
 
+  // Nobody is told to make amends when they'd come too late.
+  claim if result == :make_amends { not ride.race.are_opinions_settled() }
+
   // What's said about the others is true.
   claim if result == :get_ready { is_with_others }
   claim if result == :swing_off { is_leading and is_with_others }

@@ -2,6 +2,7 @@
 // know which of them came from a keyboard.
 import ./bike { Air, Bike, Controls, cruising_speed, meters, tick_seconds }
 import ./bunch { air_around, is_ridden_in, moved }
+import ./fairness { opinion }
 import ./ledger { Ledger }
 import ./riders { Rider, rider_count, seconds_of }
 import ./road { Road, Seed, Wind, race_length }
@@ -9,6 +10,9 @@ import ./shelter { FeltWind, shelter_at, wake_drift, wheel_spacing }
 
 // What it takes to lead a breakaway that means to stay away.
 pub const tempo_watts = 400.0
+
+// With fewer meters than this to go, the turns stop and everyone thinks of the sprint.
+pub const finale_meters = 310.0
 
 const pack_watts = 415.0
 const head_start = 95.0
@@ -129,6 +133,14 @@ pub fn Race.leader(self) -> Rider? {
     .max_by(rider => (@bike(rider).spot().along, last_leader == rider))
 }
 
+// Whether everyone has made up their mind about everyone else.
+pub fn Race.are_opinions_settled(self) -> Bool {
+  claim result == not (@leader() is some(leader) and 1600.0 - @bike(leader).along >= 310.0)
+
+  leader = @leader() else return true
+  not (@meters_to_go(leader) >= finale_meters)
+}
+
 // Runs one tick. `controls` are in the order of `Rider.all`.
 pub fn Race.advance(edit self, controls: [Controls]) {
   require controls.size == rider_count
@@ -139,6 +151,15 @@ pub fn Race.advance(edit self, controls: [Controls]) {
   claim every rider: Rider {
     @ledger.ticks_led(rider)
       == (old self).ledger.ticks_led(rider) + (if (old self).leader() == rider { 1 } else { 0 })
+  }
+
+  // Nothing that happens once the leader is inside the last 310 m changes what anyone thinks.
+  claim if (old self).are_opinions_settled() {
+    every judge: Rider {
+      every rider: Rider {
+        opinion(@ledger, judge, rider) == opinion(old @ledger, judge, rider)
+      }
+    }
   }
 
   // Every bike is moved by the same rule.
