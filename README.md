@@ -39,9 +39,6 @@ stops calling turns, and speaks only of the wheel and the sprint.
 The brief doesn't settle these, so each is as it was first built. The figures are from scripted
 players.
 
-1. **Does leading the sprint count as work?** It does, since every tick is credited. So a long sprint
-   swells a bar in the chart, and in 5% of races a face turns to "Fed up" in the last 310 m at a
-   player who took every turn. Opinions, or the chart, could stop where the sprint begins.
 2. **Does leading a chase count?** Only the rider who's furthest up the road is credited, so nobody
    behind a lone attacker earns anything. Each group could have a leader of its own, but a tick
    would then go to more than one rider.
@@ -77,8 +74,13 @@ players.
   races are compared with a plain model of the felt wind and the shelter.
 
 **Companions decide whether to help from recorded turns at the front.** Each compares their own time
-in front with everyone else's, the other companions' included.
+in front with everyone else's, the other companions' included. Opinions settle when the turns stop:
+a tick sways them only if its leader began it with 310 m or more to go. So nobody is blamed for
+another's sprint, and amends come too late after that. A companion who's still taking a turn then
+goes by the full totals in deciding when to swing off.
 
+- Proved: nothing that happens once the leader is inside the last 310 m changes what any companion
+  thinks of anyone. Every tick before that sways opinions, and the times below are of those ticks.
 - Proved: a companion is happy with anyone who's at most 10 seconds behind them, is never fed up
   within 14, and is always fed up beyond 17. Whoever has led longer is thought of at least as well,
   and leading never lowers anyone's opinion of you. A companion's shirkers are exactly the riders
@@ -98,7 +100,8 @@ in front with everyone else's, the other companions' included.
   and a worker doesn't, that a shirker who goes to the front is forgiven, and that five who share
   the work each lead for under 36 seconds before the sprint.
 
-**Every tick of leading is credited to exactly one rider.**
+**Every tick of leading is credited to exactly one rider.** That includes the sprint, which shows in
+"Time in front", the chart and the verdict like any other turn.
 
 - Proved: each tick adds one to the total of the rider who's furthest up the road, of those still
   racing, and nothing to anyone else's. A rider who draws level, to the centimeter, hasn't yet taken
@@ -127,7 +130,8 @@ others ride on unseen, so the chart covers the whole race.
 - Proved: the coach calls the sprint in just the last 100 m, and says nothing of turns in the last
   310 m or once somebody has won. It only says to swing off to a leader who has a companion racing
   within 8 m, and only calls the player's turn when they lead or nobody in line is ahead. A
-  companion's remark is gone three seconds after the lead changed.
+  companion's remark is gone three seconds after the lead changed. Once opinions have settled, no
+  remark begins, and the coach asks for no amends.
 - Only tested: that the coach does call each turn and points the right way, and which remark is made.
   The page asks the coach every 0.4 seconds, so its line can be that much out of date.
 

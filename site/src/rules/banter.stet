@@ -21,6 +21,9 @@ pub fn remark(race: Race) -> Remark? {
   if race.is_won() { return none }
   ledger = race.ledger
   [.., previous, turn] = ledger.turns else return none
+
+  // A turn with nothing judged in it began after opinions had settled.
+  if turn.judged == 0 { return none }
   if turn.ticks > remark_ticks or previous.ticks < ticks_per_second / 2 { return none }
   if turn.rider == :you {
     is_overdue = opinion(ledger, previous.rider, :you) != :content

@@ -23,3 +23,9 @@ test "a remark doesn't hang over a rider who has gone over the line" {
   race = ridden_by(:fair, 115).race
   expect race.ticks > race.ledger.ticks and remark(race) is none
 }
+
+test "a remark that began before opinions settled runs its three seconds" {
+  var ledger = ledger_of([(:anouk, 400), (:you, 1)])
+  for _ in 0..149 { ledger.credit(:you, false) }
+  expect remark(race_with([(1320.0, 0.0); 5], ledger))?.words == "Your turn!"
+}

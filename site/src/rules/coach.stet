@@ -3,7 +3,7 @@ import ./bike { edge }
 import ./fairness { Opinion, standing }
 import ./line { lead_over, next_ahead, place_behind, within_reach }
 import ./player { Input }
-import ./race { Race }
+import ./race { Race, finale_meters }
 import ./ride { Ride }
 import ./riders { Rider, companions, seconds_of }
 
@@ -56,13 +56,13 @@ pub fn advice(ride: Ride, input: Input) -> Advice {
 
   race = ride.race
   if race.meters_to_go(:you) < 100.0 { return :sprint }
-  if race.meters_to_go(:you) < 310.0 or race.is_won() { return advice_before_sprint(ride) }
+  if race.meters_to_go(:you) < finale_meters or race.is_won() { return advice_before_sprint(ride) }
   if race.leader() == Rider.you { return advice_in_front(race, input) }
 
   others = ride.companions_in_line()
   is_being_passed = others.any(other => -1.0 < lead_over(race, :you, other) < within_reach)
   if input.pedaling == :easing and is_being_passed { return :drop_back }
-  if reputation(race) == :fed_up { return :make_amends }
+  if reputation(race) == :fed_up and not race.are_opinions_settled() { return :make_amends }
   wheel = ride.wheel_for_player()
     else return if next_ahead(race, others, :you) is none { :lead_on } else { :chase }
   advice_behind(race, wheel)

@@ -1,5 +1,5 @@
-// What the companions think of each other and of the player. They go by the ledger and nothing
-// else.
+// What the companions think of each other and of the player. They go by the ledger's judged
+// ticks and nothing else.
 import ./ledger { Ledger }
 import ./riders { Rider, ticks_per_second }
 
@@ -17,20 +17,22 @@ pub table patience_seconds(judge: Rider) -> Int {
 // How much longer again they'll lead before they stop helping.
 pub const warning_seconds = 4
 
-// How many more ticks `judge` has led than `rider`.
+// How many more ticks `judge` has led than `rider`, judged or not.
 pub fn debt(ledger: Ledger, judge: Rider, rider: Rider) -> Int {
   ledger.ticks_led(judge) - ledger.ticks_led(rider)
 }
 
 pub fn opinion(ledger: Ledger, judge: Rider, rider: Rider) -> Opinion {
-  spec owed = ledger.ticks_led(judge) - ledger.ticks_led(rider)
+  spec owed = ledger.ticks_judged(judge) - ledger.ticks_judged(rider)
 
   // Nobody is blamed over a single ordinary turn, and nobody gets away with two long ones.
   claim if owed <= 10 * ticks_per_second { result == :content }
   claim if owed <= 14 * ticks_per_second { result != :fed_up }
   claim if owed > 17 * ticks_per_second { result == :fed_up }
 
-  overdue = debt(ledger, judge, rider) - patience_seconds(judge) * ticks_per_second
+  overdue = ledger.ticks_judged(judge)
+    - ledger.ticks_judged(rider)
+    - patience_seconds(judge) * ticks_per_second
   if overdue > warning_seconds * ticks_per_second {
     :fed_up
   } else if overdue > 0 {
@@ -53,17 +55,22 @@ pub fn standing(ledger: Ledger, judges: [Rider], rider: Rider) -> Opinion {
 // The player gets no favors, and no extra blame: whoever has led for longer is thought of at least
 // as well.
 pub proof fn work_is_all_that_counts(ledger: Ledger, judge: Rider, worker: Rider, other: Rider) {
-  require ledger.ticks_led(worker) >= ledger.ticks_led(other)
+  require ledger.ticks_judged(worker) >= ledger.ticks_judged(other)
 
   claim Int(opinion(ledger, judge, worker)) <= Int(opinion(ledger, judge, other))
 }
 
 // A tick at the front never lowers anyone's opinion of the rider who led it.
-pub fn leading_never_offends(take ledger: Ledger, judge: Rider, leader: Rider) -> Bool {
+pub fn leading_never_offends(
+  take ledger: Ledger,
+  judge: Rider,
+  leader: Rider,
+  is_judged: Bool,
+) -> Bool {
   claim result
 
   before = opinion(ledger, judge, leader)
   var after = ledger
-  after.credit(leader)
+  after.credit(leader, is_judged)
   Int(opinion(after, judge, leader)) <= Int(before)
 }

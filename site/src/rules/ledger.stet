@@ -1,8 +1,8 @@
 // The record of who has been at the front, which is all that the riders remember of each other.
 import ./riders { Rider }
 
-// An unbroken spell at the front.
-pub data Turn { rider: Rider, ticks: Int } where ticks > 0
+// An unbroken spell at the front. Of its ticks, `judged` are the ones that sway opinions.
+pub data Turn { rider: Rider, ticks: Int, judged: Int } where ticks > 0 and 0 <= judged <= ticks
 
 pub type Ledger { pub readonly turns: List<Turn> = [], pub readonly ticks: Int = 0 }
   // Every tick that has been recorded is in exactly one turn.
@@ -19,11 +19,23 @@ pub fn Ledger.ticks_led(self, rider: Rider) -> Int {
   @turns.sum(turn => if turn.rider == rider { turn.ticks } else { 0 })
 }
 
+// The part of `ticks_led` that opinions go by.
+pub fn Ledger.ticks_judged(self, rider: Rider) -> Int {
+  claim 0 <= result <= @ticks_led(rider)
+
+  @turns.sum(turn => if turn.rider == rider { turn.judged } else { 0 })
+}
+
 // Records one more tick, with `leader` at the front.
-pub fn Ledger.credit(edit self, leader: Rider) {
+pub fn Ledger.credit(edit self, leader: Rider, is_judged: Bool) {
   claim @ticks == old @ticks + 1
   claim every rider: Rider {
     @ticks_led(rider) == (old self).ticks_led(rider) + (if rider == leader { 1 } else { 0 })
+  }
+
+  claim every rider: Rider {
+    @ticks_judged(rider)
+      == (old self).ticks_judged(rider) + (if rider == leader and is_judged { 1 } else { 0 })
   }
 
   // The tick goes on the end, and the turns before it stay as they were.
@@ -31,12 +43,25 @@ pub fn Ledger.credit(edit self, leader: Rider) {
   claim old @turns.size <= @turns.size <= old @turns.size + 1
   claim @turns[..@turns.size - 1] == (old @turns)[..@turns.size - 1]
 
+  claim @is_a_tick_on_from(old self, is_judged)
+
   @ticks += 1
+  judged = if is_judged { 1 } else { 0 }
   if @turns.last() is some(turn) and turn.rider == leader {
-    @turns[@turns.size - 1] = Turn { rider: leader, ticks: turn.ticks + 1 }
+    @turns[@turns.size - 1] = Turn { ..turn, ticks: turn.ticks + 1, judged: turn.judged + judged }
   } else {
-    @turns.push(Turn { rider: leader, ticks: 1 })
+    @turns.push(Turn { rider: leader, ticks: 1, judged })
   }
+}
+
+// Whether this is `earlier` with one more tick, in its last turn or in a new one.
+pub spec fn Ledger.is_a_tick_on_from(self, earlier: Ledger, is_judged: Bool) -> Bool {
+  turn = @turns.last() else return false
+  judged = if is_judged { 1 } else { 0 }
+  if @turns[..@turns.size - 1] == earlier.turns { return turn.ticks == 1 and turn.judged == judged }
+  was = earlier.turns.last() else return false
+  @turns[..@turns.size - 1] == earlier.turns[..earlier.turns.size - 1]
+    and (turn.rider, turn.ticks, turn.judged) == (was.rider, was.ticks + 1, was.judged + judged)
 }
 
 // The riders' totals add up to the time recorded, so no tick is lost and none is counted twice.

@@ -1,8 +1,8 @@
-// A ledger of these turns, each of which lasts the given number of ticks.
+// A ledger of these turns, each of which lasts the given number of ticks, and is judged in full.
 pub fn ledger_of(turns: [(Rider, Int)]) -> Ledger {
   var ledger = Ledger()
   for (rider, ticks) in turns {
-    for _ in 0..ticks { ledger.credit(rider) }
+    for _ in 0..ticks { ledger.credit(rider, true) }
   }
 
   ledger

@@ -153,6 +153,19 @@ pub fn Race.advance(edit self, controls: [Controls]) {
       == (old self).ledger.ticks_led(rider) + (if (old self).leader() == rider { 1 } else { 0 })
   }
 
+  claim if (old self).leader() is none {
+    identical(@ledger, old @ledger)
+  } else {
+    @ledger.is_a_tick_on_from(old @ledger, not (old self).are_opinions_settled())
+  }
+
+  // It sways opinions only if they hadn't settled when it began.
+  claim every rider: Rider {
+    is_swaying = (old self).leader() == rider and not (old self).are_opinions_settled()
+    @ledger.ticks_judged(rider)
+      == (old self).ledger.ticks_judged(rider) + (if is_swaying { 1 } else { 0 })
+  }
+
   // Nothing that happens once the leader is inside the last 310 m changes what anyone thinks.
   claim if (old self).are_opinions_settled() {
     every judge: Rider {
@@ -178,6 +191,13 @@ pub fn Race.advance(edit self, controls: [Controls]) {
     }
   }
 
+  // And each gets further along.
+  claim every i in 0..rider_count {
+    if not (old self).is_over() and old @bikes[i].along.abs() <= 100_000.0 {
+      not (@bikes[i].along < old @bikes[i].along + 0.079)
+    }
+  }
+
   claim identical(@road, old @road)
 
   // A result stands.
@@ -197,7 +217,7 @@ pub fn Race.advance(edit self, controls: [Controls]) {
   claim if (old self).is_over() { identical(self, old self) }
 
   if @is_over() { return }
-  leader = @leader()
+  (leader, is_judged) = (@leader(), not @are_opinions_settled())
   seconds = @seconds()
   bikes = List.filled_by(rider_count, i => moved(@bikes[i], controls[i], @bikes, @road, seconds))
   pack = chased(@pack, @road.wind_at(@pack.along, seconds))
@@ -206,7 +226,7 @@ pub fn Race.advance(edit self, controls: [Controls]) {
     i => fate_after(@fates[i], @bikes[i].along, bikes[i].along, pack, seconds),
   )
 
-  if leader is some(rider) { @ledger.credit(rider) }
+  if leader is some(rider) { @ledger.credit(rider, is_judged) }
   @ticks += 1
   @bikes = bikes
   @pack = pack
@@ -253,4 +273,47 @@ fn crossing_time(from: F64, to: F64, seconds: F64) -> Int {
 
   crossed_at = seconds + tick_seconds * (race_length - from) / (to - from)
   (crossed_at * 1000.0).round().to_int_clamped()
+}
+
+// Opinions that have settled stay settled, so the claims about one tick cover the rest of the race.
+pub fn settling_is_final(race: Race, controls: [Controls]) -> Bool {
+  require race.are_opinions_settled(), controls.size == rider_count
+  require race.bikes.all(bike => bike.along.abs() <= 90_000.0)
+
+  claim result
+
+  leader = race.leader()
+  var after = copy race
+  after.advance(controls)
+
+  // Only tests rule out a place that isn't a number.
+  if after.bikes.any(bike => not (bike.along.abs() <= 100_000.0)) { return true }
+  if race.is_won() {
+    prove any i in 0..rider_count { race.fates[i] is :finished(_) }
+    prove after.is_won()
+  }
+
+  if race.is_over() {
+    prove after.is_over()
+  }
+
+  if leader is some(was) and after.leader() is some(now) {
+    prove race.bike(was).along > 1290.0
+    prove not (after.bike(was).along < race.bike(was).along + 0.079)
+    prove after.bike(was).along > 1290.07
+    prove after.bike(now).along.abs() <= 100_000.0 and after.bike(was).along.abs() <= 100_000.0
+    if after.is_racing(was) {
+      prove after.bike(was).spot().along >= 129_005
+      prove after.bike(now).spot().along >= 129_005
+      prove after.bike(now).along > 1290.0
+    } else {
+      prove after.fate(was) is :caught(_)
+      prove after.pack.along >= after.bike(was).along
+      prove not (after.pack.along >= after.bike(now).along)
+    }
+
+    prove after.bike(now).along > 1290.0
+  }
+
+  after.are_opinions_settled()
 }

@@ -35,7 +35,7 @@ test "the riders start on the road, each in the shelter of the one in front" (se
 
 test "a rider who draws level hasn't taken the lead" {
   var ledger = Ledger()
-  ledger.credit(:chiara)
+  ledger.credit(:chiara, true)
   places = [(50.0, -2.0), (50.0, -1.0), (40.0, 0.0), (50.0, 1.0), (50.0, 2.0)]
   expect race_with(places, ledger).leader() == Rider.chiara
   expect abreast([50.0, 50.0, 50.01, 50.0, 50.0]).leader() == Rider.bram

@@ -1,4 +1,5 @@
-import ./fairness { standing }
+import ./banter { remark }
+import ./fairness { Opinion, opinion, standing }
 import ./ledger { Ledger }
 import ./players { Player, Style, ridden_by }
 import ./results { place_of }
@@ -189,4 +190,26 @@ test "whatever the player does, the race ends and every tick is credited" (
 test "a player who shares the work and times the sprint wins on some roads, but not on most" {
   races = List.filled_by(20, i => ridden_by(:fair, i + 1).race)
   expect 2 <= races.count(race => place_of(race, :you) == 1) <= 10
+}
+
+fn opinions(race: Race) -> List<Opinion> {
+  companions.flat_map(judge => Rider.all.map(rider => opinion(race.ledger, judge, rider)))
+}
+
+test "from the last 310 m to the end of a race, no opinion changes and no remark begins" (
+  seed: Seed,
+  style: Style,
+) {
+  var ride = Ride(seed), player = Player(style)
+  while ride.race.leader() is some(leader) and ride.race.bike(leader).along <= 1290.0 {
+    ride.tick(player.input(ride))
+  }
+
+  settled = opinions(ride.race)
+  while not ride.race.is_over() {
+    said = remark(ride.race)
+    ride.tick(player.input(ride))
+    expect opinions(ride.race) == settled
+    expect remark(ride.race) is none or remark(ride.race) == said
+  }
 }
