@@ -169,3 +169,14 @@ test "the second camera has the road below the pack, and the sky above" {
   expect tab.color_at(css("#pack"), 230.0, 1.0).b > 200
   expect (tab.color_at(css("#pack"), 120.0, 136.0).r - 86).abs() < 40
 }
+
+// Chiara is Anouk's shirker from 60 to 63 seconds into road 81, if the player sprints all the way.
+test "a companion who's fed up with another says so, beside what they think of the player" {
+  set_time_limit(2m)
+  tab = start_race(width: 200, height: 150, road: 81)
+  tab.key_down("space")
+  wait(61s)
+  tab.resize(1200, 750)
+  expect tab.has_text(css(".turns li:nth-child(2)"), "Fed up with Chiara")
+  expect tab.texts(css(".mood")) == ["Happy", "Happy", "Happy", "Happy"]
+}

@@ -3,6 +3,7 @@ import test_tabs { BrowserTab, css, open_blank_tab, wait }
 import ./rules/player { Input }
 import ./rules/race { Race }
 import ./rules/ride { Ride }
+import ./rules/road { Seed }
 
 // Four frames a second is the fewest at which the race keeps real time.
 pub fn open_page(
@@ -19,9 +20,9 @@ pub fn open_page(
   tab
 }
 
-// Starts a race on road 7, and waits out the countdown.
-pub fn start_race(width: Int = 1200, height: Int = 800) -> BrowserTab {
-  tab = open_page("/?road=7", width: width, height: height)
+// Starts a race, and waits out the countdown.
+pub fn start_race(width: Int = 1200, height: Int = 800, road: Seed = 7) -> BrowserTab {
+  tab = open_page("/?road={road}", width: width, height: height)
   tab.click("Start the race")
   wait(3s)
   tab
