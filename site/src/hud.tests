@@ -1,5 +1,9 @@
 import test_tabs { BrowserTab, css, wait }
-import ./steps { figure, hold_for, start_race, untouched_race }
+import ./rules/player { Input }
+import ./rules/race { Race }
+import ./rules/ride { Ride }
+import ./rules/riders { companions }
+import ./steps { figure, hold_for, open_page, start_race, untouched_race }
 
 with test_tabs
 
@@ -179,4 +183,46 @@ test "a companion who's fed up with another says so, beside what they think of t
   tab.resize(1200, 750)
   expect tab.has_text(css(".turns li:nth-child(2)"), "Fed up with Chiara")
   expect tab.texts(css(".mood")) == ["Happy", "Happy", "Happy", "Happy"]
+}
+
+// The first other companion whom `judge` is shutting out, from the README's words.
+fn modeled_grudge(race: Race, judge: Rider) -> Rider? {
+  limit_seconds = [14, 17, 15, 16][Int(judge) - 1]
+  companions.first_where(
+    other => race.is_racing(other)
+      and (race.bike(other).along - race.bike(judge).along).abs() < 16.0
+      and race.ledger.ticks_judged(judge) - race.ledger.ticks_judged(other) > limit_seconds * 50
+  )
+}
+
+fn modeled_grudges(race: Race) -> List<Text> {
+  [""] + companions.map(judge => modeled_grudge(race, judge).map(it => "{it.label}") else "")
+}
+
+// Whom each row is fed up with, by name.
+fn grudges(tab: BrowserTab) -> List<Text> {
+  tab.texts(css(".turns li")).map(row => "{row.cut_text("Fed up with ").1 else ""}")
+}
+
+// A player who sprints in the gutter splits the others up. On road 46 Bram comes to have three
+// shirkers, and on 149 two companions have the same one.
+test "all through a race, each row names the companion whom its rider is shutting out" {
+  set_time_limit(5m)
+  (road, keys, input) = each(
+    (46, ["right", "space"], Input { steer: 1.0, pedaling: :sprinting }),
+    (149, ["left", "up"], Input { steer: -1.0, pedaling: :pushing }),
+  )
+  tab = open_page("/?road={road}", width: 200, height: 150)
+  tab.click("Start the race")
+  for key in keys { tab.key_down(key) }
+  wait(3s)
+
+  var ride = Ride(road)
+  for _ in 0..110 {
+    wait(1s)
+    for _ in 0..50 { ride.tick(input) }
+    expect grudges(tab) == modeled_grudges(ride.race)
+  }
+
+  expect grudges(tab).any(name => name != "")
 }
