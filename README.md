@@ -42,9 +42,6 @@ players.
 2. **Does leading a chase count?** Only the rider who's furthest up the road is credited, so nobody
    behind a lone attacker earns anything. Each group could have a leader of its own, but a tick
    would then go to more than one rider.
-3. **Should a worker suffer for someone else's shirking?** A fed-up leader leaves no room for anyone
-   behind the shirker. The faces only show what they think of the player, so all four can be "Happy"
-   while the leader sulks (road 250, for a player who does as the coach says).
 4. **Should a rider who's dropping back wait for the player?** They wait for a companion within 8 m,
    and for the player within 1.8 m. A player who loses the wheel can so miss a turn, and be blamed
    for it (road 51719).
@@ -79,12 +76,17 @@ a tick sways them only if its leader began it with 310 m or more to go. So nobod
 another's sprint, and amends come too late after that. A companion who's still taking a turn then
 goes by the full totals in deciding when to swing off.
 
+A worker who's behind a shirker is squeezed too. A face only shows what that companion thinks of
+you, so while they have another companion as a shirker, their row also says so, as in "Fed up with
+Bram". Of several, it names the first in the panel's order.
+
 - Proved: nothing that happens once the leader is inside the last 310 m changes what any companion
   thinks of anyone. Every tick before that sways opinions, and the times below are of those ticks.
 - Proved: a companion is happy with anyone who's at most 10 seconds behind them, is never fed up
   within 14, and is always fed up beyond 17. Whoever has led longer is thought of at least as well,
   and leading never lowers anyone's opinion of you. A companion's shirkers are exactly the riders
-  whom they're fed up with, and who are still racing within 16 m.
+  whom they're fed up with, and who are still racing within 16 m. The one to name is the first
+  companion among them. That the row shows it, and fits without moving the others, is only tested.
 - Proved: a companion who's taking a turn, and has no shirker, chooses full effort and a line that
   leaves room for four followers if the road is wide enough. One who has a shirker chooses less
   effort, and leaves room for just the workers in line who are behind them and less than 1.2 m behind

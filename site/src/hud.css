@@ -117,17 +117,18 @@
 
 .turns li {
   display: grid;
-  grid-template: "name name" "seconds mood" "bar bar" / 1fr auto;
+  grid-template: "name name" "seconds mood" "bar bar" "grudge grudge" / 1fr auto;
+  align-content: start;
   align-items: center;
   margin: 0;
-  padding: 0.2rem 0.4rem 0.35rem;
+  padding: 0.2rem 0.4rem 0;
   border-radius: 8px;
 }
 
 .turns li.leading { background: var(--track) }
 .turns .name { grid-area: name; color: var(--rider); font-weight: 700 }
 .turns .seconds { grid-area: seconds; color: #fff }
-.turns .bar { grid-area: bar }
+.turns .bar { grid-area: bar; margin-bottom: 0.1rem }
 
 .mood { grid-area: mood; display: flex; align-items: center; gap: 0.3rem; color: var(--good) }
 .mood.wary { color: var(--caution) }
@@ -135,6 +136,18 @@
 
 /* A phone shows only the face, and keeps the word for screen readers. */
 .mood > span { width: 0; overflow: hidden; white-space: nowrap }
+
+/* Its room is kept while it's empty, so that nothing moves when it comes and goes. */
+.grudge {
+  grid-area: grudge;
+  contain: size;
+  height: 2.3em;
+  margin-inline: -0.4rem;
+  color: var(--bad);
+  font-size: min(0.75rem, 3.3vw);
+  line-height: 1.1;
+  text-align: center;
+}
 
 .gauges {
   grid-area: gauges;
@@ -157,6 +170,10 @@
 .dial svg { width: 100%; fill: none; stroke: var(--track); stroke-width: 2 }
 .dial .arrow { stroke: #fff; stroke-width: 4; stroke-linecap: round; stroke-linejoin: round }
 
+@media (min-width: 560px) {
+  .grudge { height: 1.2em }
+}
+
 @media (min-width: 640px) {
   .hud {
     grid-template:
@@ -172,9 +189,15 @@
   .progress { justify-self: center; width: min(100%, 30rem) }
   .turns { align-self: start }
   .turns ul { grid-template-columns: 1fr }
-  .turns li { grid-template: "name seconds mood" "bar bar mood" / 1fr auto 1.4rem; column-gap: 0.6rem }
+  .turns li { grid-template: "name seconds mood" "bar bar mood" "grudge grudge grudge" / 1fr auto 1.4rem; column-gap: 0.6rem }
+  .turns li:first-child { padding-bottom: 0.6rem }
+  .grudge { margin-inline: 0; text-align: left }
   .gauges { grid-template-columns: auto 1fr }
   .dial { grid-row: span 2 }
+}
+
+@media (max-height: 520px) {
+  .turns li { line-height: 1.15 }
 }
 
 @media (min-width: 900px) and (min-height: 521px) {
@@ -183,8 +206,8 @@
   .coach { padding-inline: 1.1rem; font-size: 1.1rem }
   .turns { padding: 0.5rem }
   .turns h3 { display: block; padding: 0.3rem 0.4rem }
-  .turns li { grid-template-columns: 1fr auto 4.7rem; padding-block: 0.3rem 0.45rem }
-  .mood { font-size: 0.85rem }
+  .turns li { grid-template-columns: 1fr auto 4.7rem; padding-top: 0.3rem }
+  .mood, .grudge { font-size: 0.85rem }
   .mood > span { width: auto }
   .gauges { gap: 0.5rem 1rem; padding: 0.9rem 1rem }
   .dial { grid-row: span 3; width: 4rem }

@@ -3,6 +3,7 @@ import icons { Icon }
 import ./game
 import ./pads { Pads }
 import ./rules/fairness { Opinion, opinion }
+import ./rules/help { grudge }
 import ./rules/riders { Rider, seconds_of }
 import ./rules/road { race_length }
 import ./rules/shelter { FeltWind }
@@ -54,7 +55,8 @@ table mood(thinks: Opinion) -> Str {
   :fed_up  => "Fed up"
 }
 
-// The ledger as it stands, and what each companion makes of the player's part in it.
+// The ledger as it stands, and what each companion makes of the player's part in it and of each
+// other's.
 view Turns() {
   live ledger = game.ride.race.ledger
   live leader = game.ride.race.leader()
@@ -73,6 +75,11 @@ view Turns() {
           if rider != :you {
             <span class="mood {thinks.name}">
               <Face thinks={thinks}/><span>{mood(thinks)}</span>
+            </span>
+            <span class="grudge">
+              if grudge(game.ride.race, rider) is some(shirker) {
+                <span>"Fed up with {shirker.label}"</span>
+              }
             </span>
           }
         </li>

@@ -1,14 +1,14 @@
-import test_tabs { BrowserTab, css, open_blank_tab, wait }
+import test_tabs { BoundingBox, BrowserTab, css, open_blank_tab, wait }
 import ./steps { figure }
 
 with test_tabs
 
-fn open_phone(width: Int, height: Int) -> BrowserTab {
+fn open_phone(width: Int, height: Int, road: Int = 7) -> BrowserTab {
   tab = open_blank_tab()
   tab.add_touch_screen()
   tab.resize(width, height)
   tab.set_frame_rate(4)
-  tab.visit("/?road=7")
+  tab.visit("/?road={road}")
   wait(500ms)
   tab.tap("Start the race")
   wait(3s)
@@ -43,5 +43,38 @@ test "everything fits on a phone, held either way, without overlapping" {
   for i, box in boxes {
     expect box.x >= 0.0 and box.x + box.width <= F64(width) and box.y + box.height <= F64(height)
     expect boxes[..i].all(other => not other.overlaps(box))
+  }
+}
+
+const screens: List<(Int, Int)> = [
+  (340, 640), (390, 800), (568, 320), (640, 360), (800, 360), (1200, 750),
+]
+
+// Where the panel and its rows are on each of those.
+fn layouts(tab: BrowserTab) -> List<BoundingBox> {
+  screens.flat_map(((width, height)) => {
+    tab.resize(width, height)
+    tab.bounding_boxes(css(".turns, .turns li, .turns .bar"))
+  })
+}
+
+// Chiara, whose name is the longest, is Anouk's shirker from 60 to 63 seconds into this race.
+test "a row's \"Fed up with\" fits inside it on every screen, and moves nothing" {
+  set_time_limit(2m)
+  tab = open_phone(200, 150, road: 81)
+  tab.key_down("space")
+  wait(58s)
+  expect not tab.has_text(css(".turns"), "Fed up with")
+  without = layouts(tab)
+
+  wait(3s)
+  expect layouts(tab) == without
+  for (width, height) in screens {
+    tab.resize(width, height)
+    words = tab.bounding_box(css(".grudge > span", text: "Fed up with Chiara"))
+    row = tab.bounding_box(css(".turns li:nth-child(2)"))
+    expect words.x >= row.x and words.x + words.width <= row.x + row.width
+    expect words.height >= 12.0 and words.y + words.height <= row.y + row.height
+    expect tab.bounding_boxes(css(".turns .bar, .mood, .pad")).all(it => not it.overlaps(words))
   }
 }

@@ -3,7 +3,7 @@ import ./echelon { Followers, helpful_line, squeezing_line, stagger }
 import ./fairness { opinion }
 import ./line { alongside, lead_over, next_ahead, wheel_for }
 import ./race { Race, tempo_watts }
-import ./riders { Rider, ticks_per_second }
+import ./riders { Rider, companions, ticks_per_second }
 
 const chase_watts = 450.0
 pub const sulking_watts = 345.0
@@ -35,6 +35,20 @@ pub fn shirkers(race: Race, judge: Rider) -> List<Rider> {
   Rider.all.filter(
     rider => is_in_group(race, judge, rider) and opinion(race.ledger, judge, rider) == :fed_up
   )
+}
+
+// The companion to name as a shirker of `judge`'s, which is the first in the order of `Rider.all`.
+pub fn grudge(race: Race, judge: Rider) -> Rider? {
+  spec shut_out = shirkers(race, judge)
+  claim (result is none) == shut_out.all(rider => rider == :you)
+  claim if result is some(named) {
+    named != :you
+      and shut_out.has(named)
+      and every other in shut_out { other == :you or Int(named) <= Int(other) }
+  }
+
+  unwelcome = shirkers(race, judge)
+  companions.first_where(rider => unwelcome.has(rider))
 }
 
 fn is_in_group(race: Race, judge: Rider, rider: Rider) -> Bool {

@@ -61,3 +61,23 @@ test "a companion chases a worker who's up the road, but won't chase for a shirk
   expect pull(anouk_leading(900, -10.0), behind_anouk, :anouk).watts == 450.0
   expect pull(anouk_leading(0, -10.0), behind_anouk, :anouk).watts == 345.0
 }
+
+// With 350 m to go, Anouk leads the player, Chiara and Dawit, and Bram is this far behind her.
+fn with_bram_behind(gap: F64) -> Race {
+  ledger = ledger_of([(:bram, 600), (:you, 1210), (:dawit, 1260), (:chiara, 1310), (:anouk, 1325)])
+  race_with([1248.0, 1250.0, 1250.0 - gap, 1246.0, 1244.0].map(along => (along, 0.0)), ledger)
+}
+
+test "only a companion who's shutting Bram out is fed up with him, whatever they think of the player" {
+  race = with_bram_behind(8.0)
+  expect companions.all(judge => opinion(race.ledger, judge, :you) == :content)
+  expect companions.map(judge => grudge(race, judge)) == [some(Rider.bram), none, none, none]
+  expect companions.all(judge => grudge(with_bram_behind(17.0), judge) is none)
+}
+
+test "of several shirkers, the first companion is named, and never the player" {
+  ledger = ledger_of([(:anouk, 900), (:bram, 900), (:chiara, 100)])
+  race = race_with([(48.0, 0.0), (50.0, 0.0), (42.0, 0.0), (44.0, 0.0), (46.0, 0.0)], ledger)
+  expect shirkers(race, :anouk) == [:you, :chiara, :dawit] and grudge(race, :anouk) == Rider.chiara
+  expect grudge(anouk_leading(0, 8.0), :anouk) is none
+}
