@@ -20,6 +20,14 @@ pub fn abreast(alongs: [F64], pack_along: F64 = -100.0) -> Race {
   race_with(places, Ledger(), pack_along: pack_along)
 }
 
+// Road 97, with these bikes. Those that are past the line have finished.
+pub fn finale_with(take bikes: List<Bike>) -> Race {
+  require bikes.size == rider_count
+
+  fates: List<Fate> = bikes.map(bike => if bike.along >= 1600.0 { :finished(0) } else { :racing })
+  Race { ..Race(97), bikes, fates }
+}
+
 pub fn ride_out(edit race: Race, speeds: [F64]) {
   while not race.is_over() {
     race.advance(speeds.map(speed => Controls { steer: 0.0, speed }))

@@ -1,7 +1,9 @@
 import ./banter { remark }
+import ./bike { Bike }
 import ./fairness { Opinion, opinion, standing }
 import ./ledger { Ledger }
 import ./players { Player, Style, ridden_by }
+import ./race { finale_with }
 import ./results { place_of }
 import ./riders { seconds_of }
 
@@ -212,4 +214,43 @@ test "from the last 310 m to the end of a race, no opinion changes and no remark
     expect opinions(ride.race) == settled
     expect remark(ride.race) is none or remark(ride.race) == said
   }
+}
+
+const far_back = Bike { along: 1400.0, across: 0.0, speed: 10.0 }
+
+// The player is sprinting at 14 m/s, and is 1.5 m behind Dawit, who's doing 8.
+fn closing_on_dawit(along: F64) -> Ride {
+  (you, dawit) =
+    (Bike { along, across: 0.0, speed: 14.0 }, Bike { along: along + 1.5, across: 0.0, speed: 8.0 })
+  ride_of(finale_with([you, far_back, far_back, far_back, dawit]))
+}
+
+test "a rider who has finished doesn't hold up the player, but still shelters them" {
+  var ride = closing_on_dawit(1599.0)
+  expect ride.race.air(:you).shelter > 0
+  while ride.race.is_racing(:you) {
+    ride.tick(Input { pedaling: :sprinting })
+    expect ride.race.bike(:you).speed >= 14.0 and ride.race.bike(:you).across.abs() < 0.01
+  }
+}
+
+test "one who's still racing does" {
+  var ride = closing_on_dawit(1499.0)
+  ride.tick(Input { pedaling: :sprinting })
+  expect ride.race.bike(:you).speed == 8.0
+}
+
+// Where the player crosses the line, having sprinted beside Bram, with Dawit this far along.
+fn player_across_with_dawit_at(along: F64) -> F64 {
+  you = Bike { along: 1596.7, across: 0.7, speed: 14.0 }
+  bram = Bike { along: 1597.0, across: 0.1, speed: 14.0 }
+  dawit = Bike { along, across: 0.0, speed: 8.0 }
+  var ride = ride_of(finale_with([you, far_back, bram, far_back, dawit]))
+  while ride.race.is_racing(:you) { ride.tick(Input { pedaling: :sprinting }) }
+  ride.race.bike(:you).across
+}
+
+test "a rider who has finished doesn't make a companion swerve into the player" {
+  // The wind is from the left, so his shelter can only leave the player further to the left.
+  expect 0.7 <= player_across_with_dawit_at(1600.1) <= player_across_with_dawit_at(1700.0)
 }
