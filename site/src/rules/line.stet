@@ -73,9 +73,9 @@ pub fn controls_for(race: Race, rider: Rider, aim: Aim, others: [Rider]) -> Cont
   Controls { steer: (across.clamp(-edge, edge) - bike.across) * 1.6, speed: aim.speed }
 }
 
-// Nobody is steered round unless they're this close.
+// Nobody is steered round unless they're this close, and haven't finished.
 pub spec fn is_just_ahead(race: Race, other: Rider, rider: Rider) -> Bool {
-  0.0 < lead_over(race, other, rider) < 3.5
+  0.0 < lead_over(race, other, rider) < 3.5 and race.fate(other) is not :finished(_)
 }
 
 // Whether `controls` steer toward `across`, or as near to it as the road goes.

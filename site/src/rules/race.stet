@@ -191,7 +191,15 @@ pub fn Race.advance(edit self, controls: [Controls]) {
     }
   }
 
-  // And each gets further along.
+  // Nobody who's still racing is slowed or pushed by a rider who has finished. With only those
+  // nearby, they ride as freely as if they were alone, in the same air as the page shows.
+  claim every rider: Rider {
+    if (old self).is_racing(rider) and is_clear_but_for_finishers(old self, rider) and (old self).air(rider) returns air {
+      identical(@bike(rider), (old self).bike(rider).ridden(controls[Int(rider)], air))
+    }
+  }
+
+  // Each bike gets further along.
   claim every i in 0..rider_count {
     if not (old self).is_over() and old @bikes[i].along.abs() <= 100_000.0 {
       not (@bikes[i].along < old @bikes[i].along + 0.079)
@@ -231,6 +239,17 @@ pub fn Race.advance(edit self, controls: [Controls]) {
   @bikes = bikes
   @pack = pack
   @fates = fates
+}
+
+// Whether everyone within a bike's length and width of `rider` has finished.
+spec fn is_clear_but_for_finishers(race: Race, rider: Rider) -> Bool {
+  bike = race.bike(rider)
+  every i, other in race.bikes {
+    i == Int(rider)
+      or race.fates[i] is :finished(_)
+      or (other.along - bike.along).abs() >= 1.7
+      or (other.across - bike.across).abs() >= 0.56
+  }
 }
 
 // The pack has so many legs that it never tires, and rides at one effort from start to finish.

@@ -254,3 +254,27 @@ test "a rider who has finished doesn't make a companion swerve into the player" 
   // The wind is from the left, so his shelter can only leave the player further to the left.
   expect 0.7 <= player_across_with_dawit_at(1600.1) <= player_across_with_dawit_at(1700.0)
 }
+
+// In decimeters, short of the line or past it, and across the road.
+type FromLine = Int where 1 <= it <= 35
+type Across = Int where -8 <= it <= 8
+type Near = (FromLine, Across)
+
+fn bike_near_line(place: Near, side: F64, speed: F64) -> Bike {
+  Bike { along: 1600.0 + side * F64(place.0) / 10.0, across: F64(place.1) / 10.0, speed }
+}
+
+test "a rider who has finished makes no difference to the others, except by their wake" (
+  you: Near,
+  bram: Near,
+  dawit: Near,
+  pedaling: player.Pedaling,
+) {
+  racers = [bike_near_line(you, -1.0, 14.0), far_back, bike_near_line(bram, -1.0, 13.0), far_back]
+  var near = ride_of(finale_with(racers + [bike_near_line(dawit, 1.0, 8.0)]))
+  var gone = ride_of(finale_with(racers + [Bike { ..far_back, along: 1700.0 }]))
+  out_of_wake = [Rider.you, :bram].filter(rider => near.race.air(rider) == gone.race.air(rider))
+  near.tick(Input { pedaling })
+  gone.tick(Input { pedaling })
+  for rider in out_of_wake { expect near.race.bike(rider) == gone.race.bike(rider) }
+}
