@@ -47,8 +47,6 @@ players.
    for it (road 51719).
 5. **Should the pack close harder?** Five who share the work start about 8 seconds clear, finish
    about 7 clear, and are never caught. It only catches a group that falls out, or a rider alone.
-6. **Should a rider who has finished still be in the way?** They ease off at the line, and can hold
-   up the next. That changes a placing in about 3 races in 5,000.
 
 ## The rules
 
@@ -66,6 +64,8 @@ players.
 - Proved: each percent of shelter takes 0.52% off the air's drag, for a drag of up to 1,000 newtons.
   A rider who holds their speed, and has the legs for it, pays in watts for just that drag and the
   tires. Touching another bike never speeds one up, or pushes it off the road.
+- Proved: nobody who's still racing is slowed or pushed by a rider who has finished, and no companion
+  steers round one. Their wake still shelters as anyone's does.
 - Only tested: how the breeze gusts and meets the road, how evenly a wake fades, the drag in the
   open, what it costs to change speed, how legs tire, and who gives way when riders touch. Whole
   races are compared with a plain model of the felt wind and the shelter.

@@ -19,15 +19,22 @@ pub fn air_around(bike: Bike, bikes: [Bike], road: Road, seconds: F64) -> Air {
 
 // One bike's tick, which depends on where the others were and not on who moves first. Nobody
 // crashes: a rider who touches one who's further ahead has to give ground, and shoulders are pushed
-// apart.
-pub fn moved(bike: Bike, controls: Controls, bikes: [Bike], road: Road, seconds: F64) -> Bike {
-  claim is_ridden_in(air_around(bike, bikes, road, seconds), result, bike, controls, bikes)
+// apart. All of `bikes` give shelter, but only those that are `in_the_way` can be touched.
+pub fn moved(
+  bike: Bike,
+  controls: Controls,
+  bikes: [Bike],
+  in_the_way: [Bike],
+  road: Road,
+  seconds: F64,
+) -> Bike {
+  claim is_ridden_in(air_around(bike, bikes, road, seconds), result, bike, controls, in_the_way)
 
   // Whoever it touches, it stays on the road and gets further along it.
   claim not (result.across.abs() > 3.1)
   claim if bike.along.abs() <= 100_000.0 { not (result.along < bike.along + 0.079) }
 
-  touching = bikes.filter(other => are_touching(bike, other))
+  touching = in_the_way.filter(other => are_touching(bike, other))
   allowed = held_back(bike, controls, touching)
   var next = bike.ridden(allowed, air_around(bike, bikes, road, seconds))
   for other in touching {
@@ -72,7 +79,7 @@ fn held_back(bike: Bike, controls: Controls, touching: [Bike]) -> Controls {
 }
 
 // A bike is in exactly its own place, and doesn't touch itself.
-fn are_touching(a: Bike, b: Bike) -> Bool {
+pub fn are_touching(a: Bike, b: Bike) -> Bool {
   claim if result {
     (a.along - b.along).abs() < 1.7 and (a.across - b.across).abs() < 0.56
   }

@@ -2,7 +2,7 @@ fn ride_together(start: List<Bike>, controls: [Controls], ticks: Int) -> List<Bi
   road = Road(1)
   var bikes = start
   for _ in 0..ticks {
-    bikes = List.filled_by(bikes.size, i => moved(bikes[i], controls[i], bikes, road, 0.0))
+    bikes = List.filled_by(bikes.size, i => moved(bikes[i], controls[i], bikes, bikes, road, 0.0))
   }
 
   bikes
@@ -47,8 +47,8 @@ test "a bike moves the same whatever order the bikes are listed in" (places: Pla
   bikes = places.map(((x, y)) => Bike { along: F64(y) / 7.0, across: F64(x) / 20.0, speed: 10.0 })
   controls = Controls { steer: 0.5, speed: 11.0 }
   for bike in bikes {
-    forward = moved(bike, controls, bikes, road, 0.0)
-    backward = moved(bike, controls, bikes.reversed(), road, 0.0)
+    forward = moved(bike, controls, bikes, bikes, road, 0.0)
+    backward = moved(bike, controls, bikes.reversed(), bikes.reversed(), road, 0.0)
     expect forward.across.is_near(backward.across, 1e-9)
     expect Bike { ..forward, across: 0.0 } == Bike { ..backward, across: 0.0 }
   }

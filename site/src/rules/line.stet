@@ -67,7 +67,7 @@ pub fn controls_for(race: Race, rider: Rider, aim: Aim, others: [Rider]) -> Cont
 
   bike = race.bike(rider)
   obstacle = others
-    .filter(other => is_in_the_way(race.bike(other), bike, aim))
+    .filter(other => not race.has_finished(other) and is_in_the_way(race.bike(other), bike, aim))
     .min_by(other => race.bike(other).along)
   across = if obstacle is some(other) { way_round(race.bike(other), bike) } else { aim.across }
   Controls { steer: (across.clamp(-edge, edge) - bike.across) * 1.6, speed: aim.speed }

@@ -1,7 +1,7 @@
 // The race itself. It takes everyone's controls for a tick and says what happens, and it doesn't
 // know which of them came from a keyboard.
 import ./bike { Air, Bike, Controls, cruising_speed, meters, tick_seconds }
-import ./bunch { air_around, is_ridden_in, moved }
+import ./bunch { air_around, are_touching, is_ridden_in, moved }
 import ./fairness { opinion }
 import ./ledger { Ledger }
 import ./riders { Rider, rider_count, seconds_of }
@@ -69,6 +69,7 @@ pub fn Race.seconds(self) -> F64 { seconds_of(@ticks) }
 pub fn Race.bike(self, rider: Rider) -> Bike { @bikes[Int(rider)] }
 pub fn Race.fate(self, rider: Rider) -> Fate { @fates[Int(rider)] }
 pub fn Race.is_racing(self, rider: Rider) -> Bool { @fate(rider) == :racing }
+pub fn Race.has_finished(self, rider: Rider) -> Bool { @fate(rider) is :finished(_) }
 pub fn Race.is_over(self) -> Bool { not @fates.has(:racing) }
 pub fn Race.is_won(self) -> Bool { @fates.any(fate => fate is :finished(_)) }
 pub fn Race.meters_to_go(self, rider: Rider) -> F64 { max(race_length - @bike(rider).along, 0.0) }
@@ -100,9 +101,29 @@ pub proof fn questions_are_answered(race: Race, rider: Rider) {
   claim identical(race.bike(rider), race.bikes[Int(rider)])
   claim race.fate(rider) == race.fates[Int(rider)]
   claim race.is_racing(rider) == (race.fates[Int(rider)] is :racing)
+  claim race.has_finished(rider) == (race.fates[Int(rider)] is :finished(_))
   claim race.is_over() == race.fates.all(fate => fate is :finished(_) | :caught(_))
   claim race.is_won() == any fate in race.fates { fate is :finished(_) }
   claim race.seconds() == F64(race.ticks) / 50.0
+}
+
+// The bikes that a rider can touch. Those who have finished aren't in the way of anyone racing.
+pub fn Race.in_the_way_of(self, rider: Rider) -> List<Bike> {
+  claim every other: Rider {
+    if not @has_finished(other) {
+      any bike in result { identical(bike, @bike(other)) }
+    }
+  }
+
+  claim every bike in result {
+    any other: Rider {
+      identical(bike, @bike(other)) and not (@is_racing(rider) and @has_finished(other))
+    }
+  }
+
+  Rider.all
+    .filter(other => not (@is_racing(rider) and @has_finished(other)))
+    .map(other => @bike(other))
 }
 
 // How long the pack would take to get to where this rider is now.
@@ -177,8 +198,18 @@ pub fn Race.advance(edit self, controls: [Controls]) {
 
   // Every bike is moved by the same rule.
   claim if not (old self).is_over() {
-    every i in 0..rider_count {
-      identical(@bikes[i], moved(old @bikes[i], controls[i], old @bikes, old @road, old @seconds()))
+    every rider: Rider {
+      identical(
+        @bike(rider),
+        moved(
+          (old self).bike(rider),
+          controls[Int(rider)],
+          old @bikes,
+          (old self).in_the_way_of(rider),
+          old @road,
+          old @seconds(),
+        ),
+      )
     }
   }
 
@@ -186,7 +217,13 @@ pub fn Race.advance(edit self, controls: [Controls]) {
   claim if not (old self).is_over() {
     every rider: Rider {
       if (old self).air(rider) returns air {
-        is_ridden_in(air, @bike(rider), (old self).bike(rider), controls[Int(rider)], old @bikes)
+        is_ridden_in(
+          air,
+          @bike(rider),
+          (old self).bike(rider),
+          controls[Int(rider)],
+          (old self).in_the_way_of(rider),
+        )
       }
     }
   }
@@ -194,7 +231,9 @@ pub fn Race.advance(edit self, controls: [Controls]) {
   // Nobody who's still racing is slowed or pushed by a rider who has finished. With only those
   // nearby, they ride as freely as if they were alone, in the same air as the page shows.
   claim every rider: Rider {
-    if (old self).is_racing(rider) and is_clear_but_for_finishers(old self, rider) and (old self).air(rider) returns air {
+    if (old self).is_racing(rider)
+        and is_clear_but_for_finishers(old self, rider)
+        and (old self).air(rider) returns air {
       identical(@bike(rider), (old self).bike(rider).ridden(controls[Int(rider)], air))
     }
   }
@@ -224,10 +263,27 @@ pub fn Race.advance(edit self, controls: [Controls]) {
 
   claim if (old self).is_over() { identical(self, old self) }
 
+  prove every rider: Rider {
+    if @is_racing(rider) and is_clear_but_for_finishers(self, rider) {
+      @in_the_way_of(rider).filter(other => are_touching(@bike(rider), other)).is_empty()
+    }
+  } by {
+    finishers_are_not_touched(self, rider)
+  }
+
   if @is_over() { return }
   (leader, is_judged) = (@leader(), not @are_opinions_settled())
   seconds = @seconds()
-  bikes = List.filled_by(rider_count, i => moved(@bikes[i], controls[i], @bikes, @road, seconds))
+  bikes = Rider.all.map(
+    rider => moved(
+      @bike(rider),
+      controls[Int(rider)],
+      @bikes,
+      @in_the_way_of(rider),
+      @road,
+      seconds,
+    )
+  )
   pack = chased(@pack, @road.wind_at(@pack.along, seconds))
   fates = List.filled_by(
     rider_count,
@@ -247,8 +303,14 @@ spec fn is_clear_but_for_finishers(race: Race, rider: Rider) -> Bool {
   every i, other in race.bikes {
     i == Int(rider)
       or race.fates[i] is :finished(_)
-      or (other.along - bike.along).abs() >= 1.7
-      or (other.across - bike.across).abs() >= 0.56
+      or (bike.along - other.along).abs() >= 1.7
+      or (bike.across - other.across).abs() >= 0.56
+  }
+}
+
+proof fn finishers_are_not_touched(race: Race, rider: Rider) {
+  claim if race.is_racing(rider) and is_clear_but_for_finishers(race, rider) {
+    race.in_the_way_of(rider).filter(other => are_touching(race.bike(rider), other)).is_empty()
   }
 }
 

@@ -65,10 +65,9 @@ test "leading ends when the winner crosses the line, and each rider is timed to 
 
 test "touching a slower wheel on the line doesn't win a photo finish" {
   // Bram and the player both do 10 m/s, and Bram is 2 cm ahead. The player is held to Anouk's 7.
-  places = [(1599.94, 0.0), (1601.0, 0.0), (1599.96, 2.0), (1500.0, 0.0), (1510.0, 0.0)]
+  places = [(1599.94, 0.0), (1599.99, 0.0), (1599.96, 2.0), (1500.0, 0.0), (1510.0, 0.0)]
   var race = race_with(places, Ledger())
   race.bikes[Int(Rider.anouk)].speed = 7.0
-  race.fates[Int(Rider.anouk)] = :finished(0)
   race.advance([Controls { steer: 0.0, speed: 10.0 }; 5])
   expect race.bike(:you).speed == 7.0
   expect (race.fate(:bram), race.fate(:you)) == (:finished(4), :finished(6))

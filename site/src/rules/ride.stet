@@ -60,7 +60,14 @@ pub fn Ride.tick(edit self, input: Input?) {
       chosen = decided.controls(rider, (old self).line(input), input)
       identical(
         @race.bike(rider),
-        moved(before.bike(rider), chosen, before.bikes, before.road, before.seconds()),
+        moved(
+          before.bike(rider),
+          chosen,
+          before.bikes,
+          before.in_the_way_of(rider),
+          before.road,
+          before.seconds(),
+        ),
       )
     }
   }
