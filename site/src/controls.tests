@@ -1,5 +1,5 @@
 import test_tabs { BrowserTab, css, role, wait }
-import ./steps { open_page, start_race }
+import ./steps { figure, open_page, start_race, untouched_race }
 
 with test_tabs
 
@@ -91,5 +91,37 @@ test "keys that are still held from riding do nothing in a pause, or to the resu
     while tab.count(css(".finish")) == 0 { wait(2s) }
     wait(1500ms)
     expect_nothing_from_held_keys(tab, ".finish h2")
+  }
+}
+
+fn is_paused(tab: BrowserTab) -> Bool { tab.is_visible(role(:dialog, "Paused")) }
+fn is_sound_on(tab: BrowserTab) -> Bool { tab.count(css(".buttons [aria-pressed=true]")) == 1 }
+
+test "in a pause, M switches the sound and P rides on from where the race stopped" {
+  tab = start_race(width: 400, height: 300)
+  wait(2s)
+  tab.press("p")
+  tab.press("m")
+  wait(5s)
+  expect is_paused(tab) and not is_sound_on(tab)
+  expect figure(tab, ".to-go") == untouched_race(2).meters_to_go(:you).ceil()
+
+  tab.press("p")
+  expect not is_paused(tab) and not is_sound_on(tab)
+  wait(1s)
+  expect figure(tab, ".to-go") == untouched_race(3).meters_to_go(:you).ceil()
+}
+
+test "holding P for two seconds pauses a race, or ends a pause, just once" {
+  tab = start_race(width: 400, height: 300)
+  for should_pause in [true, false] {
+    tab.key_down("p")
+    for _ in 0..8 {
+      wait(250ms)
+      tab.key_repeat("p")
+      expect is_paused(tab) == should_pause
+    }
+
+    tab.key_up("p")
   }
 }
