@@ -125,3 +125,15 @@ test "holding P for two seconds pauses a race, or ends a pause, just once" {
     tab.key_up("p")
   }
 }
+
+test "each shortcut does its job throughout a ride, whichever button has the focus" {
+  set_time_limit(5m)
+  tab = with_focus_on(each("Sound", "Pause", "Ride on", "Start again", "Give up"), "tab")
+  var paused = is_paused(tab), has_sound = true
+  for key in ["m", "ctrl+p", "p", "m", "alt+m", "escape", "p", "m", "escape", "m"] {
+    tab.press(key)
+    if key is "p" | "escape" { paused = not paused }
+    if key == "m" { has_sound = not has_sound }
+    expect (key, is_paused(tab), is_sound_on(tab)) == (key, paused, has_sound)
+  }
+}
