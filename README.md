@@ -22,8 +22,8 @@ Chromium.
 | ↑ or W | Pedal harder |
 | ↓ or S | Ease off |
 | Space | Sprint |
-| P or Escape | Pause |
-| M | Switch the sound |
+| P or Escape | Pause, or ride on |
+| M | Switch the sound, even in a pause |
 
 A touch screen gets buttons. With nothing held, you keep pace with the wheel in front, or ride at the
 group's pace when you lead. The blue patches on the road are the shelter, and the ring is the best of

@@ -23,13 +23,15 @@ fn press(event: KeyEvent) {
   if not game.is_riding { return }
   if event.repeat { return steer_or_pedal(event) }
   match @listener.press(event, commands) {
-    some(:pause) => game.pause()
+    some(:pause) => if game.is_paused { game.resume() } else { game.pause() }
     some(:sound) => sound.toggle()
     none => steer_or_pedal(event)
   }
 }
 
 fn steer_or_pedal(event: KeyEvent) {
+  if game.is_paused { return }
+
   // These belong to the browser, and on a Mac their letters are never reported as let go.
   if event.ctrl or event.meta or event.alt { return }
   control = controls.control_for(event.code) else return
@@ -52,6 +54,6 @@ view Page() {
       :racing => {}
       :finished(race) => <Finish race={race}/>
     }
-    if game.is_paused { <Paused/> }
+    if game.is_paused { <Paused on.key={press(value)}/> }
   </main>
 }

@@ -1,7 +1,6 @@
 // The first screen, and the dialog for a pause.
 import icons { Icon }
 import widgets/dialog
-import ./controls
 import ./game
 import ./rules/road { Seed }
 
@@ -74,12 +73,13 @@ view Keys() {
   </dl>
 }
 
-pub view Paused() {
+// A key that's pressed in a dialog never leaves it, so this passes each one on.
+pub view Paused(on.key: KeyEvent) {
   <dialog.Dialog
     class="paused"
     aria-label="Paused"
     on.close={game.resume()}
-    on.keydown={controls.mute_repeat(event)}
+    on.keydown={on.key(event)}
   >
     <h2>"Paused"</h2>
     <Keys/>
