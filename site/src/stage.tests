@@ -1,5 +1,8 @@
 import test_tabs { BrowserTab, TestColor, css, wait }
+import ./rules/line { place_behind }
+import ./rules/player { Input }
 import ./rules/race { Race }
+import ./rules/ride { Ride }
 import ./rules/riders { Rider, companions }
 import ./rules/vector { Vector }
 import ./scene/camera { Camera }
@@ -15,9 +18,13 @@ fn paused_at(seconds: Int) -> (BrowserTab, Race, Camera) {
   wait(4s)
 
   race = untouched_race(seconds)
+  (tab, race, camera_at_rest(race, :chase, 1200, 800))
+}
+
+fn camera_at_rest(race: Race, shot: Shot, width: Int, height: Int) -> Camera {
   var director = Director()
-  director.follow(race, :chase, true, 60.0)
-  (tab, race, director.camera(race, race.bike(:you).along + director.offset, 1200.0, 800.0))
+  director.follow(race, shot, width >= 900, 60.0)
+  director.camera(race, race.bike(:you).along + director.offset, F64(width), F64(height))
 }
 
 fn color_over(tab: BrowserTab, camera: Camera, point: Vector, up: F64) -> TestColor {
@@ -58,4 +65,26 @@ test "the ring is around the player, who starts on the sweet spot" {
   rim = color_over(tab, camera, race.road.point_at(bike.along, bike.across + 0.42), 0.0)
   outside = color_over(tab, camera, race.road.point_at(bike.along, bike.across + 0.6), 0.0)
   expect rim.r > 170 and outside.r < 130
+}
+
+fn is_ring_behind(tab: BrowserTab, race: Race, wheel: Rider) -> Bool {
+  (along, across) = place_behind(race, wheel, :you)
+  camera = camera_at_rest(race, :chase, 1200, 800)
+  [-0.42, 0.42].all(side => {
+    rim = color_over(tab, camera, race.road.point_at(along, across + side), 0.0)
+    min(rim.r, rim.b) > 170
+  })
+}
+
+// The player has pulled up beside Chiara, and so is in the wake of Anouk, who's ahead of her.
+test "the ring is behind the rider who shelters the player, though another is nearer" {
+  tab = start_race(road: 17)
+  tab.key_down("up")
+  wait(2s)
+  tab.press("p")
+  wait(4s)
+
+  var ride = Ride(17)
+  for _ in 0..100 { ride.tick(Input { pedaling: :pushing }) }
+  expect is_ring_behind(tab, ride.race, :anouk) and not is_ring_behind(tab, ride.race, :chiara)
 }

@@ -3,7 +3,7 @@ import ./bike { Bike }
 import ./fairness { Opinion, opinion, standing }
 import ./ledger { Ledger }
 import ./players { Player, Style, ridden_by }
-import ./race { finale_with }
+import ./race { finale_with, race_with }
 import ./results { place_of }
 import ./riders { seconds_of }
 
@@ -277,4 +277,20 @@ test "a rider who has finished makes no difference to the others, except by thei
   near.tick(Input { pedaling })
   gone.tick(Input { pedaling })
   for rider in out_of_wake { expect near.race.bike(rider) == gone.race.bike(rider) }
+}
+
+// Anouk is this far straight upwind of the player, and Bram is 1 m ahead and 2.5 m to the side.
+fn wheel_with_anouk_ahead(gap: F64) -> Rider? {
+  felt = race_with([(50.0, 0.0); 5], Ledger()).felt_wind(:you)
+  anouk = (50.0 + gap, -gap * F64(felt.cross) / F64(felt.head))
+  places = [(50.0, 0.0), anouk, (51.0, -2.5), (30.0, 0.0), (20.0, 0.0)]
+  ride_of(race_with(places, Ledger())).wheel_for_player()
+}
+
+// Her wake gives 60% at 4.18 m.
+test wheel_with_anouk_ahead {
+  2.1  => some(Rider.anouk)
+  4.18 => some(Rider.anouk)
+  4.19 => some(Rider.bram)
+  8.0  => some(Rider.bram)
 }
