@@ -7,6 +7,7 @@ import ./player { Input }
 import ./race { Race }
 import ./riders { Rider, companions, rider_count }
 import ./road { Seed }
+import ./shelter { shelter_from }
 import ./tactics { Role, spent_legs }
 
 pub type Ride { pub readonly race: Race, roles: List<Role> }
@@ -149,4 +150,25 @@ spec fn carries_on(later: Race, earlier: Race) -> Bool {
 }
 
 // The companion whom the player would do best to follow.
-pub fn Ride.wheel_for_player(self) -> Rider? { wheel_for(@race, @companions_in_line(), :you) }
+pub fn Ride.wheel_for_player(self) -> Rider? {
+  spec others = @companions_in_line()
+
+  // A player who's well sheltered is never drawn away to a wheel that gives less, or to one that
+  // gives the same from further ahead. Otherwise it's the nearest.
+  claim if others.any(other => shelter_given(@race, other) >= 60) {
+    result is some(wheel) and others.has(wheel) and every other in others {
+      shelter_given(@race, other) <= shelter_given(@race, wheel)
+        and not (shelter_given(@race, other) == shelter_given(@race, wheel)
+          and @race.bike(other).spot().along < @race.bike(wheel).spot().along)
+    }
+  } else {
+    result == wheel_for(@race, others, :you)
+  }
+
+  wheel_for(@race, @companions_in_line(), :you)
+}
+
+// How much shelter `other` gives the player.
+spec fn shelter_given(race: Race, other: Rider) -> Int {
+  shelter_from(race.bike(other).spot(), race.bike(:you).spot(), race.felt_wind(:you))
+}
