@@ -25,9 +25,9 @@ Chromium.
 | P or Escape | Pause, or ride on |
 | M | Switch the sound, even in a pause |
 
-A touch screen gets buttons. With nothing held, you keep pace with the wheel in front, or ride at the
-group's pace when you lead. The blue patches on the road are the shelter, and the ring is the best of
-it. Take six or seven seconds at the front, ease down the side, and tuck in again. Sprint from about
+A touch screen gets buttons. With nothing held, you keep pace with the nearest wheel in front, or ride
+at the group's pace when you lead. The blue patches on the road are the shelter, and the ring is the
+best of it. Take six or seven seconds at the front, ease down the side, and tuck in again. Sprint from about
 100 m. Each road has a number, which is in the address, so a link gives a friend the same road and
 the same wind.
 
@@ -134,6 +134,9 @@ others ride on unseen, so the chart covers the whole race.
   within 8 m, and only calls the player's turn when they lead or nobody in line is ahead. A
   companion's remark is gone three seconds after the lead changed. Once opinions have settled, no
   remark begins, and the coach asks for no amends.
+- Proved: while a companion who's in line gives the player 60% shelter or more, the wheel to follow
+  is the one who gives most, or of two who are equal, the nearer along the road. Otherwise it's the
+  nearest in line within 8 m ahead. That the ring is drawn behind that wheel is only tested.
 - Only tested: that the coach does call each turn and points the right way, and which remark is made.
   The page asks the coach every 0.4 seconds, so its line can be that much out of date.
 

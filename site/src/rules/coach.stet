@@ -6,6 +6,7 @@ import ./player { Input }
 import ./race { Race, finale_meters }
 import ./ride { Ride }
 import ./riders { Rider, companions, seconds_of }
+import ./shelter { good_shelter }
 
 pub type Tone = calm | prompt | alarm
 
@@ -106,7 +107,7 @@ fn seconds_in_turn(race: Race, rider: Rider) -> F64 {
 }
 
 fn advice_behind(race: Race, wheel: Rider) -> Advice {
-  if race.air(:you).shelter >= 60 { return :sheltered }
+  if race.air(:you).shelter >= good_shelter { return :sheltered }
   (along, across) = place_behind(race, wheel, :you)
   bike = race.bike(:you)
   if across.abs() > edge + 0.3 { return :no_room }

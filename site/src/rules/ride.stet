@@ -7,7 +7,7 @@ import ./player { Input }
 import ./race { Race }
 import ./riders { Rider, companions, rider_count }
 import ./road { Seed }
-import ./shelter { shelter_from }
+import ./shelter { good_shelter, shelter_from }
 import ./tactics { Role, spent_legs }
 
 pub type Ride { pub readonly race: Race, roles: List<Role> }
@@ -149,23 +149,45 @@ spec fn carries_on(later: Race, earlier: Race) -> Bool {
   }
 }
 
-// The companion whom the player would do best to follow.
+// The companion whom the player would do best to follow. It's only advice, and the keys don't use
+// it.
 pub fn Ride.wheel_for_player(self) -> Rider? {
   spec others = @companions_in_line()
 
   // A player who's well sheltered is never drawn away to a wheel that gives less, or to one that
   // gives the same from further ahead. Otherwise it's the nearest.
   claim if others.any(other => shelter_given(@race, other) >= 60) {
-    result is some(wheel) and others.has(wheel) and every other in others {
-      shelter_given(@race, other) <= shelter_given(@race, wheel)
-        and not (shelter_given(@race, other) == shelter_given(@race, wheel)
-          and @race.bike(other).spot().along < @race.bike(wheel).spot().along)
-    }
+    result is some(wheel) and is_best_shelter(@race, others, wheel)
   } else {
     result == wheel_for(@race, others, :you)
   }
 
-  wheel_for(@race, @companions_in_line(), :you)
+  line = @companions_in_line()
+  best = best_shelter(@race, line)
+  if best is none { wheel_for(@race, line, :you) } else { best }
+}
+
+// The one of `line` who shelters the player most, if that's good shelter.
+fn best_shelter(race: Race, line: [Rider]) -> Rider? {
+  claim (result is none) == line.all(other => shelter_given(race, other) < 60)
+  claim if result is some(wheel) { is_best_shelter(race, line, wheel) }
+
+  (spot, wind) = (race.bike(:you).spot(), race.felt_wind(:you))
+  best = try line.max_by(other => {
+    wheel = race.bike(other).spot()
+    (shelter_from(wheel, spot, wind), -wheel.along)
+  })
+
+  if shelter_from(race.bike(best).spot(), spot, wind) >= good_shelter { best } else { none }
+}
+
+// Whether none of `line` gives the player more than `wheel` does, or as much from nearer.
+spec fn is_best_shelter(race: Race, line: [Rider], wheel: Rider) -> Bool {
+  line.has(wheel) and every other in line {
+    shelter_given(race, other) < shelter_given(race, wheel)
+      or (shelter_given(race, other) == shelter_given(race, wheel)
+        and race.bike(other).spot().along >= race.bike(wheel).spot().along)
+  }
 }
 
 // How much shelter `other` gives the player.

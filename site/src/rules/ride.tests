@@ -294,3 +294,11 @@ test wheel_with_anouk_ahead {
   4.19 => some(Rider.bram)
   8.0  => some(Rider.bram)
 }
+
+test "of two who shelter the player equally, the nearer has the ring" {
+  felt = race_with([(50.0, 0.0); 5], Ledger()).felt_wind(:you)
+  (anouk, bram, nearer) = each((2.2, 1.6, Rider.bram), (1.6, 2.2, Rider.anouk))
+  upwind = [anouk, bram].map(gap => (50.0 + gap, -gap * F64(felt.cross) / F64(felt.head)))
+  race = race_with([(50.0, 0.0), upwind[0], upwind[1], (51.0, -2.5), (20.0, 0.0)], Ledger())
+  expect ride_of(race).wheel_for_player() == nearer
+}

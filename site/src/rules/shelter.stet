@@ -13,6 +13,9 @@ pub data FeltWind { head: Int, cross: Int }
 // How much of the best possible shelter a rider has.
 pub type Shelter = Int where 0 <= it <= 100
 
+// A rider who has this much is well enough placed to stay there.
+pub const good_shelter = 60
+
 // The distance from one rider to the next in a tight line.
 pub const wheel_spacing = 210
 
