@@ -2,7 +2,7 @@ import test_tabs { BrowserTab, css, wait }
 import ./rules/player { Input }
 import ./rules/ride { Ride }
 import ./rules/riders { companions }
-import ./steps { start_race }
+import ./steps { ride_as_coached, start_race }
 
 with test_tabs
 
@@ -101,26 +101,10 @@ test "a player who sits up is caught, and a Space that's still held doesn't skip
   expect tab.address() != "/?road=7" and tab.texts(css(".countdown")) == ["3"]
 }
 
-table keys_for(advice: Str) -> List<Text> {
-  "The shelter is to your left."           => ["left"]
-  "The shelter is to your right."          => ["right"]
-  "Pedal harder to close up to the wheel." => ["up"]
-  "You've lost the wheel. Pedal harder to get back." => ["up"]
-  "That's a fair turn. Move aside and ease off." => ["left", "down"]
-  "Ease down the line, then tuck in behind the last wheel." => ["down"]
-  "Pull out and sprint!"                   => ["space"]
-  else                                     => []
-}
-
 test "a player who does as the coach says reaches the line, with a share of the work" {
   set_time_limit(5m)
   tab = start_small_race()
-  while tab.texts(css(".coach")).first() is some(advice) {
-    for key in keys_for(advice) { tab.key_down(key) }
-    wait(250ms)
-    for key in keys_for(advice) { tab.key_up(key) }
-  }
-
+  ride_as_coached(tab)
   see_results(tab)
   [place] = tab.texts(css("tr:has(.you) td:first-child")) else panic("the player has one row")
   expect tab.texts(css(".finish h2")) == [if place == "1st" { "You win!" } else { "{place} place" }]

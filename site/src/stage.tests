@@ -6,7 +6,7 @@ import ./rules/ride { Ride }
 import ./rules/riders { Rider, companions }
 import ./rules/vector { Vector }
 import ./scene/camera { Camera }
-import ./steps { start_race, untouched_race }
+import ./steps { ride_as_coached, start_race, untouched_race }
 
 with test_tabs
 
@@ -87,4 +87,43 @@ test "the ring is behind the rider who shelters the player, though another is ne
   var ride = Ride(17)
   for _ in 0..100 { ride.tick(Input { pedaling: :pushing }) }
   expect is_ring_behind(tab, ride.race, :anouk) and not is_ring_behind(tab, ride.race, :chiara)
+}
+
+fn is_yellow(color: TestColor) -> Bool { (color.r, color.g, color.b) == (255, 210, 31) }
+
+// Lets a frame pass, and keeps `director` in step with the page's own.
+fn next_frame_at_finish(edit director: Director, race: Race, width: Int, height: Int) -> Camera {
+  wait(250ms)
+  director.follow(race, :photo_finish, width >= 900, 0.25)
+
+  // A rider's last tick ends up to 30 cm past the line.
+  director.camera(race, 1600.15, F64(width), F64(height))
+}
+
+// Where there's yellow paint across the picture, level with the middle of the banner.
+fn lettering_seen(tab: BrowserTab, race: Race, camera: Camera) -> List<F64> {
+  y = camera.project(race.road.point_at(1600.0, 0.0), up: 4.25).y
+  if y < 0.0 { return [] }
+  List
+    .filled_by((camera.width / 4.0).to_int_clamped(), i => F64(i) * 4.0)
+    .filter(x => is_yellow(tab.color_at(css("#stage"), x, y)))
+}
+
+fn expect_word_on_banner(tab: BrowserTab, race: Race, camera: Camera) {
+  posts = [-4.0, 4.0].map(across => camera.project(race.road.point_at(1600.0, across)).x).sorted()
+  for x in lettering_seen(tab, race, camera) { expect posts[0] <= x <= posts[1] }
+}
+
+test "FINISH stays on its banner as the camera swings round, at the end of road 42" {
+  set_time_limit(5m)
+  tab = start_race(width: 200, height: 150, road: 42)
+  ride_as_coached(tab)
+  race = Race(42)
+  tab.resize(1200, 750)
+  wait(5s)
+  var director = Director()
+  director.follow(race, :photo_finish, true, 60.0)
+
+  tab.resize(390, 800)
+  expect_word_on_banner(tab, race, next_frame_at_finish(edit director, race, 390, 800))
 }

@@ -53,3 +53,23 @@ pub fn untouched_race(seconds: Int) -> Race {
   for _ in 0..seconds * 50 { ride.tick(Input {}) }
   ride.race
 }
+
+table keys_for(advice: Str) -> List<Text> {
+  "The shelter is to your left."           => ["left"]
+  "The shelter is to your right."          => ["right"]
+  "Pedal harder to close up to the wheel." => ["up"]
+  "You've lost the wheel. Pedal harder to get back." => ["up"]
+  "That's a fair turn. Move aside and ease off." => ["left", "down"]
+  "Ease down the line, then tuck in behind the last wheel." => ["down"]
+  "Pull out and sprint!"                   => ["space"]
+  else                                     => []
+}
+
+// Does as the coach says until the player's race is over.
+pub fn ride_as_coached(tab: BrowserTab) {
+  while tab.texts(css(".coach")).first() is some(advice) {
+    for key in keys_for(advice) { tab.key_down(key) }
+    wait(250ms)
+    for key in keys_for(advice) { tab.key_up(key) }
+  }
+}
