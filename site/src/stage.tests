@@ -4,7 +4,7 @@ import ./rules/player { Input }
 import ./rules/race { Race }
 import ./rules/ride { Ride }
 import ./rules/riders { Rider, companions }
-import ./rules/vector { Vector }
+import ./rules/vector { Vector, mix }
 import ./scene/camera { Camera }
 import ./steps { ride_as_coached, start_race, untouched_race }
 
@@ -89,7 +89,9 @@ test "the ring is behind the rider who shelters the player, though another is ne
   expect is_ring_behind(tab, ride.race, :anouk) and not is_ring_behind(tab, ride.race, :chiara)
 }
 
-fn is_yellow(color: TestColor) -> Bool { (color.r, color.g, color.b) == (255, 210, 31) }
+fn is_yellow_at(tab: BrowserTab, x: F64, y: F64) -> Bool {
+  y >= 0.0 and tab.color_at(css("#stage"), x, y) == TestColor { r: 255, g: 210, b: 31, a: 255 }
+}
 
 // Lets a frame pass, and keeps `director` in step with the page's own.
 fn next_frame_at_finish(edit director: Director, race: Race, width: Int, height: Int) -> Camera {
@@ -100,30 +102,49 @@ fn next_frame_at_finish(edit director: Director, race: Race, width: Int, height:
   director.camera(race, 1600.15, F64(width), F64(height))
 }
 
-// Where there's yellow paint across the picture, level with the middle of the banner.
-fn lettering_seen(tab: BrowserTab, race: Race, camera: Camera) -> List<F64> {
-  y = camera.project(race.road.point_at(1600.0, 0.0), up: 4.25).y
-  if y < 0.0 { return [] }
-  List
-    .filled_by((camera.width / 4.0).to_int_clamped(), i => F64(i) * 4.0)
-    .filter(x => is_yellow(tab.color_at(css("#stage"), x, y)))
+// Looks for the letters' paint all along the middle of the banner and beyond its ends, and just
+// over and under it. Returns how many spots of it were on the banner.
+fn expect_word_on_banner(tab: BrowserTab, race: Race, camera: Camera) -> Int {
+  ends = [-4.0, 4.0].map(across => camera.project(race.road.point_at(1600.0, across), up: 4.25))
+  middle = camera.project(race.road.point_at(1600.0, 0.0), up: 4.25)
+  var spots = 0
+  for column in 0..(camera.width / 8.0).to_int_clamped() {
+    x = F64(column) * 8.0
+    share = (x - ends[0].x) / (ends[1].x - ends[0].x)
+    if 0.0 <= share <= 1.0 {
+      (y, half) =
+        (mix(ends[0].y, ends[1].y, share), 0.55 * mix(ends[0].scale, ends[1].scale, share))
+      expect not is_yellow_at(tab, x, y - half - 2.0) and not is_yellow_at(tab, x, y + half + 2.0)
+      if is_yellow_at(tab, x, y) { spots += 1 }
+    } else {
+      expect not is_yellow_at(tab, x, middle.y)
+    }
+  }
+
+  spots
 }
 
-fn expect_word_on_banner(tab: BrowserTab, race: Race, camera: Camera) {
-  posts = [-4.0, 4.0].map(across => camera.project(race.road.point_at(1600.0, across)).x).sorted()
-  for x in lettering_seen(tab, race, camera) { expect posts[0] <= x <= posts[1] }
-}
-
-test "FINISH stays on its banner as the camera swings round, at the end of road 42" {
-  set_time_limit(5m)
+// A wide screen sees the arch from the front and a narrow one from behind, so going from one to the
+// other takes the camera past every angle in between.
+test "the finish of road 42 is a good picture, on each screen and on the way to it" {
+  set_time_limit(10m)
   tab = start_race(width: 200, height: 150, road: 42)
   ride_as_coached(tab)
-  race = Race(42)
-  tab.resize(1200, 750)
   wait(5s)
+  race = Race(42)
   var director = Director()
-  director.follow(race, :photo_finish, true, 60.0)
+  director.follow(race, :photo_finish, false, 60.0)
+  for (width, height) in [(1200, 750), (390, 800), (800, 380)] {
+    tab.resize(width, height)
+    var spots = 0
+    for _ in 0..6 {
+      spots += expect_word_on_banner(
+        tab,
+        race,
+        next_frame_at_finish(edit director, race, width, height),
+      )
+    }
 
-  tab.resize(390, 800)
-  expect_word_on_banner(tab, race, next_frame_at_finish(edit director, race, 390, 800))
+    expect spots > 10
+  }
 }
