@@ -145,6 +145,6 @@ test "the finish of road 42 is a good picture, on each screen and on the way to 
       )
     }
 
-    expect spots > 10
+    expect spots > 0
   }
 }

@@ -61,6 +61,27 @@ pub fn Brush.text(self, words: Str, x: F64, y: F64, size: F64, color: Str) {
   @pen.fill_text(words, x, y)
 }
 
+// Writes on an upright board that's `length` meters long, and whose ends are at `a` and `b`. The
+// letters turn with the board, and are sized for its far end, so they can't hang over an edge.
+// `size` is in meters.
+pub fn Brush.text_on_board(self, words: Str, a: Pixel, b: Pixel, length: F64, size: F64, color: Str) {
+  (left, right) = if a.x <= b.x { (a, b) } else { (b, a) }
+  centimeters = length * 100.0
+  @pen.save()
+  @pen.transform(
+    (right.x - left.x) / centimeters,
+    (right.y - left.y) / centimeters,
+    0,
+    min(a.scale, b.scale) / 100.0,
+    left.x,
+    left.y,
+  )
+  @set_font(size * 100.0)
+  @pen.fill_style = color
+  @pen.fill_text(words, centimeters / 2.0, 0, max_width: centimeters * 0.9)
+  @pen.restore()
+}
+
 pub fn Brush.set_font(self, size: F64) {
   @pen.font = "700 {size.to_fixed(1)}px system-ui, sans-serif"
   @pen.text_align = :center

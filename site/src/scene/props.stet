@@ -143,6 +143,6 @@ fn draw_arch(brush: Brush, middle: Vector, span: Vector) {
 
   banner = [(left, 3.7), (right, 3.7), (right, 4.8), (left, 4.8)]
   brush.polygon(banner.map(((point, up)) => camera.project(point, up: up)), navy)
-  center = camera.project(middle, up: 4.22)
-  brush.text("F I N I S H", center.x, center.y, 0.7 * center.scale, "#ffd21f")
+  (from, to) = (camera.project(left, up: 4.22), camera.project(right, up: 4.22))
+  brush.text_on_board("F I N I S H", from, to, 2.0 * span.length(), 0.7, "#ffd21f")
 }
