@@ -124,6 +124,21 @@ fn expect_word_on_banner(tab: BrowserTab, race: Race, camera: Camera) -> Int {
   spots
 }
 
+// Finds the player's jersey somewhere across the line, and checks where their wheels are.
+fn expect_player_in_view(tab: BrowserTab, race: Race, camera: Camera) {
+  found = List.filled_by(63, i => F64(i - 31) / 10.0).first_where(across => {
+    backs = [1600.0, 1600.2, 1600.4].map(along => race.road.point_at(along, across))
+    backs.map(back => camera.project(back, up: 1.18)).any(it => is_yellow_at(tab, it.x, it.y))
+  })
+
+  across = found else panic("the player can't be seen")
+  panel = tab.bounding_box(css(".finish"))
+  for along in [1599.3, 1601.1] {
+    wheel = camera.project(race.road.point_at(along, across))
+    expect wheel.y < panel.y or wheel.x < panel.x
+  }
+}
+
 // A wide screen sees the arch from the front and a narrow one from behind, so going from one to the
 // other takes the camera past every angle in between.
 test "the finish of road 42 is a good picture, on each screen and on the way to it" {
@@ -146,5 +161,12 @@ test "the finish of road 42 is a good picture, on each screen and on the way to 
     }
 
     expect spots > 0
+  }
+
+  for (width, height) in [(1200, 750), (390, 800)] {
+    tab.resize(width, height)
+    wait(3s)
+    director.follow(race, :photo_finish, width >= 900, 3.0)
+    expect_player_in_view(tab, race, next_frame_at_finish(edit director, race, width, height))
   }
 }
