@@ -6,6 +6,7 @@ import ./rules/ride { Ride }
 import ./rules/riders { Rider, companions }
 import ./rules/vector { Vector, mix }
 import ./scene/camera { Camera }
+import ./scene/director { beside_results }
 import ./steps { ride_as_coached, start_race, untouched_race }
 
 with test_tabs
@@ -133,6 +134,8 @@ fn expect_player_in_view(tab: BrowserTab, race: Race, camera: Camera) {
 
   across = found else panic("the player can't be seen")
   panel = tab.bounding_box(css(".finish"))
+  (right, bottom) = beside_results(camera.width.to_int_clamped(), camera.height.to_int_clamped())
+  expect panel.x > right - 1.0 or panel.y > bottom - 1.0
   for along in [1599.3, 1601.1] {
     wheel = camera.project(race.road.point_at(along, across))
     expect wheel.y < panel.y or wheel.x < panel.x
