@@ -8,9 +8,6 @@ import ./scene/director { Director, Shot, facing_pack }
 import ./scene/labels { draw_player_marker, draw_remark }
 import ./scene/scene { draw_figures, draw_ground }
 
-// From this width, style.css puts the panels at the side.
-const wide_screen = 900
-
 live shot: Shot = match game.phase {
   :menu => :portrait
   :finished(_) => :photo_finish
@@ -36,7 +33,7 @@ fn animate(canvas: HTMLCanvasElement) {
     game.pass_time(seconds)
 
     (width, height) = Window.size()
-    director.follow(game.ride.race, @shot, width >= wide_screen, seconds)
+    director.follow(game.ride.race, @shot, F64(width), seconds)
     fit(canvas, pen, F64(width), F64(height))
     paint(pen, director, F64(width), F64(height))
   }

@@ -24,7 +24,7 @@ fn paused_at(seconds: Int) -> (BrowserTab, Race, Camera) {
 
 fn camera_at_rest(race: Race, shot: Shot, width: Int, height: Int) -> Camera {
   var director = Director()
-  director.follow(race, shot, width >= 900, 60.0)
+  director.follow(race, shot, F64(width), 60.0)
   director.camera(race, race.bike(:you).along + director.offset, F64(width), F64(height))
 }
 
@@ -97,7 +97,7 @@ fn is_yellow_at(tab: BrowserTab, x: F64, y: F64) -> Bool {
 // Lets a frame pass, and keeps `director` in step with the page's own.
 fn next_frame_at_finish(edit director: Director, race: Race, width: Int, height: Int) -> Camera {
   wait(250ms)
-  director.follow(race, :photo_finish, width >= 900, 0.25)
+  director.follow(race, :photo_finish, F64(width), 0.25)
 
   // A rider's last tick ends up to 30 cm past the line.
   director.camera(race, 1600.15, F64(width), F64(height))
@@ -109,8 +109,9 @@ fn expect_word_on_banner(tab: BrowserTab, race: Race, camera: Camera) -> Int {
   ends = [-4.0, 4.0].map(across => camera.project(race.road.point_at(1600.0, across), up: 4.25))
   middle = camera.project(race.road.point_at(1600.0, 0.0), up: 4.25)
   var spots = 0
-  for column in 0..(camera.width / 8.0).to_int_clamped() {
-    x = F64(column) * 8.0
+  for column in -60..=60 {
+    x = middle.x + F64(column) * 0.11 * middle.scale
+    if not (0.0 <= x < camera.width) { continue }
     share = (x - ends[0].x) / (ends[1].x - ends[0].x)
     if 0.0 <= share <= 1.0 {
       (y, half) =
@@ -151,9 +152,10 @@ test "the finish of road 42 is a good picture, on each screen and on the way to 
   wait(5s)
   race = Race(42)
   var director = Director()
-  director.follow(race, :photo_finish, false, 60.0)
+  director.follow(race, :photo_finish, 200.0, 60.0)
   for (width, height) in [(1200, 750), (390, 800), (800, 380)] {
-    tab.resize(width, height)
+    // On the shortest, the letters are too thin to fill a pixel unless the screen is a sharp one.
+    tab.resize(width, height, pixel_ratio: if height < 400 { 2.0 } else { 1.0 })
     var spots = 0
     for _ in 0..6 {
       spots += expect_word_on_banner(
@@ -169,7 +171,7 @@ test "the finish of road 42 is a good picture, on each screen and on the way to 
   for (width, height) in [(1200, 750), (390, 800)] {
     tab.resize(width, height)
     wait(3s)
-    director.follow(race, :photo_finish, width >= 900, 3.0)
+    director.follow(race, :photo_finish, F64(width), 3.0)
     expect_player_in_view(tab, race, next_frame_at_finish(edit director, race, width, height))
   }
 }

@@ -64,7 +64,15 @@ pub fn Brush.text(self, words: Str, x: F64, y: F64, size: F64, color: Str) {
 // Writes on an upright board that's `length` meters long, and whose ends are at `a` and `b`. The
 // letters turn with the board, and are sized for its far end, so they can't hang over an edge.
 // `size` is in meters.
-pub fn Brush.text_on_board(self, words: Str, a: Pixel, b: Pixel, length: F64, size: F64, color: Str) {
+pub fn Brush.text_on_board(
+  self,
+  words: Str,
+  a: Pixel,
+  b: Pixel,
+  length: F64,
+  size: F64,
+  color: Str,
+) {
   (left, right) = if a.x <= b.x { (a, b) } else { (b, a) }
   centimeters = length * 100.0
   @pen.save()

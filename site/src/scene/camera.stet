@@ -14,6 +14,8 @@ pub data Framing {
   horizon: F64,
   subject_x: F64 = 0.5,
   subject_y: F64,
+  // How much of the picture's width the road may take up.
+  room: F64 = 1.0,
 }
 
 pub fn Framing.toward(self, other: Framing, share: F64) -> Framing {
@@ -24,6 +26,7 @@ pub fn Framing.toward(self, other: Framing, share: F64) -> Framing {
     horizon: mix(@horizon, other.horizon, share),
     subject_x: mix(@subject_x, other.subject_x, share),
     subject_y: mix(@subject_y, other.subject_y, share),
+    room: mix(@room, other.room, share),
   }
 }
 
@@ -54,7 +57,7 @@ pub fn Camera.on(
   drop = (framing.subject_y - framing.horizon) * height
 
   // A narrow screen gets a higher and wider view, so that both edges of the road are in it.
-  scale = min(drop / framing.altitude, width / 8.5)
+  scale = min(drop / framing.altitude, framing.room * width / 8.5)
   Camera {
     eye: subject - forward * framing.distance,
     altitude: drop / scale,

@@ -7,8 +7,12 @@ import ./camera { Camera, Framing }
 
 pub type Shot = portrait | chase | photo_finish
 
+// From this width, style.css puts the panels at the side.
+const wide_screen = 900.0
+
 // The portrait and the photo finish keep the riders clear of the panel that's beside or below them.
-fn framing(shot: Shot, is_wide: Bool) -> Framing {
+fn framing(shot: Shot, width: F64) -> Framing {
+  is_wide = width >= wide_screen
   match shot {
     :chase => Framing { distance: 15.5, altitude: 7.4, horizon: 0.14, subject_y: 0.62 }
     :portrait if is_wide => Framing {
@@ -19,15 +23,35 @@ fn framing(shot: Shot, is_wide: Bool) -> Framing {
       subject_x: 0.7,
       subject_y: 0.7,
     }
-    :photo_finish if is_wide => Framing {
-      swing: -2.6,
-      distance: 12.0,
-      altitude: 4.2,
-      horizon: 0.26,
-      subject_x: 0.32,
-      subject_y: 0.68,
+    :portrait => Framing {
+      swing: -0.45,
+      distance: 14.0,
+      altitude: 2.6,
+      horizon: 0.1,
+      subject_y: 0.24,
     }
-    else => Framing { swing: -0.45, distance: 14.0, altitude: 2.6, horizon: 0.1, subject_y: 0.24 }
+    :photo_finish if is_wide => {
+      // finish.css makes the results 528 pixels wide, and sets them in by 3%.
+      room = 0.97 - 528.0 / width
+      Framing {
+        swing: -2.6,
+        distance: 12.0,
+        altitude: 4.2,
+        horizon: 0.26,
+        subject_x: min(0.32, 0.6 * room),
+        subject_y: 0.68,
+        room,
+      }
+    }
+
+    // The results leave the top fifth. The camera is over the road, so the crowd hides nobody.
+    :photo_finish => Framing {
+      swing: -0.25,
+      distance: 14.0,
+      altitude: 4.2,
+      horizon: 0.035,
+      subject_y: 0.165,
+    }
   }
 }
 
@@ -39,8 +63,8 @@ pub type Director {
 
 pub fn Director.new() -> Director { Director {} }
 
-pub fn Director.follow(edit self, race: Race, shot: Shot, is_wide: Bool, seconds: F64) {
-  wanted = framing(shot, is_wide)
+pub fn Director.follow(edit self, race: Race, shot: Shot, width: F64, seconds: F64) {
+  wanted = framing(shot, width)
   share = 1.0 - (-2.2 * seconds).exp()
   @framing = (@framing else wanted).toward(wanted, share)
   @offset = mix(@offset, if shot == :photo_finish { 0.0 } else { group_offset(race) }, share)
@@ -53,7 +77,7 @@ fn group_offset(race: Race) -> F64 {
 }
 
 pub fn Director.camera(self, race: Race, along: F64, width: F64, height: F64) -> Camera {
-  chosen = @framing else framing(:chase, true)
+  chosen = @framing else framing(:chase, width)
   Camera.on(race.road.point_at(along, 0.0), race.road.heading_at(along), chosen, width, height)
 }
 

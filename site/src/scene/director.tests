@@ -21,7 +21,7 @@ pub fn beside_results(width: Int, height: Int) -> (F64, F64) {
 fn expect_player_clear(width: Int, height: Int, along: F64, across: F64) {
   race = race_with([(along, across); 5], Ledger())
   var director = Director()
-  director.follow(race, :photo_finish, width >= 900, 60.0)
+  director.follow(race, :photo_finish, F64(width), 60.0)
   camera = director.camera(race, along, F64(width), F64(height))
   (right, bottom) = beside_results(width, height)
   for (ahead, aside) in [(-0.8, 0.0), (0.9, 0.0), (0.3, -0.35), (0.3, 0.35)] {
