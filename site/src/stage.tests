@@ -4,6 +4,7 @@ import ./rules/player { Input }
 import ./rules/race { Race }
 import ./rules/ride { Ride }
 import ./rules/riders { Rider, companions }
+import ./rules/road { Seed }
 import ./rules/vector { Vector, mix }
 import ./scene/camera { Camera }
 import ./scene/director { beside_results }
@@ -12,14 +13,14 @@ import ./steps { ride_as_coached, start_race, untouched_race }
 with test_tabs
 
 // The race paused after so many seconds, once the camera has come to rest.
-fn paused_at(seconds: Int) -> (BrowserTab, Race, Camera) {
-  tab = start_race()
+fn paused_at(seconds: Int, road: Seed = 7, width: Int = 1200) -> (BrowserTab, Race, Camera) {
+  tab = start_race(width: width, road: road)
   wait(1s * seconds)
   tab.press("p")
   wait(4s)
 
-  race = untouched_race(seconds)
-  (tab, race, camera_at_rest(race, :chase, 1200, 800))
+  race = untouched_race(seconds, road: road)
+  (tab, race, camera_at_rest(race, :chase, width, 800))
 }
 
 fn camera_at_rest(race: Race, shot: Shot, width: Int, height: Int) -> Camera {
@@ -174,4 +175,24 @@ test "the finish of road 42 is a good picture, on each screen and on the way to 
     director.follow(race, :photo_finish, F64(width), 3.0)
     expect_player_in_view(tab, race, next_frame_at_finish(edit director, race, width, height))
   }
+}
+
+const chiaras_green = TestColor { r: 63, g: 214, b: 176, a: 255 }
+
+// Chiara says it from 18.5 to 21.5 seconds, while she drifts back behind the player.
+test "the first \"Your turn!\" on road 42 shows, and covers none of the player" {
+  set_time_limit(5m)
+  (seconds, width) = each((20, 390), (21, 390), (20, 1200))
+  (tab, race, camera) = paused_at(seconds, road: 42, width: width)
+  bike = race.bike(:you)
+  for (ahead, up) in [(0.5, 1.4), (0.05, 1.18), (-0.2, 1.0), (-0.45, 0.65), (-0.76, 0.34)] {
+    expect color_over(tab, camera, race.road.point_at(bike.along + ahead, bike.across), up)
+      != chiaras_green
+  }
+
+  // The bubble is somewhere along this line over her head, and is over 100 pixels wide.
+  speaker = race.bike(:chiara)
+  head = camera.project(race.road.point_at(speaker.along, speaker.across), up: 1.8)
+  xs = List.filled_by(31, i => head.x + F64(i - 15) * 10.0).filter(x => x >= 0.0)
+  expect xs.count(x => tab.color_at(css("#stage"), x, head.y - 34.0) == chiaras_green) >= 8
 }

@@ -47,9 +47,9 @@ pub fn hold_for(tab: BrowserTab, key: Str, time: Duration) {
   tab.key_up(key)
 }
 
-// The race on road 7 after so many seconds with no key held, worked out without the page.
-pub fn untouched_race(seconds: Int) -> Race {
-  var ride = Ride(7)
+// The race after so many seconds with no key held, worked out without the page.
+pub fn untouched_race(seconds: Int, road: Seed = 7) -> Race {
+  var ride = Ride(road)
   for _ in 0..seconds * 50 { ride.tick(Input {}) }
   ride.race
 }
