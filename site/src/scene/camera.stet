@@ -46,6 +46,9 @@ pub data Camera {
 // A place in the picture, and how many pixels a meter is there.
 pub data Pixel { x: F64, y: F64, scale: F64 }
 
+// A rectangle in the picture.
+pub data Area { left: F64, top: F64, right: F64, bottom: F64 }
+
 pub fn Camera.on(
   subject: Vector,
   heading: F64,

@@ -3,6 +3,7 @@
 import math { pi, tau }
 import ../rules/vector { Vector }
 import ./brush { Brush }
+import ./camera { Area, Camera, Pixel }
 
 pub data Cyclist {
   position: Vector,
@@ -35,13 +36,36 @@ pub fn draw_cyclist(brush: Brush, cyclist: Cyclist) {
   to_eye = camera.eye - cyclist.position
   eye = at(to_eye.dot(forward), to_eye.dot(forward.to_right()), camera.altitude)
   for piece in (bicycle(cyclist) + body(cyclist)).sorted_by(it => nearness(it, eye)) {
-    pixels = piece.joints.map(joint => {
-      sideways = forward.to_right() * (joint.right + joint.up * cyclist.lean)
-      camera.project(cyclist.position + forward * joint.ahead + sideways, up: joint.up)
-    })
-
-    brush.line(pixels, piece.thickness, piece.color)
+    brush.line(pixels_of(piece, cyclist, forward, camera), piece.thickness, piece.color)
   }
+}
+
+fn pixels_of(piece: Part, cyclist: Cyclist, forward: Vector, camera: Camera) -> List<Pixel> {
+  piece.joints.map(joint => {
+    sideways = forward.to_right() * (joint.right + joint.up * cyclist.lean)
+    camera.project(cyclist.position + forward * joint.ahead + sideways, up: joint.up)
+  })
+}
+
+// The part of the picture that `draw_cyclist` paints in.
+pub fn cyclist_area(camera: Camera, cyclist: Cyclist) -> Area {
+  forward = Vector.toward(cyclist.heading)
+  foot = camera.project(cyclist.position)
+  var area = Area { left: foot.x, top: foot.y, right: foot.x, bottom: foot.y }
+  for piece in bicycle(cyclist) + body(cyclist) {
+    pixels = pixels_of(piece, cyclist, forward, camera)
+    reach = piece.thickness / 2.0 * pixels[0].scale
+    for pixel in pixels {
+      area = Area {
+        left: min(area.left, pixel.x - reach),
+        top: min(area.top, pixel.y - reach),
+        right: max(area.right, pixel.x + reach),
+        bottom: max(area.bottom, pixel.y + reach),
+      }
+    }
+  }
+
+  area
 }
 
 fn nearness(piece: Part, eye: Joint) -> F64 {

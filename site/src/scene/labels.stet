@@ -4,8 +4,10 @@ import ../rules/banter { remark }
 import ../rules/race { Race }
 import ../rules/riders { Rider }
 import ./brush { Brush }
+import ./bubble { bubble_area }
 import ./camera { Pixel }
-import ./cast { position_now }
+import ./cast { breakaway_cyclist, position_now }
+import ./cyclist { cyclist_area }
 
 const navy: Literal = "#111a30"
 
@@ -31,14 +33,12 @@ pub fn draw_remark(brush: Brush, race: Race, extra: F64) {
   tip = above(brush, race, said.speaker, extra)
   brush.set_font(15.0)
   width = brush.pen.measure_text(said.words).width + 24.0
+  player = cyclist_area(brush.camera, breakaway_cyclist(race, :you, extra))
+  area = bubble_area(tip, width, player, above(brush, race, :you, extra).x, brush.camera.width)
 
-  // The bubble leans away from the player, so as not to hide them.
-  lean =
-    (tip.x - above(brush, race, :you, extra).x).clamp(-30.0, 30.0) / 30.0 * (width / 2.0 - 20.0)
-  middle = (tip.x + lean).clamp(width / 2.0, max(brush.camera.width - width / 2.0, width))
   brush.polygon(pointer(tip, 7.0), said.speaker.color)
   brush.pen.begin_path()
-  brush.pen.round_rect(middle - width / 2.0, tip.y - 38.0, width, 30.0, 10.0)
+  brush.pen.round_rect(area.left, area.top, width, 30.0, 10.0)
   brush.pen.fill()
-  brush.text(said.words, middle, tip.y - 22.0, 15.0, navy)
+  brush.text(said.words, area.left + width / 2.0, area.top + 16.0, 15.0, navy)
 }
