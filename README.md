@@ -140,6 +140,14 @@ others ride on unseen, so the chart covers the whole race.
 - Only tested: that the coach does call each turn and points the right way, and which remark is made.
   The page asks the coach every 0.4 seconds, so its line can be that much out of date.
 
+**The picture doesn't hide the player.**
+
+- Proved: a remark's bubble is never placed over the rectangle that it's told the player is in.
+- Only tested: that this rectangle holds the whole rider, and that the bubble is painted where it was
+  placed. FINISH stays on its banner as the camera swings. Once the camera has come to rest at the
+  end, which takes a second or two, the player's rider is clear of the results on any screen that's
+  over 520 pixels tall. On a shorter one, the results may cover the picture.
+
 The proofs are about calls that return, so they don't rule out a panic. Nor do they rule out a speed
 or a place that isn't a number, which only whole races test for. Those about distance cover 100 km
 of road. No rule relies on a check at run time. The sound is neither proved nor tested, apart from

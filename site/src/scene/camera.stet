@@ -49,6 +49,10 @@ pub data Pixel { x: F64, y: F64, scale: F64 }
 // A rectangle in the picture.
 pub data Area { left: F64, top: F64, right: F64, bottom: F64 }
 
+pub fn Area.overlaps(self, other: Area) -> Bool {
+  @left < other.right and other.left < @right and @top < other.bottom and other.top < @bottom
+}
+
 pub fn Camera.on(
   subject: Vector,
   heading: F64,

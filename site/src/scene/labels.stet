@@ -5,7 +5,7 @@ import ../rules/race { Race }
 import ../rules/riders { Rider }
 import ./brush { Brush }
 import ./bubble { bubble_area }
-import ./camera { Pixel }
+import ./camera { Area, Pixel }
 import ./cast { breakaway_cyclist, position_now }
 import ./cyclist { cyclist_area }
 
@@ -33,10 +33,22 @@ pub fn draw_remark(brush: Brush, race: Race, extra: F64) {
   tip = above(brush, race, said.speaker, extra)
   brush.set_font(15.0)
   width = brush.pen.measure_text(said.words).width + 24.0
-  player = cyclist_area(brush.camera, breakaway_cyclist(race, :you, extra))
-  area = bubble_area(tip, width, player, above(brush, race, :you, extra).x, brush.camera.width)
 
-  brush.polygon(pointer(tip, 7.0), said.speaker.color)
+  // It leaves a little air around the player, and room for their marker.
+  rider = cyclist_area(brush.camera, breakaway_cyclist(race, :you, extra))
+  marker = above(brush, race, :you, extra)
+  player = Area {
+    left: rider.left - 4.0,
+    top: min(rider.top, marker.y) - 14.0,
+    right: rider.right + 4.0,
+    bottom: rider.bottom + 4.0,
+  }
+  area = bubble_area(tip, width, player, marker.x, brush.camera.width)
+
+  // The tail gets as near to the speaker as it can without leaving that area.
+  root = Pixel { ..tip, x: tip.x.clamp(area.left + 17.0, area.right - 17.0), y: area.bottom }
+  point = Pixel { ..root, x: tip.x.clamp(area.left, area.right) }
+  brush.polygon([point] + pointer(root, 7.0)[1..], said.speaker.color)
   brush.pen.begin_path()
   brush.pen.round_rect(area.left, area.top, width, 30.0, 10.0)
   brush.pen.fill()
