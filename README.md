@@ -25,32 +25,19 @@ Chromium.
 | P or Escape | Pause, or ride on |
 | M | Switch the sound, even in a pause |
 
-A touch screen gets buttons. With nothing held, you keep pace with the nearest wheel in front, or ride
-at the group's pace when you lead. The blue patches on the road are the shelter, and the ring is the
-best of it. Take six or seven seconds at the front, ease down the side, and tuck in again. Sprint from about
-100 m. Each road has a number, which is in the address, so a link gives a friend the same road and
-the same wind.
+A touch screen gets buttons. With nothing held, you keep pace with the nearest wheel in front, or
+ride at the group's pace when you lead. The blue patches on the road are the shelter, and the ring is
+the best of it. Take six or seven seconds at the front, ease down the side, and tuck in again. Sprint
+from about 100 m. Each road has a number, which is in the address, so a link gives a friend the same
+road and the same wind.
 
 A key that's held acts once, except while it's steering or pedaling. In the last 310 m the coach
 stops calling turns, and speaks only of the wheel and the sprint.
 
-## Questions for the owner
-
-The brief doesn't settle these, so each is as it was first built. The figures are from scripted
-players.
-
-2. **Does leading a chase count?** Only the rider who's furthest up the road is credited, so nobody
-   behind a lone attacker earns anything. Each group could have a leader of its own, but a tick
-   would then go to more than one rider.
-4. **Should a rider who's dropping back wait for the player?** They wait for a companion within 8 m,
-   and for the player within 1.8 m. A player who loses the wheel can so miss a turn, and be blamed
-   for it (road 51719).
-5. **Should the pack close harder?** Five who share the work start about 8 seconds clear, finish
-   about 7 clear, and are never caught. It only catches a group that falls out, or a rider alone.
-
 ## The rules
 
 **Shelter depends on position and the wind that each rider feels, under the same rules for everyone.**
+A rider who has finished is no longer in the way of anyone who's racing, but still gives shelter.
 
 - Proved: a rider feels the wind at their own place and moment, plus their own speed. A wake points
   straight down that felt wind, so a crosswind moves it to the lee side. The sweet spot is on that
@@ -65,7 +52,7 @@ players.
   A rider who holds their speed, and has the legs for it, pays in watts for just that drag and the
   tires. Touching another bike never speeds one up, or pushes it off the road.
 - Proved: nobody who's still racing is slowed or pushed by a rider who has finished, and no companion
-  steers round one. Their wake still shelters as anyone's does.
+  steers round one. Their wake shelters as anyone's does.
 - Only tested: how the breeze gusts and meets the road, how evenly a wake fades, the drag in the
   open, what it costs to change speed, how legs tire, and who gives way when riders touch. Whole
   races are compared with a plain model of the felt wind and the shelter.
@@ -80,8 +67,12 @@ A worker who's behind a shirker is squeezed too. A face only shows what that com
 you, so while they have another companion as a shirker, their row also says so, as in "Fed up with
 Bram". Of several, it names the first in the panel's order.
 
+A rider who's dropping back waits for a companion within 8 m, but not for a player who leaves a gap
+of 1.8 m or more. A player who loses the wheel can so miss a turn, and is judged by the record.
+
 - Proved: nothing that happens once the leader is inside the last 310 m changes what any companion
-  thinks of anyone. Every tick before that sways opinions, and the times below are of those ticks.
+  thinks of anyone. Every tick before that counts toward opinions, and the times below are of those
+  ticks alone.
 - Proved: a companion is happy with anyone who's at most 10 seconds behind them, is never fed up
   within 14, and is always fed up beyond 17. Whoever has led longer is thought of at least as well,
   and leading never lowers anyone's opinion of you. A companion's shirkers are exactly the riders
@@ -103,7 +94,8 @@ Bram". Of several, it names the first in the panel's order.
   the work each lead for under 36 seconds before the sprint.
 
 **Every tick of leading is credited to exactly one rider.** That includes the sprint, which shows in
-"Time in front", the chart and the verdict like any other turn.
+"Time in front", the chart and the verdict like any other turn. Only the rider who's furthest up the
+road is credited, so leading a chase earns nothing.
 
 - Proved: each tick adds one to the total of the rider who's furthest up the road, of those still
   racing, and nothing to anyone else's. A rider who draws level, to the centimeter, hasn't yet taken
@@ -112,7 +104,8 @@ Bram". Of several, it names the first in the panel's order.
 - Only tested: that the page runs 50 ticks a second, and none while it's paused.
 
 **The results are those of the race.** A rider whom the pack reaches is out. If that's you, the
-others ride on unseen, so the chart covers the whole race.
+others ride on unseen, so the chart covers the whole race. The pack keeps one effort throughout. It
+starts 8 to 10 seconds behind, and closes to about 4 before the sprint on five who share the work.
 
 - Proved: a rider finishes on the tick when they reach 1,600 m, and is otherwise caught on the tick
   when the pack draws level, and never sooner. Their time is when they crossed the line within that
@@ -140,7 +133,7 @@ others ride on unseen, so the chart covers the whole race.
 - Only tested: that the coach does call each turn and points the right way, and which remark is made.
   The page asks the coach every 0.4 seconds, so its line can be that much out of date.
 
-**The picture doesn't hide the player.**
+**Neither a bubble nor the results hide the player.**
 
 - Proved: a remark's bubble is never placed over the rectangle that it's told the player is in.
 - Only tested: that this rectangle holds the whole rider, and that the bubble is painted where it was

@@ -302,3 +302,15 @@ test "of two who shelter the player equally, the nearer has the ring" {
   race = race_with([(50.0, 0.0), upwind[0], upwind[1], (51.0, -2.5), (20.0, 0.0)], Ledger())
   expect ride_of(race).wheel_for_player() == nearer
 }
+
+// How far behind the pack is when the turns stop, if everyone has shared the work.
+fn gap_before_sprint(seed: Seed) -> F64 {
+  var ride = Ride(seed), player = Player(:fair)
+  while not ride.race.are_opinions_settled() { ride.tick(player.input(ride)) }
+  ride.race.seconds_clear(:you)
+}
+
+test "the pack closes to about 4 seconds before the sprint" {
+  gaps = List.filled_by(20, i => gap_before_sprint(i + 1))
+  expect (gaps.sum() / 20.0).is_near(4.0, 0.5) and gaps.all(gap => gap.is_near(4.0, 1.5))
+}
