@@ -174,6 +174,7 @@ pub fn Race.advance(edit self, controls: [Controls]) {
       == (old self).ledger.ticks_led(rider) + (if (old self).leader() == rider { 1 } else { 0 })
   }
 
+  // It goes on the end of the ledger, where the remarks look for it.
   claim if (old self).leader() is none {
     identical(@ledger, old @ledger)
   } else {
@@ -359,7 +360,7 @@ fn crossing_time(from: F64, to: F64, seconds: F64) -> Int {
 // Opinions that have settled stay settled, so the claims about one tick cover the rest of the race.
 pub fn settling_is_final(race: Race, controls: [Controls]) -> Bool {
   require race.are_opinions_settled(), controls.size == rider_count
-  require race.bikes.all(bike => bike.along.abs() <= 90_000.0)
+  require race.bikes.all(bike => bike.along.abs() <= 100_000.0)
 
   claim result
 

@@ -43,6 +43,7 @@ pub fn draw_remark(brush: Brush, race: Race, extra: F64) {
     right: rider.right + 4.0,
     bottom: rider.bottom + 4.0,
   }
+
   area = bubble_area(tip, width, player, marker.x, brush.camera.width)
 
   // The tail gets as near to the speaker as it can without leaving that area.
