@@ -4,7 +4,7 @@ A bicycle race of about two and a half minutes. You ride in a breakaway of five 
 road, with the pack closing behind. Sitting behind someone saves your legs, and a crosswind blows
 that shelter out to one side. The other four count every second that you spend at the front, and
 ride you into the gutter if you shirk. The finish gives the placings, and a chart of who really did
-the work.
+the work. You can ride a single race, or a tour of three, in which the others remember.
 
 It's a web page that's written in Stet, whose pages are experimental. It has only been tried in
 Chromium.
@@ -34,6 +34,30 @@ road and the same wind.
 A key that's held acts once, except while it's steering or pedaling. In the last 310 m the coach
 stops calling turns, and speaks only of the wheel and the sprint.
 
+## A tour
+
+"Start a tour" is three stages, on the chosen road and the next two numbers. Road 1 follows 99999.
+All five start each stage with full legs. Everyone carries the ticks that swayed opinions in earlier
+stages, which leaves out the sprints, and whoever carries least starts in front. Equals line up as in
+a single race: Anouk, Chiara, you, Dawit, Bram. From stage 2, "Time in front" includes what's
+carried. A stage's chart and verdict cover that stage alone, and the last standings chart all three.
+
+Finishers get 10, 6, 4, 2 or 1 points, and a caught rider gets none. The standings go by points, then
+by the place in the latest stage, and so on back. A caught rider's place is the one that the stage's
+results gave them. Riders who are still level share a place, and a shared first wins the tour.
+
+A stage counts when its results appear. Until then, "Start again", "Give up" or a reload throws away
+that attempt alone. The browser keeps one unfinished tour, once its first stage has counted, and the
+menu offers to continue it. Starting another asks first, and discards it at once. The ticket left
+these cases open, and they're settled so that no stage can count twice:
+
+- Of two new tours in two tabs, the first to finish a stage is kept, and the other's ride doesn't
+  count.
+- A stage that another tab has counted can't be started, or started again.
+- A ride doesn't count if its kept tour was erased or damaged in the meantime.
+- If the browser won't save a stage, the tour goes on until the page closes, and any older copy of it
+  is removed, since that would offer the same stage again.
+
 ## The rules
 
 **Shelter depends on position and the wind that each rider feels, under the same rules for everyone.**
@@ -58,10 +82,11 @@ A rider who has finished is no longer in the way of anyone who's racing, but sti
   races are compared with a plain model of the felt wind and the shelter.
 
 **Companions decide whether to help from recorded turns at the front.** Each compares their own time
-in front with everyone else's, the other companions' included. Opinions settle when the turns stop:
-a tick sways them only if its leader began it with 310 m or more to go. So nobody is blamed for
-another's sprint, and amends come too late after that. A companion who's still taking a turn then
-goes by the full totals in deciding when to swing off.
+in front with everyone else's, the other companions' included. In a tour, that's the carried time
+plus this stage's. Opinions settle when the turns stop, until any next stage: a tick sways them only
+if its leader began it with 310 m or more to go. So nobody is blamed for another's sprint, and amends
+come too late after that. A companion who's still taking a turn then goes by the full totals in
+deciding when to swing off.
 
 A worker who's behind a shirker is squeezed too. A face only shows what that companion thinks of
 you, so while they have another companion as a shirker, their row also says so, as in "Fed up with
@@ -95,7 +120,8 @@ of 1.8 m or more. A player who loses the wheel can so miss a turn, and is judged
 
 **Every tick of leading is credited to exactly one rider.** That includes the sprint, which shows in
 "Time in front", the chart and the verdict like any other turn. Only the rider who's furthest up the
-road is credited, so leading a chase earns nothing.
+road is credited, so leading a chase earns nothing. A tick belongs to one stage, and carrying it
+never credits it again.
 
 - Proved: each tick adds one to the total of the rider who's furthest up the road, of those still
   racing, and nothing to anyone else's. A rider who draws level, to the centimeter, hasn't yet taken
@@ -133,7 +159,7 @@ starts 8 to 10 seconds behind, and closes to about 4 before the sprint on five w
 - Only tested: that the coach does call each turn and points the right way, and which remark is made.
   The page asks the coach every 0.4 seconds, so its line can be that much out of date.
 
-**Neither a bubble nor the results hide the player.**
+**Neither a bubble, the results nor the screen's edge hides the player.**
 
 - Proved: a remark's bubble is never placed over the rectangle that it's told the player is in.
 - Only tested: that this rectangle holds the whole rider, and that the bubble is painted where it was
