@@ -42,7 +42,7 @@ fn animate(canvas: HTMLCanvasElement) {
 fn paint(pen: CanvasRenderingContext2D, director: Director, width: F64, height: F64) {
   (race, extra) = (game.ride.race, game.spare_seconds)
   along = along_now(race, :you, extra) + director.offset
-  brush = Brush { pen, camera: director.camera(race, along, width, height) }
+  brush = Brush { pen, camera: director.on_player(race, extra, width, height) }
   draw_ground(brush, race, along)
   if game.is_riding { draw_wakes(brush, race, extra) }
   draw_figures(brush, race, along, extra)

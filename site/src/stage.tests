@@ -26,7 +26,7 @@ fn paused_at(seconds: Int, road: Seed = 7, width: Int = 1200) -> (BrowserTab, Ra
 fn camera_at_rest(race: Race, shot: Shot, width: Int, height: Int) -> Camera {
   var director = Director()
   director.follow(race, shot, F64(width), 60.0)
-  director.camera(race, race.bike(:you).along + director.offset, F64(width), F64(height))
+  director.on_player(race, 0.0, F64(width), F64(height))
 }
 
 fn color_over(tab: BrowserTab, camera: Camera, point: Vector, up: F64) -> TestColor {
@@ -89,6 +89,21 @@ test "the ring is behind the rider who shelters the player, though another is ne
   var ride = Ride(17)
   for _ in 0..100 { ride.tick(Input { pedaling: :pushing }) }
   expect is_ring_behind(tab, ride.race, :anouk) and not is_ring_behind(tab, ride.race, :chiara)
+}
+
+test "a phone's picture slides over for a player who's at the back and in the gutter" {
+  (key, steer) = each(("right", 1.0), ("left", -1.0))
+  tab = start_race(width: 390, road: 46)
+  tab.key_down(key)
+  wait(8s)
+  tab.press("p")
+  wait(4s)
+
+  var ride = Ride(46)
+  for _ in 0..400 { ride.tick(Input { steer }) }
+  (camera, bike) = (camera_at_rest(ride.race, :chase, 390, 800), ride.race.bike(:you))
+  back = camera.project(ride.race.road.point_at(bike.along + 0.05, bike.across), up: 1.18)
+  expect (camera.center - 195.0).abs() > 20.0 and is_yellow_at(tab, back.x + steer * 8.0, back.y)
 }
 
 fn is_yellow_at(tab: BrowserTab, x: F64, y: F64) -> Bool {

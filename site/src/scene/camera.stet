@@ -89,6 +89,13 @@ pub fn Camera.project(self, point: Vector, up: F64 = 0.0) -> Pixel {
   }
 }
 
+// Slides the picture sideways, as little as it takes to show `radius` meters each side of `point`.
+pub fn Camera.keeping_in_view(self, point: Vector, radius: F64) -> Camera {
+  pixel = @project(point)
+  (left, right) = (pixel.x - radius * pixel.scale, pixel.x + radius * pixel.scale)
+  Camera { ..self, center: @center + max(-left, 0.0) - max(right - @width, 0.0) }
+}
+
 // Whether anything within `radius` meters of `point` might be in the picture.
 pub fn Camera.may_see(self, point: Vector, radius: F64) -> Bool {
   depth = @depth(point) + radius

@@ -20,3 +20,10 @@ test "a field that runs behind the camera is cut off there" {
   expect pixels.size == 4 and pixels.all(pixel => pixel.y >= 300.0)
   expect not looking_north(1000.0).may_see(Vector { y: -30.0 }, 5.0)
 }
+
+test "the picture slides only for something that would be cut off, and only that far" {
+  camera = looking_north(340.0)
+  expect camera.keeping_in_view(Vector { x: 3.25 }, 1.0) == camera
+  expect camera.keeping_in_view(Vector { x: 4.0 }, 1.0).project(Vector { x: 5.0 }).x == 340.0
+  expect camera.keeping_in_view(Vector { x: -4.0 }, 1.0).project(Vector { x: -5.0 }).x == 0.0
+}

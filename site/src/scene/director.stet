@@ -4,11 +4,15 @@ import ../rules/race { Race }
 import ../rules/riders { Rider }
 import ../rules/vector { mix }
 import ./camera { Camera, Framing }
+import ./cast { along_now, position_now }
 
 pub type Shot = portrait | chase | photo_finish
 
 // From this width, style.css puts the panels at the side.
 const wide_screen = 900.0
+
+// In meters from the pedals, this takes in a rider who's leaning, swerving or seen from the side.
+const rider_radius = 1.0
 
 // The portrait and the photo finish keep the riders clear of the panel that's beside or below them.
 fn framing(shot: Shot, width: F64) -> Framing {
@@ -79,6 +83,12 @@ fn group_offset(race: Race) -> F64 {
 pub fn Director.camera(self, race: Race, along: F64, width: F64, height: F64) -> Camera {
   chosen = @framing else framing(:chase, width)
   Camera.on(race.road.point_at(along, 0.0), race.road.heading_at(along), chosen, width, height)
+}
+
+// The camera for a frame. At the back of the group, the road looks wider than a phone can show.
+pub fn Director.on_player(self, race: Race, extra: F64, width: F64, height: F64) -> Camera {
+  @camera(race, along_now(race, :you, extra) + @offset, width, height)
+    .keeping_in_view(position_now(race, :you, extra), rider_radius)
 }
 
 pub fn facing_pack(race: Race, along: F64, width: F64, height: F64) -> Camera {

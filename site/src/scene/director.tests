@@ -1,5 +1,11 @@
 import ../rules/ledger { Ledger }
+import ../rules/player { Input, Pedaling }
+import ../rules/players { Player }
 import ../rules/race { race_with }
+import ../rules/ride { Ride }
+import ../rules/road { Seed }
+import ./cast { breakaway_cyclist }
+import ./cyclist { cyclist_area }
 
 // On a screen that's any shorter, the results take up nearly all of it.
 type Height = Int where 521 <= it <= 1600
@@ -45,4 +51,39 @@ test "that holds in either gutter, on the screens with the least room" {
   (width, height) =
     each((320, 521), (390, 800), (899, 521), (900, 521), (900, 1600), (1024, 768), (1200, 750))
   expect_player_clear(width, height, 1600.0, each(-3.1, 3.1))
+}
+
+// Follows a race as the page does, from the menu's picture on, with a frame for every other tick.
+fn expect_whole_rider(seed: Seed, width: F64, height: F64, keys: fn(Ride) -> Input) {
+  var ride = Ride(seed), director = Director()
+  director.follow(ride.race, :portrait, width, 60.0)
+  while ride.race.is_racing(:you) {
+    for _ in 0..2 { ride.tick(keys(ride)) }
+    director.follow(ride.race, :chase, width, 0.04)
+    camera = director.on_player(ride.race, 0.01, width, height)
+    area = cyclist_area(camera, breakaway_cyclist(ride.race, :you, 0.01))
+    expect 0.0 < area.left and area.right < width and 0.0 < area.top and area.bottom < height
+  }
+}
+
+test "a phone shows all of a player who holds Right, or Left, all through road 46" {
+  steer = each(1.0, -1.0)
+  expect_whole_rider(46, 390.0, 800.0, _ => Input { steer })
+}
+
+test "it shows all of a shirker who's at the back and in the gutter on road 42" {
+  var player = Player(:shirker)
+  expect_whole_rider(42, 390.0, 800.0, ride => player.input(ride))
+}
+
+test "no screen's edge cuts the player, in either gutter and at any effort" (
+  seed: Seed,
+  width: Width,
+  height: Height,
+  is_left: Bool,
+  pedaling: Pedaling,
+) {
+  set_time_limit(2m)
+  steer = if is_left { -1.0 } else { 1.0 }
+  expect_whole_rider(seed, F64(width), F64(height), _ => Input { steer, pedaling })
 }
