@@ -29,3 +29,8 @@ test "a remark that began before opinions settled runs its three seconds" {
   for _ in 0..149 { ledger.credit(:you, false) }
   expect remark(race_with([(1320.0, 0.0); 5], ledger))?.words == "Your turn!"
 }
+
+test "a remark goes by the carried ticks too" {
+  ledger = ledger_of([(:bram, 100), (:anouk, 10)], carried: [0, 800, 0, 0, 0])
+  expect remark(race_with([(0.0, 0.0); 5], ledger))?.words == "No more free rides!"
+}

@@ -1,3 +1,4 @@
+import ./fairness { opinion }
 import ./ledger { ledger_of }
 import ./players { Player }
 import ./race { race_with }
@@ -83,4 +84,23 @@ fn advice_to_shirker(anouk_to_go: F64) -> Advice {
 test "a shirker isn't told to make amends once the leader is inside 310 m" {
   expect advice_to_shirker(310.0) == :make_amends
   expect advice_to_shirker(309.0) == :move_left
+}
+
+fn faces(race: Race) -> List<Opinion> { companions.map(judge => opinion(race.ledger, judge, :you)) }
+
+// The player carries nothing, Anouk 33 seconds, Bram 25, Chiara 32 and Dawit 30.
+test "a player who carries a debt is kept in front until it's paid" {
+  var ride = Ride(each(1..=10), carried: [0, 1650, 1250, 1600, 1500]), said = List<Advice>()
+  expect faces(ride.race) == [:fed_up, :fed_up, :fed_up, :fed_up]
+  while ride.race.ticks < 1175 {
+    said.push(advice(ride, Input {}))
+    ride.tick(Input {})
+    if ride.race.ticks == 1000 {
+      expect faces(ride.race) == [:wary, :content, :wary, :content]
+      expect said.all(it => it == :lead_on)
+    }
+  }
+
+  expect faces(ride.race) == [:content, :content, :content, :content] and said.has(:swing_off)
+  expect ride.race.ledger.ticks_led(:you) == 1175
 }

@@ -1,5 +1,5 @@
-// What the companions think of each other and of the player. They go by the ledger's judged
-// ticks and nothing else.
+// What the companions think of each other and of the player. They go by the ledger's carried and
+// judged ticks, and nothing else.
 import ./ledger { Ledger }
 import ./riders { Rider, ticks_per_second }
 
@@ -17,21 +17,21 @@ pub table patience_seconds(judge: Rider) -> Int {
 // How much longer again they'll lead before they stop helping.
 pub const warning_seconds = 4
 
-// How many more ticks `judge` has led than `rider`, judged or not.
+// How many more ticks `judge` has led than `rider`, whether carried, judged or neither.
 pub fn debt(ledger: Ledger, judge: Rider, rider: Rider) -> Int {
-  ledger.ticks_led(judge) - ledger.ticks_led(rider)
+  ledger.ticks_in_front(judge) - ledger.ticks_in_front(rider)
 }
 
 pub fn opinion(ledger: Ledger, judge: Rider, rider: Rider) -> Opinion {
-  spec owed = ledger.ticks_judged(judge) - ledger.ticks_judged(rider)
+  spec owed = ledger.ticks_remembered(judge) - ledger.ticks_remembered(rider)
 
   // Nobody is blamed over a single ordinary turn, and nobody gets away with two long ones.
   claim if owed <= 10 * ticks_per_second { result == :content }
   claim if owed <= 14 * ticks_per_second { result != :fed_up }
   claim if owed > 17 * ticks_per_second { result == :fed_up }
 
-  overdue = ledger.ticks_judged(judge)
-    - ledger.ticks_judged(rider)
+  overdue = ledger.ticks_remembered(judge)
+    - ledger.ticks_remembered(rider)
     - patience_seconds(judge) * ticks_per_second
   if overdue > warning_seconds * ticks_per_second {
     :fed_up
@@ -55,7 +55,7 @@ pub fn standing(ledger: Ledger, judges: [Rider], rider: Rider) -> Opinion {
 // The player gets no favors, and no extra blame: whoever has led for longer is thought of at least
 // as well.
 pub proof fn work_is_all_that_counts(ledger: Ledger, judge: Rider, worker: Rider, other: Rider) {
-  require ledger.ticks_judged(worker) >= ledger.ticks_judged(other)
+  require ledger.ticks_remembered(worker) >= ledger.ticks_remembered(other)
 
   claim Int(opinion(ledger, judge, worker)) <= Int(opinion(ledger, judge, other))
 }

@@ -31,6 +31,19 @@ test "a turn at the front wins a companion back" {
   expect opinion(ledger_of([(:anouk, 800), (:you, 300)]), :anouk, :you) == :content
 }
 
+test "a tick sways an opinion the same, whether it was carried or led in this stage" (
+  earlier: [u8; 5],
+  now: [u8; 5],
+  judge: Rider,
+  rider: Rider,
+) {
+  (before, after) = (earlier.map(it => Int(it) * 4), now.map(it => Int(it) * 4))
+  stage = ledger_of(Rider.all.map(it => (it, after[Int(it)])), carried: before)
+  single = ledger_of(Rider.all.map(it => (it, before[Int(it)] + after[Int(it)])))
+  expect opinion(stage, judge, rider) == opinion(single, judge, rider)
+  expect debt(stage, judge, rider) == debt(single, judge, rider)
+}
+
 // Anouk has led for `owed` ticks more than the player. They're at these distances from the line,
 // and the others are behind them.
 fn near_the_end(owed: Int, anouk_to_go: F64, player_to_go: F64) -> Race {

@@ -21,7 +21,7 @@ pub fn shirkers(race: Race, judge: Rider) -> List<Rider> {
   // Nobody within sight gets away with two long turns.
   claim every rider: Rider {
     if is_nearby(race, judge, rider)
-        and race.ledger.ticks_judged(judge) - race.ledger.ticks_judged(rider)
+        and race.ledger.ticks_remembered(judge) - race.ledger.ticks_remembered(rider)
           > 17 * ticks_per_second {
       result.has(rider)
     }
@@ -29,7 +29,8 @@ pub fn shirkers(race: Race, judge: Rider) -> List<Rider> {
 
   // Nobody is shut out over less than a long turn, least of all by someone who has done less.
   claim every rider in result {
-    race.ledger.ticks_judged(judge) - race.ledger.ticks_judged(rider) > 14 * ticks_per_second
+    race.ledger.ticks_remembered(judge) - race.ledger.ticks_remembered(rider)
+      > 14 * ticks_per_second
   }
 
   Rider.all.filter(

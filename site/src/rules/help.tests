@@ -81,3 +81,9 @@ test "of several shirkers, the first companion is named, and never the player" {
   expect shirkers(race, :anouk) == [:you, :chiara, :dawit] and grudge(race, :anouk) == Rider.chiara
   expect grudge(anouk_leading(0, 8.0), :anouk) is none
 }
+
+test "a shirker in an earlier stage is shut out from the start, whoever they are" {
+  race = Race(7, carried: [0, 900, 900, 100, 900])
+  expect shirkers(race, :anouk) == [:you, :chiara] and grudge(race, :anouk) == Rider.chiara
+  expect pull(race, behind_anouk, :anouk).watts == 345.0
+}

@@ -1,16 +1,28 @@
 // The record of who has been at the front, which is all that the riders remember of each other.
-import ./riders { Rider }
+import ./riders { Rider, rider_count }
 
 // An unbroken spell at the front. Of its ticks, `judged` are the ones that sway opinions.
 pub data Turn { rider: Rider, ticks: Int, judged: Int } where ticks > 0 and 0 <= judged <= ticks
 
-pub type Ledger { pub readonly turns: List<Turn> = [], pub readonly ticks: Int = 0 }
+// Each rider's judged ticks from the earlier stages of a tour, in the order of `Rider.all`.
+pub type Carried = List<Int> where it.size == rider_count and it.all(ticks => ticks >= 0)
+
+pub const nothing_carried: Carried = [0, 0, 0, 0, 0]
+
+// What's carried was credited in another race, so it's no part of `turns` or `ticks`.
+pub type Ledger {
+  pub readonly carried: Carried,
+  pub readonly turns: List<Turn> = [],
+  pub readonly ticks: Int = 0,
+}
   // Every tick that has been recorded is in exactly one turn.
   claim @turns.sum(turn => turn.ticks) == @ticks
   // A turn isn't over until somebody else leads.
   claim every i in 1..@turns.size { @turns[i - 1].rider != @turns[i].rider }
 
-pub fn Ledger.new() -> Ledger { Ledger {} }
+pub fn Ledger.new(carried: Carried = nothing_carried) -> Ledger { Ledger { carried } }
+
+pub fn Ledger.ticks_carried(self, rider: Rider) -> Int { @carried[Int(rider)] }
 
 pub fn Ledger.ticks_led(self, rider: Rider) -> Int {
   claim result >= 0
@@ -19,16 +31,30 @@ pub fn Ledger.ticks_led(self, rider: Rider) -> Int {
   @turns.sum(turn => if turn.rider == rider { turn.ticks } else { 0 })
 }
 
-// The part of `ticks_led` that opinions go by.
+// The part of `ticks_led` that sways opinions.
 pub fn Ledger.ticks_judged(self, rider: Rider) -> Int {
   claim 0 <= result <= @ticks_led(rider)
 
   @turns.sum(turn => if turn.rider == rider { turn.judged } else { 0 })
 }
 
+// What "Time in front" shows.
+pub fn Ledger.ticks_in_front(self, rider: Rider) -> Int {
+  claim result == @carried[Int(rider)] + @ticks_led(rider)
+
+  @ticks_carried(rider) + @ticks_led(rider)
+}
+
+// All that opinions go by. A tick counts the same, whichever stage it was in.
+pub fn Ledger.ticks_remembered(self, rider: Rider) -> Int {
+  claim result == @carried[Int(rider)] + @ticks_judged(rider)
+
+  @ticks_carried(rider) + @ticks_judged(rider)
+}
+
 // Records one more tick, with `leader` at the front.
 pub fn Ledger.credit(edit self, leader: Rider, is_judged: Bool) {
-  claim @ticks == old @ticks + 1
+  claim @ticks == old @ticks + 1 and @carried == old @carried
   claim every rider: Rider {
     @ticks_led(rider) == (old self).ticks_led(rider) + (if rider == leader { 1 } else { 0 })
   }

@@ -1,6 +1,6 @@
 // A ledger of these turns, each of which lasts the given number of ticks, and is judged in full.
-pub fn ledger_of(turns: [(Rider, Int)]) -> Ledger {
-  var ledger = Ledger()
+pub fn ledger_of(turns: [(Rider, Int)], carried: Carried = nothing_carried) -> Ledger {
+  var ledger = Ledger(carried: carried)
   for (rider, ticks) in turns {
     for _ in 0..ticks { ledger.credit(rider, true) }
   }
@@ -18,4 +18,12 @@ test "ticks in a row make one turn, and a rider's turns add up" {
 test "the turns spell out who led on each tick" (leaders: List<Rider>) {
   ledger = ledger_of(leaders.map(rider => (rider, 1)))
   expect ledger.turns.flat_map(turn => List.filled(turn.ticks, turn.rider)) == leaders
+}
+
+test "carried ticks are remembered and shown, but aren't credited again" {
+  var ledger = ledger_of([(:bram, 3)], carried: [10, 20, 30, 40, 50])
+  ledger.credit(:bram, false)
+  expect (ledger.ticks, ledger.ticks_led(:bram), ledger.ticks_judged(:bram)) == (4, 4, 3)
+  expect (ledger.ticks_remembered(:bram), ledger.ticks_in_front(:bram)) == (33, 34)
+  expect (ledger.ticks_led(:dawit), ledger.ticks_in_front(:dawit)) == (0, 50)
 }

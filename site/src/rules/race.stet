@@ -3,7 +3,7 @@
 import ./bike { Air, Bike, Controls, cruising_speed, meters, tick_seconds }
 import ./bunch { air_around, are_touching, is_ridden_in, moved }
 import ./fairness { opinion }
-import ./ledger { Ledger }
+import ./ledger { Carried, Ledger, nothing_carried }
 import ./riders { Rider, rider_count, seconds_of }
 import ./road { Road, Seed, Wind, race_length }
 import ./shelter { FeltWind, shelter_at, wake_drift, wheel_spacing }
@@ -17,7 +17,7 @@ pub const finale_meters = 310.0
 const pack_watts = 415.0
 const head_start = 95.0
 
-// The player starts in the middle, and so sees two turns before being asked for one.
+// With nothing carried, the player starts in the middle, and sees two turns before their own.
 const starting_order: List<Rider> = [:anouk, :chiara, :you, :dawit, :bram]
 
 pub type Fate = racing | finished(milliseconds: Int) | caught(meters: Int)
@@ -30,15 +30,15 @@ pub type Race {
   pub readonly bikes: List<Bike>,
   pub readonly fates: List<Fate>,
   pub readonly pack: Pack,
-  pub readonly ledger: Ledger = Ledger(),
+  pub readonly ledger: Ledger,
   pub readonly ticks: Int = 0,
 }
   claim @bikes.size == rider_count and @fates.size == rider_count
   // Until somebody wins, the ledger has every tick of the race.
   claim @fates.any(fate => fate is :finished(_)) or @ledger.ticks == @ticks
 
-pub fn Race.new(seed: Seed) -> Race {
-  claim result.ticks == 0 and result.road.seed == seed
+pub fn Race.new(seed: Seed, carried: Carried = nothing_carried) -> Race {
+  claim result.ticks == 0 and result.road.seed == seed and result.ledger.carried == carried
   claim every rider: Rider {
     result.is_racing(rider) and result.ledger.ticks_led(rider) == 0
   }
@@ -48,18 +48,40 @@ pub fn Race.new(seed: Seed) -> Race {
     result.bike(rider).legs == 1.0 and identical(result.bike(rider).speed, result.bike(:you).speed)
   }
 
+  // Whoever carries less starts further up the road.
+  claim every rider: Rider {
+    every other: Rider {
+      if lines_up_before(carried, rider, other) {
+        result.bike(rider).along > result.bike(other).along
+      }
+    }
+  }
+
   road = Road(seed)
   wind = road.wind_at(0.0, 0.0)
   Race {
     road: Frozen.of(road),
-    bikes: Rider.all.map(rider => starting_bike(rider, wind)),
+    bikes: Rider.all.map(rider => starting_bike(starting_place(carried, rider), wind)),
     fates: List.filled(rider_count, Fate.racing),
     pack: Pack { along: -head_start, speed: cruising_speed(pack_watts, wind) },
+    ledger: Ledger(carried: carried),
   }
 }
 
-fn starting_bike(rider: Rider, wind: Wind) -> Bike {
-  place = starting_order.find(rider) else panic("everyone has a place at the start")
+// Equals are in the order Anouk, Chiara, the player, Dawit, Bram.
+spec fn lines_up_before(carried: Carried, rider: Rider, other: Rider) -> Bool {
+  usual_places = [3, 1, 5, 2, 4]
+  (mine, theirs) = (carried[Int(rider)], carried[Int(other)])
+  mine < theirs or (mine == theirs and usual_places[Int(rider)] < usual_places[Int(other)])
+}
+
+// How many start ahead of `rider`.
+fn starting_place(carried: Carried, rider: Rider) -> Int {
+  line_up = starting_order.sorted_by(other => carried[Int(other)])
+  line_up.find(rider) else panic("everyone has a place at the start")
+}
+
+fn starting_bike(place: Int, wind: Wind) -> Bike {
   rolling = Bike { along: 0.0, across: 0.0, speed: cruising_speed(tempo_watts, wind) }
   stagger = wake_drift(wheel_spacing, rolling.feels(wind))
   Bike { ..rolling, along: meters(-place * wheel_spacing), across: meters((place - 2) * stagger) }
@@ -246,7 +268,7 @@ pub fn Race.advance(edit self, controls: [Controls]) {
     }
   }
 
-  claim identical(@road, old @road)
+  claim identical(@road, old @road) and @ledger.carried == old @ledger.carried
 
   // A result stands.
   claim every i in 0..rider_count { old @fates[i] == :racing or @fates[i] == old @fates[i] }

@@ -93,3 +93,17 @@ test "the pack settles at the speed that 415 watts holds" {
 test "the gap is the pack's time to reach a rider" {
   expect abreast([20.0, 0.0, 0.0, 0.0, 0.0]).seconds_clear(:you) == 10.0
 }
+
+// The riders, from the front to the back.
+pub fn line_up(race: Race) -> List<Rider> { Rider.all.sorted_by(rider => -race.bike(rider).along) }
+
+test "whoever carries least starts in front, and equals keep the usual order" {
+  expect line_up(Race(7, carried: [9, 9, 9, 9, 9])) == [:anouk, :chiara, :you, :dawit, :bram]
+  expect line_up(Race(7, carried: [5, 4, 3, 2, 1])) == [:dawit, :chiara, :bram, :anouk, :you]
+  expect line_up(Race(7, carried: [1, 2, 1, 2, 1])) == [:you, :dawit, :bram, :anouk, :chiara]
+}
+
+test "whatever is carried, the same five bikes start" (seed: Seed, ticks: [u8; 5]) {
+  (stage, single) = (Race(seed, carried: ticks.map(it => Int(it))), Race(seed))
+  expect line_up(stage).map(it => stage.bike(it)) == line_up(single).map(it => single.bike(it))
+}

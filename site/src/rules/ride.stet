@@ -2,6 +2,7 @@
 import ./bike { Controls }
 import ./bunch { moved }
 import ./help { is_welcome_ahead, worth_following }
+import ./ledger { Carried, nothing_carried }
 import ./line { wheel_for }
 import ./player { Input }
 import ./race { Race }
@@ -13,8 +14,8 @@ import ./tactics { Role, spent_legs }
 pub type Ride { pub readonly race: Race, roles: List<Role> }
   claim @roles.size == rider_count
 
-pub fn Ride.new(seed: Seed) -> Ride {
-  Ride { race: Race(seed), roles: List.filled(rider_count, Role.following) }
+pub fn Ride.new(seed: Seed, carried: Carried = nothing_carried) -> Ride {
+  Ride { race: Race(seed, carried: carried), roles: List.filled(rider_count, Role.following) }
 }
 
 pub fn Ride.role(self, rider: Rider) -> Role { @roles[Int(rider)] }
@@ -142,9 +143,9 @@ pub fn Ride.played_out(self) -> Race {
   rest.race
 }
 
-// Whether `later` is on the same road as `earlier`, and has every result that it had.
+// Whether `later` has the road and the carried ticks of `earlier`, and every result that it had.
 spec fn carries_on(later: Race, earlier: Race) -> Bool {
-  identical(later.road, earlier.road) and every rider: Rider {
+  identical(later.road, earlier.road) and later.ledger.carried == earlier.ledger.carried and every rider: Rider {
     earlier.is_racing(rider) or later.fate(rider) == earlier.fate(rider)
   }
 }

@@ -52,3 +52,10 @@ test "a rider who's dropping back makes way for a new leader who's stuck on thei
   race = race_with(places, ledger_of([]))
   expect controls(race, [:anouk, :chiara, :you], :bram, :dropping_back).steer > 1.0
 }
+
+test "a rider who carries a debt stays in front for longer" {
+  (bram, role) = each((0, Role.pulling(0)), (1, Role.dropping_back))
+  ledger = ledger_of([(:bram, 176)], carried: [0, 502, bram, 0, 0])
+  race = race_with([(42.0, 0.0), (48.0, 0.0), (50.0, 0.0), (46.0, 0.0), (44.0, 0.0)], ledger)
+  expect next_role(race, [:anouk, :chiara], :bram, :pulling(0)) == role
+}
