@@ -71,13 +71,35 @@ pub fn Ledger.credit(edit self, leader: Rider, is_judged: Bool) {
 
   claim @is_a_tick_on_from(old self, is_judged)
 
-  @ticks += 1
-  judged = if is_judged { 1 } else { 0 }
-  if @turns.last() is some(turn) and turn.rider == leader {
-    @turns[@turns.size - 1] = Turn { ..turn, ticks: turn.ticks + 1, judged: turn.judged + judged }
+  @add(Turn { rider: leader, ticks: 1, judged: if is_judged { 1 } else { 0 } })
+}
+
+// Puts a spell on the end, as part of the last turn if that was the same rider's.
+fn Ledger.add(edit self, spell: Turn) {
+  @ticks += spell.ticks
+  if @turns.last() is some(turn) and turn.rider == spell.rider {
+    @turns[@turns.size - 1] = Turn {
+      ..turn,
+      ticks: turn.ticks + spell.ticks,
+      judged: turn.judged + spell.judged,
+    }
   } else {
-    @turns.push(Turn { rider: leader, ticks: 1, judged })
+    @turns.push(spell)
   }
+}
+
+// The ledger of these turns, one after another.
+pub fn Ledger.of_turns(turns: [Turn]) -> Ledger {
+  claim result.ticks == turns.sum(turn => turn.ticks) and result.carried == nothing_carried
+  claim every rider: Rider {
+    result.ticks_led(rider) == turns.sum(turn => if turn.rider == rider { turn.ticks } else { 0 })
+      and result.ticks_judged(rider)
+        == turns.sum(turn => if turn.rider == rider { turn.judged } else { 0 })
+  }
+
+  var ledger = Ledger()
+  for turn in turns { ledger.add(turn) }
+  ledger
 }
 
 // Whether this is `earlier` with one more tick, in its last turn or in a new one.

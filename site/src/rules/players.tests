@@ -66,7 +66,11 @@ fn pulling_out(ride: Ride) -> F64 {
 
 // Rides until the race is over, or for so many seconds.
 pub fn ridden_by(style: Style, seed: Seed, seconds: F64 = 1000.0) -> Ride {
-  var ride = Ride(seed), player = Player(style)
+  ridden_on(Ride(seed), style, seconds)
+}
+
+pub fn ridden_on(take start: Ride, style: Style, seconds: F64 = 1000.0) -> Ride {
+  var ride = start, player = Player(style)
   while not ride.race.is_over() and ride.race.seconds() < seconds { ride.tick(player.input(ride)) }
   ride
 }

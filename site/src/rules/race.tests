@@ -28,6 +28,13 @@ pub fn finale_with(take bikes: List<Bike>) -> Race {
   Race { ..Race(97), bikes, fates }
 }
 
+// `race` as it ended, with these fates and this ledger.
+pub fn ended(race: Race, take fates: List<Fate>, take ledger: Ledger) -> Race {
+  require fates.size == rider_count
+
+  Race { ..race, fates, ticks: ledger.ticks, ledger }
+}
+
 pub fn ride_out(edit race: Race, speeds: [F64]) {
   while not race.is_over() {
     race.advance(speeds.map(speed => Controls { steer: 0.0, speed }))
@@ -79,9 +86,9 @@ test "the pack catches riders who dawdle, and then nothing more happens" {
   expect race.fates.all(fate => fate is :caught(_))
   expect race.ledger.ticks_led(:dawit) == race.ticks
 
-  ended = copy race
+  at_the_end = copy race
   race.advance([Controls { steer: 0.0, speed: 9.0 }; 5])
-  expect race == ended
+  expect race == at_the_end
 }
 
 test "the pack settles at the speed that 415 watts holds" {

@@ -1,0 +1,124 @@
+import ./coach { advice }
+import ./fairness { Opinion, opinion }
+import ./ledger { ledger_of }
+import ./player { Input }
+import ./players { Player, Style, ridden_by, ridden_on }
+import ./race { Fate, ended, line_up }
+import ./riders { companions }
+
+const bunch_finish: List<Fate> = [
+  :finished(1), :finished(2), :finished(3), :finished(4), :finished(5),
+]
+
+// The tour after a stage with these turns, of which `sprint` came once opinions had settled.
+pub fn after_stage(
+  tour: Tour,
+  fates: List<Fate> = bunch_finish,
+  turns: List<(Rider, Int)> = [],
+  sprint: List<(Rider, Int)> = [],
+) -> Tour {
+  var ledger = ledger_of(turns, carried: tour.carried())
+  for (rider, ticks) in sprint {
+    for _ in 0..ticks { ledger.credit(rider, false) }
+  }
+
+  tour.after(ended(tour.next_ride().race, fates, ledger))
+}
+
+fn faces(race: Race) -> List<Opinion> { companions.map(judge => opinion(race.ledger, judge, :you)) }
+
+test "a tour from road 99998 is ridden on 99998, 99999 and 1" {
+  var tour = Tour("a", 99_998), roads = List<Int>()
+  while not tour.is_over() {
+    roads.push(tour.next_ride().race.road.seed)
+    tour = after_stage(tour)
+  }
+
+  expect roads == [99_998, 99_999, 1]
+}
+
+test "with the same keys, stage 1 is the same race as a single one" {
+  style = each(Style.fair, Style.shirker)
+  expect ridden_on(Tour("a", 99_998).next_ride(), style) == ridden_by(style, 99_998)
+}
+
+// Anouk leads for 30.5 seconds, Chiara 26, Dawit 22, the player and Bram 20, and Dawit's sprint 24.
+pub fn after_dawits_sprint(first_road: Seed) -> Tour {
+  after_stage(
+    Tour("a", first_road),
+    turns: [(:anouk, 1525), (:chiara, 1300), (:you, 1000), (:bram, 1000), (:dawit, 1100)],
+    sprint: [(:dawit, 1200)],
+  )
+}
+
+test "the turns are carried into stage 2, and the sprint isn't" {
+  var ride = after_dawits_sprint(42).next_ride()
+  expect line_up(ride.race) == [:you, :bram, :dawit, :chiara, :anouk]
+  expect ride.race.ledger.ticks_in_front(:dawit) == 1100 and ride.race.ledger.ticks == 0
+  expect advice(ride, Input {}) == :lead_on
+  for _ in 0..=24 {
+    expect faces(ride.race) == [:wary, :content, :content, :content]
+    ride.tick(Input {})
+  }
+
+  expect ride.race.ledger.ticks_led(:you) == 25
+  expect faces(ride.race) == [:content, :content, :content, :content]
+}
+
+test "the tour's chart has each tick once, sprints included" {
+  var tour = after_dawits_sprint(42)
+  tour = after_stage(tour, turns: [(:dawit, 1000)])
+  expect tour.carried() == [1000, 1525, 1000, 1300, 2100]
+  tour = after_stage(tour, turns: [(:dawit, 400)], sprint: [(:dawit, 600)])
+  expect tour.ledger().ticks_led(:dawit) == 86 * 50 and tour.ledger().ticks == 9125
+}
+
+test "a caught player carries what's ridden unseen, and starts again with full legs" {
+  tour = Tour("a", 7)
+  var ride = tour.next_ride()
+  while ride.race.is_racing(:you) { ride.tick(Input { pedaling: :easing }) }
+  race = ride.played_out()
+  next = tour.after(race).next_ride().race
+  expect race.fate(:you) is :caught(_) and next.bikes.all(bike => bike.legs == 1.0)
+  for rider in companions {
+    expect next.ledger.ticks_carried(rider) > ride.race.ledger.ticks_led(rider)
+  }
+}
+
+test "a player who takes fair turns begins every stage with four happy faces, and nobody is caught" {
+  set_time_limit(2m)
+  var tour = Tour("a", each(1..=100))
+  while not tour.is_over() {
+    start = tour.next_ride()
+    expect faces(start.race) == [:content, :content, :content, :content]
+    race = ridden_on(start, :fair).race
+    expect race.fates.all(fate => fate is :finished(_))
+    tour = tour.after(race)
+  }
+}
+
+// This counts the ticks as they go by, and never looks at a ledger's turns.
+test "however a tour is ridden, what's carried and charted is a plain count of who led" (
+  first_road: Seed,
+  styles: [Style; 3],
+) {
+  set_time_limit(2m)
+  var tour = Tour("a", first_road), led = [0; 5], judged = [0; 5]
+  for style in styles {
+    var ride = tour.next_ride(), player = Player(style)
+    expect ride.race.ledger.carried == judged.map(it => it)
+    while not ride.race.is_over() {
+      if ride.race.leader() is some(leader) {
+        led[Int(leader)] += 1
+        if ride.race.bike(leader).along <= 1290.0 { judged[Int(leader)] += 1 }
+      }
+
+      ride.tick(player.input(ride))
+      expect ride.race.seconds() < 240.0
+    }
+
+    tour = tour.after(ride.race)
+  }
+
+  for rider in Rider.all { expect tour.ledger().ticks_led(rider) == led[Int(rider)] }
+}
