@@ -1,7 +1,7 @@
 // Your Turn in Front: a bicycle race about shelter, and about who has paid for it.
 import widgets/shortcuts
 import ./controls
-import ./finish { Finish }
+import ./finish { Finish, Standings }
 import ./game
 import ./hud { Hud }
 import ./menu { Menu, Paused }
@@ -53,6 +53,7 @@ view Page() {
       :countdown(_) => <p class="countdown" role="timer">{game.count}</p>
       :racing => {}
       :finished(race) => <Finish race={race}/>
+      :standings(tour) => <Standings tour={tour}/>
     }
     if game.is_paused { <Paused on.key={press(value)}/> }
   </main>

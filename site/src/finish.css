@@ -29,8 +29,18 @@ h3 { font-size: 1.05rem }
 .placings :global(tr) { --row-background: var(--navy) }
 .placings :global(tr:has(.you)) { --row-background: #2c2f30 }
 
+/* These come at once, but still ignore the second half of a double click. */
+.standings { animation-delay: 0s }
+
+/* Seven columns fit a phone if their headings wrap. */
+.points :global(th),
+.points :global(td) { padding-inline: min(0.5rem, 0.9vw) }
+.points :global(th) { padding-bottom: 0.3rem; font-size: 0.75rem; line-height: 1.15; vertical-align: bottom; white-space: normal }
+.points :global(:is(th, td):last-child) { padding-inline: min(1rem, 2.5vw) 0 }
+
 .work { display: grid; gap: 0.5rem }
 figcaption { display: flex; flex-wrap: wrap; align-items: baseline; justify-content: space-between; color: inherit }
+.scope { width: 100%; color: var(--faint); font-size: 0.8rem }
 .legend { padding-left: 0.5rem; border-left: 2px solid #fff; color: var(--faint); font-size: 0.8rem; line-height: 1.1 }
 
 ol { margin: 0; padding: 0; list-style: none }

@@ -1,12 +1,17 @@
-// The placings, and the chart of who really did the work.
+// The placings, a tour's standings, and the chart of who really did the work.
 import fields
 import extra/data_table
 import ./game
+import ./hud { Mood }
 import ./rules/ledger { Ledger }
 import ./rules/race { Race }
 import ./rules/report { headline, ordinal, outcome, verdict }
 import ./rules/results { finishing_order, percent_led, place_of, timeline, workers }
 import ./rules/riders { Rider, rider_count, seconds_of }
+import ./rules/standings {
+  opinion_now, place_in_tour, stage_points, standings_order, total_points, tour_headline,
+}
+import ./rules/tour { Tour, stage_count }
 
 // The focus goes to the panel and not to a button, which a Space that's still held would press.
 pub view Finish(race: Race) {
@@ -19,9 +24,13 @@ pub view Finish(race: Race) {
     <Placings race={race}/>
     <Work ledger={race.ledger}/>
     <footer class="row">
-      <button class="primary" on.click={game.start(race.road.seed)}>"Ride it again"</button>
-      <button on.click={game.start(game.another_road())}>"Try another road"</button>
-      <button class="ghost" on.click={game.open_menu(race.road.seed)}>"Menu"</button>
+      if game.tour is some(tour) {
+        <button class="primary" on.click={game.open_standings(tour)}>"Standings"</button>
+      } else {
+        <button class="primary" on.click={game.start(race.road.seed)}>"Ride it again"</button>
+        <button on.click={game.start(game.another_road())}>"Try another road"</button>
+        <button class="ghost" on.click={game.open_menu(race.road.seed)}>"Menu"</button>
+      }
     </footer>
   </section>
 }
@@ -49,16 +58,82 @@ view Placings(race: Race) {
     view cell(row, field) {
       match field {
         "place" => "{row.place}"
-        "rider" => <span class="name {row.rider.name}" style.--rider={row.rider.color}>
-          {row.rider.label}
-        </span>
+        "rider" => <Name rider={row.rider}/>
         else => "{row.time}"
       }
     }
   </data_table.Table>
 }
 
-view Work(ledger: Ledger) {
+view Name(rider: Rider) {
+  <span class="name {rider.name}" style.--rider={rider.color}>{rider.label}</span>
+}
+
+pub view Standings(tour: Tour) {
+  <section class="panel finish standings" aria-label="Standings" tabindex="-1" autofocus>
+    <header>
+      <p class="kicker">"Tour from road {tour.first_road} · after stage {tour.stages.size}"</p>
+      <h2>{tour_headline(tour)}</h2>
+    </header>
+    <Points tour={tour}/>
+    if tour.is_over() { <Work ledger={tour.ledger()} is_whole_tour={true}/> }
+    <footer class="row">
+      if tour.is_over() {
+        <button class="primary" on.click={game.start_tour(game.another_road())}>
+          "Another tour"
+        </button>
+      } else {
+        <button class="primary" on.click={game.start_stage(tour)}>
+          "Start stage {tour.next_stage()}"
+        </button>
+      }
+      <button class="ghost" on.click={game.open_menu(game.road_number)}>"Menu"</button>
+    </footer>
+  </section>
+}
+
+data Standing { place: Text, rider: Rider, stage_1: Text, stage_2: Text, stage_3: Text, total: Int }
+Standing is fields.Fields
+
+fn standing_of(tour: Tour, rider: Rider) -> Standing {
+  scored = stage_points(tour, rider)
+  cells = List.filled_by(stage_count, i => scored.get(i).map(points => "{points}") else "–")
+  Standing {
+    place: ordinal(place_in_tour(tour, rider)),
+    rider,
+    stage_1: cells[0],
+    stage_2: cells[1],
+    stage_3: cells[2],
+    total: total_points(tour, rider),
+  }
+}
+
+view Points(tour: Tour) {
+  live columns = [
+    data_table.column("place", "Place", sortable: false),
+    data_table.column("rider", "Rider", sortable: false),
+    data_table.column("stage_1", "Stage 1", sortable: false, numeric: true),
+    data_table.column("stage_2", "Stage 2", sortable: false, numeric: true),
+    data_table.column("stage_3", "Stage 3", sortable: false, numeric: true),
+    data_table.column("total", "Total", sortable: false),
+    data_table.column("mood", "Thinks of you", has_data: false),
+  ]
+  live rows = standings_order(tour).map(rider => standing_of(tour, rider))
+  live table = data_table.table(@rows, row => row.rider.name, @columns)
+
+  <data_table.Table table={@table} label="Points" cards={false} class="placings points">
+    view cell(row, field) {
+      match field {
+        "rider" => <Name rider={row.rider}/>
+        "total" => <strong>"{row.total}"</strong>
+        "mood" => if row.rider != :you { <Mood thinks={opinion_now(tour, row.rider)}/> }
+        else => "{@table.cell_text(row, field)}"
+      }
+    }
+  </data_table.Table>
+}
+
+view Work(ledger: Ledger, is_whole_tour: Bool = false) {
   // The bars are scaled to the longest, which is never shorter than an equal share.
   live longest = F64(max(ledger.ticks_led(workers(ledger)[0]), 1))
   live equal_share = F64(ledger.ticks) / F64(rider_count) / @longest * 100.0
@@ -67,6 +142,7 @@ view Work(ledger: Ledger) {
     <figcaption>
       <h3>"Who really did the work"</h3>
       <span class="legend">"An equal share"</span>
+      if is_whole_tour { <span class="scope">"Over all three stages, sprints included"</span> }
     </figcaption>
     <ol>
       for rider in workers(ledger) {

@@ -1,11 +1,14 @@
 // The page's state: which race is on, and the clock that drives it.
+import page
 import router
 import ./controls
 import ./rules/bike { tick_seconds }
 import ./rules/coach { Advice }
+import ./rules/player { Input }
 import ./rules/race { Race }
 import ./rules/ride { Ride }
 import ./rules/road { Seed }
+import ./rules/tour { Tour }
 
 // After a longer gap between frames than this, the race slows down and doesn't jump.
 const longest_frame_seconds = 0.25
@@ -16,18 +19,22 @@ const ticks_per_advice = 20
 
 // Behind the menu, the riders race by themselves. At the finish the picture freezes where the
 // player's race ended, and `result` is the race as it went on to end for everyone.
-pub type Phase = menu | countdown(seconds: F64) | racing | finished(result: Race)
+pub type Phase = menu | countdown(seconds: F64) | racing | finished(result: Race) | standings(Tour)
 
 pub var phase = Phase.menu
 pub var is_paused = false
 pub var ride = Ride(first_road())
 pub var advice = Advice.sheltered
 
+// The tour that `ride` is a stage of. It gains that stage when the results appear.
+pub var tour: Tour? = none
+
 // The time that has passed since the last tick.
 pub var spare_seconds = 0.0
 
 pub live road_number = @ride.race.road.seed
 pub live is_riding = @phase is :countdown(_) | :racing
+pub live is_frozen = not @is_riding and @phase is not :menu
 
 // The number that the countdown has got to.
 pub live count = if @phase is :countdown(seconds) { seconds.ceil().to_int_clamped() } else { 0 }
@@ -47,17 +54,30 @@ task keep_road_in_address {
 
 pub fn open_menu(seed: Seed) {
   @ride = Ride(seed)
+  @tour = none
   @phase = :menu
   @is_paused = false
 }
 
-pub fn start(seed: Seed) {
-  open_menu(seed)
+pub fn start(seed: Seed) { line_up(Ride(seed), none) }
+pub fn start_tour(seed: Seed) { start_stage(Tour(page.uuid(), seed)) }
+pub fn start_stage(so_far: Tour) { line_up(so_far.next_ride(), so_far) }
+
+pub fn start_again() {
+  if @tour is some(so_far) { start_stage(so_far) } else { start(@road_number) }
+}
+
+fn line_up(take next: Ride, take stage_of: Tour?) {
+  @ride = next
+  @tour = stage_of
   @phase = :countdown(countdown_seconds)
-  @advice = :sheltered
+  @is_paused = false
+  @advice = coach.advice(@ride, Input {})
   @spare_seconds = 0.0
   controls.release_all()
 }
+
+pub fn open_standings(take so_far: Tour) { @phase = :standings(so_far) }
 
 pub fn another_road() -> Seed {
   loop {
@@ -86,7 +106,7 @@ pub fn pass_time(frame_seconds: F64) {
   seconds = min(frame_seconds, longest_frame_seconds)
   match @phase {
     :countdown(left) => @phase = if left > seconds { :countdown(left - seconds) } else { :racing }
-    :finished(_) => return
+    :finished(_) | :standings(_) => return
     :menu | :racing => {
       @spare_seconds += seconds
       while @spare_seconds >= tick_seconds {
@@ -108,6 +128,11 @@ fn tick() {
   if @ride.race.ticks % ticks_per_advice == 0 { @advice = coach.advice(@ride, controls.input) }
   if not @ride.race.is_racing(:you) {
     @spare_seconds = 0.0
-    @phase = :finished(@ride.played_out())
+    finish(@ride.played_out())
   }
+}
+
+fn finish(take race: Race) {
+  @tour = @tour.map(so_far => so_far.after(race))
+  @phase = :finished(race)
 }

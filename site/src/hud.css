@@ -72,6 +72,7 @@
 }
 
 .progress strong { font-size: 1.25em }
+.progress .stage { grid-column: 1 / -1; margin-bottom: -0.3rem; color: var(--yellow); line-height: 1.2 }
 .to-go { text-align: right }
 .gap.close strong { color: var(--bad) }
 
@@ -113,6 +114,7 @@
 
 .turns { grid-area: turns; padding: 0.3rem; font-size: 0.75rem }
 .turns h3 { display: none; font-style: normal }
+.carried { padding-inline: 0.4rem; font-size: 0.75rem; line-height: 1.3 }
 .turns ul { display: grid; grid-template-columns: repeat(5, 1fr); padding: 0; list-style: none }
 
 .turns li {
@@ -135,7 +137,7 @@
 .mood.fed_up { color: var(--bad); font-weight: 700 }
 
 /* A phone shows only the face, and keeps the word for screen readers. */
-.mood > span { width: 0; overflow: hidden; white-space: nowrap }
+.turns .mood > span { width: 0; overflow: hidden; white-space: nowrap }
 
 /* Its room is kept while it's empty, so that nothing moves when it comes and goes. */
 .grudge {
@@ -206,9 +208,10 @@
   .coach { padding-inline: 1.1rem; font-size: 1.1rem }
   .turns { padding: 0.5rem }
   .turns h3 { display: block; padding: 0.3rem 0.4rem }
+  .carried { margin-block: -0.3rem 0.3rem; font-size: 0.85rem }
   .turns li { grid-template-columns: 1fr auto 4.7rem; padding-top: 0.3rem }
   .mood, .grudge { font-size: 0.85rem }
-  .mood > span { width: auto }
+  .turns .mood > span { width: auto }
   .gauges { gap: 0.5rem 1rem; padding: 0.9rem 1rem }
   .dial { grid-row: span 3; width: 4rem }
   .dial figcaption { display: block }

@@ -7,6 +7,7 @@ import ./rules/help { grudge }
 import ./rules/riders { Rider, seconds_of }
 import ./rules/road { race_length }
 import ./rules/shelter { FeltWind }
+import ./rules/tour { stage_count }
 import ./sound
 import ./stage { PackCamera }
 
@@ -38,6 +39,9 @@ view Progress() {
   live gap = game.ride.race.seconds_clear(:you)
 
   <section class="plate progress" aria-label="The race">
+    if game.tour is some(tour) {
+      <p class="kicker stage">"Stage {tour.next_stage()} of {stage_count}"</p>
+    }
     <p class="gap" class.close={@gap < 2.0}>
       "Pack " <strong>"{@gap.to_fixed(1)} s"</strong> " behind"
     </p>
@@ -60,22 +64,22 @@ table mood(thinks: Opinion) -> Str {
 view Turns() {
   live ledger = game.ride.race.ledger
   live leader = game.ride.race.leader()
-  live longest = max(Rider.all.map(rider => @ledger.ticks_led(rider)).max() else 0, 500)
+  live longest = max(Rider.all.map(rider => @ledger.ticks_in_front(rider)).max() else 0, 500)
 
   <section class="plate turns" aria-label="Time in front">
     <h3 class="kicker">"Time in front"</h3>
+    if game.tour is some(tour) and tour.next_stage() > 1 {
+      <p class="carried">"Carried time + this stage"</p>
+    }
     <ul>
       for rider in Rider.all {
-        ticks = @ledger.ticks_led(rider)
-        thinks = opinion(@ledger, rider, :you)
+        ticks = @ledger.ticks_in_front(rider)
         <li class.leading={@leader == rider} style.--rider={rider.color}>
           <span class="name">{rider.label}</span>
           <span class="seconds">"{seconds_of(ticks).floor().to_fixed(0)} s"</span>
           <span class="bar"><span style.width="{ticks * 100 / @longest}%"></span></span>
           if rider != :you {
-            <span class="mood {thinks.name}">
-              <Face thinks={thinks}/><span>{mood(thinks)}</span>
-            </span>
+            <Mood thinks={opinion(@ledger, rider, :you)}/>
             <span class="grudge">
               if grudge(game.ride.race, rider) is some(shirker) {
                 <span>"Fed up with {shirker.label}"</span>
@@ -86,6 +90,10 @@ view Turns() {
       }
     </ul>
   </section>
+}
+
+pub view Mood(thinks: Opinion) {
+  <span class="mood {thinks.name}"><Face thinks={thinks}/><span>{mood(thinks)}</span></span>
 }
 
 view Face(thinks: Opinion) {

@@ -64,6 +64,9 @@ form button.icon { width: 2.75rem }
 form label { display: flex; align-items: center; gap: 0.5rem; margin-left: 0.4rem; color: var(--faint) }
 form input { width: 4.75rem; text-align: center }
 
+.tours { display: flex; gap: 0.5rem; margin-top: -0.4rem }
+.tours button { flex: 1; height: 2.75rem; font-weight: 700 }
+
 .paused { background: var(--navy) }
 .paused[open] { display: grid; gap: 1rem }
 .paused h2 { font-size: 2rem; text-transform: uppercase }

@@ -58,6 +58,11 @@ pub view Menu() {
         <Icon name={icons.dices}/>
       </button>
     </form>
+    <div class="tours">
+      <button disabled={@road is none} on.click={if @road is some(seed) { game.start_tour(seed) }}>
+        "Start a tour"
+      </button>
+    </div>
     if @road is none {
       <p role="alert" class="warning">"Pick a road from 1 to 99999."</p>
     }
@@ -88,7 +93,7 @@ pub view Paused(on.key: KeyEvent) {
     </p>
     <div class="row">
       <button class="primary" autofocus on.click={game.resume()}>"Ride on"</button>
-      <button on.click={game.start(game.road_number)}>"Start again"</button>
+      <button on.click={game.start_again()}>"Start again"</button>
       <button on.click={game.open_menu(game.road_number)}>"Give up"</button>
     </div>
   </dialog.Dialog>

@@ -10,8 +10,8 @@ import ./scene/scene { draw_figures, draw_ground }
 
 live shot: Shot = match game.phase {
   :menu => :portrait
-  :finished(_) => :photo_finish
-  else => :chase
+  :countdown(_) | :racing => :chase
+  else => :photo_finish
 }
 
 // Makes the canvas this many CSS pixels in size, and as sharp as the screen within reason.
@@ -52,7 +52,7 @@ fn paint(pen: CanvasRenderingContext2D, director: Director, width: F64, height: 
     draw_sweet_spot(brush, race, wheel, extra)
   }
 
-  if game.phase is not :finished(_) { draw_wind(brush, race, extra) }
+  if not game.is_frozen { draw_wind(brush, race, extra) }
   draw_player_marker(brush, race, extra)
   if game.is_riding { draw_remark(brush, race, extra) }
 }

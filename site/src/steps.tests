@@ -28,6 +28,15 @@ pub fn start_race(width: Int = 1200, height: Int = 800, road: Seed = 7) -> Brows
   tab
 }
 
+// Sits up, which soon ends a race. A small window makes it much quicker to draw.
+pub fn get_caught(tab: BrowserTab) {
+  tab.resize(200, 150)
+  tab.key_down("down")
+  while tab.count(css(".finish")) == 0 { wait(2s) }
+  tab.key_up("down")
+  wait(1500ms)
+}
+
 // The first number in the text of the one element that `selector` matches.
 pub fn figure(tab: BrowserTab, selector: Str) -> F64 {
   [text] = tab.texts(css(selector)) else panic("{selector} should match one element")

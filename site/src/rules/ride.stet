@@ -145,9 +145,11 @@ pub fn Ride.played_out(self) -> Race {
 
 // Whether `later` has the road and the carried ticks of `earlier`, and every result that it had.
 spec fn carries_on(later: Race, earlier: Race) -> Bool {
-  identical(later.road, earlier.road) and later.ledger.carried == earlier.ledger.carried and every rider: Rider {
-    earlier.is_racing(rider) or later.fate(rider) == earlier.fate(rider)
-  }
+  identical(later.road, earlier.road)
+    and later.ledger.carried == earlier.ledger.carried
+    and every rider: Rider {
+      earlier.is_racing(rider) or later.fate(rider) == earlier.fate(rider)
+    }
 }
 
 // The companion whom the player would do best to follow. It's only advice, and the keys don't use

@@ -1,0 +1,132 @@
+// A tour, as it's ridden on the page.
+import test_tabs { BrowserTab, css, wait }
+import ./rules/player { Input }
+import ./rules/race { Race }
+import ./rules/results { place_of }
+import ./rules/riders { Rider }
+import ./rules/tour { Tour }
+import ./steps { get_caught, open_page }
+
+with test_tabs
+
+// The next stage for a player who sits up, worked out without the page.
+fn sat_up(tour: Tour) -> Race {
+  var ride = tour.next_ride()
+  while ride.race.is_racing(:you) { ride.tick(Input { pedaling: :easing }) }
+  ride.played_out()
+}
+
+fn rows(tab: BrowserTab) -> List<Text> { tab.texts(css(".finish tbody tr")) }
+fn chart(tab: BrowserTab) -> List<Text> { tab.texts(css(".work li")) }
+fn buttons(tab: BrowserTab) -> List<Text> { tab.texts(css(".finish footer button")) }
+
+fn expect_chart(tab: BrowserTab, races: [Race]) {
+  for i, name in tab.texts(css(".work .name")) {
+    turns = races.flat_map(race => race.ledger.turns).filter(turn => turn.rider.label == name)
+    expect tab.texts(css(".work .seconds"))[i]
+      == "{(F64(turns.sum(turn => turn.ticks)) / 50.0).to_fixed(1)} s"
+  }
+
+  expect chart(tab).size == 5
+}
+
+// Every companion finishes these races, and the player doesn't.
+fn expect_points(tab: BrowserTab, races: [Race]) {
+  for rider in Rider.all {
+    scored =
+      races.map(race => if rider == :you { 0 } else { [10, 6, 4, 2][place_of(race, rider) - 1] })
+    cells = scored.map(it => "{it}") + List.filled(3 - races.size, "–") + ["{scored.sum()}"]
+    expect tab.texts(css("tbody tr:has(.{rider.name}) td"))[2..6] == cells
+  }
+
+  expect tab.texts(css("tbody td:first-child")) == ["1st", "2nd", "3rd", "4th", "5th"]
+  totals = tab.texts(css("tbody strong")).filter_map(total => total.to_int())
+  expect totals == totals.sorted().reversed()
+}
+
+// Presses the panel's first button, by the keyboard alone.
+fn go_on(tab: BrowserTab, button: Str) {
+  for _ in 0..3 {
+    if not tab.is_focused(button) { tab.press("tab") }
+  }
+
+  tab.press("enter")
+}
+
+test "a whole tour from road 99998 can be ridden by keyboard, and each screen has its figures" {
+  set_time_limit(5m)
+  tab = open_page("/?road=99998", width: 200, height: 150)
+  go_on(tab, "Start a tour")
+  var tour = Tour("", 99_998), races = List<Race>()
+  for stage, road in [99_998, 99_999, 1] {
+    expect tab.address() == "/?road={road}" and tab.is_visible("Stage {stage + 1} of 3")
+    expect tab.is_visible("Carried time + this stage") == (stage > 0)
+    expect tab.texts(css(".turns .seconds"))
+      == Rider.all.map(rider => "{races.sum(race => race.ledger.ticks_judged(rider)) / 50} s")
+
+    get_caught(tab)
+    race = sat_up(tour)
+    tour = tour.after(race)
+    races.push(race)
+    expect buttons(tab) == ["Standings"]
+    expect_chart(tab, races[stage..])
+
+    go_on(tab, "Standings")
+    expect_points(tab, races)
+    expect tab.texts(css("tbody .mood")) == ["Fed up", "Fed up", "Fed up", "Fed up"]
+    if stage < 2 {
+      expect buttons(tab) == ["Start stage {stage + 2}", "Menu"] and chart(tab).is_empty()
+      go_on(tab, "Start stage {stage + 2}")
+    }
+  }
+
+  expect tab.texts(css(".finish h2")) == ["5th in the tour"]
+    and buttons(tab) == ["Another tour", "Menu"]
+  expect_chart(tab, races)
+  go_on(tab, "Another tour")
+  expect tab.is_visible("Stage 1 of 3") and tab.address() != "/?road=1"
+  expect tab.texts(css(".turns .seconds")) == ["0 s", "0 s", "0 s", "0 s", "0 s"]
+}
+
+test "stage 1 has the same results as a single race, which speaks of no stage" {
+  set_time_limit(5m)
+  results = ["Start the race", "Start a tour"].map(button => {
+    tab = open_page("/?road=99998", width: 200, height: 150)
+    tab.click(button)
+    expect tab.is_visible("Stage 1 of 3") == (button == "Start a tour")
+    get_caught(tab)
+    shown = tab.texts(css(".finish header")) + rows(tab) + chart(tab)
+    tab.close()
+    shown
+  })
+
+  expect results[0] == results[1] and results[0].size == 11
+}
+
+test "stage 2 begins with the shirker in front, and starting again begins it just the same" {
+  set_time_limit(5m)
+  tab = open_page("/?road=42", width: 200, height: 150)
+  tab.click("Start a tour")
+  get_caught(tab)
+  tab.click("Standings")
+  wait(1s)
+  tab.click("Start stage 2")
+  start = tab.screen()
+  expect tab.texts(css(".leading .name")) == ["You"]
+  expect tab.texts(css(".coach")) == ["Your turn in front. Hold this pace."]
+
+  wait(10s)
+  expect tab.texts(css(".turns .seconds"))[0] == "7 s"
+  tab.press("p")
+  tab.click("Start again")
+  expect tab.screen() == start
+}
+
+test "a tour can't be started on a road that doesn't exist" {
+  tab = open_page("/?road=42", width: 200, height: 150)
+  tab.type("Road", "0")
+  expect tab.is_disabled("Start a tour")
+  tab.type("Road", "99999")
+  tab.click("Start a tour")
+  expect tab.address() == "/?road=99999"
+}
