@@ -4,7 +4,7 @@ import ./controls
 import ./finish { Finish, Standings }
 import ./game
 import ./hud { Hud }
-import ./menu { Menu, Paused }
+import ./menu { DiscardTour, Menu, Paused }
 import ./sound
 import ./stage { Stage }
 
@@ -56,5 +56,6 @@ view Page() {
       :standings(tour) => <Standings tour={tour}/>
     }
     if game.is_paused { <Paused on.key={press(value)}/> }
+    if game.proposed_road is not none { <DiscardTour/> }
   </main>
 }

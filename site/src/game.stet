@@ -2,6 +2,7 @@
 import page
 import router
 import ./controls
+import ./kept
 import ./rules/bike { tick_seconds }
 import ./rules/coach { Advice }
 import ./rules/player { Input }
@@ -28,6 +29,9 @@ pub var advice = Advice.sheltered
 
 // The tour that `ride` is a stage of. It gains that stage when the results appear.
 pub var tour: Tour? = none
+
+// The road of a new tour, while the player is asked whether to discard the kept one for it.
+pub var proposed_road: Seed? = none
 
 // The time that has passed since the last tick.
 pub var spare_seconds = 0.0
@@ -60,7 +64,18 @@ pub fn open_menu(seed: Seed) {
 }
 
 pub fn start(seed: Seed) { line_up(Ride(seed), none) }
-pub fn start_tour(seed: Seed) { start_stage(Tour(page.uuid(), seed)) }
+
+pub fn start_tour(seed: Seed) {
+  if kept.tour is none { start_stage(Tour(page.uuid(), seed)) } else { @proposed_road = seed }
+}
+
+pub fn answer_proposal(is_accepted: Bool) {
+  seed = @proposed_road.take() else return
+  if not is_accepted { return }
+  kept.discard()
+  start_tour(seed)
+}
+
 pub fn start_stage(so_far: Tour) { line_up(so_far.next_ride(), so_far) }
 
 pub fn start_again() {
@@ -134,5 +149,6 @@ fn tick() {
 
 fn finish(take race: Race) {
   @tour = @tour.map(so_far => so_far.after(race))
+  if @tour is some(counted) { kept.keep(counted) }
   @phase = :finished(race)
 }

@@ -66,10 +66,12 @@ form input { width: 4.75rem; text-align: center }
 
 .tours { display: flex; gap: 0.5rem; margin-top: -0.4rem }
 .tours button { flex: 1; height: 2.75rem; font-weight: 700 }
+.tours .continue { border-color: var(--yellow); color: var(--yellow) }
 
-.paused { background: var(--navy) }
-.paused[open] { display: grid; gap: 1rem }
+.paused, .question { background: var(--navy) }
+.paused[open], .question[open] { display: grid; gap: 1rem }
 .paused h2 { font-size: 2rem; text-transform: uppercase }
+.question h2 { font-size: 1.5rem; text-transform: uppercase }
 
 @media (min-width: 900px) {
   .menu { width: 29rem; gap: 1.1rem }

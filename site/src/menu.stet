@@ -1,7 +1,9 @@
-// The first screen, and the dialog for a pause.
+// The first screen, and the dialogs for a pause and for discarding a tour.
 import icons { Icon }
 import widgets/dialog
+import ./controls
 import ./game
+import ./kept
 import ./rules/road { Seed }
 
 pub view Menu() {
@@ -59,6 +61,9 @@ pub view Menu() {
       </button>
     </form>
     <div class="tours">
+      if kept.tour is some(tour) {
+        <button class="continue" on.click={game.open_standings(tour)}>"Continue the tour"</button>
+      }
       <button disabled={@road is none} on.click={if @road is some(seed) { game.start_tour(seed) }}>
         "Start a tour"
       </button>
@@ -97,4 +102,21 @@ pub view Paused(on.key: KeyEvent) {
       <button on.click={game.open_menu(game.road_number)}>"Give up"</button>
     </div>
   </dialog.Dialog>
+}
+
+// `dialog.confirm` can't hear keys, so there an Enter that's still held would give the answer.
+pub view DiscardTour() {
+  <dialog.AlertDialog
+    class="question"
+    aria-label="Start another tour?"
+    on.close={game.answer_proposal(false)}
+    on.keydown={controls.mute_repeat(event)}
+  >
+    <h2>"Start another tour?"</h2>
+    <p>"The tour that you haven't finished will be discarded, with its points."</p>
+    <div class="row">
+      <button class="primary" autofocus on.click={game.answer_proposal(false)}>"Keep my tour"</button>
+      <button on.click={game.answer_proposal(true)}>"Discard it and start"</button>
+    </div>
+  </dialog.AlertDialog>
 }

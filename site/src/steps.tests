@@ -1,9 +1,11 @@
 // Steps that the page tests share.
+import json
 import test_tabs { BrowserTab, css, open_blank_tab, wait }
 import ./rules/player { Input }
 import ./rules/race { Race }
 import ./rules/ride { Ride }
 import ./rules/road { Seed }
+import ./rules/tour { Tour }
 
 // Four frames a second is the fewest at which the race keeps real time.
 pub fn open_page(
@@ -18,6 +20,20 @@ pub fn open_page(
   tab.visit(address)
   wait(500ms)
   tab
+}
+
+// The menu on road 7, in a browser that keeps this tour.
+pub fn open_with_kept(tour: Tour, width: Int = 200, height: Int = 150) -> BrowserTab {
+  tab = open_page("/?road=7", width: width, height: height)
+  tab.store(:local, "tour", json.encode(tour))
+  tab.reload()
+  tab
+}
+
+// Presses a button, and waits for the panel that it opens to arrive.
+pub fn open_panel(tab: BrowserTab, button: Str) {
+  tab.click(button)
+  wait(750ms)
 }
 
 // Starts a race, and waits out the countdown.

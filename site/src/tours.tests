@@ -5,7 +5,7 @@ import ./rules/race { Race }
 import ./rules/results { place_of }
 import ./rules/riders { Rider }
 import ./rules/tour { Tour }
-import ./steps { get_caught, open_page }
+import ./steps { get_caught, open_page, open_panel }
 
 with test_tabs
 
@@ -108,8 +108,7 @@ test "stage 2 begins with the shirker in front, and starting again begins it jus
   tab = open_page("/?road=42", width: 200, height: 150)
   tab.click("Start a tour")
   get_caught(tab)
-  tab.click("Standings")
-  wait(1s)
+  open_panel(tab, "Standings")
   tab.click("Start stage 2")
   start = tab.screen()
   expect tab.texts(css(".leading .name")) == ["You"]

@@ -1,4 +1,5 @@
 // A tour is the record of its counted stages. All else about it is worked out from those.
+import json { Json }
 import ./ledger { Carried, Ledger, Turn }
 import ./race { Race }
 import ./results { place_of }
@@ -8,18 +9,23 @@ import ./road { Seed }
 
 pub const stage_count = 3
 
+// No race has this many ticks, since each takes every bike at least 7.9 cm. Saved text that claims
+// more is damaged, and could overflow a sum.
+const longest_turn = 50_000
+
 pub type Place = Int where 1 <= it <= rider_count
 pub data Placing { place: Place, has_finished: Bool }
 
 // What's kept of a stage. `placings` are in the order of `Rider.all`.
 pub data StageResult { placings: List<Placing>, turns: List<Turn> }
-  where placings.size == rider_count
+  where placings.size == rider_count and turns.all(turn => turn.ticks <= longest_turn)
 
 pub fn StageResult.placing(self, rider: Rider) -> Placing { @placings[Int(rider)] }
 
 // `id` tells apart two tours from one road, which the same keys would make just alike.
 pub type Tour { id: Text, pub readonly first_road: Seed, pub readonly stages: List<StageResult> }
   claim @stages.size <= stage_count
+pub Tour is Json { is_saved = true }
 
 pub fn Tour.new(id: Str, first_road: Seed) -> Tour {
   claim result.first_road == first_road and result.stages.is_empty()

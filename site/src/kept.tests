@@ -1,0 +1,135 @@
+import test_tabs { BrowserTab, css, role, wait }
+import ./rules/standings { close_stages, tour_of }
+import ./rules/tour { after_dawits_sprint }
+import ./steps { get_caught, open_page, open_panel, open_with_kept }
+
+with test_tabs
+
+fn rows(tab: BrowserTab) -> List<Text> { tab.texts(css(".finish tbody tr")) }
+fn can_continue(tab: BrowserTab) -> Bool { tab.is_visible("Continue the tour") }
+
+fn give_up(tab: BrowserTab) {
+  tab.press("p")
+  tab.click("Give up")
+}
+
+fn continue_with(tab: BrowserTab, button: Str) {
+  open_panel(tab, "Continue the tour")
+  tab.click(button)
+}
+
+test "a tour outlasts reloads, giving up and a single race, until its last stage has counted" {
+  set_time_limit(5m)
+  tab = open_page("/?road=42", width: 200, height: 150)
+  tab.click("Start a tour")
+  get_caught(tab)
+  winner = tab.texts(css("tbody .name"))[0]
+  tab.reload()
+  open_panel(tab, "Continue the tour")
+  standings = rows(tab)
+  expect standings[0] == "1st {winner} 10 – – 10 Fed up" and standings[4] == "5th You 0 – – 0"
+
+  tab.click("Start stage 2")
+  start = tab.screen()
+  expect tab.address() == "/?road=43"
+  wait(33s)
+  give_up(tab)
+
+  tab.type("Road", "7")
+  tab.click("Start the race")
+  get_caught(tab)
+  tab.reload()
+  open_panel(tab, "Continue the tour")
+  expect rows(tab) == standings
+  tab.click("Start stage 2")
+  expect tab.screen() == start
+
+  give_up(tab)
+  tab.click("Start a tour")
+  tab.click("Keep my tour")
+  continue_with(tab, "Start stage 2")
+  get_caught(tab)
+  open_panel(tab, "Standings")
+  tab.click("Start stage 3")
+  wait(5s)
+  tab.reload()
+  continue_with(tab, "Start stage 3")
+  get_caught(tab)
+  expect tab.stored(:local, "tour") is none
+  open_panel(tab, "Standings")
+  tab.click("Menu")
+  expect tab.is_visible("Start a tour") and not can_continue(tab)
+}
+
+test "nothing is kept until the first stage has counted" {
+  tab = open_page("/?road=42", width: 200, height: 150)
+  tab.click("Start a tour")
+  wait(5s)
+  if each(true, false) { give_up(tab) } else { tab.reload() }
+  expect tab.is_visible("Start a tour") and not can_continue(tab)
+}
+
+test "the standings of a kept tour have its points, and each companion's face" {
+  tab = open_with_kept(tour_of(close_stages()[..2]))
+  open_panel(tab, "Continue the tour")
+  expect rows(tab) == [
+    "1st Dawit 6 10 – 16 Happy",
+    "2nd Chiara 4 10 – 14 Happy",
+    "3rd You 10 0 – 10",
+    "4th Anouk 1 4 – 5 Happy",
+    "5th Bram 2 2 – 4 Happy",
+  ]
+}
+
+test "stage 2 shows the carried time without Dawit's sprint, and Anouk comes round" {
+  tab = open_with_kept(after_dawits_sprint(42))
+  open_panel(tab, "Continue the tour")
+  expect tab.texts(css(".mood")) == ["Wary", "Happy", "Happy", "Happy"]
+  tab.click("Start stage 2")
+  expect tab.texts(css(".turns .seconds")) == ["20 s", "30 s", "20 s", "26 s", "22 s"]
+  expect tab.count(css(".turns li:nth-child(2) .wary")) == 1 and tab.count(css(".content")) == 3
+  wait(4s)
+  expect tab.count(css(".content")) == 4
+}
+
+fn is_asking(tab: BrowserTab) -> Bool { tab.is_visible("Keep my tour") }
+
+test "another tour discards the kept one only when that's accepted" {
+  tab = open_with_kept(after_dawits_sprint(42))
+  for key in ["escape", "enter", "space"] {
+    tab.click("Start a tour")
+    expect is_asking(tab)
+    tab.press(key)
+    expect not is_asking(tab) and can_continue(tab)
+  }
+
+  tab.click("Start a tour")
+  tab.click("Discard it and start")
+  expect tab.is_visible("Stage 1 of 3") and tab.address() == "/?road=7"
+  tab.press("p")
+  expect tab.is_visible(role(:dialog, "Paused"))
+  tab.reload()
+  expect not can_continue(tab)
+}
+
+test "an Enter that's still held from \"Start a tour\" doesn't answer the question" {
+  tab = open_with_kept(after_dawits_sprint(42))
+  tab.focus("Start a tour")
+  tab.key_down("enter")
+  for _ in 0..3 { tab.key_repeat("enter") }
+  expect is_asking(tab)
+}
+
+test "with nonsense in place of the kept tour, there's none, and a new one can be ridden" {
+  set_time_limit(2m)
+  tab = open_with_kept(after_dawits_sprint(42))
+  expect can_continue(tab)
+  tab.store(:local, "tour", "cobbles")
+  tab.reload()
+  expect not can_continue(tab)
+  tab.click("Start a tour")
+  get_caught(tab)
+  tab.reload()
+  continue_with(tab, "Start stage 2")
+  expect tab.address() == "/?road=8"
+}
