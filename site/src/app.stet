@@ -1,7 +1,7 @@
 // Your Turn in Front: a bicycle race about shelter, and about who has paid for it.
 import widgets/shortcuts
 import ./controls
-import ./finish { Finish, Standings }
+import ./finish { Finish, Overtaken, Standings }
 import ./game
 import ./hud { Hud }
 import ./menu { DiscardTour, Menu, Paused }
@@ -54,6 +54,7 @@ view Page() {
       :racing => {}
       :finished(race) => <Finish race={race}/>
       :standings(tour) => <Standings tour={tour}/>
+      :overtaken(was_riding) => <Overtaken was_riding={was_riding}/>
     }
     if game.is_paused { <Paused on.key={press(value)}/> }
     if game.proposed_road is not none { <DiscardTour/> }

@@ -3,6 +3,7 @@ import fields
 import extra/data_table
 import ./game
 import ./hud { Mood }
+import ./kept
 import ./rules/ledger { Ledger }
 import ./rules/race { Race }
 import ./rules/report { headline, ordinal, outcome, verdict }
@@ -74,6 +75,11 @@ pub view Standings(tour: Tour) {
     <header>
       <p class="kicker">"Tour from road {tour.first_road} · after stage {tour.stages.size}"</p>
       <h2>{tour_headline(tour)}</h2>
+      if not kept.is_saved {
+        <p class="unsaved" role="status">
+          "This tour isn't being saved, so it lasts only until this page closes."
+        </p>
+      }
     </header>
     <Points tour={tour}/>
     if tour.is_over() { <Work ledger={tour.ledger()} is_whole_tour={true}/> }
@@ -88,6 +94,22 @@ pub view Standings(tour: Tour) {
         </button>
       }
       <button class="ghost" on.click={game.open_menu(game.road_number)}>"Menu"</button>
+    </footer>
+  </section>
+}
+
+pub view Overtaken(was_riding: Bool) {
+  live heading = if was_riding { "This ride didn't count" } else { "The tour has moved on" }
+
+  <section class="panel finish" aria-label={@heading} tabindex="-1" autofocus>
+    <header>
+      <h2>{@heading}</h2>
+      <p class="verdict">
+        "Another tab has already counted this stage, or replaced the tour. That stands."
+      </p>
+    </header>
+    <footer class="row">
+      <button class="primary" on.click={game.open_menu(game.road_number)}>"Menu"</button>
     </footer>
   </section>
 }
@@ -142,7 +164,9 @@ view Work(ledger: Ledger, is_whole_tour: Bool = false) {
     <figcaption>
       <h3>"Who really did the work"</h3>
       <span class="legend">"An equal share"</span>
-      if is_whole_tour { <span class="scope">"Over all three stages, sprints included"</span> }
+      if is_whole_tour {
+        <span class="scope">"Over all three stages, sprints included"</span>
+      }
     </figcaption>
     <ol>
       for rider in workers(ledger) {

@@ -5,6 +5,7 @@ import ./controls
 import ./kept
 import ./rules/bike { tick_seconds }
 import ./rules/coach { Advice }
+import ./rules/keeping { is_due }
 import ./rules/player { Input }
 import ./rules/race { Race }
 import ./rules/ride { Ride }
@@ -19,8 +20,15 @@ const countdown_seconds = 3.0
 const ticks_per_advice = 20
 
 // Behind the menu, the riders race by themselves. At the finish the picture freezes where the
-// player's race ended, and `result` is the race as it went on to end for everyone.
-pub type Phase = menu | countdown(seconds: F64) | racing | finished(result: Race) | standings(Tour)
+// player's race ended, and `result` is the race as it went on to end for everyone. A tab is
+// overtaken when another has counted the stage that it's on, or replaced its tour.
+pub type Phase =
+  | menu
+  | countdown(seconds: F64)
+  | racing
+  | finished(result: Race)
+  | standings(Tour)
+  | overtaken(was_riding: Bool)
 
 pub var phase = Phase.menu
 pub var is_paused = false
@@ -66,6 +74,7 @@ pub fn open_menu(seed: Seed) {
 pub fn start(seed: Seed) { line_up(Ride(seed), none) }
 
 pub fn start_tour(seed: Seed) {
+  kept.look_again()
   if kept.tour is none { start_stage(Tour(page.uuid(), seed)) } else { @proposed_road = seed }
 }
 
@@ -76,7 +85,12 @@ pub fn answer_proposal(is_accepted: Bool) {
   start_tour(seed)
 }
 
-pub fn start_stage(so_far: Tour) { line_up(so_far.next_ride(), so_far) }
+pub fn start_stage(so_far: Tour) {
+  kept.look_again()
+  if is_due(so_far, kept.tour) { return line_up(so_far.next_ride(), so_far) }
+  @phase = :overtaken(was_riding: @is_riding)
+  @is_paused = false
+}
 
 pub fn start_again() {
   if @tour is some(so_far) { start_stage(so_far) } else { start(@road_number) }
@@ -93,6 +107,11 @@ fn line_up(take next: Ride, take stage_of: Tour?) {
 }
 
 pub fn open_standings(take so_far: Tour) { @phase = :standings(so_far) }
+
+pub fn continue_tour() {
+  kept.look_again()
+  if kept.tour is some(so_far) { open_standings(so_far) }
+}
 
 pub fn another_road() -> Seed {
   loop {
@@ -121,7 +140,7 @@ pub fn pass_time(frame_seconds: F64) {
   seconds = min(frame_seconds, longest_frame_seconds)
   match @phase {
     :countdown(left) => @phase = if left > seconds { :countdown(left - seconds) } else { :racing }
-    :finished(_) | :standings(_) => return
+    :finished(_) | :standings(_) | :overtaken(_) => return
     :menu | :racing => {
       @spare_seconds += seconds
       while @spare_seconds >= tick_seconds {
@@ -148,7 +167,13 @@ fn tick() {
 }
 
 fn finish(take race: Race) {
-  @tour = @tour.map(so_far => so_far.after(race))
-  if @tour is some(counted) { kept.keep(counted) }
+  if @tour is some(so_far) {
+    @tour = kept.count(so_far, race)
+    if @tour is none {
+      @phase = :overtaken(was_riding: true)
+      return
+    }
+  }
+
   @phase = :finished(race)
 }

@@ -1,7 +1,7 @@
 import test_tabs { BrowserTab, css, role, wait }
 import ./rules/standings { close_stages, tour_of }
 import ./rules/tour { after_dawits_sprint }
-import ./steps { get_caught, open_page, open_panel, open_with_kept }
+import ./steps { get_caught, open_page, open_panel, open_with_kept, ride_as_coached }
 
 with test_tabs
 
@@ -132,4 +132,146 @@ test "with nonsense in place of the kept tour, there's none, and a new one can b
   tab.reload()
   continue_with(tab, "Start stage 2")
   expect tab.address() == "/?road=8"
+}
+
+fn another_tab() -> BrowserTab { open_page("/?road=42", width: 200, height: 150) }
+fn heading(tab: BrowserTab) -> List<Text> { tab.texts(css(".finish h2")) }
+
+// Starts a stage, and goes to another tab, which pauses it.
+fn start_and_leave(tab: BrowserTab, button: Str) {
+  tab.click(button)
+  tab.hide()
+}
+
+fn come_back(tab: BrowserTab) {
+  tab.show()
+  tab.click("Ride on")
+}
+
+test "of two tabs on one stage, the first to end it counts, and the other says so" {
+  set_time_limit(10m)
+  (first, second) = (open_with_kept(after_dawits_sprint(42)), another_tab())
+  for tab in [first, second] {
+    open_panel(tab, "Continue the tour")
+    start_and_leave(tab, "Start stage 2")
+  }
+
+  come_back(first)
+  get_caught(first)
+  first.hide()
+  come_back(second)
+  ride_as_coached(second)
+  wait(1500ms)
+  expect heading(second) == ["This ride didn't count"]
+  second.click("Menu")
+  expect can_continue(second)
+  for tab in [second, first] {
+    tab.show()
+    tab.reload()
+    open_panel(tab, "Continue the tour")
+    expect tab.texts(css("tr:has(.you) td"))[2..6] == ["10", "0", "–", "10"]
+    expect tab.is_visible("Start stage 3")
+  }
+}
+
+test "a ride doesn't count toward a tour that has replaced its own, however alike they are" {
+  set_time_limit(5m)
+  first = another_tab()
+  first.click("Start a tour")
+  get_caught(first)
+  open_panel(first, "Standings")
+  start_and_leave(first, "Start stage 2")
+
+  second = another_tab()
+  second.click("Start a tour")
+  second.click("Discard it and start")
+  get_caught(second)
+  kept = second.stored(:local, "tour")
+  second.close()
+  come_back(first)
+  get_caught(first)
+  expect heading(first) == ["This ride didn't count"] and first.stored(:local, "tour") == kept
+}
+
+test "a first stage doesn't replace a tour that another tab has begun, even unheard" {
+  set_time_limit(2m)
+  tab = another_tab()
+  tab.click("Start a tour")
+  other = json.encode(after_dawits_sprint(9))
+  tab.store(:local, "tour", other, is_heard: false)
+  get_caught(tab)
+  expect heading(tab) == ["This ride didn't count"] and tab.stored(:local, "tour") == other
+}
+
+test "a stage that has counted elsewhere can't be started, or started again" {
+  tab = open_with_kept(tour_of(close_stages()[..1]))
+  open_panel(tab, "Continue the tour")
+  is_riding = each(true, false)
+  if is_riding {
+    for button in ["Start stage 2", "Pause"] { tab.click(button) }
+  }
+
+  tab.store(:local, "tour", json.encode(tour_of(close_stages()[..2])), is_heard: false)
+  tab.click(if is_riding { "Start again" } else { "Start stage 2" })
+  wait(1500ms)
+  expect heading(tab)
+    == [if is_riding { "This ride didn't count" } else { "The tour has moved on" }]
+  tab.press("tab")
+  tab.press("enter")
+  continue_with(tab, "Start stage 3")
+}
+
+test "the menu follows another tab, and asks before discarding a tour that it hasn't heard of" {
+  tab = another_tab()
+  text = json.encode(after_dawits_sprint(9))
+  tab.store(:local, "tour", text)
+  expect can_continue(tab)
+  tab.store(:local, "tour", none)
+  expect not can_continue(tab)
+  tab.store(:local, "tour", text, is_heard: false)
+  tab.click("Start a tour")
+  expect is_asking(tab)
+}
+
+// Rides the stage that has begun, and opens its standings.
+fn is_unsaved_after_stage(tab: BrowserTab) -> Bool {
+  get_caught(tab)
+  open_panel(tab, "Standings")
+  tab.has_text(css(".standings"), "This tour isn't being saved")
+}
+
+test "with the storage full, the whole tour can be ridden, and the standings say it isn't saved" {
+  set_time_limit(5m)
+  tab = another_tab()
+  tab.set_storage_full(true)
+  tab.click("Start a tour")
+  expect is_unsaved_after_stage(tab)
+  tab.click("Menu")
+  continue_with(tab, "Start stage 2")
+  expect is_unsaved_after_stage(tab)
+  tab.click("Start stage 3")
+  expect is_unsaved_after_stage(tab) and heading(tab) == ["5th in the tour"]
+}
+
+test "a stage that couldn't be saved isn't offered again after a reload" {
+  set_time_limit(2m)
+  tab = open_with_kept(after_dawits_sprint(42))
+  tab.set_storage_full(true)
+  continue_with(tab, "Start stage 2")
+  expect is_unsaved_after_stage(tab) and tab.is_visible("Start stage 3")
+  tab.reload()
+  expect not can_continue(tab)
+}
+
+test "once there's room again, the next stage saves the whole tour" {
+  set_time_limit(2m)
+  tab = another_tab()
+  tab.set_storage_full(true)
+  tab.click("Start a tour")
+  expect is_unsaved_after_stage(tab)
+  tab.set_storage_full(false)
+  tab.click("Start stage 2")
+  expect not is_unsaved_after_stage(tab)
+  tab.reload()
+  continue_with(tab, "Start stage 3")
 }

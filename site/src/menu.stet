@@ -61,8 +61,8 @@ pub view Menu() {
       </button>
     </form>
     <div class="tours">
-      if kept.tour is some(tour) {
-        <button class="continue" on.click={game.open_standings(tour)}>"Continue the tour"</button>
+      if kept.tour is not none {
+        <button class="continue" on.click={game.continue_tour()}>"Continue the tour"</button>
       }
       <button disabled={@road is none} on.click={if @road is some(seed) { game.start_tour(seed) }}>
         "Start a tour"
@@ -115,7 +115,9 @@ pub view DiscardTour() {
     <h2>"Start another tour?"</h2>
     <p>"The tour that you haven't finished will be discarded, with its points."</p>
     <div class="row">
-      <button class="primary" autofocus on.click={game.answer_proposal(false)}>"Keep my tour"</button>
+      <button class="primary" autofocus on.click={game.answer_proposal(false)}>
+        "Keep my tour"
+      </button>
       <button on.click={game.answer_proposal(true)}>"Discard it and start"</button>
     </div>
   </dialog.AlertDialog>

@@ -1,4 +1,6 @@
-import ./standings { close_stages, tour_of }
+import ./race { ended }
+import ./riders { Rider }
+import ./standings { close_stages, finish, stage_points, tour_of }
 import ./tour { after_dawits_sprint }
 
 test "a tour reads back as it was, if it's under way" {
@@ -37,4 +39,52 @@ test "nor is a tour of four stages" {
     text = start + `"stages":[` + List.filled(count, stage).join(",") + "]}"
     expect (read_kept(text) is none) == (count == 4)
   }
+}
+
+fn next_stage(tour: Tour, order: List<List<Rider>>) -> Race {
+  start = tour.next_ride().race
+  ended(start, finish(order), start.ledger)
+}
+
+test "a player who's 4th in one tab, and afterward wins in another, has 2 points" {
+  tour = after_dawits_sprint(42)
+  fourth = next_stage(tour, [[:anouk], [:bram], [:chiara], [:you]])
+  kept = counted(tour, fourth, tour) else panic("the first ride counts")
+  expect counted(tour, next_stage(tour, [[:you]]), kept) is none
+  expect stage_points(kept, :you) == [10, 2] and is_due(kept, kept)
+}
+
+type Tab = Int where 0 <= it <= 2
+type Step = begin(Tab) | resume(Tab) | ride(Tab)
+
+// The model numbers the tours as they're begun, and lists each stage that has counted.
+test "whatever three tabs do, each tour's stages count once each, and in order" (
+  steps: List<Step>,
+) {
+  var tabs: List<(Int, Tour)?> = [none, none, none], kept: (Int, Tour)? = none
+  var stages = List<(Int, Int)>(), discarded = List<Int>()
+  for number, step in steps {
+    match step {
+      :begin(tab) => {
+        if kept.take() is some((old_number, _)) { discarded.push(old_number) }
+        tabs[tab] = (number, Tour("{number}", 42))
+      }
+      :resume(tab) => if kept is not none { tabs[tab] = kept }
+      :ride(tab) => {
+        (id, tour) = tabs[tab] else continue
+        if tour.is_over() { continue }
+        is_next = stages.count(((other, _)) => other == id) == tour.stages.size
+        is_replaced = discarded.has(id) or (kept is some((other, _)) and other != id)
+        next = counted(tour, next_stage(tour, [[:you]]), kept.map(it => it.1))
+        expect (next is not none) == (is_next and not is_replaced)
+        if next is some(now) {
+          stages.push((id, now.stages.size))
+          tabs[tab] = (id, now)
+          kept = to_keep(now).map(it => (id, it))
+        }
+      }
+    }
+  }
+
+  expect Set.of(stages).size == stages.size
 }

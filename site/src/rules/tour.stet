@@ -25,6 +25,7 @@ pub fn StageResult.placing(self, rider: Rider) -> Placing { @placings[Int(rider)
 // `id` tells apart two tours from one road, which the same keys would make just alike.
 pub type Tour { id: Text, pub readonly first_road: Seed, pub readonly stages: List<StageResult> }
   claim @stages.size <= stage_count
+
 pub Tour is Json { is_saved = true }
 
 pub fn Tour.new(id: Str, first_road: Seed) -> Tour {
