@@ -35,8 +35,8 @@ h3 { font-size: 1.05rem }
 
 /* Seven columns fit a phone if their headings wrap. */
 .points :global(th),
-.points :global(td) { padding-inline: min(0.5rem, 0.9vw) }
-.points :global(th) { padding-bottom: 0.3rem; font-size: 0.75rem; line-height: 1.15; vertical-align: bottom; white-space: normal }
+.points :global(td) { padding-inline: min(0.5rem, 0.8vw); font-size: min(1em, 3.8vw) }
+.points :global(th) { padding-bottom: 0.3rem; font-size: min(0.75rem, 3.2vw); line-height: 1.15; vertical-align: bottom; white-space: normal }
 .points :global(:is(th, td):last-child) { padding-inline: min(1rem, 2.5vw) 0 }
 
 .work { display: grid; gap: 0.5rem }

@@ -72,15 +72,17 @@
 }
 
 .progress strong { font-size: 1.25em }
-.progress .stage { grid-column: 1 / -1; margin-bottom: -0.3rem; color: var(--yellow); line-height: 1.2 }
 .to-go { text-align: right }
 .gap.close strong { color: var(--bad) }
 
+/* The stage's name shares the route's line, since a phone on its side has no height to spare. */
+.way { grid-column: 1 / -1; display: flex; align-items: center; gap: 0.8rem; height: 6px; margin-bottom: 0.2rem }
+.way .stage { color: var(--yellow) }
+
 .route {
   position: relative;
-  grid-column: 1 / -1;
+  flex: 1;
   height: 6px;
-  margin-bottom: 0.2rem;
   border-radius: 3px;
   background: var(--track);
 }
@@ -200,6 +202,11 @@
 
 @media (max-height: 520px) {
   .turns li { line-height: 1.15 }
+  .carried { line-height: 1 }
+}
+
+@media (max-height: 340px) {
+  .hud:has(.carried) { row-gap: 0.15rem }
 }
 
 @media (min-width: 900px) and (min-height: 521px) {

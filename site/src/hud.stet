@@ -39,16 +39,18 @@ view Progress() {
   live gap = game.ride.race.seconds_clear(:you)
 
   <section class="plate progress" aria-label="The race">
-    if game.tour is some(tour) {
-      <p class="kicker stage">"Stage {tour.next_stage()} of {stage_count}"</p>
-    }
     <p class="gap" class.close={@gap < 2.0}>
       "Pack " <strong>"{@gap.to_fixed(1)} s"</strong> " behind"
     </p>
     <p class="to-go"><strong>"{@to_go.with_commas()} m"</strong> " to go"</p>
-    <div class="route" aria-hidden="true">
-      <span class="pack" style.width="{percent_of_race(game.ride.race.pack.along)}%"></span>
-      <span class="you" style.left="{percent_of_race(game.ride.race.bike(:you).along)}%"></span>
+    <div class="way">
+      if game.tour is some(tour) {
+        <p class="kicker stage">"Stage {tour.next_stage()} of {stage_count}"</p>
+      }
+      <div class="route" aria-hidden="true">
+        <span class="pack" style.width="{percent_of_race(game.ride.race.pack.along)}%"></span>
+        <span class="you" style.left="{percent_of_race(game.ride.race.bike(:you).along)}%"></span>
+      </div>
     </div>
   </section>
 }

@@ -59,7 +59,7 @@ kbd {
 
 form { display: flex; flex-direction: row; align-items: center; gap: 0.5rem }
 form button, form input { height: 2.75rem }
-form button.primary { flex: 1; font-size: 1.05rem }
+form button.primary { flex: 1; font-size: 1.05rem; scroll-margin-bottom: 4.5rem }
 form button.icon { width: 2.75rem }
 form label { display: flex; align-items: center; gap: 0.5rem; margin-left: 0.4rem; color: var(--faint) }
 form input { width: 4.75rem; text-align: center }
@@ -76,6 +76,19 @@ form input { width: 4.75rem; text-align: center }
 @media (min-width: 900px) {
   .menu { width: 29rem; gap: 1.1rem }
   h1 em { display: block }
+}
+
+/* If the title is left to wrap by itself, Chromium stops scrolling a line short of the buttons. */
+@media (max-width: 370px) {
+  h1 em { display: block }
+}
+
+/* A phone on its side has room for all the buttons on one line, and little height. */
+@media (max-height: 520px) and (min-width: 720px) and (max-width: 899px) {
+  .menu { grid-template-columns: minmax(0, 1fr) auto }
+  .menu > :not(form, .tours) { grid-column: 1 / -1 }
+  .tours { margin-top: 0 }
+  .tours button { flex: auto }
 }
 
 @media (pointer: coarse) {

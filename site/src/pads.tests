@@ -1,5 +1,6 @@
 import test_tabs { BoundingBox, BrowserTab, css, open_blank_tab, wait }
-import ./steps { figure }
+import ./rules/tour { after_dawits_sprint }
+import ./steps { figure, open_panel, open_with_kept }
 
 with test_tabs
 
@@ -38,7 +39,19 @@ test "a touch that the browser takes back is let go" {
 
 test "everything fits on a phone, held either way, without overlapping" {
   (width, height) = each((340, 640), (390, 800), (800, 360))
-  tab = open_phone(width, height)
+  expect_fit(open_phone(width, height), width, height)
+}
+
+test "so does a later stage of a tour, with its name and the word that time is carried" {
+  (width, height) = each((340, 640), (390, 800), (568, 320), (800, 360))
+  tab = open_with_kept(after_dawits_sprint(42), width: width, height: height, is_phone: true)
+  open_panel(tab, "Continue the tour")
+  tab.tap("Start stage 2")
+  expect tab.is_visible("Stage 2 of 3") and tab.is_visible("Carried time + this stage")
+  expect_fit(tab, width, height)
+}
+
+fn expect_fit(tab: BrowserTab, width: Int, height: Int) {
   boxes = tab.bounding_boxes(css(".plate, .pad, .buttons button"))
   for i, box in boxes {
     expect box.x >= 0.0 and box.x + box.width <= F64(width) and box.y + box.height <= F64(height)

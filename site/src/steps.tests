@@ -23,10 +23,14 @@ pub fn open_page(
 }
 
 // The menu on road 7, in a browser that keeps this tour.
-pub fn open_with_kept(tour: Tour, width: Int = 200, height: Int = 150) -> BrowserTab {
-  tab = open_page("/?road=7", width: width, height: height)
+pub fn open_with_kept(tour: Tour, width: Int = 200, height: Int = 150, is_phone: Bool = false) -> BrowserTab {
+  tab = open_blank_tab()
+  if is_phone { tab.add_touch_screen() }
+  tab.resize(width, height)
+  tab.set_frame_rate(4)
   tab.store(:local, "tour", json.encode(tour))
-  tab.reload()
+  tab.visit("/?road=7")
+  wait(500ms)
   tab
 }
 

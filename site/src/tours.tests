@@ -1,11 +1,13 @@
 // A tour, as it's ridden on the page.
+import json
 import test_tabs { BrowserTab, css, wait }
 import ./rules/player { Input }
 import ./rules/race { Race }
 import ./rules/results { place_of }
 import ./rules/riders { Rider }
-import ./rules/tour { Tour }
-import ./steps { get_caught, open_page, open_panel }
+import ./rules/standings { close_stages, tour_of }
+import ./rules/tour { Tour, after_dawits_sprint }
+import ./steps { get_caught, open_page, open_panel, open_with_kept }
 
 with test_tabs
 
@@ -128,4 +130,66 @@ test "a tour can't be started on a road that doesn't exist" {
   tab.type("Road", "99999")
   tab.click("Start a tour")
   expect tab.address() == "/?road=99999"
+}
+
+const screens: List<(Int, Int)> = [(340, 640), (390, 800), (800, 380), (1200, 750)]
+
+fn is_on_screen(tab: BrowserTab, target: Str, width: Int, height: Int) -> Bool {
+  tab.bounding_boxes(target).all(
+    box => box.x >= 0.0
+      and box.x + box.width <= F64(width)
+      and box.y >= 0.0
+      and box.y + box.height <= F64(height)
+  )
+}
+
+// The panel may scroll up and down, from its heading to its buttons, but nothing scrolls sideways.
+fn expect_readable(tab: BrowserTab, width: Int, height: Int) {
+  tab.resize(width, height)
+  expect not tab.overflows_horizontally(css("html, .panel"))
+  tab.scroll_by(css(".panel"), 0.0, -2000.0)
+  expect is_on_screen(tab, css(".panel .kicker"), width, height)
+  tab.scroll_by(css(".panel"), 0.0, 2000.0)
+  expect is_on_screen(tab, css(".panel button"), width, height)
+}
+
+test "the menu with a tour to continue fits each screen" {
+  set_time_limit(2m)
+  tab = open_with_kept(after_dawits_sprint(42), is_phone: each(true, false))
+  for (width, height) in screens {
+    expect_readable(tab, width, height)
+    expect not tab.overflows_horizontally(css(".panel button"))
+
+    // It opens with the tour's buttons in sight.
+    tab.reload()
+    expect is_on_screen(tab, css(".tours button"), width, height)
+  }
+}
+
+test "so do the last standings, where a Space that's still held presses nothing" {
+  set_time_limit(5m)
+  tab = open_with_kept(tour_of(close_stages()[..2]), is_phone: each(true, false))
+  open_panel(tab, "Continue the tour")
+  tab.click("Start stage 3")
+  tab.key_down("space")
+  get_caught(tab)
+  tab.key_repeat("space")
+  expect buttons(tab) == ["Standings"]
+  open_panel(tab, "Standings")
+  tab.key_repeat("space")
+  tab.key_up("space")
+  expect buttons(tab) == ["Another tour", "Menu"]
+  for (width, height) in screens {
+    expect_readable(tab, width, height)
+    panel = tab.bounding_box(css(".panel"))
+    for box in tab.bounding_boxes(css(".points th, .points td, .mood > span, .work li")) {
+      expect panel.x + 16.0 <= box.x and box.x + box.width <= panel.x + panel.width - 16.0
+    }
+  }
+
+  // Another tab has begun a tour since.
+  tab.store(:local, "tour", json.encode(after_dawits_sprint(9)))
+  tab.click("Another tour")
+  tab.click("Keep my tour")
+  expect buttons(tab) == ["Another tour", "Menu"]
 }
