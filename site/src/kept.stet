@@ -28,6 +28,9 @@ pub fn look_again() {
 
 // The tour with `race` as its next stage, or none if the race doesn't count.
 pub fn count(so_far: Tour, race: Race) -> Tour? {
+  // A ride that doesn't count leaves the browser's tour alone.
+  claim before Storage.set(_, _, _) { keeping.counted returned some(_) }
+
   look_again()
   next = try keeping.counted(so_far, race, @tour)
   was_written = save(to_keep(next))

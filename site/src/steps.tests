@@ -23,7 +23,12 @@ pub fn open_page(
 }
 
 // The menu on road 7, in a browser that keeps this tour.
-pub fn open_with_kept(tour: Tour, width: Int = 200, height: Int = 150, is_phone: Bool = false) -> BrowserTab {
+pub fn open_with_kept(
+  tour: Tour,
+  width: Int = 200,
+  height: Int = 150,
+  is_phone: Bool = false,
+) -> BrowserTab {
   tab = open_blank_tab()
   if is_phone { tab.add_touch_screen() }
   tab.resize(width, height)

@@ -76,6 +76,16 @@ pub fn Ledger.credit(edit self, leader: Rider, is_judged: Bool) {
 
 // Puts a spell on the end, as part of the last turn if that was the same rider's.
 fn Ledger.add(edit self, spell: Turn) {
+  claim every rider: Rider {
+    led_in(@turns, rider)
+      == led_in(old @turns, rider) + (if rider == spell.rider { spell.ticks } else { 0 })
+  }
+
+  claim every rider: Rider {
+    judged_in(@turns, rider)
+      == judged_in(old @turns, rider) + (if rider == spell.rider { spell.judged } else { 0 })
+  }
+
   @ticks += spell.ticks
   if @turns.last() is some(turn) and turn.rider == spell.rider {
     @turns[@turns.size - 1] = Turn {
@@ -91,15 +101,30 @@ fn Ledger.add(edit self, spell: Turn) {
 // The ledger of these turns, one after another.
 pub fn Ledger.of_turns(turns: [Turn]) -> Ledger {
   claim result.ticks == turns.sum(turn => turn.ticks) and result.carried == nothing_carried
-  claim every rider: Rider {
-    result.ticks_led(rider) == turns.sum(turn => if turn.rider == rider { turn.ticks } else { 0 })
-      and result.ticks_judged(rider)
-        == turns.sum(turn => if turn.rider == rider { turn.judged } else { 0 })
-  }
+  claim every rider: Rider { led_in(result.turns, rider) == led_in(turns, rider) }
+  claim every rider: Rider { judged_in(result.turns, rider) == judged_in(turns, rider) }
 
   var ledger = Ledger()
-  for turn in turns { ledger.add(turn) }
+  for at, next in turns {
+    invariant ledger.ticks == turns[..at].sum(turn => turn.ticks)
+    invariant ledger.carried == nothing_carried
+    invariant every rider: Rider { led_in(ledger.turns, rider) == led_in(turns[..at], rider) }
+    invariant every rider: Rider {
+      judged_in(ledger.turns, rider) == judged_in(turns[..at], rider)
+    }
+
+    ledger.add(next)
+  }
+
   ledger
+}
+
+pub spec fn led_in(turns: [Turn], rider: Rider) -> Int {
+  turns.sum(turn => if turn.rider == rider { turn.ticks } else { 0 })
+}
+
+pub spec fn judged_in(turns: [Turn], rider: Rider) -> Int {
+  turns.sum(turn => if turn.rider == rider { turn.judged } else { 0 })
 }
 
 // Whether this is `earlier` with one more tick, in its last turn or in a new one.

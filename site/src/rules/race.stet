@@ -48,13 +48,10 @@ pub fn Race.new(seed: Seed, carried: Carried = nothing_carried) -> Race {
     result.bike(rider).legs == 1.0 and identical(result.bike(rider).speed, result.bike(:you).speed)
   }
 
-  // Whoever carries less starts further up the road.
+  // Whoever carries least starts on the line, and each of the rest 2.1 m behind the one before.
   claim every rider: Rider {
-    every other: Rider {
-      if lines_up_before(carried, rider, other) {
-        result.bike(rider).along > result.bike(other).along
-      }
-    }
+    ahead = Rider.all.count(other => lines_up_before(carried, other, rider))
+    identical(result.bike(rider).along, meters(-210 * ahead))
   }
 
   road = Road(seed)
@@ -77,6 +74,8 @@ spec fn lines_up_before(carried: Carried, rider: Rider, other: Rider) -> Bool {
 
 // How many start ahead of `rider`.
 fn starting_place(carried: Carried, rider: Rider) -> Int {
+  claim result == Rider.all.count(other => lines_up_before(carried, other, rider))
+
   line_up = starting_order.sorted_by(other => carried[Int(other)])
   line_up.find(rider) else panic("everyone has a place at the start")
 }

@@ -1,6 +1,6 @@
 // A tour is the record of its counted stages. All else about it is worked out from those.
 import json { Json }
-import ./ledger { Carried, Ledger, Turn }
+import ./ledger { Carried, Ledger, Turn, judged_in }
 import ./race { Race }
 import ./results { place_of }
 import ./ride { Ride }
@@ -52,10 +52,7 @@ pub fn Tour.ledger(self) -> Ledger { Ledger.of_turns(@stages.flat_map(stage => s
 pub fn Tour.carried(self) -> Carried {
   // It's all the ticks that swayed opinions, in all the counted stages.
   claim every rider: Rider {
-    result[Int(rider)]
-      == @stages
-        .flat_map(stage => stage.turns)
-        .sum(turn => if turn.rider == rider { turn.judged } else { 0 })
+    result[Int(rider)] == judged_in(@stages.flat_map(stage => stage.turns), rider)
   }
 
   ledger = @ledger()
@@ -64,7 +61,7 @@ pub fn Tour.carried(self) -> Carried {
 
 // The next stage, on its start line.
 pub fn Tour.next_ride(self) -> Ride {
-  claim result.race.ticks == 0 and @is_next_stage(result.race)
+  claim identical(result.race, Race(@next_road(), carried: @carried()))
 
   Ride(@next_road(), carried: @carried())
 }
