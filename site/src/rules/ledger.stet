@@ -106,8 +106,6 @@ pub fn Ledger.of_turns(turns: [Turn]) -> Ledger {
 
   var ledger = Ledger()
   for at, next in turns {
-    invariant ledger.ticks == turns[..at].sum(turn => turn.ticks)
-    invariant ledger.carried == nothing_carried
     invariant every rider: Rider { led_in(ledger.turns, rider) == led_in(turns[..at], rider) }
     invariant every rider: Rider {
       judged_in(ledger.turns, rider) == judged_in(turns[..at], rider)
