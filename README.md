@@ -48,8 +48,8 @@ results gave them. Riders who are still level share a place, and a shared first 
 
 A stage counts when its results appear. Until then, "Start again", "Give up" or a reload throws away
 that attempt alone. The browser keeps one unfinished tour, once its first stage has counted, and the
-menu offers to continue it. Starting another asks first, and discards it at once. The ticket left
-these cases open, and they're settled so that no stage can count twice:
+menu offers to continue it. Starting another asks first, and discards it at once. So that no stage
+can count twice:
 
 - Of two new tours in two tabs, the first to finish a stage is kept, and the other's ride doesn't
   count.
@@ -97,7 +97,7 @@ of 1.8 m or more. A player who loses the wheel can so miss a turn, and is judged
 
 - Proved: nothing that happens once the leader is inside the last 310 m changes what any companion
   thinks of anyone. Every tick before that counts toward opinions, and the times below are of those
-  ticks alone.
+  ticks and the carried ones alone. What's carried never changes during a stage.
 - Proved: a companion is happy with anyone who's at most 10 seconds behind them, is never fed up
   within 14, and is always fed up beyond 17. Whoever has led longer is thought of at least as well,
   and leading never lowers anyone's opinion of you. A companion's shirkers are exactly the riders
@@ -113,10 +113,10 @@ of 1.8 m or more. A player who loses the wheel can so miss a turn, and is judged
 - Proved: these choices are the controls that move the companion's own bike. A leader steers for the
   chosen line, and a follower for the sweet spot, unless someone else is less than 3.5 m ahead.
 - Only tested: the speed that an effort gives, that the bike gets to where it's steered, going round
-  others, how long a turn lasts, dropping back, the sprint, and when the player or a spent rider
-  counts as being in line. Whole races on generated roads check that a shirker ends up in the gutter
-  and a worker doesn't, that a shirker who goes to the front is forgiven, and that five who share
-  the work each lead for under 36 seconds before the sprint.
+  others, how long a turn lasts and that carried time counts toward it, dropping back, the sprint,
+  and when the player or a spent rider counts as being in line. Whole races on generated roads check
+  that a shirker ends up in the gutter and a worker doesn't, that a shirker who goes to the front is
+  forgiven, and that five who share the work each lead for under 36 seconds before the sprint.
 
 **Every tick of leading is credited to exactly one rider.** That includes the sprint, which shows in
 "Time in front", the chart and the verdict like any other turn. Only the rider who's furthest up the
@@ -127,7 +127,28 @@ never credits it again.
   racing, and nothing to anyone else's. A rider who draws level, to the centimeter, hasn't yet taken
   the lead. Earlier turns stay as they were. The five totals add up to every tick until somebody
   wins. Nobody leads after that.
+- Proved: a stage begins with nobody credited, whatever they carry. Counting it adds just its own
+  ticks to each rider's total for the tour.
 - Only tested: that the page runs 50 ticks a second, and none while it's paused.
+
+**Each stage of a tour counts exactly once. The standings and the carried time come from the counted
+stages, and from nothing else.**
+
+- Proved: a ride counts exactly when the kept tour is the one that it set out from, or, for a first
+  stage, when none is kept. It adds one stage, with the race's places, and leaves the earlier ones as
+  they were. The same stage isn't due against the tour that's then to be kept. Only a tour with one
+  or two counted stages is kept or read back, and a ride that doesn't count writes nothing.
+- Proved: each rider carries all the ticks of theirs that swayed opinions in the counted stages, and
+  no others. The next stage is on the next road, with that time carried and full legs, and lines up
+  from the least carried to the most. The standings give the opinions that it will begin with.
+- Proved: the points, the totals, the order and the shared places are as "A tour" gives them. The
+  heading is "You win the tour!" exactly when all three stages have counted and nobody is ahead.
+- Checked on every call: that the race to be counted is over, and had the right road and carried time.
+- Only tested: saving and reading back, two tabs, a storage that's full or damaged, asking before a
+  tour is discarded, that a single race leaves it alone, and all that the tour's screens show. On
+  tours from roads 1 to 100, a scripted player who takes fair turns begins every stage with four
+  happy faces. A browser has no lock on its storage, so two tabs that end a stage within a few
+  milliseconds could both say that it counted. Only one of those rides would be kept.
 
 **The results are those of the race.** A rider whom the pack reaches is out. If that's you, the
 others ride on unseen, so the chart covers the whole race. The pack keeps one effort throughout. It
@@ -165,22 +186,27 @@ starts 8 to 10 seconds behind, and closes to about 4 before the sprint on five w
 - Only tested: that this rectangle holds the whole rider, and that the bubble is painted where it was
   placed. FINISH stays on its banner as the camera swings. Once the camera has come to rest at the
   end, which takes a second or two, the player's rider is clear of the results on any screen that's
-  over 520 pixels tall. On a shorter one, the results may cover the picture.
+  over 520 pixels tall. On a shorter one, the results may cover the picture. The picture slides
+  sideways when the screen's edge would cut the player's rider, which is tested over whole races.
 
 The proofs are about calls that return, so they don't rule out a panic. Nor do they rule out a speed
 or a place that isn't a number, which only whole races test for. Those about distance cover 100 km
-of road. No rule relies on a check at run time. The sound is neither proved nor tested, apart from
+of road. The sound is neither proved nor tested, apart from
 its switch, and nobody has listened to it. The difficulty was tuned with scripted players, and not
 with people.
 
 ## The code
 
 - site/src/rules has the race, with no page in it. Start with shelter.stet, ledger.stet,
-  fairness.stet and help.stet, and then race.stet.
+  fairness.stet and help.stet, and then race.stet. A tour is in tour.stet, standings.stet and
+  keeping.stet.
 - site/src/scene paints the race on a 2D canvas.
-- The rest of site/src is the page: game.stet has its state, and app.stet puts its views together.
+- The rest of site/src is the page: game.stet has its state, kept.stet saves the tour, and app.stet
+  puts its views together.
 
 The page uses Stet's look, icons, dialog, shortcuts and data_table. Steering and pedaling don't go
 through shortcuts, which reports a key's press and not its release. The keys are listed by hand for
 the same reason, in place of its help sheet. The coach's line isn't a toast, since it's always there
-and is replaced in place. Stet has no part for charts, so that's plain HTML and SVG.
+and is replaced in place. Stet has no part for charts, so that's plain HTML and SVG. The question
+before discarding a tour is an AlertDialog, since with `dialog.confirm` a held Enter would answer it.
+The tour isn't in a `storage.slot`, which can't remove an old copy when the storage is full.
