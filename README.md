@@ -208,5 +208,5 @@ The page uses Stet's look, icons, dialog, shortcuts and data_table. Steering and
 through shortcuts, which reports a key's press and not its release. The keys are listed by hand for
 the same reason, in place of its help sheet. The coach's line isn't a toast, since it's always there
 and is replaced in place. Stet has no part for charts, so that's plain HTML and SVG. The question
-before discarding a tour is an AlertDialog, since with `dialog.confirm` a held Enter would answer it.
+before discarding a tour is an AlertDialog, since `dialog.confirm` has no way to mute a held key.
 The tour isn't in a `storage.slot`, which can't remove an old copy when the storage is full.

@@ -104,7 +104,7 @@ pub view Paused(on.key: KeyEvent) {
   </dialog.Dialog>
 }
 
-// `dialog.confirm` can't hear keys, so there an Enter that's still held would give the answer.
+// An Enter that's still held mustn't answer this, and `dialog.confirm` takes no handler for keys.
 pub view DiscardTour() {
   <dialog.AlertDialog
     class="question"
