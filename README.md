@@ -14,6 +14,13 @@ Chromium.
     stet test               # runs the tests, some of them in Chromium
     stet release            # writes the site to site/dist
 
+## A question for the owner
+
+**Should a stage's results offer "Ride the finish again"?** The ticket puts it on the results of any
+race, and has the new finish replace the old. But a stage has counted once its results appear, and
+must count exactly once. That rule is kept, so in a tour the button is only in the pause. The results
+could offer a try that's just for practice, but its placings would then disagree with the standings.
+
 ## How to ride
 
 | Key | What it does |
@@ -34,6 +41,17 @@ road and the same wind.
 A key that's held acts once, except while it's steering or pedaling. In the last 310 m the coach
 stops calling turns, and speaks only of the wheel and the sprint.
 
+## Riding the finish again
+
+"Ride the finish again" goes back to the first moment at which you were still racing with 400 m or
+less to go. It's in the pause from that moment on, and on the results of a single race in which you
+got that far. Everything is as it was then, and the usual countdown runs first, with no key held. You
+can go back as often as you like, and always to that same moment.
+
+The results are those of the race up to that moment, followed by your latest try, and say which that
+was, as in "Try 2 at the finish". A try that you left from the pause counts toward the number.
+Starting a race from its beginning, going to the menu or reloading forgets the moment and the number.
+
 ## A tour
 
 "Start a tour" is three stages, on the chosen road and the next two numbers. Road 1 follows 99999.
@@ -53,7 +71,9 @@ can count twice:
 
 - Of two new tours in two tabs, the first to finish a stage is kept, and the other's ride doesn't
   count.
-- A stage that another tab has counted can't be started, or started again.
+- A stage that another tab has counted can't be started, started again, or ridden from 400 m again.
+- A stage's finish can be ridden again from the pause, but not from its results, since it has counted
+  by then. The try that reaches the results is the one that counts.
 - A ride doesn't count if its kept tour was erased or damaged in the meantime.
 - If the browser won't save a stage, the tour goes on until the page closes, and any older copy of it
   is removed, since that would offer the same stage again.
