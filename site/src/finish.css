@@ -14,6 +14,7 @@
 header { display: grid; gap: 0.15rem }
 h2 { color: var(--yellow); font-size: clamp(1.7rem, 4vw, 2.6rem); line-height: 1.1; text-transform: uppercase }
 h3 { font-size: 1.05rem }
+.try { color: var(--yellow) }
 .verdict { font-size: 1rem }
 .unsaved { color: var(--caution) }
 .name { color: var(--rider); font-weight: 700 }

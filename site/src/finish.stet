@@ -18,7 +18,12 @@ import ./rules/tour { Tour, stage_count }
 pub view Finish(race: Race) {
   <section class="panel finish" aria-label="Results" tabindex="-1" autofocus>
     <header>
-      <p class="kicker">"Road {race.road.seed}"</p>
+      <p class="kicker">
+        "Road {race.road.seed}"
+        if game.tries.number > 1 {
+          " · " <span class="try">"Try {game.tries.number} at the finish"</span>
+        }
+      </p>
       <h2>{headline(race)}</h2>
       <p class="verdict">{verdict(race)}</p>
     </header>
@@ -31,6 +36,9 @@ pub view Finish(race: Race) {
         <button class="primary" on.click={game.start(race.road.seed)}>"Ride it again"</button>
         <button on.click={game.start(game.another_road())}>"Try another road"</button>
         <button class="ghost" on.click={game.open_menu(race.road.seed)}>"Menu"</button>
+      }
+      if game.can_go_back {
+        <button on.click={game.ride_finish_again()}>"Ride the finish again"</button>
       }
     </footer>
   </section>

@@ -11,6 +11,7 @@ import ./rules/race { Race }
 import ./rules/ride { Ride }
 import ./rules/road { Seed }
 import ./rules/tour { Tour }
+import ./rules/tries { Tries }
 
 // After a longer gap between frames than this, the race slows down and doesn't jump.
 const longest_frame_seconds = 0.25
@@ -34,6 +35,7 @@ pub var phase = Phase.menu
 pub var is_paused = false
 pub var ride = Ride(first_road())
 pub var advice = Advice.sheltered
+pub var tries = Tries()
 
 // The tour that `ride` is a stage of. It gains that stage when the results appear.
 pub var tour: Tour? = none
@@ -47,6 +49,9 @@ pub var spare_seconds = 0.0
 pub live road_number = @ride.race.road.seed
 pub live is_riding = @phase is :countdown(_) | :racing
 pub live is_frozen = not @is_riding and @phase is not :menu
+
+// A stage has counted once its results appear, and so its finish stands.
+pub live can_go_back = @tries.moment is not none and (@is_riding or @tour is none)
 
 // The number that the countdown has got to.
 pub live count = if @phase is :countdown(seconds) { seconds.ceil().to_int_clamped() } else { 0 }
@@ -67,6 +72,7 @@ task keep_road_in_address {
 pub fn open_menu(seed: Seed) {
   @ride = Ride(seed)
   @tour = none
+  @tries = Tries()
   @phase = :menu
   @is_paused = false
 }
@@ -96,9 +102,16 @@ pub fn start_again() {
   if @tour is some(so_far) { start_stage(so_far) } else { start(@road_number) }
 }
 
+pub fn ride_finish_again() { count_down(@tries.go_back()) }
+
 fn line_up(take next: Ride, take stage_of: Tour?) {
-  @ride = next
   @tour = stage_of
+  @tries = Tries()
+  count_down(next)
+}
+
+fn count_down(take next: Ride) {
+  @ride = next
   @phase = :countdown(countdown_seconds)
   @is_paused = false
   @advice = coach.advice(@ride, Input {})
@@ -159,6 +172,7 @@ fn tick() {
   }
 
   @ride.tick(controls.input)
+  @tries.watch(@ride)
   if @ride.race.ticks % ticks_per_advice == 0 { @advice = coach.advice(@ride, controls.input) }
   if not @ride.race.is_racing(:you) {
     @spare_seconds = 0.0

@@ -100,6 +100,9 @@ pub view Paused(on.key: KeyEvent) {
       <button class="primary" autofocus on.click={game.resume()}>"Ride on"</button>
       <button on.click={game.start_again()}>"Start again"</button>
       <button on.click={game.open_menu(game.road_number)}>"Give up"</button>
+      if game.can_go_back {
+        <button on.click={game.ride_finish_again()}>"Ride the finish again"</button>
+      }
     </div>
   </dialog.Dialog>
 }
