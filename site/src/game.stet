@@ -92,8 +92,15 @@ pub fn answer_proposal(is_accepted: Bool) {
 }
 
 pub fn start_stage(so_far: Tour) {
+  if is_overtaken(so_far) { show_overtaken() } else { line_up(so_far.next_ride(), so_far) }
+}
+
+fn is_overtaken(so_far: Tour) -> Bool {
   kept.look_again()
-  if is_due(so_far, kept.tour) { return line_up(so_far.next_ride(), so_far) }
+  not is_due(so_far, kept.tour)
+}
+
+fn show_overtaken() {
   @phase = :overtaken(was_riding: @is_riding)
   @is_paused = false
 }
@@ -102,7 +109,10 @@ pub fn start_again() {
   if @tour is some(so_far) { start_stage(so_far) } else { start(@road_number) }
 }
 
-pub fn ride_finish_again() { count_down(@tries.go_back()) }
+pub fn ride_finish_again() {
+  if @tour is some(so_far) and is_overtaken(so_far) { return show_overtaken() }
+  count_down(@tries.go_back())
+}
 
 fn line_up(take next: Ride, take stage_of: Tour?) {
   @tour = stage_of

@@ -1,6 +1,10 @@
 // Riding the finish again, on the page.
+import json
 import test_tabs { BrowserTab, css, role, wait }
-import ./steps { get_caught, start_race }
+import ./rules/player { Input }
+import ./rules/riders { Rider }
+import ./rules/tour { Tour, after_dawits_sprint, after_stage }
+import ./steps { figure, get_caught, open_panel, open_with_kept, start_race }
 
 with test_tabs
 
@@ -105,4 +109,72 @@ test "starting again, the menu and a reload each forget the moment and the numbe
   tab.click("Ride on")
   get_caught(tab)
   expect kicker(tab) == ["Road 42"] and not tab.is_visible(again)
+}
+
+fn pause_stage_2_at_350_m(tour: Tour) -> BrowserTab {
+  tab = open_with_kept(tour)
+  open_panel(tab, "Continue the tour")
+  tab.click("Start stage 2")
+  wait(100s)
+  while figure(tab, ".to-go") > 350.0 { wait(250ms) }
+  tab.press("p")
+  tab
+}
+
+// The stage's results, its standings, and the start of the next.
+fn screens_to_stage_3(tab: BrowserTab) -> List<Text> {
+  see_results(tab)
+  var screens = results(tab)
+  open_panel(tab, "Standings")
+  screens.push(tab.screen())
+  tab.click("Start stage 3")
+  screens + [tab.screen()]
+}
+
+test "a stage goes back with its carried time, and the same keys leave the tour as it would be" {
+  set_time_limit(5m)
+  tour = after_dawits_sprint(42)
+  straight = pause_stage_2_at_350_m(tour)
+  straight.click("Ride on")
+  (expected, kept) = (screens_to_stage_3(straight), straight.stored(:local, "tour"))
+  straight.close()
+
+  var model = tour.next_ride()
+  while model.race.meters_to_go(:you) > 400.0 { model.tick(Input {}) }
+  tab = pause_stage_2_at_350_m(tour)
+  tab.click(again)
+  expect tab.is_visible("Stage 2 of 3") and tab.is_visible("Carried time + this stage")
+  expect tab.texts(css(".turns .seconds")) == Rider.all.map(
+    rider => "{(tour.carried()[Int(rider)] + model.race.ledger.ticks_led(rider)) / 50} s"
+  )
+
+  expect screens_to_stage_3(tab) == expected and tab.stored(:local, "tour") == kept
+  expect not is_offered_in_pause(tab)
+}
+
+test "the try that reaches a stage's results is the one that counts, and there's no going back" {
+  set_time_limit(5m)
+  tour = after_dawits_sprint(42)
+  tab = pause_stage_2_at_350_m(tour)
+  tab.click(again)
+  get_caught(tab)
+  expect kicker(tab) == ["Road 43 · Try 2 at the finish"]
+  expect tab.texts(css("footer button")) == ["Standings"]
+
+  var model = tour.next_ride()
+  while model.race.meters_to_go(:you) > 400.0 { model.tick(Input {}) }
+  while model.race.is_racing(:you) { model.tick(Input { pedaling: :easing }) }
+  expect tab.stored(:local, "tour") == json.encode(tour.after(model.played_out()))
+}
+
+test "nor can the finish be ridden again once another tab has counted the stage" {
+  set_time_limit(5m)
+  tour = after_dawits_sprint(42)
+  tab = pause_stage_2_at_350_m(tour)
+  other = json.encode(after_stage(tour))
+  tab.store(:local, "tour", other, is_heard: false)
+  tab.click(again)
+  wait(1500ms)
+  expect tab.texts(css(".finish h2")) == ["This ride didn't count"] and not tab.is_visible(again)
+  expect tab.stored(:local, "tour") == other
 }
