@@ -25,7 +25,7 @@ fn fit(canvas: HTMLCanvasElement, pen: CanvasRenderingContext2D, width: F64, hei
 
 fn animate(canvas: HTMLCanvasElement) {
   pen = canvas.get_context("2d") else return
-  var director = Director(), last_frame = await Window.next_frame()
+  var director = Director(), last_frame = await Window.next_frame(), last_try = 1
   loop {
     now = await Window.next_frame()
     seconds = (now - last_frame) / 1000.0
@@ -33,6 +33,10 @@ fn animate(canvas: HTMLCanvasElement) {
     game.pass_time(seconds)
 
     (width, height) = Window.size()
+
+    // Gliding round from the photo finish would take most of the countdown.
+    if game.tries.number > last_try { director.cut_to(game.ride.race, @shot, F64(width)) }
+    last_try = game.tries.number
     director.follow(game.ride.race, @shot, F64(width), seconds)
     fit(canvas, pen, F64(width), F64(height))
     paint(pen, director, F64(width), F64(height))

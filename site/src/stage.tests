@@ -6,7 +6,9 @@ import ./rules/ride { Ride }
 import ./rules/riders { Rider, companions }
 import ./rules/road { Seed }
 import ./rules/vector { Vector, mix }
-import ./scene/camera { Camera }
+import ./scene/camera { Area, Camera }
+import ./scene/cast { breakaway_cyclist }
+import ./scene/cyclist { cyclist_area }
 import ./scene/director { beside_results }
 import ./steps { ride_as_coached, start_race, untouched_race }
 
@@ -210,4 +212,40 @@ test "the first \"Your turn!\" on road 42 shows, and covers none of the player" 
   head = camera.project(race.road.point_at(speaker.along, speaker.across), up: 1.8)
   xs = List.filled_by(31, i => head.x + F64(i - 15) * 10.0).filter(x => x >= 0.0)
   expect xs.count(x => tab.color_at(css("#stage"), x, head.y - 34.0) == chiaras_green) >= 8
+}
+
+// The rider's back is where the racing camera has it, and no figure or edge cuts into the rider.
+fn expect_rider_from_behind(tab: BrowserTab, race: Race, width: Int, height: Int) {
+  (camera, bike) = (camera_at_rest(race, :chase, width, height), race.bike(:you))
+  back = camera.project(race.road.point_at(bike.along + 0.05, bike.across), up: 1.18)
+  expect is_yellow_at(tab, back.x, back.y)
+
+  rider = cyclist_area(camera, breakaway_cyclist(race, :you, 0.0))
+  expect 0.0 < rider.left and rider.right < F64(width) and rider.bottom < F64(height)
+  for box in tab.bounding_boxes(css(".plate, .rear, .countdown")) {
+    expect not rider.overlaps(Area {
+      left: box.x,
+      top: box.y,
+      right: box.x + box.width,
+      bottom: box.y + box.height,
+    })
+  }
+}
+
+test "on going back, every frame of the countdown shows the player's whole rider from behind" {
+  set_time_limit(10m)
+  var ride = Ride(42)
+  while ride.race.meters_to_go(:you) > 400.0 { ride.tick(Input {}) }
+  tab = start_race(width: 200, height: 150, road: 42)
+  for (width, height) in [(1200, 750), (390, 800), (800, 380)] {
+    tab.resize(200, 150)
+    while tab.count(css(".finish")) == 0 { wait(2s) }
+    tab.resize(width, height)
+    wait(2s)
+    tab.click("Ride the finish again")
+    for _ in 0..11 {
+      wait(250ms)
+      expect_rider_from_behind(tab, ride.race, width, height)
+    }
+  }
 }

@@ -68,8 +68,15 @@ pub type Director {
 pub fn Director.new() -> Director { Director {} }
 
 pub fn Director.follow(edit self, race: Race, shot: Shot, width: F64, seconds: F64) {
+  @move_toward(race, shot, width, 1.0 - (-2.2 * seconds).exp())
+}
+
+pub fn Director.cut_to(edit self, race: Race, shot: Shot, width: F64) {
+  @move_toward(race, shot, width, 1.0)
+}
+
+fn Director.move_toward(edit self, race: Race, shot: Shot, width: F64, share: F64) {
   wanted = framing(shot, width)
-  share = 1.0 - (-2.2 * seconds).exp()
   @framing = (@framing else wanted).toward(wanted, share)
   @offset = mix(@offset, if shot == :photo_finish { 0.0 } else { group_offset(race) }, share)
 }
