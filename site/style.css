@@ -53,6 +53,9 @@ button.primary {
   font-weight: 700;
 }
 
+/* It has a line to itself, under the other buttons. */
+button.go-back { width: 100% }
+
 .kicker {
   color: var(--faint);
   font-size: 0.75rem;

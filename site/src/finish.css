@@ -59,6 +59,11 @@ li { display: grid; grid-template-columns: 3.6rem 1fr 3.7rem 2.6rem; align-items
 footer button { height: 2.6rem }
 footer .primary { flex: 1 }
 
+/* This makes room for the second line of buttons on an upright phone. */
+@media (max-width: 899px) {
+  .finish:has(.go-back) { gap: 0.55rem; padding-block: 0.9rem }
+}
+
 @media (min-width: 900px) {
   .finish { inset-inline: auto 3vw; width: 33rem; max-height: calc(100% - 1.5rem); padding-block: 1.4rem }
 }

@@ -38,7 +38,7 @@ pub view Finish(race: Race) {
         <button class="ghost" on.click={game.open_menu(race.road.seed)}>"Menu"</button>
       }
       if game.can_go_back {
-        <button on.click={game.ride_finish_again()}>"Ride the finish again"</button>
+        <button class="go-back" on.click={game.ride_finish_again()}>"Ride the finish again"</button>
       }
     </footer>
   </section>

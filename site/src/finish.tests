@@ -109,6 +109,7 @@ test "a player who does as the coach says reaches the line, with a share of the 
   [place] = tab.texts(css("tr:has(.you) td:first-child")) else panic("the player has one row")
   expect tab.texts(css(".finish h2")) == [if place == "1st" { "You win!" } else { "{place} place" }]
   expect tab.has_text(css(".verdict"), "You did your share.")
+  expect tab.is_visible("Ride the finish again")
 
   tab.click("Menu")
   expect tab.value("Road") == "7"

@@ -4,7 +4,10 @@ import test_tabs { BrowserTab, css, role, wait }
 import ./rules/player { Input }
 import ./rules/riders { Rider }
 import ./rules/tour { Tour, after_dawits_sprint, after_stage }
-import ./steps { figure, get_caught, open_panel, open_with_kept, start_race }
+import ./steps {
+  expect_readable, figure, get_caught, go_on, is_on_screen, open_panel, open_with_kept, screens,
+  start_race,
+}
 
 with test_tabs
 
@@ -111,6 +114,48 @@ test "starting again, the menu and a reload each forget the moment and the numbe
   expect kicker(tab) == ["Road 42"] and not tab.is_visible(again)
 }
 
+fn expect_nothing_from_held_space(tab: BrowserTab) {
+  before = tab.screen()
+  for _ in 0..3 { tab.key_repeat("space") }
+  tab.key_up("space")
+  expect tab.screen() == before and tab.is_visible(again)
+}
+
+test "the pause and the results fit each screen, work by keyboard, and ignore a held Space" {
+  set_time_limit(5m)
+  tab = start_road_42()
+  wait(108s)
+  tab.key_down("space")
+  tab.press("p")
+  expect_nothing_from_held_space(tab)
+  for (width, height) in screens {
+    tab.resize(width, height)
+    expect not tab.overflows_horizontally(css("html, .paused, .paused button"))
+    expect is_on_screen(tab, css(".paused, .paused :is(h2, p, button)"), width, height)
+  }
+
+  tab.resize(200, 150)
+  go_on(tab, again, tabs: 5)
+  tab.key_down("space")
+  see_results(tab)
+  expect_nothing_from_held_space(tab)
+
+  // The keys ride the bike again at once, though the button that had the focus has gone.
+  go_on(tab, again, tabs: 5)
+  get_caught(tab)
+  expect players_row(tab) == ["5th You Caught at 1,445 m"]
+  expect kicker(tab) == ["Road 42 · Try 3 at the finish"]
+  for (width, height) in screens {
+    expect_readable(tab, width, height)
+    expect not tab.overflows_horizontally(css(".panel button"))
+
+    // A tall screen shows the top of the results and their last button at once.
+    if height >= 750 {
+      expect tab.bounding_box(css(".try")).y > tab.bounding_box(css(".panel")).y
+    }
+  }
+}
+
 fn pause_stage_2_at_350_m(tour: Tour) -> BrowserTab {
   tab = open_with_kept(tour)
   open_panel(tab, "Continue the tour")
@@ -124,11 +169,11 @@ fn pause_stage_2_at_350_m(tour: Tour) -> BrowserTab {
 // The stage's results, its standings, and the start of the next.
 fn screens_to_stage_3(tab: BrowserTab) -> List<Text> {
   see_results(tab)
-  var screens = results(tab)
+  var shown = results(tab)
   open_panel(tab, "Standings")
-  screens.push(tab.screen())
+  shown.push(tab.screen())
   tab.click("Start stage 3")
-  screens + [tab.screen()]
+  shown + [tab.screen()]
 }
 
 test "a stage goes back with its carried time, and the same keys leave the tour as it would be" {

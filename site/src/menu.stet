@@ -101,7 +101,7 @@ pub view Paused(on.key: KeyEvent) {
       <button on.click={game.start_again()}>"Start again"</button>
       <button on.click={game.open_menu(game.road_number)}>"Give up"</button>
       if game.can_go_back {
-        <button on.click={game.ride_finish_again()}>"Ride the finish again"</button>
+        <button class="go-back" on.click={game.ride_finish_again()}>"Ride the finish again"</button>
       }
     </div>
   </dialog.Dialog>

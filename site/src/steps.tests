@@ -107,3 +107,33 @@ pub fn ride_as_coached(tab: BrowserTab) {
     for key in keys_for(advice) { tab.key_up(key) }
   }
 }
+
+// Presses one of a panel's buttons, by the keyboard alone, with Tab pressed at most `tabs` times.
+pub fn go_on(tab: BrowserTab, button: Str, tabs: Int = 3) {
+  for _ in 0..tabs {
+    if not tab.is_focused(button) { tab.press("tab") }
+  }
+
+  tab.press("enter")
+}
+
+pub const screens: List<(Int, Int)> = [(340, 640), (390, 800), (800, 380), (1200, 750)]
+
+pub fn is_on_screen(tab: BrowserTab, target: Str, width: Int, height: Int) -> Bool {
+  tab.bounding_boxes(target).all(
+    box => box.x >= 0.0
+      and box.x + box.width <= F64(width)
+      and box.y >= 0.0
+      and box.y + box.height <= F64(height)
+  )
+}
+
+// The panel may scroll up and down, from its heading to its buttons, but nothing scrolls sideways.
+pub fn expect_readable(tab: BrowserTab, width: Int, height: Int) {
+  tab.resize(width, height)
+  expect not tab.overflows_horizontally(css("html, .panel"))
+  tab.scroll_by(css(".panel"), 0.0, -2000.0)
+  expect is_on_screen(tab, css(".panel .kicker"), width, height)
+  tab.scroll_by(css(".panel"), 0.0, 2000.0)
+  expect is_on_screen(tab, css(".panel button"), width, height)
+}

@@ -7,7 +7,9 @@ import ./rules/results { place_of }
 import ./rules/riders { Rider }
 import ./rules/standings { close_stages, tour_of }
 import ./rules/tour { Tour, after_dawits_sprint }
-import ./steps { get_caught, open_page, open_panel, open_with_kept }
+import ./steps {
+  expect_readable, get_caught, go_on, is_on_screen, open_page, open_panel, open_with_kept, screens,
+}
 
 with test_tabs
 
@@ -44,15 +46,6 @@ fn expect_points(tab: BrowserTab, races: [Race]) {
   expect tab.texts(css("tbody td:first-child")) == ["1st", "2nd", "3rd", "4th", "5th"]
   totals = tab.texts(css("tbody strong")).filter_map(total => total.to_int())
   expect totals == totals.sorted().reversed()
-}
-
-// Presses the panel's first button, by the keyboard alone.
-fn go_on(tab: BrowserTab, button: Str) {
-  for _ in 0..3 {
-    if not tab.is_focused(button) { tab.press("tab") }
-  }
-
-  tab.press("enter")
 }
 
 test "a whole tour from road 99998 can be ridden by keyboard, and each screen has its figures" {
@@ -130,27 +123,6 @@ test "a tour can't be started on a road that doesn't exist" {
   tab.type("Road", "99999")
   tab.click("Start a tour")
   expect tab.address() == "/?road=99999"
-}
-
-const screens: List<(Int, Int)> = [(340, 640), (390, 800), (800, 380), (1200, 750)]
-
-fn is_on_screen(tab: BrowserTab, target: Str, width: Int, height: Int) -> Bool {
-  tab.bounding_boxes(target).all(
-    box => box.x >= 0.0
-      and box.x + box.width <= F64(width)
-      and box.y >= 0.0
-      and box.y + box.height <= F64(height)
-  )
-}
-
-// The panel may scroll up and down, from its heading to its buttons, but nothing scrolls sideways.
-fn expect_readable(tab: BrowserTab, width: Int, height: Int) {
-  tab.resize(width, height)
-  expect not tab.overflows_horizontally(css("html, .panel"))
-  tab.scroll_by(css(".panel"), 0.0, -2000.0)
-  expect is_on_screen(tab, css(".panel .kicker"), width, height)
-  tab.scroll_by(css(".panel"), 0.0, 2000.0)
-  expect is_on_screen(tab, css(".panel button"), width, height)
 }
 
 test "the menu with a tour to continue fits each screen" {
