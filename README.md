@@ -141,7 +141,7 @@ of 1.8 m or more. A player who loses the wheel can so miss a turn, and is judged
 **Every tick of leading is credited to exactly one rider.** That includes the sprint, which shows in
 "Time in front", the chart and the verdict like any other turn. Only the rider who's furthest up the
 road is credited, so leading a chase earns nothing. A tick belongs to one stage, and carrying it
-never credits it again.
+never credits it again. Going back to 400 m throws away the ticks since then, with their credit.
 
 - Proved: each tick adds one to the total of the rider who's furthest up the road, of those still
   racing, and nothing to anyone else's. A rider who draws level, to the centimeter, hasn't yet taken
@@ -187,6 +187,17 @@ starts 8 to 10 seconds behind, and closes to about 4 before the sprint on five w
   tests read back the figures, the bars, the address and some pixels of the canvas, and compare held
   keys with tapped ones.
 
+**After going back, the same keys give the same finish, however many times you've gone back. A race
+in which you never go back isn't affected.**
+
+- Proved: of the moments that the page reports, the one that's kept is the first at which the player
+  is racing with 400 m or less to go, and no later one takes its place. Going back gives that whole
+  ride exactly, whatever was ridden in between, and adds one to the number of the try. Keeping the
+  moment only reads the race.
+- Only tested: that the page reports every tick, where it offers the button, the countdown, the
+  number on the results, when it forgets, and going back in a tour. On generated roads, a third try
+  is compared with a race that's ridden straight through with the same keys.
+
 **What the player is told fits the race.**
 
 - Proved: the coach calls the sprint in just the last 100 m, and says nothing of turns in the last
@@ -207,7 +218,8 @@ starts 8 to 10 seconds behind, and closes to about 4 before the sprint on five w
   placed. FINISH stays on its banner as the camera swings. Once the camera has come to rest at the
   end, which takes a second or two, the player's rider is clear of the results on any screen that's
   over 520 pixels tall. On a shorter one, the results may cover the picture. The picture slides
-  sideways when the screen's edge would cut the player's rider, which is tested over whole races.
+  sideways when the screen's edge would cut the player's rider, which is tested over whole races. On
+  going back, the camera cuts straight to behind the player.
 
 The proofs are about calls that return, so they don't rule out a panic. Nor do they rule out a speed
 or a place that isn't a number, which only whole races test for. Those about distance cover 100 km
@@ -219,7 +231,7 @@ with people.
 
 - site/src/rules has the race, with no page in it. Start with shelter.stet, ledger.stet,
   fairness.stet and help.stet, and then race.stet. A tour is in tour.stet, standings.stet and
-  keeping.stet.
+  keeping.stet, and going back to 400 m is in tries.stet.
 - site/src/scene paints the race on a 2D canvas.
 - The rest of site/src is the page: game.stet has its state, kept.stet saves the tour, and app.stet
   puts its views together.
