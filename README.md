@@ -80,6 +80,13 @@ can count twice:
 
 ## The rules
 
+A race moves in *ticks*, 50 to a second. A rider is *in line* when the others can follow them: still
+racing, not dropping back, and not hanging on with empty legs. A player who eases off, pulls out or
+lets a gap open isn't in line.
+
+The proofs are about the rules, and stop at the page. What the page shows, and that it gives the rules
+the right keys, ticks and saved tour, is only tested.
+
 **Shelter depends on position and the wind that each rider feels, under the same rules for everyone.**
 A rider who has finished is no longer in the way of anyone who's racing, but still gives shelter.
 
@@ -94,12 +101,14 @@ A rider who has finished is no longer in the way of anyone who's racing, but sti
   start at the same speed, with full legs.
 - Proved: each percent of shelter takes 0.52% off the air's drag, for a drag of up to 1,000 newtons.
   A rider who holds their speed, and has the legs for it, pays in watts for just that drag and the
-  tires. Touching another bike never speeds one up, or pushes it off the road.
-- Proved: nobody who's still racing is slowed or pushed by a rider who has finished, and no companion
-  steers round one. Their wake shelters as anyone's does.
+  tires. Touching another bike never pushes one off the road.
+- Proved: a rider who has finished never bumps or blocks one who's still racing. Their wake shelters
+  as anyone's does.
 - Only tested: how the breeze gusts and meets the road, how evenly a wake fades, the drag in the
-  open, what it costs to change speed, how legs tire, and who gives way when riders touch. Whole
-  races are compared with a plain model of the felt wind and the shelter.
+  open, what it costs to change speed, and how legs tire. Whole races are compared with a plain model
+  of the felt wind and the shelter.
+- Only tested: that touching another bike never speeds one up, who gives way when riders touch, and
+  that no companion steers round a rider who has finished.
 
 **Companions decide whether to help from recorded turns at the front.** Each compares their own time
 in front with everyone else's, the other companions' included. In a tour, that's the carried time
@@ -108,7 +117,8 @@ if its leader began it with 310 m or more to go. So nobody is blamed for another
 come too late after that. A companion who's still taking a turn then goes by the full totals in
 deciding when to swing off.
 
-A worker who's behind a shirker is squeezed too. A face only shows what that companion thinks of
+A companion's *shirkers* are the riders whom they're fed up with, and who are still racing within
+16 m. A worker who's behind a shirker is squeezed too. A face only shows what that companion thinks of
 you, so while they have another companion as a shirker, their row also says so, as in "Fed up with
 Bram". Of several, it names the first in the panel's order.
 
@@ -118,25 +128,25 @@ of 1.8 m or more. A player who loses the wheel can so miss a turn, and is judged
 - Proved: nothing that happens once the leader is inside the last 310 m changes what any companion
   thinks of anyone. Every tick before that counts toward opinions, and the times below are of those
   ticks and the carried ones alone. What's carried never changes during a stage.
-- Proved: a companion is happy with anyone who's at most 10 seconds behind them, is never fed up
-  within 14, and is always fed up beyond 17. Whoever has led longer is thought of at least as well,
-  and leading never lowers anyone's opinion of you. A companion's shirkers are exactly the riders
-  whom they're fed up with, and who are still racing within 16 m. The one to name is the first
-  companion among them. That the row shows it, and fits without moving the others, is only tested.
-- Proved: a companion who's taking a turn, and has no shirker, chooses full effort and a line that
-  leaves room for four followers if the road is wide enough. One who has a shirker chooses less
-  effort, and leaves room for just the workers in line who are behind them and less than 1.2 m behind
-  the first shirker, and for three at most. The next place is off the lee edge, if there's enough
-  crosswind to move the shelter at all.
+- Proved: a companion is happy with anyone whose time in front is at most 10 seconds short of their
+  own. They're never fed up over 14 seconds or less, and always are over more than 17. Whoever has
+  led longer is thought of at least as well, and leading never lowers anyone's opinion of you. Who
+  counts as a shirker, and which one is named, are as given above.
+- Proved: a companion who's taking a turn, and has no shirker, chooses full effort and leaves room
+  for four followers if the road is wide enough. One who has a shirker chooses less effort, and leaves
+  room for three at most: the workers in line who are following, back to 1.2 m behind the first
+  shirker. If a crosswind moves the shelter at all, the next sweet spot is off the road. It may be
+  only just off, so in a light crosswind a shirker can still be well sheltered.
 - Proved: a companion won't follow their shirker, unless that rider has nobody in line within 8 m
-  ahead. A follower asks for more speed when a shirker is alongside, and doesn't steer round them.
+  ahead. A follower asks for more speed when a shirker is alongside.
 - Proved: these choices are the controls that move the companion's own bike. A leader steers for the
-  chosen line, and a follower for the sweet spot, unless someone else is less than 3.5 m ahead.
+  chosen line. A follower steers for the sweet spot, even with a shirker alongside. The steering isn't
+  proved while someone else is less than 3.5 m ahead.
 - Only tested: the speed that an effort gives, that the bike gets to where it's steered, going round
   others, how long a turn lasts and that carried time counts toward it, dropping back, the sprint,
   and when the player or a spent rider counts as being in line. Whole races on generated roads check
-  that a shirker ends up in the gutter and a worker doesn't, that a shirker who goes to the front is
-  forgiven, and that five who share the work each lead for under 36 seconds before the sprint.
+  that a shirker is in the gutter at least twice as much as a worker, that a shirker who goes to the
+  front is forgiven, and that five who share the work each lead for under 36 seconds before the sprint.
 
 **Every tick of leading is credited to exactly one rider.** That includes the sprint, which shows in
 "Time in front", the chart and the verdict like any other turn. Only the rider who's furthest up the
@@ -154,21 +164,23 @@ never credits it again. Going back to 400 m throws away the ticks since then, wi
 **Each stage of a tour counts exactly once. The standings and the carried time come from the counted
 stages, and from nothing else.**
 
-- Proved: a ride counts exactly when the kept tour is the one that it set out from, or, for a first
-  stage, when none is kept. It adds one stage, with the race's places, and leaves the earlier ones as
-  they were. The same stage isn't due against the tour that's then to be kept. Only a tour with one
-  or two counted stages is kept or read back, and a ride that doesn't count writes nothing.
+- Proved: a ride counts exactly when it set out from the tour that's kept, or is a first stage and
+  none is kept. It adds one stage, with the race's places, and leaves the earlier ones as they were.
+  While that longer tour is kept, the stage can't count again. A ride that doesn't count saves
+  nothing, and only a tour with one or two counted stages can be read back.
 - Proved: each rider carries all the ticks of theirs that swayed opinions in the counted stages, and
   no others. The next stage is on the next road, with that time carried and full legs, and lines up
   from the least carried to the most. The standings give the opinions that it will begin with.
 - Proved: the points, the totals, the order and the shared places are as "A tour" gives them. The
   heading is "You win the tour!" exactly when all three stages have counted and nobody is ahead.
 - Checked on every call: that the race to be counted is over, and had the right road and carried time.
-- Only tested: saving and reading back, two tabs, a storage that's full or damaged, asking before a
-  tour is discarded, that a single race leaves it alone, and all that the tour's screens show. On
-  tours from roads 1 to 100, a scripted player who takes fair turns begins every stage with four
-  happy faces. A browser has no lock on its storage, so two tabs that end a stage within a few
-  milliseconds could both say that it counted. Only one of those rides would be kept.
+- Only tested: that the page looks at what's kept before it counts a stage, and saves the right tour
+  afterward. Counting just once across tabs and reloads depends on both.
+- Only tested: a storage that's full or damaged, asking before a tour is discarded, and that a single
+  race leaves it alone. On tours from roads 1 to 100, a scripted player who takes fair turns begins
+  every stage with four happy faces.
+- A browser has no lock on its storage, so two tabs that end a stage within a few milliseconds could
+  both say that it counted. Only one of those rides would be kept.
 
 **The results are those of the race.** A rider whom the pack reaches is out. If that's you, the
 others ride on unseen, so the chart covers the whole race. The pack keeps one effort throughout. It
@@ -176,27 +188,28 @@ starts 8 to 10 seconds behind, and closes to about 4 before the sprint on five w
 
 - Proved: a rider finishes on the tick when they reach 1,600 m, and is otherwise caught on the tick
   when the pack draws level, and never sooner. Their time is when they crossed the line within that
-  tick, to the millisecond, provided that the race is under 1,000 seconds old and the tick took them
-  from 1 cm to 1 m. A result never changes, even while the others ride on unseen.
+  tick, to the millisecond, at any speed up to 180 km/h in a race of up to 1,000 seconds. A result
+  never changes, even while the others ride on unseen.
 - Proved: the placings list each rider once, with the finishers first by time, and then those who
   were caught by how many whole meters they got. A dead heat shares a place. The chart's order,
   percentages and timeline match the recorded turns. The headline is "You win!" exactly when the
   player finished and nobody was faster.
 - Proved: every tick takes every bike at least 7.9 cm further, so none can stall.
-- Only tested: the pack's pace, that a race always ends, and everything that the page shows. Page
-  tests read back the figures, the bars, the address and some pixels of the canvas, and compare held
-  keys with tapped ones.
+- Only tested: the pack's pace, that a race always ends, how times and gaps are written, and the
+  verdict on your share. Page tests read back the figures, the bars, the address and some pixels of
+  the canvas, and compare held keys with tapped ones.
 
 **After going back, the same keys give the same finish, however many times you've gone back. A race
 in which you never go back isn't affected.**
 
-- Proved: of the moments that the page reports, the one that's kept is the first at which the player
-  is racing with 400 m or less to go, and no later one takes its place. Going back gives that whole
-  ride exactly, whatever was ridden in between, and adds one to the number of the try. Keeping the
-  moment only reads the race.
-- Only tested: that the page reports every tick, where it offers the button, the countdown, the
-  number on the results, when it forgets, and going back in a tour. On generated roads, a third try
-  is compared with a race that's ridden straight through with the same keys.
+- Proved: the moment that's kept is the first at which the player is racing with 400 m or less to go,
+  and no later one takes its place. Keeping it doesn't change the race. Every try begins exactly as
+  that moment was, whatever was ridden in between, and adds one to the number.
+- Only tested: that the page checks for that moment on every tick, where it offers the button, the
+  countdown, when it forgets, and going back in a tour. On generated roads, a third try is compared
+  with a race that's ridden straight through with the same keys.
+- "The same keys" means on the same ticks. The page reads the keys once a frame, so a press that's
+  one frame later can give a different finish.
 
 **What the player is told fits the race.**
 
@@ -207,9 +220,10 @@ in which you never go back isn't affected.**
   remark begins, and the coach asks for no amends.
 - Proved: while a companion who's in line gives the player 60% shelter or more, the wheel to follow
   is the one who gives most, or of two who are equal, the nearer along the road. Otherwise it's the
-  nearest in line within 8 m ahead. That the ring is drawn behind that wheel is only tested.
-- Only tested: that the coach does call each turn and points the right way, and which remark is made.
-  The page asks the coach every 0.4 seconds, so its line can be that much out of date.
+  nearest in line within 8 m ahead.
+- Only tested: that the coach does call each turn and points the right way, that the ring is behind
+  the wheel to follow, and which remark is made. The page asks the coach every 0.4 seconds, so its
+  line can be that much out of date.
 
 **Neither a bubble, the results nor the screen's edge hides the player.**
 
@@ -220,12 +234,13 @@ in which you never go back isn't affected.**
   over 520 pixels tall. On a shorter one, the results may cover the picture. The picture slides
   sideways when the screen's edge would cut the player's rider, which is tested over whole races. On
   going back, the camera cuts straight to behind the player.
+- Neither proved nor tested: that the gauges and the coach's line stay clear of the player. On a small
+  phone held sideways they don't, as REVIEWS.md describes.
 
-The proofs are about calls that return, so they don't rule out a panic. Nor do they rule out a speed
-or a place that isn't a number, which only whole races test for. Those about distance cover 100 km
-of road. The sound is neither proved nor tested, apart from
-its switch, and nobody has listened to it. The difficulty was tuned with scripted players, and not
-with people.
+The proofs don't rule out a panic. Nor do they rule out a speed or a place that isn't a number, which
+only whole races test for. Those about distance cover 100 km of road. The sound is neither proved nor
+tested, apart from its switch, and nobody has listened to it. The difficulty was tuned with scripted
+players, and not with people.
 
 ## The code
 
