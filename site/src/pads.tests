@@ -1,20 +1,8 @@
-import test_tabs { BoundingBox, BrowserTab, css, open_blank_tab, wait }
+import test_tabs { BoundingBox, BrowserTab, css, wait }
 import ./rules/tour { after_dawits_sprint }
-import ./steps { figure, open_panel, open_with_kept }
+import ./steps { figure, open_panel, open_phone, open_with_kept }
 
 with test_tabs
-
-fn open_phone(width: Int, height: Int, road: Int = 7) -> BrowserTab {
-  tab = open_blank_tab()
-  tab.add_touch_screen()
-  tab.resize(width, height)
-  tab.set_frame_rate(4)
-  tab.visit("/?road={road}")
-  wait(500ms)
-  tab.tap("Start the race")
-  wait(3s)
-  tab
-}
 
 test "two thumbs steer and sprint at once, and each lets go by itself" {
   tab = open_phone(390, 800)

@@ -53,6 +53,19 @@ pub fn start_race(width: Int = 1200, height: Int = 800, road: Seed = 7) -> Brows
   tab
 }
 
+// The same on a touch screen.
+pub fn open_phone(width: Int, height: Int, road: Int = 7) -> BrowserTab {
+  tab = open_blank_tab()
+  tab.add_touch_screen()
+  tab.resize(width, height)
+  tab.set_frame_rate(4)
+  tab.visit("/?road={road}")
+  wait(500ms)
+  tab.tap("Start the race")
+  wait(3s)
+  tab
+}
+
 // Sits up, which soon ends a race. A small window makes it much quicker to draw.
 pub fn get_caught(tab: BrowserTab) {
   tab.resize(200, 150)

@@ -1,0 +1,174 @@
+// What covers what, while racing on a touch screen that's held sideways.
+import math { tau }
+import test_tabs { BoundingBox, BrowserTab, TestColor, css, wait }
+import ./rules/line { place_behind }
+import ./rules/player { Input }
+import ./rules/race { Race, line_up }
+import ./rules/ride { Ride }
+import ./rules/riders { Rider }
+import ./rules/tour { Tour, after_stage }
+import ./rules/vector { Vector }
+import ./scene/camera { Area, Camera, Pixel }
+import ./scene/cast { breakaway_cyclist, position_now }
+import ./scene/cyclist { cyclist_area }
+import ./scene/director { Director }
+import ./steps { open_panel, open_phone, open_with_kept }
+
+with test_tabs
+
+const phones: List<(Int, Int)> = [(568, 320), (568, 280), (639, 360), (740, 280), (800, 300)]
+
+fn area_of(box: BoundingBox) -> Area {
+  Area { left: box.x, top: box.y, right: box.x + box.width, bottom: box.y + box.height }
+}
+
+fn areas(tab: BrowserTab, selector: Str) -> List<Area> {
+  tab.bounding_boxes(css(selector)).map(area_of)
+}
+
+fn panels(tab: BrowserTab) -> List<Area> { areas(tab, ".plate, .rear, .pad, .buttons button") }
+
+fn is_inside(inner: Area, outer: Area) -> Bool {
+  outer.left <= inner.left
+    and inner.right <= outer.right
+    and outer.top <= inner.top
+    and inner.bottom <= outer.bottom
+}
+
+fn expect_apart_and_inside(parts: [Area], outer: Area) {
+  for i, part in parts {
+    expect is_inside(part, outer)
+    expect parts[..i].filter(other => other.overlaps(part)) == []
+  }
+}
+
+// Every figure and control is there, whole, on the screen, and clear of the others.
+fn expect_panels_fit(tab: BrowserTab) {
+  expect_apart_and_inside(panels(tab), areas(tab, "#stage")[0])
+  for (panel, parts, count) in [
+    (".turns", ".turns li", 5),
+    (".turns", ".turns :is(.name, .seconds, .bar, .mood svg)", 19),
+    (".progress", ".gap, .to-go, .route", 3),
+    (".gauges", ".dial, .gauge > *", 7),
+  ] {
+    expect tab.count(css(parts)) == count
+    expect_apart_and_inside(areas(tab, parts), areas(tab, panel)[0])
+  }
+
+  expect tab.count(css(".coach")) == 1 and not tab.overflows_horizontally(css(".plate, .pad"))
+  controls = tab.bounding_boxes(css(".pad, .buttons button"))
+  expect controls.size == 7 and controls.all(box => box.width >= 44.0 and box.height >= 44.0)
+}
+
+fn marker_tip(camera: Camera, race: Race) -> Pixel {
+  camera.project(position_now(race, :you, 0.0), up: 1.8)
+}
+
+// The player's rider and its marker, and the wheel ahead and the ring if they have any shelter.
+fn sights(camera: Camera, ride: Ride) -> List<Area> {
+  race = ride.race
+  tip = marker_tip(camera, race)
+  player: List<Area> = [
+    cyclist_area(camera, breakaway_cyclist(race, :you, 0.0)),
+    Area { left: tip.x - 11.0, top: tip.y - 12.0, right: tip.x + 11.0, bottom: tip.y + 3.0 },
+  ]
+  wheel = ride.wheel_for_player() else return player
+  if race.air(:you).shelter == 0 { return player }
+
+  (along, across) = place_behind(race, wheel, :you)
+  ring = List.filled_by(12, i => {
+    out = Vector.toward(F64(i) * tau / 12.0)
+    rim = camera.project(race.road.point_at(along + out.y * 0.75, across + out.x * 0.42))
+    Area { left: rim.x - 1.0, top: rim.y - 1.0, right: rim.x + 1.0, bottom: rim.y + 1.0 }
+  })
+
+  player + ring + [cyclist_area(camera, breakaway_cyclist(race, wheel, 0.0))]
+}
+
+fn expect_uncovered(seen: [Area], covers: [Area], screen: Area) {
+  for sight in seen {
+    expect is_inside(sight, screen)
+    expect covers.filter(cover => cover.overlaps(sight)) == []
+  }
+}
+
+// `ride` is where the page's race has got to. A pause lets the camera come to rest, and the
+// marker's paint shows that the page has the camera that's worked out here.
+fn expect_race_in_view(tab: BrowserTab, ride: Ride, width: Int, height: Int) {
+  tab.press("p")
+  tab.resize(width, height)
+  wait(3s)
+  tab.press("p")
+
+  var director = Director()
+  director.cut_to(ride.race, :chase, F64(width))
+  camera = director.on_player(ride.race, 0.0, F64(width), F64(height))
+  tip = marker_tip(camera, ride.race)
+  expect tab.color_at(css("#stage"), tip.x, tip.y - 7.0)
+    == TestColor { r: 255, g: 210, b: 31, a: 255 }
+  expect_uncovered(sights(camera, ride), panels(tab), areas(tab, "#stage")[0])
+  expect_panels_fit(tab)
+}
+
+// A small window makes a race much quicker to draw.
+fn ride_on(tab: BrowserTab, edit ride: Ride, seconds: Int, input: Input = Input {}) {
+  tab.resize(200, 150)
+  wait(1s * seconds)
+  for _ in 0..seconds * 50 { ride.tick(input) }
+}
+
+test "road 42 is in view after 5, 30 and 70 seconds, with Chiara and the ring at first" {
+  set_time_limit(5m)
+  tab = open_phone(568, 320, road: 42)
+  var ride = Ride(42)
+  for seconds in [5, 25, 40] {
+    ride_on(tab, edit ride, seconds)
+    if seconds == 5 {
+      expect ride.wheel_for_player() == Rider.chiara and ride.race.air(:you).shelter >= 60
+    }
+
+    for (width, height) in phones { expect_race_in_view(tab, ride, width, height) }
+  }
+}
+
+// The player carries most, and so starts last. Bram carries so little that three are fed up with
+// him.
+fn lopsided_tour() -> Tour {
+  after_stage(Tour("a", 41), turns: [
+    (:you, 5000), (:anouk, 1900), (:chiara, 1500), (:dawit, 1500), (:bram, 500),
+  ])
+}
+
+fn start_stage_2(width: Int, height: Int) -> BrowserTab {
+  tab = open_with_kept(lopsided_tour(), width: width, height: height, is_phone: true)
+  open_panel(tab, "Continue the tour")
+  tab.tap("Start stage 2")
+  wait(3s)
+  tab
+}
+
+test "so is a player who's last in line in stage 2, beside rows that say \"Fed up with Bram\"" {
+  set_time_limit(5m)
+  (tab, ride) = (start_stage_2(568, 320), lopsided_tour().next_ride())
+  expect line_up(ride.race).last() == Rider.you
+  for (width, height) in phones {
+    expect_race_in_view(tab, ride, width, height)
+    expect tab.is_visible("Stage 2 of 3") and tab.is_visible("Carried time + this stage")
+    expect tab.texts(css(".grudge > span")) == List.filled(3, "Fed up with Bram")
+    expect_apart_and_inside(
+      areas(tab, ".carried, .turns :is(.name, .seconds, .bar, .mood svg), .grudge > span"),
+      areas(tab, ".turns")[0],
+    )
+  }
+}
+
+test "so is one whom Left or Right has taken to the road's edge" {
+  set_time_limit(5m)
+  (key, steer) = each(("left", -1.0), ("right", 1.0))
+  tab = start_stage_2(568, 320)
+  var ride = lopsided_tour().next_ride()
+  tab.key_down(key)
+  ride_on(tab, edit ride, 4, input: Input { steer })
+  expect ride.race.bike(:you).across == steer * 3.1
+  for (width, height) in phones { expect_race_in_view(tab, ride, width, height) }
+}
