@@ -1,11 +1,14 @@
 // What covers what, while racing on a touch screen that's held sideways.
 import math { tau }
 import test_tabs { BoundingBox, BrowserTab, TestColor, css, wait }
+import ./rules/coach { Advice }
 import ./rules/line { place_behind }
-import ./rules/player { Input }
+import ./rules/player { Input, Pedaling }
+import ./rules/players { Player, Style }
 import ./rules/race { Race, line_up }
 import ./rules/ride { Ride }
 import ./rules/riders { Rider }
+import ./rules/road { Seed }
 import ./rules/tour { Tour, after_stage }
 import ./rules/vector { Vector }
 import ./scene/camera { Area, Camera, Pixel }
@@ -171,4 +174,60 @@ test "so is one whom Left or Right has taken to the road's edge" {
   ride_on(tab, edit ride, 4, input: Input { steer })
   expect ride.race.bike(:you).across == steer * 3.1
   for (width, height) in phones { expect_race_in_view(tab, ride, width, height) }
+}
+
+// Stage 2 begins with the panels at their largest, since it has every line that they can show, and
+// the longest of the coach's. `keys` ride a whole race behind those, on each screen.
+fn expect_nothing_covered(screens: [(Int, Int)], seed: Seed, keys: fn(Ride) -> Input) {
+  var ride = Ride(seed), moments = List<Ride>()
+  while ride.race.is_racing(:you) {
+    for _ in 0..50 { ride.tick(keys(ride)) }
+    moments.push(ride)
+  }
+
+  tab = start_stage_2(200, 150)
+  expect Advice.all.all(advice => advice.words.size <= tab.texts(css(".coach"))[0].size)
+  for (width, height) in screens {
+    tab.resize(width, height)
+    expect_panels_fit(tab)
+    (covers, screen) = (panels(tab), areas(tab, "#stage")[0])
+    var director = Director()
+    for moment in moments {
+      director.follow(moment.race, :chase, F64(width), 1.0)
+      camera = director.on_player(moment.race, 0.0, F64(width), F64(height))
+      expect_uncovered(sights(camera, moment), covers, screen)
+    }
+  }
+}
+
+type Width = Int where 568 <= it <= 2560
+type Height = Int where 280 <= it <= 1600
+type PhoneHeight = Int where 280 <= it <= 520
+type Steer = Int where -1 <= it <= 1
+
+// Each of `moves` is held for a second in turn. Where it's none, a scripted player has the keys.
+test "on any sideways touch screen, however the race is ridden, nothing covers it" (
+  widths: [Width; 2],
+  tall: Height,
+  short: PhoneHeight,
+  seed: Seed,
+  style: Style,
+  moves: [(Steer, Pedaling)?; 8],
+) {
+  set_time_limit(5m)
+  screens = widths.flat_map(width => [(width, short), (max(width, tall + 1), tall)])
+  var player = Player(style)
+  expect_nothing_covered(screens, seed, ride => match moves[ride.race.ticks / 50 % 8] {
+    some((steer, pedaling)) => Input { steer: F64(steer), pedaling }
+    none => player.input(ride)
+  })
+}
+
+// These are on each side of every size at which the layout changes, and as near square as can be.
+test "nor on the screens with the least room, for a shirker who's at the back and in the gutter" {
+  set_time_limit(5m)
+  width = each(568, 639, 640, 899, 900, 2560)
+  heights = [280, 340, 341, 380, 381, 520, 521, min(width - 1, 1600)]
+  var player = Player(:shirker)
+  expect_nothing_covered(heights.map(height => (width, height)), 42, ride => player.input(ride))
 }
