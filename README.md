@@ -38,6 +38,10 @@ the best of it. Take six or seven seconds at the front, ease down the side, and 
 from about 100 m. Each road has a number, which is in the address, so a link gives a friend the same
 road and the same wind.
 
+On a touch screen that's held sideways, the panels and pads keep to the top and the sides, and the
+camera draws back if the race wouldn't fit between them. The view of the pack needs a width of 640
+pixels.
+
 A key that's held acts once, except while it's steering or pedaling. In the last 310 m the coach
 stops calling turns, and speaks only of the wheel and the sprint.
 
@@ -234,8 +238,15 @@ in which you never go back isn't affected.**
   over 520 pixels tall. On a shorter one, the results may cover the picture. The picture slides
   sideways when the screen's edge would cut the player's rider, which is tested over whole races. On
   going back, the camera cuts straight to behind the player.
-- Neither proved nor tested: that the gauges and the coach's line stay clear of the player. On a small
-  phone held sideways they don't, as REVIEWS.md describes.
+- Neither proved nor tested: that the gauges and the coach's line stay clear of the player on an
+  upright phone, or in a window with no touch screen.
+
+**While racing on a phone held sideways, the player can see their rider and reach every control.**
+
+- Only tested, on touch screens from 568 × 280 to 2,560 pixels wide, at the usual font size, and over
+  whole races: no panel or pad covers the player's rider or its marker, nor the wheel to follow and
+  the ring while the player has any shelter. None covers another or runs off the screen, and the pads
+  and buttons are at least 44 pixels each way.
 
 The proofs don't rule out a panic. Nor do they rule out a speed or a place that isn't a number, which
 only whole races test for. Those about distance cover 100 km of road. The sound is neither proved nor

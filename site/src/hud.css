@@ -174,11 +174,18 @@
 .dial svg { width: 100%; fill: none; stroke: var(--track); stroke-width: 2 }
 .dial .arrow { stroke: #fff; stroke-width: 4; stroke-linecap: round; stroke-linejoin: round }
 
+/* Where this shows, the panels keep out of it, and stage.stet fits the race into it. */
+.clearing { display: none }
+
 @media (min-width: 560px) {
   .grudge { height: 1.2em }
 }
 
 @media (min-width: 640px) {
+  .rear { display: block }
+}
+
+@media (min-width: 640px), (min-width: 560px) and (orientation: landscape) and (any-pointer: coarse) {
   .hud {
     grid-template:
       "rear progress buttons" auto
@@ -188,7 +195,6 @@
       "pads pads pads" auto / clamp(10rem, 21vw, 17rem) minmax(0, 1fr) clamp(10rem, 21vw, 17rem);
   }
 
-  .rear { display: block }
   .progress, .gauges { font-size: 0.85rem }
   .progress { justify-self: center; width: min(100%, 30rem) }
   .turns { align-self: start }
@@ -223,4 +229,47 @@
   .dial { grid-row: span 3; width: 4rem }
   .dial figcaption { display: block }
   .speed { display: flex }
+}
+
+/* A touch screen that's held sideways has a column of panels on each side, and two lines on top. */
+@media (min-width: 560px) and (orientation: landscape) and (any-pointer: coarse) {
+  .hud {
+    --inset: 0.5rem;
+    --side: clamp(10rem, 21vw, 17rem);
+    /* The camera has no use for more than 96% of the height, so the pads can have the rest. */
+    --clearing: min(96dvh, 100vw - 2 * (var(--inset) + var(--side)));
+    --pad-width: min(5.5rem, (50vw - var(--clearing) / 2 - var(--inset) - 0.7rem) / 3);
+    grid-template:
+      "rear progress buttons" auto
+      "rear coach turns" auto
+      "rear clearing turns" minmax(0, 1fr)
+      "gauges clearing turns" auto
+      "pads pads pads" auto / var(--side) minmax(0, 1fr) var(--side);
+    padding: var(--inset);
+  }
+
+  .clearing { display: block; grid-area: clearing; justify-self: center; width: var(--clearing) }
+
+  @media (min-width: 900px) and (min-height: 521px) {
+    .hud { --inset: 1rem; --side: clamp(14rem, 21vw, 17rem) }
+  }
+
+  @media (max-width: 639px), (max-height: 380px) {
+    .hud {
+      --inset: 0.25rem;
+      --side: clamp(9.5rem, 21vw, 11rem);
+      --pad-height: clamp(3rem, 100dvh - 15.5rem, 4.25rem);
+      gap: 0.25rem;
+    }
+
+    .progress, .coach, .gauges { padding: 0.3rem 0.6rem; font-size: 0.75rem; line-height: 1.25 }
+    .progress { align-content: space-around }
+    .gauges { column-gap: 0.6rem }
+    .turns { padding: 0.2rem }
+    .turns li { padding-top: clamp(0.1rem, (100dvh - 17rem) / 10, 0.3rem) }
+    .turns li:first-child { padding-bottom: 0.2rem }
+    .turns .bar { height: 4px; margin-bottom: 0 }
+    .carried { padding-inline: 0.2rem; font-size: 0.7rem; line-height: 1.1 }
+    .grudge { height: 1.1em; font-size: 0.7rem }
+  }
 }

@@ -25,6 +25,7 @@ pub view Hud() {
     </div>
     <Turns/>
     <p class="plate coach {game.advice.tone.name}" role="status">{game.advice.words}</p>
+    <div class="clearing"></div>
     <Gauges/>
     <Pads/>
   </div>

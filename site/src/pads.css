@@ -6,13 +6,14 @@
   -webkit-touch-callout: none;
 }
 
+/* hud.css makes them smaller on a screen that's held sideways. */
 .pads .pad {
   display: flex;
-  flex: 0 1 5.5rem;
+  flex: 0 1 var(--pad-width, 5.5rem);
   flex-direction: column;
   gap: 0.15rem;
   min-width: 0;
-  height: 4.25rem;
+  height: var(--pad-height, 4.25rem);
   padding: 0;
   border: 0;
   border-radius: 14px;

@@ -1,5 +1,6 @@
 // What covers what, while racing on a touch screen that's held sideways.
 import math { tau }
+import random
 import test_tabs { BoundingBox, BrowserTab, TestColor, css, wait }
 import ./rules/coach { Advice }
 import ./rules/line { place_behind }
@@ -14,7 +15,7 @@ import ./rules/vector { Vector }
 import ./scene/camera { Area, Camera, Pixel }
 import ./scene/cast { breakaway_cyclist, position_now }
 import ./scene/cyclist { cyclist_area }
-import ./scene/director { Director }
+import ./scene/director { Director, Shot }
 import ./steps { open_panel, open_phone, open_with_kept }
 
 with test_tabs
@@ -63,6 +64,8 @@ fn expect_panels_fit(tab: BrowserTab) {
   expect controls.size == 7 and controls.all(box => box.width >= 44.0 and box.height >= 44.0)
 }
 
+fn chase(tab: BrowserTab) -> Shot { :chase_in(tab.bounding_box(css(".clearing")).width) }
+
 fn marker_tip(camera: Camera, race: Race) -> Pixel {
   camera.project(position_now(race, :you, 0.0), up: 1.8)
 }
@@ -95,20 +98,25 @@ fn expect_uncovered(seen: [Area], covers: [Area], screen: Area) {
   }
 }
 
-// `ride` is where the page's race has got to. A pause lets the camera come to rest, and the
-// marker's paint shows that the page has the camera that's worked out here.
+// The marker's paint shows that the page's camera is at rest on this shot.
+fn expect_camera(tab: BrowserTab, race: Race, shot: Shot, width: Int, height: Int) -> Camera {
+  var director = Director()
+  director.cut_to(race, shot, F64(width))
+  camera = director.on_player(race, 0.0, F64(width), F64(height))
+  tip = marker_tip(camera, race)
+  expect tab.color_at(css("#stage"), tip.x, tip.y - 7.0)
+    == TestColor { r: 255, g: 210, b: 31, a: 255 }
+  camera
+}
+
+// `ride` is where the page's race has got to. A pause lets the camera come to rest.
 fn expect_race_in_view(tab: BrowserTab, ride: Ride, width: Int, height: Int) {
   tab.press("p")
   tab.resize(width, height)
   wait(3s)
   tab.press("p")
 
-  var director = Director()
-  director.cut_to(ride.race, :chase, F64(width))
-  camera = director.on_player(ride.race, 0.0, F64(width), F64(height))
-  tip = marker_tip(camera, ride.race)
-  expect tab.color_at(css("#stage"), tip.x, tip.y - 7.0)
-    == TestColor { r: 255, g: 210, b: 31, a: 255 }
+  camera = expect_camera(tab, ride.race, chase(tab), width, height)
   expect_uncovered(sights(camera, ride), panels(tab), areas(tab, "#stage")[0])
   expect_panels_fit(tab)
 }
@@ -176,58 +184,82 @@ test "so is one whom Left or Right has taken to the road's edge" {
   for (width, height) in phones { expect_race_in_view(tab, ride, width, height) }
 }
 
-// Stage 2 begins with the panels at their largest, since it has every line that they can show, and
-// the longest of the coach's. `keys` ride a whole race behind those, on each screen.
-fn expect_nothing_covered(screens: [(Int, Int)], seed: Seed, keys: fn(Ride) -> Input) {
+test "when the screen is turned in mid-race, the very next frame fits it" {
+  (tab, race) = (start_stage_2(690, 700), lopsided_tour().next_ride().race)
+  tab.press("p")
+  tab.resize(700, 690)
+  wait(250ms)
+  _ = expect_camera(tab, race, chase(tab), 700, 690)
+  tab.resize(690, 700)
+  wait(250ms)
+  _ = expect_camera(tab, race, :chase, 690, 700)
+}
+
+// Stage 2 begins with every line that the panels can show, and with the longest of the coach's.
+fn open_largest_panels() -> BrowserTab {
+  tab = start_stage_2(200, 150)
+  expect Advice.all.all(advice => advice.words.size <= tab.texts(css(".coach"))[0].size)
+  tab
+}
+
+// A whole race, a second at a time. `keys` is asked on every tick.
+fn moments_of(seed: Seed, keys: fn(Ride) -> Input) -> List<Ride> {
   var ride = Ride(seed), moments = List<Ride>()
   while ride.race.is_racing(:you) {
     for _ in 0..50 { ride.tick(keys(ride)) }
     moments.push(ride)
   }
 
-  tab = start_stage_2(200, 150)
-  expect Advice.all.all(advice => advice.words.size <= tab.texts(css(".coach"))[0].size)
-  for (width, height) in screens {
-    tab.resize(width, height)
-    expect_panels_fit(tab)
-    (covers, screen) = (panels(tab), areas(tab, "#stage")[0])
-    var director = Director()
-    for moment in moments {
-      director.follow(moment.race, :chase, F64(width), 1.0)
-      camera = director.on_player(moment.race, 0.0, F64(width), F64(height))
-      expect_uncovered(sights(camera, moment), covers, screen)
-    }
+  moments
+}
+
+fn expect_nothing_covered(tab: BrowserTab, width: Int, height: Int, moments: [Ride]) {
+  tab.resize(width, height)
+  expect_panels_fit(tab)
+  (covers, screen, shot) = (panels(tab), areas(tab, "#stage")[0], chase(tab))
+  var director = Director()
+  for moment in moments {
+    director.follow(moment.race, shot, F64(width), 1.0)
+    camera = director.on_player(moment.race, 0.0, F64(width), F64(height))
+    expect_uncovered(sights(camera, moment), covers, screen)
   }
 }
 
-type Width = Int where 568 <= it <= 2560
-type Height = Int where 280 <= it <= 1600
-type PhoneHeight = Int where 280 <= it <= 520
-type Steer = Int where -1 <= it <= 1
-
-// Each of `moves` is held for a second in turn. Where it's none, a scripted player has the keys.
-test "on any sideways touch screen, however the race is ridden, nothing covers it" (
-  widths: [Width; 2],
-  tall: Height,
-  short: PhoneHeight,
-  seed: Seed,
-  style: Style,
-  moves: [(Steer, Pedaling)?; 8],
-) {
-  set_time_limit(5m)
-  screens = widths.flat_map(width => [(width, short), (max(width, tall + 1), tall)])
-  var player = Player(style)
-  expect_nothing_covered(screens, seed, ride => match moves[ride.race.ticks / 50 % 8] {
-    some((steer, pedaling)) => Input { steer: F64(steer), pedaling }
-    none => player.input(ride)
+// A scripted player rides, but for 20 seconds of each minute, when any keys at all are held.
+fn drawn_race(edit rng: random.Rng) -> List<Ride> {
+  var player = Player(Style.all[rng.below(4)])
+  seed = Seed(1 + rng.below(99_999))
+  moves = List.filled_by(20, _ => Input {
+    steer: F64(rng.below(3) - 1),
+    pedaling: Pedaling.all[rng.below(4)],
   })
+
+  moments_of(seed, ride => moves.get(ride.race.ticks / 50 % 60) else player.input(ride))
+}
+
+// It draws its own cases, since parameters would open a browser for each of them.
+test "on any sideways touch screen, however the race is ridden, nothing covers it" {
+  set_time_limit(5m)
+  tab = open_largest_panels()
+  var rng = random.new(each(1, 2))
+  for _ in 0..15 {
+    moments = drawn_race(edit rng)
+    for (widest, tallest) in [(700, 400), (1000, 520), (1400, 1000), (2560, 1600)] {
+      width = 568 + rng.below(widest - 567)
+      expect_nothing_covered(tab, width, 280 + rng.below(min(width, tallest) - 280), moments)
+    }
+  }
 }
 
 // These are on each side of every size at which the layout changes, and as near square as can be.
 test "nor on the screens with the least room, for a shirker who's at the back and in the gutter" {
   set_time_limit(5m)
-  width = each(568, 639, 640, 899, 900, 2560)
-  heights = [280, 340, 341, 380, 381, 520, 521, min(width - 1, 1600)]
+  tab = open_largest_panels()
   var player = Player(:shirker)
-  expect_nothing_covered(heights.map(height => (width, height)), 42, ride => player.input(ride))
+  moments = moments_of(42, ride => player.input(ride))
+  for width in [568, 639, 640, 899, 900, 2560] {
+    for height in [280, 340, 341, 380, 381, 520, 521, min(width - 1, 1600)] {
+      expect_nothing_covered(tab, width, height, moments)
+    }
+  }
 }

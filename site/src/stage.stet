@@ -1,5 +1,6 @@
 // The canvases, and the loops that keep them painted.
 import browser
+import page
 import ./game
 import ./scene/air { draw_sweet_spot, draw_wakes, draw_wind }
 import ./scene/brush { Brush }
@@ -8,10 +9,15 @@ import ./scene/director { Director, Shot, facing_pack }
 import ./scene/labels { draw_player_marker, draw_remark }
 import ./scene/scene { draw_figures, draw_ground }
 
-live shot: Shot = match game.phase {
-  :menu => :portrait
-  :countdown(_) | :racing => :chase
-  else => :photo_finish
+fn shot_now() -> Shot {
+  match game.phase {
+    :menu => :portrait
+    :countdown(_) | :racing => match page.rect(".clearing") {
+      some(clearing) if clearing.width > 0.0 => :chase_in(clearing.width)
+      else => :chase
+    }
+    else => :photo_finish
+  }
 }
 
 // Makes the canvas this many CSS pixels in size, and as sharp as the screen within reason.
@@ -26,6 +32,7 @@ fn fit(canvas: HTMLCanvasElement, pen: CanvasRenderingContext2D, width: F64, hei
 fn animate(canvas: HTMLCanvasElement) {
   pen = canvas.get_context("2d") else return
   var director = Director(), last_frame = await Window.next_frame(), last_try = 1
+  var last_shot = shot_now()
   loop {
     now = await Window.next_frame()
     seconds = (now - last_frame) / 1000.0
@@ -33,11 +40,18 @@ fn animate(canvas: HTMLCanvasElement) {
     game.pass_time(seconds)
 
     (width, height) = Window.size()
+    shot = shot_now()
 
-    // Gliding round from the photo finish would take most of the countdown.
-    if game.tries.number > last_try { director.cut_to(game.ride.race, @shot, F64(width)) }
+    // Gliding round from the photo finish would take most of the countdown. And when a screen is
+    // turned in mid-race, its panels don't wait for the camera.
+    is_turned = game.phase is :racing and shot != last_shot
+    if game.tries.number > last_try or is_turned {
+      director.cut_to(game.ride.race, shot, F64(width))
+    }
+
     last_try = game.tries.number
-    director.follow(game.ride.race, @shot, F64(width), seconds)
+    last_shot = shot
+    director.follow(game.ride.race, shot, F64(width), seconds)
     fit(canvas, pen, F64(width), F64(height))
     paint(pen, director, F64(width), F64(height))
   }

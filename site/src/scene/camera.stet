@@ -14,8 +14,9 @@ pub data Framing {
   horizon: F64,
   subject_x: F64 = 0.5,
   subject_y: F64,
-  // How much of the picture's width the road may take up.
+  // How much of the picture's width the road may take up, and how many meters have to fit in that.
   room: F64 = 1.0,
+  span: F64 = 8.5,
 }
 
 pub fn Framing.toward(self, other: Framing, share: F64) -> Framing {
@@ -27,6 +28,7 @@ pub fn Framing.toward(self, other: Framing, share: F64) -> Framing {
     subject_x: mix(@subject_x, other.subject_x, share),
     subject_y: mix(@subject_y, other.subject_y, share),
     room: mix(@room, other.room, share),
+    span: mix(@span, other.span, share),
   }
 }
 
@@ -64,7 +66,7 @@ pub fn Camera.on(
   drop = (framing.subject_y - framing.horizon) * height
 
   // A narrow screen gets a higher and wider view, so that both edges of the road are in it.
-  scale = min(drop / framing.altitude, framing.room * width / 8.5)
+  scale = min(drop / framing.altitude, framing.room * width / framing.span)
   Camera {
     eye: subject - forward * framing.distance,
     altitude: drop / scale,

@@ -6,7 +6,8 @@ import ../rules/vector { mix }
 import ./camera { Camera, Framing }
 import ./cast { along_now, position_now }
 
-pub type Shot = portrait | chase | photo_finish
+// A clearing is the strip down the middle of the picture that the panels leave free, in pixels.
+pub type Shot = portrait | chase | chase_in(clearing: F64) | photo_finish
 
 // From this width, style.css puts the panels at the side.
 const wide_screen = 900.0
@@ -14,11 +15,18 @@ const wide_screen = 900.0
 // In meters from the pedals, this takes in a rider who's leaning, swerving or seen from the side.
 const rider_radius = 1.0
 
+const from_behind = Framing { distance: 15.5, altitude: 7.4, horizon: 0.14, subject_y: 0.62 }
+
+// At the back of the group, a player in either gutter and their ring are close to the camera. They
+// then spread as far as this many meters do in the middle of the group.
+const widest_spread = 14.8
+
 // The portrait and the photo finish keep the riders clear of the panel that's beside or below them.
 fn framing(shot: Shot, width: F64) -> Framing {
   is_wide = width >= wide_screen
   match shot {
-    :chase => Framing { distance: 15.5, altitude: 7.4, horizon: 0.14, subject_y: 0.62 }
+    :chase => from_behind
+    :chase_in(clearing) => Framing { ..from_behind, room: clearing / width, span: widest_spread }
     :portrait if is_wide => Framing {
       swing: -0.38,
       distance: 13.0,
