@@ -104,3 +104,46 @@ test "a player who carries a debt is kept in front until it's paid" {
   expect faces(ride.race) == [:content, :content, :content, :content] and said.has(:swing_off)
   expect ride.race.ledger.ticks_led(:you) == 1175
 }
+
+// What the coach said, and how many ticks it then was since the player had led, if they had.
+data Line { tick: Int, said: Advice, since_leading: Int? }
+
+// The coach is asked as often as the page asks, and `keys` is given its last line.
+fn lines_heard(take start: Ride, keys: fn(Advice, Race) -> Input) -> (List<Line>, Race) {
+  var ride = start, said = advice(ride, Input {}), lines = List<Line>(), last_led: Int? = none
+  while ride.race.is_racing(:you) {
+    input = keys(said, ride.race)
+    if ride.race.leader() == Rider.you { last_led = ride.race.ticks + 1 }
+    ride.tick(input)
+    tick = ride.race.ticks
+    if tick % 20 == 0 {
+      said = advice(ride, input)
+      lines.push(Line { tick, said, since_leading: last_led.map(it => tick - it) })
+    }
+  }
+
+  (lines, ride.race)
+}
+
+test "on road 934, a player who's second in line is told to hold the wheel, and takes their turn" {
+  (lines, race) = lines_heard(Ride(934), (said, now) => {
+    expect standing(now.ledger, companions, :you) != :fed_up
+    obeying(said, now)
+  })
+
+  expect lines.filter(line => line.tick == 740).map(line => line.said.words)
+    == ["Hold that wheel. You're close enough."]
+  turns = race.ledger.turns
+  expect turns[..3].map(turn => turn.rider) == [:anouk, :chiara, :you]
+  expect turns[0].ticks + turns[1].ticks < 20 * 50
+
+  calls = lines.map(line => line.said).filter(said => said is :swing_off | :drop_back)
+  expect calls[..2] == [:swing_off, :drop_back]
+}
+
+test "an obedient player is only sent down the line within 10 seconds of leading" {
+  (lines, _) = lines_heard(Ride(each(16, 534, 934)), obeying)
+  orders = lines.filter(line => line.said == :drop_back)
+  expect not orders.is_empty()
+  expect orders.filter(line => not (line.since_leading is some(ticks) and ticks <= 500)) == []
+}
