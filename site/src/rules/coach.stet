@@ -46,6 +46,20 @@ pub fn advice(ride: Ride, input: Input) -> Advice {
   // Nobody is told to make amends when they'd come too late.
   claim if result == :make_amends { not ride.race.are_opinions_settled() }
 
+  // What's said of the player's work agrees with the recorded turns. They're only sent down the
+  // line from the front, or within 10 seconds of it.
+  spec ledger = ride.race.ledger
+  claim if result == :drop_back { is_leading or ledger.has_led_within(:you, 500) }
+  claim if result == :swing_off {
+    ledger.turns.last() is some(turn) and turn.rider == :you and seconds_of(turn.ticks) >= 6.0
+  }
+
+  claim if result == :make_amends {
+    any other: Rider {
+      ledger.ticks_remembered(other) - ledger.ticks_remembered(:you) > 14 * 50
+    }
+  }
+
   // What's said about the others is true.
   claim if result == :get_ready { is_with_others }
   claim if result == :swing_off { is_leading and is_with_others }

@@ -125,6 +125,13 @@ pub spec fn judged_in(turns: [Turn], rider: Rider) -> Int {
   turns.sum(turn => if turn.rider == rider { turn.judged } else { 0 })
 }
 
+// Whether a turn of `rider`'s is going on, or ended at most so many ticks ago.
+pub spec fn Ledger.has_led_within(self, rider: Rider, ticks: Int) -> Bool {
+  any i, turn in @turns {
+    turn.rider == rider and @turns[i + 1..].sum(it => it.ticks) <= ticks
+  }
+}
+
 // Whether this is `earlier` with one more tick, in its last turn or in a new one.
 pub spec fn Ledger.is_a_tick_on_from(self, earlier: Ledger, is_judged: Bool) -> Bool {
   turn = @turns.last() else return false
