@@ -43,7 +43,9 @@ camera draws back if the race wouldn't fit between them. The view of the pack ne
 pixels.
 
 A key that's held acts once, except while it's steering or pedaling. In the last 310 m the coach
-stops calling turns, and speaks only of the wheel and the sprint.
+stops calling turns, and speaks only of the wheel and the sprint. Before that, it says to ease down
+the line only while you lead, or have led in the last 10 seconds of this race. At other times, if
+you're too close to your wheel to be sheltered, it says to hold that wheel.
 
 ## Riding the finish again
 
@@ -222,12 +224,18 @@ in which you never go back isn't affected.**
   within 8 m, and only calls the player's turn when they lead or nobody in line is ahead. A
   companion's remark is gone three seconds after the lead changed. Once opinions have settled, no
   remark begins, and the coach asks for no amends.
+- Proved: the coach only says to ease down the line to a player who leads, or whose last turn in this
+  race ended at most 10 seconds ago. It only calls a turn fair once it has lasted 6 seconds, and only
+  says that they've sat in for too long when they're over 14 seconds short of somebody. It only says
+  that they're in the shelter at 60% or more, and to hold the wheel when they're level with the ring
+  or past it.
 - Proved: while a companion who's in line gives the player 60% shelter or more, the wheel to follow
   is the one who gives most, or of two who are equal, the nearer along the road. Otherwise it's the
   nearest in line within 8 m ahead.
-- Only tested: that the coach does call each turn and points the right way, that the ring is behind
-  the wheel to follow, and which remark is made. The page asks the coach every 0.4 seconds, so its
-  line can be that much out of date.
+- Only tested: that the coach does call each turn, says to hold the wheel and points the right way,
+  that the ring is behind the wheel to follow, and which remark is made. The page asks the coach every
+  0.4 seconds, so its line can be that much out of date, but the order to ease down the line never
+  outlasts its 10 seconds.
 
 **Neither a bubble, the results nor the screen's edge hides the player.**
 

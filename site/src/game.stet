@@ -183,7 +183,11 @@ fn tick() {
 
   @ride.tick(controls.input)
   @tries.watch(@ride)
-  if @ride.race.ticks % ticks_per_advice == 0 { @advice = coach.advice(@ride, controls.input) }
+  has_lapsed = @advice == :drop_back and not coach.has_just_led(@ride.race)
+  if has_lapsed or @ride.race.ticks % ticks_per_advice == 0 {
+    @advice = coach.advice(@ride, controls.input)
+  }
+
   if not @ride.race.is_racing(:you) {
     @spare_seconds = 0.0
     finish(@ride.played_out())

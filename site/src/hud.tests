@@ -152,6 +152,34 @@ test "the coach calls the player's turn, and says when it's been long enough" {
   expect tab.texts(css(".coach")) == ["That's a fair turn. Move aside and ease off."]
 }
 
+// The player last leads at 26.8 seconds. The coach is asked at 36.8, and isn't due again until
+// 37.2.
+test "the order to ease down the line doesn't stay up for more than 10 seconds after leading" {
+  tab = start_race(width: 200, height: 150, road: 42)
+  wait(25s)
+  hold_for(tab, "down", 2s)
+  wait(6s)
+  tab.key_down("down")
+  wait(3750ms)
+  expect tab.has_text(css(".coach"), "Ease down the line")
+  wait(250ms)
+  expect not tab.has_text(css(".coach"), "Ease down the line")
+}
+
+test "on road 934, the coach says to hold the wheel, and then calls the player's turn" {
+  tab = start_race(width: 200, height: 150, road: 934)
+  wait(9500ms)
+  tab.set_frame_rate(50)
+  wait(100ms)
+  hold_for(tab, "left", 400ms)
+  wait(4900ms)
+  expect tab.texts(css(".coach")) == ["Hold that wheel. You're close enough."]
+  tab.set_frame_rate(4)
+  wait(5s)
+  expect tab.texts(css(".leading .name")) == ["You"]
+  expect tab.texts(css(".coach")) == ["Your turn in front. Hold this pace."]
+}
+
 test "the companions sour on a player who won't lead, each by their own count" {
   set_time_limit(2m)
   tab = start_race(width: 900, height: 530)

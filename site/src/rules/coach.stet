@@ -5,7 +5,7 @@ import ./line { lead_over, next_ahead, place_behind, within_reach }
 import ./player { Input }
 import ./race { Race, finale_meters }
 import ./ride { Ride }
-import ./riders { Rider, companions, seconds_of }
+import ./riders { Rider, companions, seconds_of, ticks_per_second }
 import ./shelter { good_shelter }
 
 pub type Tone = calm | prompt | alarm
@@ -15,6 +15,7 @@ pub table Advice | tone: Tone | words: Str {
   move_left      | :prompt    | "The shelter is to your left."
   move_right     | :prompt    | "The shelter is to your right."
   close_up       | :prompt    | "Pedal harder to close up to the wheel."
+  hold_wheel     | :calm      | "Hold that wheel. You're close enough."
   no_room        | :alarm     | "The shelter is off the edge of the road."
   lead_on        | :prompt    | "Your turn in front. Hold this pace."
   swing_off      | :prompt    | "That's a fair turn. Move aside and ease off."
@@ -28,6 +29,9 @@ pub table Advice | tone: Tone | words: Str {
 }
 
 const fair_turn_seconds = 6.0
+
+// For this long after leading, a player may still be on their way to the back.
+const dropping_ticks: Int = 10 * ticks_per_second
 
 pub fn advice(ride: Ride, input: Input) -> Advice {
   spec to_go = ride.race.meters_to_go(:you)
@@ -60,6 +64,15 @@ pub fn advice(ride: Ride, input: Input) -> Advice {
     }
   }
 
+  // They're only told to hold a wheel that they're up with, or that they're sheltered when they
+  // are.
+  claim if result == :hold_wheel {
+    ride.wheel_for_player() is some(ahead)
+      and not (place_behind(ride.race, ahead, :you).0 > ride.race.bike(:you).along)
+  }
+
+  claim if result == :sheltered { ride.race.air(:you).shelter >= 60 }
+
   // What's said about the others is true.
   claim if result == :get_ready { is_with_others }
   claim if result == :swing_off { is_leading and is_with_others }
@@ -76,11 +89,18 @@ pub fn advice(ride: Ride, input: Input) -> Advice {
 
   others = ride.companions_in_line()
   is_being_passed = others.any(other => -1.0 < lead_over(race, :you, other) < within_reach)
-  if input.pedaling == :easing and is_being_passed { return :drop_back }
+  if input.pedaling == :easing and is_being_passed and has_just_led(race) { return :drop_back }
   if reputation(race) == :fed_up and not race.are_opinions_settled() { return :make_amends }
   wheel = ride.wheel_for_player()
     else return if next_ahead(race, others, :you) is none { :lead_on } else { :chase }
-  advice_behind(race, wheel)
+  behind = advice_behind(race, wheel)
+  if behind == :hold_wheel and has_just_led(race) { :drop_back } else { behind }
+}
+
+pub fn has_just_led(race: Race) -> Bool {
+  claim result == race.ledger.has_led_within(:you, 500)
+
+  race.ledger.ticks_since_led(:you) is some(ticks) and ticks <= dropping_ticks
 }
 
 // The worst that any companion who's still racing thinks of the player.
@@ -101,7 +121,7 @@ fn advice_before_sprint(ride: Ride) -> Advice {
   is_anyone_ahead = next_ahead(race, ride.companions_in_line(), :you) is not none
   wheel = ride.wheel_for_player() else return if is_anyone_ahead { :chase } else { :keep_going }
   behind = advice_behind(race, wheel)
-  if behind == :drop_back { :keep_going } else { behind }
+  if behind == :hold_wheel { :keep_going } else { behind }
 }
 
 fn advice_in_front(race: Race, input: Input) -> Advice {
@@ -129,5 +149,5 @@ fn advice_behind(race: Race, wheel: Rider) -> Advice {
     return if across < bike.across { :move_left } else { :move_right }
   }
 
-  if along > bike.along { :close_up } else { :drop_back }
+  if along > bike.along { :close_up } else { :hold_wheel }
 }

@@ -1,5 +1,6 @@
 import ./fairness { opinion }
 import ./ledger { ledger_of }
+import ./player { Pedaling }
 import ./players { Player }
 import ./race { race_with }
 import ./ride { ride_of }
@@ -16,7 +17,7 @@ fn obeying(said: Advice, race: Race) -> Input {
     :drop_back => Input { pedaling: :easing }
     :make_amends => Input { steer: upwind, pedaling: :pushing }
     :sprint => Input { pedaling: :sprinting }
-    :sheltered | :no_room | :lead_on | :alone | :get_ready | :keep_going => Input {}
+    :sheltered | :hold_wheel | :no_room | :lead_on | :alone | :get_ready | :keep_going => Input {}
   }
 }
 
@@ -146,4 +147,21 @@ test "an obedient player is only sent down the line within 10 seconds of leading
   orders = lines.filter(line => line.said == :drop_back)
   expect not orders.is_empty()
   expect orders.filter(line => not (line.since_leading is some(ticks) and ticks <= 500)) == []
+}
+
+// The player is up against Anouk's wheel, out of the shelter, and Bram is on theirs.
+fn advice_when_close(turns: List<(Rider, Int)>, pedaling: Pedaling, to_go: F64 = 900.0) -> Advice {
+  along = 1600.0 - to_go
+  places = [(along, 0.0), (along + 0.5, 0.0), (along - 2.1, 0.0), (600.0, 0.0), (590.0, 0.0)]
+  ledger = ledger_of(turns, carried: [500; 5])
+  across = place_behind(race_with(places, ledger), :anouk, :you).1
+  advice(ride_of(race_with([(along, across)] + places[1..], ledger)), Input { pedaling })
+}
+
+test "the order to ease down the line lasts 10 seconds from leading, and carried time isn't that" {
+  pedaling = each(Pedaling.steady, Pedaling.easing)
+  expect advice_when_close([(:you, 300), (:bram, 200), (:anouk, 300)], pedaling) == :drop_back
+  expect advice_when_close([(:you, 300), (:bram, 200), (:anouk, 301)], pedaling) == :hold_wheel
+  expect advice_when_close([(:anouk, 100)], pedaling) == :hold_wheel
+  expect advice_when_close([(:anouk, 100)], pedaling, to_go: 200.0) == :keep_going
 }

@@ -52,6 +52,12 @@ pub fn Ledger.ticks_remembered(self, rider: Rider) -> Int {
   @ticks_carried(rider) + @ticks_judged(rider)
 }
 
+// This is 0 while their turn is going on, and none if they haven't led in this race.
+pub fn Ledger.ticks_since_led(self, rider: Rider) -> Int? {
+  latest = try @turns.find_last_where(turn => turn.rider == rider)
+  @turns[latest + 1..].sum(turn => turn.ticks)
+}
+
 // Records one more tick, with `leader` at the front.
 pub fn Ledger.credit(edit self, leader: Rider, is_judged: Bool) {
   claim @ticks == old @ticks + 1 and @carried == old @carried
