@@ -42,6 +42,9 @@ On a touch screen that's held sideways, the panels and pads keep to the top and 
 camera draws back if the race wouldn't fit between them. The view of the pack needs a width of 640
 pixels.
 
+The sound button, "Pause" and the pause's own buttons act once for each tap, as the finger lifts,
+whatever other fingers are holding.
+
 A key that's held acts once, except while it's steering or pedaling. In the last 310 m the coach
 stops calling turns, and speaks only of the wheel and the sprint. Before that, it says to ease down
 the line only while you lead, or have led in the last 10 seconds of this race. At other times, if
@@ -255,6 +258,8 @@ in which you never go back isn't affected.**
   whole races: no panel or pad covers the player's rider or its marker, nor the wheel to follow and
   the ring while the player has any shelter. None covers another or runs off the screen, and the pads
   and buttons are at least 44 pixels each way.
+- Only tested, with emulated fingers: that a tap on a button does what one click does, whatever else
+  is held.
 
 The proofs don't rule out a panic. Nor do they rule out a speed or a place that isn't a number, which
 only whole races test for. Those about distance cover 100 km of road. The sound is neither proved nor

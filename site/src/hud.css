@@ -58,7 +58,7 @@
   font-weight: 700;
 }
 
-.buttons { grid-area: buttons; display: flex; justify-content: end; gap: 0.4rem }
+.buttons { grid-area: buttons; display: flex; justify-content: end; gap: 0.4rem; touch-action: none }
 .buttons button { width: 2.75rem; height: 2.75rem; border: 0; background: var(--glass); color: #fff }
 
 .progress {

@@ -10,18 +10,24 @@ import ./rules/shelter { FeltWind }
 import ./rules/tour { stage_count }
 import ./sound
 import ./stage { PackCamera }
+import ./tap { TapButton }
 
 pub view Hud() {
   <div class="hud">
     <figure class="rear"><PackCamera/><figcaption>"The pack"</figcaption></figure>
     <Progress/>
     <div class="buttons">
-      <button class="icon" aria-label="Sound" aria-pressed={sound.is_on} on.click={sound.toggle()}>
+      <TapButton
+        class="icon"
+        aria-label="Sound"
+        aria-pressed={sound.is_on}
+        on.press={sound.toggle()}
+      >
         if sound.is_on { <Icon name={icons.volume_2}/> } else { <Icon name={icons.volume_x}/> }
-      </button>
-      <button class="icon" aria-label="Pause" on.click={game.pause()}>
+      </TapButton>
+      <TapButton class="icon" aria-label="Pause" on.press={game.pause()}>
         <Icon name={icons.pause}/>
-      </button>
+      </TapButton>
     </div>
     <Turns/>
     <p class="plate coach {game.advice.tone.name}" role="status">{game.advice.words}</p>

@@ -5,6 +5,7 @@ import ./controls
 import ./game
 import ./kept
 import ./rules/road { Seed }
+import ./tap { TapButton }
 
 pub view Menu() {
   var road: Seed? = game.road_number
@@ -97,11 +98,13 @@ pub view Paused(on.key: KeyEvent) {
       "With nothing held, you keep pace with the wheel in front. P pauses, and M switches the sound."
     </p>
     <div class="row">
-      <button class="primary" autofocus on.click={game.resume()}>"Ride on"</button>
-      <button on.click={game.start_again()}>"Start again"</button>
-      <button on.click={game.open_menu(game.road_number)}>"Give up"</button>
+      <TapButton class="primary" autofocus on.press={game.resume()}>"Ride on"</TapButton>
+      <TapButton on.press={game.start_again()}>"Start again"</TapButton>
+      <TapButton on.press={game.open_menu(game.road_number)}>"Give up"</TapButton>
       if game.can_go_back {
-        <button class="go-back" on.click={game.ride_finish_again()}>"Ride the finish again"</button>
+        <TapButton class="go-back" on.press={game.ride_finish_again()}>
+          "Ride the finish again"
+        </TapButton>
       }
     </div>
   </dialog.Dialog>
