@@ -1,5 +1,7 @@
 import ./ledger { ledger_of }
+import ./player { Input, Pedaling }
 import ./race { abreast, race_with, ride_out }
+import ./ride { Ride }
 
 test clock_text {
   125_049 => "2:05.04"
@@ -36,4 +38,32 @@ test verdict_on {
   12 => "You did a little less than your share. Bram did the most."
   20 => "You did your share. Bram did the most."
   60 => "You did more than your share. Nobody did more."
+}
+
+// The player holds `first` for so many seconds, and then Down until they're caught.
+fn caught_on_road_42(first: Pedaling, seconds: Int) -> Race {
+  var ride = Ride(42)
+  while ride.race.is_racing(:you) {
+    ride.tick(Input { pedaling: if ride.race.ticks < seconds * 50 { first } else { :easing } })
+  }
+
+  ride.played_out()
+}
+
+fn results_on_road_42(first: Pedaling, seconds: Int) -> Text {
+  race = caught_on_road_42(first, seconds)
+  "{outcome(race, :you)}. {verdict(race)}"
+}
+
+test results_on_road_42 {
+  :steady, 32  => "Caught at 858 m. Until then, you did your share. Anouk did the most."
+  :pushing, 15 => "Caught at 772 m. Until then, you did a little less than your share. Chiara did the most."
+  :pushing, 10 => "Caught at 678 m. Until then, you were a passenger. Chiara did the most."
+  :steady, 999 => "Caught at 1,458 m. Until then, you did more than your share. Nobody did more."
+  :steady, 0   => "Caught at 552 m. You never took a turn. Chiara did the most."
+}
+
+test "the chart of a caught player still covers the whole race" {
+  ledger = caught_on_road_42(:steady, 32).ledger
+  expect ledger.ticks_led(:you) / 5 == 154 and percent_led(ledger, :you) == 11
 }
