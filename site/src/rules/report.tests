@@ -1,6 +1,7 @@
 import ./ledger { ledger_of }
 import ./player { Input, Pedaling }
 import ./race { abreast, race_with, ride_out }
+import ./results { percent_led }
 import ./ride { Ride }
 
 test clock_text {

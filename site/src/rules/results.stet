@@ -1,7 +1,8 @@
 // The placings, and the figures behind the chart of who did the work.
+import ./bike { Controls }
 import ./ledger { Ledger }
 import ./race { Fate, Race }
-import ./riders { Rider }
+import ./riders { Rider, rider_count }
 
 // Finishers come first, by their times, and then the riders who were caught, by how far they got.
 fn rank(fate: Fate) -> (Int, Int) {
@@ -55,6 +56,25 @@ pub fn percent_led(ledger: Ledger, rider: Rider) -> Int {
 
   if ledger.ticks == 0 { return 0 }
   (200 * ledger.ticks_led(rider) + ledger.ticks) / (2 * ledger.ticks)
+}
+
+// The share that a rider is judged by.
+pub fn percent_judged(race: Race, rider: Rider) -> Int { percent_led(race.ledger, rider) }
+
+// A rider is judged by their share on the chart, up to the tick on which they're caught. Nothing
+// that the others ride after that changes it.
+pub fn judging_stops_when_caught(race: Race, rider: Rider, controls: [Controls]) -> Bool {
+  require controls.size == rider_count
+
+  claim result
+
+  var after = copy race
+  after.advance(controls)
+  if race.fate(rider) is :caught(_) {
+    percent_judged(after, rider) == percent_judged(race, rider)
+  } else {
+    percent_judged(after, rider) == percent_led(after.ledger, rider)
+  }
 }
 
 // A turn, with the tick on which it began.
