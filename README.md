@@ -192,8 +192,10 @@ stages, and from nothing else.**
   both say that it counted. Only one of those rides would be kept.
 
 **The results are those of the race.** A rider whom the pack reaches is out. If that's you, the
-others ride on unseen, so the chart covers the whole race. The pack keeps one effort throughout. It
-starts 8 to 10 seconds behind, and closes to about 4 before the sprint on five who share the work.
+others ride on unseen, so the chart covers the whole race, and so does the sentence on who did the
+most. Your own share is judged as it stood when you were caught, as in "Until then, you did your
+share." The pack keeps one effort throughout. It starts 8 to 10 seconds behind, and closes to about 4
+before the sprint on five who share the work.
 
 - Proved: a rider finishes on the tick when they reach 1,600 m, and is otherwise caught on the tick
   when the pack draws level, and never sooner. Their time is when they crossed the line within that
@@ -203,9 +205,11 @@ starts 8 to 10 seconds behind, and closes to about 4 before the sprint on five w
   were caught by how many whole meters they got. A dead heat shares a place. The chart's order,
   percentages and timeline match the recorded turns. The headline is "You win!" exactly when the
   player finished and nobody was faster.
+- Proved: the share that a rider is judged by is their percentage of this race's time in front, up to
+  and including the tick on which they're caught. Nothing that's ridden after that changes it.
 - Proved: every tick takes every bike at least 7.9 cm further, so none can stall.
 - Only tested: the pack's pace, that a race always ends, how times and gaps are written, and the
-  verdict on your share. Page tests read back the figures, the bars, the address and some pixels of
+  verdict's words. Page tests read back the figures, the bars, the address and some pixels of
   the canvas, and compare held keys with tapped ones.
 
 **After going back, the same keys give the same finish, however many times you've gone back. A race

@@ -38,7 +38,7 @@ fn expect_placings(tab: BrowserTab, race: Race) {
     expect gap.is_near(F64(times[i].0 - times[0].0) / 1000.0, 0.01)
   }
 
-  :caught(meters) = race.fate(:you) else panic("a player who does nothing is caught")
+  :caught(meters, _) = race.fate(:you) else panic("a player who does nothing is caught")
   expect shown[4] == "Caught at 1,{meters - 1000} m"
 }
 
@@ -75,7 +75,8 @@ test "the finish gives the placings and the work of the race that was ridden" {
   see_results(tab)
   race = untouched_result()
   expect tab.texts(css(".finish h2")) == ["Caught by the pack"]
-  expect tab.texts(css(".verdict")) == ["You did more than your share. Nobody did more."]
+  expect tab.texts(css(".verdict"))
+    == ["Until then, you did more than your share. Nobody did more."]
   expect_placings(tab, race)
   expect_bars(tab, race)
   expect_timeline(tab, race)

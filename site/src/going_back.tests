@@ -28,6 +28,8 @@ fn results(tab: BrowserTab) -> List<Text> { tab.texts(css(".finish :is(h2, .verd
 fn expect_untouched_results(tab: BrowserTab) {
   expect tab.texts(css("tbody tr"))[0] == "1st Bram 2:15.40"
   expect players_row(tab) == ["5th You Caught at 1,458 m"]
+  expect tab.texts(css(".verdict"))
+    == ["Until then, you did more than your share. Nobody did more."]
   expect tab.texts(css(".work .name")) == ["You", "Dawit", "Anouk", "Chiara", "Bram"]
   expect tab.texts(css(".work .seconds")) == ["67.4 s", "17.6 s", "17.2 s", "16.9 s", "16.3 s"]
 }

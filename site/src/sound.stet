@@ -86,7 +86,7 @@ live tune: List<F64> = match game.phase {
   :menu | :standings(_) | :overtaken(_) => []
   :countdown(_) => [440.0]
   :racing => tune_for(game.advice)
-  :finished(race) => if race.fate(:you) is :caught(_) {
+  :finished(race) => if race.fate(:you) is :caught(_, _) {
     [392.0, 330.0, 262.0]
   } else {
     [523.3, 659.3, 784.0, 1046.5]

@@ -20,7 +20,8 @@ const head_start = 95.0
 // With nothing carried, the player starts in the middle, and sees two turns before their own.
 const starting_order: List<Rider> = [:anouk, :chiara, :you, :dawit, :bram]
 
-pub type Fate = racing | finished(milliseconds: Int) | caught(meters: Int)
+// `ledger_ticks` is how many ticks had been credited, to anyone, when the rider was caught.
+pub type Fate = racing | finished(milliseconds: Int) | caught(meters: Int, ledger_ticks: Int)
 
 // The front of the main pack.
 pub data Pack { along: F64, speed: F64 }
@@ -123,7 +124,7 @@ pub proof fn questions_are_answered(race: Race, rider: Rider) {
   claim race.fate(rider) == race.fates[Int(rider)]
   claim race.is_racing(rider) == (race.fates[Int(rider)] is :racing)
   claim race.has_finished(rider) == (race.fates[Int(rider)] is :finished(_))
-  claim race.is_over() == race.fates.all(fate => fate is :finished(_) | :caught(_))
+  claim race.is_over() == race.fates.all(fate => fate is :finished(_) | :caught(_, _))
   claim race.is_won() == any fate in race.fates { fate is :finished(_) }
   claim race.seconds() == F64(race.ticks) / 50.0
 }
@@ -279,6 +280,10 @@ pub fn Race.advance(edit self, controls: [Controls]) {
     }
   }
 
+  claim every i in 0..rider_count {
+    if old @fates[i] == :racing and @fates[i] is :caught(_, recorded) { recorded == @ledger.ticks }
+  }
+
   claim if not (old self).is_over() {
     identical(@pack, chased(old @pack, @road.wind_at(old @pack.along, old @seconds())))
   }
@@ -307,12 +312,12 @@ pub fn Race.advance(edit self, controls: [Controls]) {
     )
   )
   pack = chased(@pack, @road.wind_at(@pack.along, seconds))
+  if leader is some(rider) { @ledger.credit(rider, is_judged) }
   fates = List.filled_by(
     rider_count,
-    i => fate_after(@fates[i], @bikes[i].along, bikes[i].along, pack, seconds),
+    i => fate_after(@fates[i], @bikes[i].along, bikes[i].along, pack, seconds, @ledger.ticks),
   )
 
-  if leader is some(rider) { @ledger.credit(rider, is_judged) }
   @ticks += 1
   @bikes = bikes
   @pack = pack
@@ -349,18 +354,19 @@ fn chased(pack: Pack, wind: Wind) -> Pack {
 spec fn is_due(fate: Fate, from: F64, to: F64, pack: F64, seconds: F64) -> Bool {
   match fate {
     :racing => not (to >= 1600.0) and not (pack >= to)
-    :caught(meters) => to < 1600.0 and pack >= to and (to < 0.0 or F64(meters) == to.floor())
+    :caught(meters, _) => to < 1600.0 and pack >= to and (to < 0.0 or F64(meters) == to.floor())
     :finished(milliseconds) => to >= 1600.0 and milliseconds == crossing_time(from, to, seconds)
   }
 }
 
 // The fate of a rider who rode from `from` to `to`, in the tick that began at `seconds`.
-fn fate_after(fate: Fate, from: F64, to: F64, pack: Pack, seconds: F64) -> Fate {
+fn fate_after(fate: Fate, from: F64, to: F64, pack: Pack, seconds: F64, ledger_ticks: Int) -> Fate {
   claim if fate == :racing { is_due(result, from, to, pack.along, seconds) } else { result == fate }
+  claim if fate == :racing and result is :caught(_, recorded) { recorded == ledger_ticks }
 
   if fate != :racing { return fate }
   if to >= race_length { return :finished(crossing_time(from, to, seconds)) }
-  if pack.along >= to { :caught(to.to_int_clamped()) } else { :racing }
+  if pack.along >= to { :caught(to.to_int_clamped(), ledger_ticks) } else { :racing }
 }
 
 // This is the photo finish, in milliseconds, for riders who cross the line in the same tick. It
@@ -410,7 +416,7 @@ pub fn settling_is_final(race: Race, controls: [Controls]) -> Bool {
       prove after.bike(now).spot().along >= 129_005
       prove after.bike(now).along > 1290.0
     } else {
-      prove after.fate(was) is :caught(_)
+      prove after.fate(was) is :caught(_, _)
       prove after.pack.along >= after.bike(was).along
       prove not (after.pack.along >= after.bike(now).along)
     }

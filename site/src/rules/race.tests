@@ -83,7 +83,7 @@ test "touching a slower wheel on the line doesn't win a photo finish" {
 test "the pack catches riders who dawdle, and then nothing more happens" {
   var race = abreast([10.0, 20.0, 30.0, 40.0, 50.0], pack_along: 0.0)
   ride_out(edit race, [5.0; 5])
-  expect race.fates.all(fate => fate is :caught(_))
+  expect race.fates.all(fate => fate is :caught(_, _))
   expect race.ledger.ticks_led(:dawit) == race.ticks
 
   at_the_end = copy race

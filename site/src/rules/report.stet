@@ -20,15 +20,15 @@ pub fn headline(race: Race) -> Text {
   }
 
   place = place_of(race, :you)
-  if race.fate(:you) is :caught(_) { return "Caught by the pack" }
+  if race.fate(:you) is :caught(_, _) { return "Caught by the pack" }
   if place == 1 { "You win!" } else { "{ordinal(place)} place" }
 }
 
 table judgment(percent: Int) -> Str {
-  0..=11  => "You were a passenger."
-  12..=16 => "You did a little less than your share."
-  17..=24 => "You did your share."
-  else    => "You did more than your share."
+  0..=11  => "were a passenger."
+  12..=16 => "did a little less than your share."
+  17..=24 => "did your share."
+  else    => "did more than your share."
 }
 
 pub fn verdict(race: Race) -> Text {
@@ -36,7 +36,8 @@ pub fn verdict(race: Race) -> Text {
   hardest = workers(race.ledger)[0]
   credit = if hardest == :you { "Nobody did more." } else { "{hardest.label} did the most." }
   if race.ledger.ticks_led(:you) == 0 { return "You never took a turn. {credit}" }
-  "{judgment(percent)} {credit}"
+  subject = if race.fate(:you) is :caught(_, _) { "Until then, you" } else { "You" }
+  "{subject} {judgment(percent)} {credit}"
 }
 
 // The winner's time, a gap to it, or how far a rider got.
@@ -44,7 +45,7 @@ pub fn outcome(race: Race, rider: Rider) -> Text {
   match (race.fate(rider), race.fate(finishing_order(race)[0])) {
     (:finished(time), :finished(best)) if time > best => "+{gap_text(time - best)} s"
     (:finished(time), _) => clock_text(time)
-    (:caught(meters), _) => "Caught at {meters.with_commas()} m"
+    (:caught(meters, _), _) => "Caught at {meters.with_commas()} m"
     (:racing, _) => "Still riding"
   }
 }

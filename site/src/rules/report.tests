@@ -1,8 +1,9 @@
 import ./ledger { ledger_of }
 import ./player { Input, Pedaling }
-import ./race { abreast, race_with, ride_out }
+import ./race { Fate, abreast, ended, race_with, ride_out }
 import ./results { percent_led }
 import ./ride { Ride }
+import ./riders { seconds_of }
 
 test clock_text {
   125_049 => "2:05.04"
@@ -41,6 +42,24 @@ test verdict_on {
   60 => "You did more than your share. Nobody did more."
 }
 
+// The player leads for so many of the first 1,000 ticks, and is then caught. Bram rides on.
+fn verdict_when_caught(ticks: Int) -> Text {
+  ledger = ledger_of([(:you, ticks), (:bram, 3000 - ticks)], carried: [9000, 0, 0, 0, 0])
+  fates: List<Fate> = [:caught(300, 1000), :racing, :finished(60_000), :racing, :racing]
+  verdict(ended(Race(1), fates, ledger))
+}
+
+test verdict_when_caught {
+  0   => "You never took a turn. Bram did the most."
+  1   => "Until then, you were a passenger. Bram did the most."
+  114 => "Until then, you were a passenger. Bram did the most."
+  115 => "Until then, you did a little less than your share. Bram did the most."
+  164 => "Until then, you did a little less than your share. Bram did the most."
+  165 => "Until then, you did your share. Bram did the most."
+  244 => "Until then, you did your share. Bram did the most."
+  245 => "Until then, you did more than your share. Bram did the most."
+}
+
 // The player holds `first` for so many seconds, and then Down until they're caught.
 fn caught_on_road_42(first: Pedaling, seconds: Int) -> Race {
   var ride = Ride(42)
@@ -65,6 +84,8 @@ test results_on_road_42 {
 }
 
 test "the chart of a caught player still covers the whole race" {
-  ledger = caught_on_road_42(:steady, 32).ledger
+  race = caught_on_road_42(:steady, 32)
+  ledger = race.ledger
+  expect race.fate(:you) is :caught(858, ticks) and seconds_of(ticks).to_fixed(1) == "81.7"
   expect ledger.ticks_led(:you) / 5 == 154 and percent_led(ledger, :you) == 11
 }

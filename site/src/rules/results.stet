@@ -9,15 +9,15 @@ fn rank(fate: Fate) -> (Int, Int) {
   match fate {
     :finished(milliseconds) => (0, milliseconds)
     :racing => (1, 0)
-    :caught(meters) => (2, -meters)
+    :caught(meters, _) => (2, -meters)
   }
 }
 
 spec fn beats(a: Fate, b: Fate) -> Bool {
   match (a, b) {
     (:finished(mine), :finished(theirs)) => mine < theirs
-    (:caught(mine), :caught(theirs)) => mine > theirs
-    (:finished(_), _) | (:racing, :caught(_)) => true
+    (:caught(mine, _), :caught(theirs, _)) => mine > theirs
+    (:finished(_), _) | (:racing, :caught(_, _)) => true
     else => false
   }
 }
@@ -54,12 +54,19 @@ pub fn workers(ledger: Ledger) -> List<Rider> {
 pub fn percent_led(ledger: Ledger, rider: Rider) -> Int {
   claim 2 * (result * ledger.ticks - 100 * ledger.ticks_led(rider)).abs() <= ledger.ticks
 
-  if ledger.ticks == 0 { return 0 }
-  (200 * ledger.ticks_led(rider) + ledger.ticks) / (2 * ledger.ticks)
+  nearest_percent(ledger.ticks_led(rider), ledger.ticks)
 }
 
-// The share that a rider is judged by.
-pub fn percent_judged(race: Race, rider: Rider) -> Int { percent_led(race.ledger, rider) }
+fn nearest_percent(part: Int, whole: Int) -> Int {
+  if whole == 0 { 0 } else { (200 * part + whole) / (2 * whole) }
+}
+
+// The share that a rider is judged by. One who's caught never leads again, so all the ticks that
+// they led are among those that had been credited by then.
+pub fn percent_judged(race: Race, rider: Rider) -> Int {
+  :caught(_, ledger_ticks) = race.fate(rider) else return percent_led(race.ledger, rider)
+  nearest_percent(race.ledger.ticks_led(rider), ledger_ticks)
+}
 
 // A rider is judged by their share on the chart, up to the tick on which they're caught. Nothing
 // that the others ride after that changes it.
@@ -70,7 +77,7 @@ pub fn judging_stops_when_caught(race: Race, rider: Rider, controls: [Controls])
 
   var after = copy race
   after.advance(controls)
-  if race.fate(rider) is :caught(_) {
+  if race.fate(rider) is :caught(_, _) {
     percent_judged(after, rider) == percent_judged(race, rider)
   } else {
     percent_judged(after, rider) == percent_led(after.ledger, rider)

@@ -6,7 +6,7 @@ import ./tour { after_dawits_sprint, after_stage }
 pub fn finish(groups: List<List<Rider>>) -> List<Fate> {
   Rider.all.map(rider => match groups.find_where(group => group.has(rider)) {
     some(index) => Fate.finished(index)
-    none => Fate.caught(100 * Int(rider))
+    none => Fate.caught(100 * Int(rider), 0)
   })
 }
 

@@ -79,7 +79,7 @@ test "a caught player carries what's ridden unseen, and starts again with full l
   while ride.race.is_racing(:you) { ride.tick(Input { pedaling: :easing }) }
   race = ride.played_out()
   next = tour.after(race).next_ride().race
-  expect race.fate(:you) is :caught(_) and next.bikes.all(bike => bike.legs == 1.0)
+  expect race.fate(:you) is :caught(_, _) and next.bikes.all(bike => bike.legs == 1.0)
   for rider in companions {
     expect next.ledger.ticks_carried(rider) > ride.race.ledger.ticks_led(rider)
   }

@@ -74,7 +74,7 @@ test "exactly 400 m to go is near enough, unless the player was caught on that v
   at_the_mark = race_with([(1200.0, 0.0); 5], Ledger())
   expect is_kept(at_the_mark) and not is_kept(race_with([(1199.99, 0.0); 5], Ledger()))
   expect not is_kept(
-    ended(at_the_mark, [:caught(1200), :racing, :racing, :racing, :racing], Ledger())
+    ended(at_the_mark, [:caught(1200, 0), :racing, :racing, :racing, :racing], Ledger())
   )
 }
 
