@@ -1,6 +1,9 @@
 import ./ledger { ledger_of }
+import ./player { Input }
 import ./players { ridden_by }
 import ./race { race_with }
+import ./ride { Ride }
+import ./road { Seed }
 
 fn said_after(turns: List<(Rider, Int)>) -> Text {
   said = remark(race_with([(0.0, 0.0); 5], ledger_of(turns))) else return ""
@@ -33,4 +36,41 @@ test "a remark that began before opinions settled runs its three seconds" {
 test "a remark goes by the carried ticks too" {
   ledger = ledger_of([(:bram, 100), (:anouk, 10)], carried: [0, 800, 0, 0, 0])
   expect remark(race_with([(0.0, 0.0); 5], ledger))?.words == "No more free rides!"
+}
+
+// Each remark that begins between these seconds, and each change of lead that passes in silence.
+fn heard(seed: Seed, from: Int, to: Int, keys: fn(Race) -> Input) -> List<Text> {
+  var ride = Ride(seed), lines = List<Text>(), showing: Remark? = none
+  while ride.race.ticks < to * 50 {
+    ride.tick(keys(ride.race))
+    (said, turn) = (remark(ride.race), ride.race.ledger.turns.last() else panic("somebody led"))
+    is_news = turn.ticks == 1 or (said is not none and said != showing)
+    if is_news and ride.race.ticks >= from * 50 {
+      words = said.map(it => "{it.speaker.label}: {it.words}") else "{turn.rider.label} leads"
+      lines.push("{ride.race.seconds().to_fixed(1)} {words}")
+    }
+
+    showing = said
+  }
+
+  lines
+}
+
+test "on road 58, nobody says \"Is that all?\" to a player who has led for 50 seconds" {
+  expect heard(58, 77, 85, _ => Input { steer: -1.0 })
+    == ["78.0 Anouk: Good turn!", "78.9 Anouk: Your turn!", "81.6 Chiara leads"]
+}
+
+test "nor on road 93 with Up held, or on road 24 with Space held" {
+  expect heard(93, 48, 49, _ => Input { pedaling: :pushing }) == ["48.2 Chiara leads"]
+  expect heard(24, 31, 33, _ => Input { pedaling: :sprinting }) == ["32.0 Chiara leads"]
+}
+
+fn sitting_up_from(seconds: Int, race: Race) -> Input {
+  Input { pedaling: if race.ticks < seconds * 50 { :steady } else { :easing } }
+}
+
+test "on road 42, Dawit still says it of a short first turn, and praises a longer one" {
+  expect heard(42, 21, 25, race => sitting_up_from(19, race)) == ["21.7 Dawit: Is that all?"]
+  expect heard(42, 25, 30, race => sitting_up_from(25, race)) == ["26.8 Dawit: Good turn!"]
 }
