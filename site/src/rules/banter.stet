@@ -17,6 +17,19 @@ pub fn remark(race: Race) -> Remark? {
       and race.ticks - (race.ledger.ticks - latest.ticks) <= 150
   }
 
+  // Nobody is belittled who had a fifth of all the time in front as the lead changed, and nobody is
+  // scolded by a companion who's 10 seconds or less ahead of them.
+  claim if result is some(said) and said.words == "Is that all?" {
+    race.ledger.turns.last() is some(latest)
+      and 5 * race.ledger.ticks_in_front(:you)
+        < Rider.all.sum(rider => race.ledger.ticks_in_front(rider)) - latest.ticks
+  }
+
+  claim if result is some(said)
+      and said.words is "About time!" | "You owe us a turn." | "No more free rides!" {
+    race.ledger.ticks_remembered(said.speaker) - race.ledger.ticks_remembered(:you) > 500
+  }
+
   // The ledger stops when somebody wins, and there are no more turns to speak of.
   if race.is_won() { return none }
   ledger = race.ledger
