@@ -50,6 +50,9 @@ stops calling turns, and speaks only of the wheel and the sprint. Before that, i
 the line only while you lead, or have led in the last 10 seconds of this race. At other times, if
 you're too close to your wheel to be sheltered, it says to hold that wheel.
 
+A happy companion who takes over after a turn of yours that was under 4 seconds says "Is that all?",
+unless you had a fifth or more of all the time in front. Then they say nothing.
+
 ## Riding the finish again
 
 "Ride the finish again" goes back to the first moment at which you were still racing with 400 m or
@@ -236,11 +239,14 @@ in which you never go back isn't affected.**
   says that they've sat in for too long when they're over 14 seconds short of somebody. It only says
   that they're in the shelter at 60% or more, and to hold the wheel when they're level with the ring
   or past it.
+- Proved: nobody says "Is that all?" if, as the lead changed, the player had a fifth or more of all
+  that "Time in front" counts, carried time included. The other reproaches only come from a companion
+  who's over 10 seconds ahead of the player.
 - Proved: while a companion who's in line gives the player 60% shelter or more, the wheel to follow
   is the one who gives most, or of two who are equal, the nearer along the road. Otherwise it's the
   nearest in line within 8 m ahead.
 - Only tested: that the coach does call each turn, says to hold the wheel and points the right way,
-  that the ring is behind the wheel to follow, and which remark is made. The page asks the coach every
+  that the ring is behind the wheel to follow, and otherwise which remark is made. The page asks the coach every
   0.4 seconds, so its line can be that much out of date, but the order to ease down the line never
   outlasts its 10 seconds.
 

@@ -1,6 +1,7 @@
 // What the companions say to the player when the lead changes hands.
 import ./bike { Controls }
 import ./fairness { opinion }
+import ./ledger { Ledger, Turn }
 import ./race { Race }
 import ./riders { Rider, rider_count, ticks_per_second }
 
@@ -51,9 +52,15 @@ pub fn remark(race: Race) -> Remark? {
     :fed_up => Remark { speaker, words: "No more free rides!" }
     :wary => Remark { speaker, words: "You owe us a turn." }
     :content if previous.rider != :you => none
-    :content if previous.ticks < 4 * ticks_per_second => Remark { speaker, words: "Is that all?" }
-    :content => Remark { speaker, words: "Good turn!" }
+    :content if previous.ticks >= 4 * ticks_per_second => Remark { speaker, words: "Good turn!" }
+    :content if had_done_share(ledger, turn) => none
+    :content => Remark { speaker, words: "Is that all?" }
   }
+}
+
+// Whether the player had a fifth of all the time in front when a companion began the latest turn.
+fn had_done_share(ledger: Ledger, latest: Turn) -> Bool {
+  ledger.ticks_in_front(:you) * rider_count >= ledger.all_ticks_in_front() - latest.ticks
 }
 
 // Once opinions have settled, a remark can only run its course, and no new one begins.

@@ -1,4 +1,4 @@
-import ./ledger { ledger_of }
+import ./ledger { Carried, ledger_of }
 import ./player { Input }
 import ./players { ridden_by }
 import ./race { race_with }
@@ -11,13 +11,16 @@ fn said_after(turns: List<(Rider, Int)>) -> Text {
 }
 
 test said_after {
-  []                           => ""
-  [(:anouk, 400), (:bram, 10)] => ""
-  [(:anouk, 400), (:you, 10)]  => "Anouk: Your turn!"
-  [(:anouk, 400), (:you, 200)] => ""
-  [(:anouk, 800), (:you, 10)]  => "Anouk: About time!"
-  [(:you, 400), (:bram, 10)]   => "Bram: Good turn!"
-  [(:you, 100), (:bram, 10)]   => "Bram: Is that all?"
+  []                                         => ""
+  [(:anouk, 400), (:bram, 10)]               => ""
+  [(:anouk, 400), (:you, 10)]                => "Anouk: Your turn!"
+  [(:anouk, 400), (:you, 200)]               => ""
+  [(:anouk, 800), (:you, 10)]                => "Anouk: About time!"
+  [(:you, 400), (:bram, 10)]                 => "Bram: Good turn!"
+  [(:you, 100), (:bram, 10)]                 => ""
+  [(:anouk, 401), (:you, 100), (:bram, 10)]  => "Bram: Is that all?"
+  [(:anouk, 400), (:you, 100), (:bram, 1)]   => ""
+  [(:anouk, 400), (:you, 100), (:bram, 150)] => ""
   [(:anouk, 600), (:bram, 100), (:anouk, 10)] => "Anouk: You owe us a turn."
   [(:anouk, 800), (:bram, 100), (:anouk, 10)] => "Anouk: No more free rides!"
 }
@@ -36,6 +39,17 @@ test "a remark that began before opinions settled runs its three seconds" {
 test "a remark goes by the carried ticks too" {
   ledger = ledger_of([(:bram, 100), (:anouk, 10)], carried: [0, 800, 0, 0, 0])
   expect remark(race_with([(0.0, 0.0); 5], ledger))?.words == "No more free rides!"
+}
+
+fn said_after_short_turn(carried: Carried) -> Text {
+  ledger = ledger_of([(:you, 100), (:bram, 10)], carried: carried)
+  "{remark(race_with([(0.0, 0.0); 5], ledger))?.words else ""}"
+}
+
+test said_after_short_turn {
+  [0, 401, 0, 0, 0]     => "Is that all?"
+  [100, 400, 0, 400, 0] => ""
+  [99, 400, 0, 400, 0]  => "Is that all?"
 }
 
 // Each remark that begins between these seconds, and each change of lead that passes in silence.

@@ -45,6 +45,13 @@ pub fn Ledger.ticks_in_front(self, rider: Rider) -> Int {
   @ticks_carried(rider) + @ticks_led(rider)
 }
 
+pub fn Ledger.all_ticks_in_front(self) -> Int {
+  claim result == Rider.all.sum(rider => @ticks_carried(rider)) + @ticks
+
+  proof totals_add_up(self)
+  Rider.all.sum(rider => @ticks_in_front(rider))
+}
+
 // All that opinions go by. A tick counts the same, whichever stage it was in.
 pub fn Ledger.ticks_remembered(self, rider: Rider) -> Int {
   claim result == @carried[Int(rider)] + @ticks_judged(rider)
