@@ -40,7 +40,7 @@ road and the same wind.
 
 On a touch screen that's held sideways, the panels and pads keep to the top and the sides, and the
 camera draws back if the race wouldn't fit between them. The view of the pack needs a width of 640
-pixels.
+pixels. If that screen is 520 pixels tall or less, the browser's font size is ignored during a ride.
 
 The sound button, "Pause" and the pause's own buttons act once for each tap, as the finger lifts,
 whatever other fingers are holding.
