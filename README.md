@@ -14,13 +14,6 @@ Chromium.
     stet test               # runs the tests, some of them in Chromium
     stet release            # writes the site to site/dist
 
-## A question for the owner
-
-**Should a stage's results offer "Ride the finish again"?** The ticket puts it on the results of any
-race, and has the new finish replace the old. But a stage has counted once its results appear, and
-must count exactly once. That rule is kept, so in a tour the button is only in the pause. The results
-could offer a try that's just for practice, but its placings would then disagree with the standings.
-
 ## How to ride
 
 | Key | What it does |
@@ -29,7 +22,7 @@ could offer a try that's just for practice, but its placings would then disagree
 | ↑ or W | Pedal harder |
 | ↓ or S | Ease off |
 | Space | Sprint |
-| P or Escape | Pause, or ride on |
+| P or Escape | Pause, or ride on. On some keyboard layouts, only Escape does |
 | M | Switch the sound, even in a pause |
 
 A touch screen gets buttons. With nothing held, you keep pace with the nearest wheel in front, or
@@ -89,6 +82,28 @@ can count twice:
 - A ride doesn't count if its kept tour was erased or damaged in the meantime.
 - If the browser won't save a stage, the tour goes on until the page closes, and any older copy of it
   is removed, since that would offer the same stage again.
+
+## Known limits
+
+REVIEWS.md says how to see each of these.
+
+- If the browser won't save, switching the sound brings up a notice that covers the pads while the
+  race runs on. Its "Dismiss" button is hard to read.
+- A stage that can't be saved takes the earlier ones with it at the next reload. The standings warn
+  of that, but the stage's results don't.
+- A reload at stage 3's results loses the final standings.
+- "Discard it and start" can't be undone, even if you give up the new tour at once.
+- A tour that's erased in mid-stage is blamed on another tab, and that stage shows no placings.
+- Two tabs that end a stage at the same moment both show it as counted, though only one is kept.
+- If you carry a debt into a stage, the coach can call your turn fair too soon for you to stay
+  forgiven.
+- On an upright phone, you may have to scroll the results to find "Ride the finish again". On a short
+  one, the gauges can cover the ring when you're last in line.
+- With a larger font set in the browser, the results can hide your rider.
+- In a high-contrast theme, the chart has no bars. In a light one, the wind's arrow and the race's
+  bars are also hard to see.
+- In a window that's about 900 pixels wide, with no touch screen, some figures break over two lines.
+- P doesn't pause on a Russian keyboard layout. Escape and the button do.
 
 ## The rules
 
@@ -250,15 +265,16 @@ in which you never go back isn't affected.**
   0.4 seconds, so its line can be that much out of date, but the order to ease down the line never
   outlasts its 10 seconds.
 
-**Neither a bubble, the results nor the screen's edge hides the player.**
+**Neither a bubble nor the screen's edge hides the player, and nor do the results where there's room.**
 
 - Proved: a remark's bubble is never placed over the rectangle that it's told the player is in.
 - Only tested: that this rectangle holds the whole rider, and that the bubble is painted where it was
   placed. FINISH stays on its banner as the camera swings. Once the camera has come to rest at the
   end, which takes a second or two, the player's rider is clear of the results on any screen that's
-  over 520 pixels tall. On a shorter one, the results may cover the picture. The picture slides
-  sideways when the screen's edge would cut the player's rider, which is tested over whole races. On
-  going back, the camera cuts straight to behind the player.
+  over 520 pixels tall, at the browser's usual font size. On a shorter one, or with a larger font, the
+  results may cover the picture. The picture slides sideways when the screen's edge would cut the
+  player's rider, which is tested over whole races. On going back, the camera cuts straight to behind
+  the player.
 - Neither proved nor tested: that the gauges and the coach's line stay clear of the player on an
   upright phone, or in a window with no touch screen.
 
@@ -267,7 +283,8 @@ in which you never go back isn't affected.**
 - Only tested, on touch screens from 568 × 280 to 2,560 pixels wide, at the usual font size, and over
   whole races: no panel or pad covers the player's rider or its marker, nor the wheel to follow and
   the ring while the player has any shelter. None covers another or runs off the screen, and the pads
-  and buttons are at least 44 pixels each way.
+  and buttons are at least 44 pixels each way. That leaves out the notice that a setting couldn't be
+  saved, which is under "Known limits".
 - Only tested, with emulated fingers: that a tap on a button does what one click does, whatever else
   is held.
 
@@ -283,7 +300,7 @@ players, and not with people.
   keeping.stet, and going back to 400 m is in tries.stet.
 - site/src/scene paints the race on a 2D canvas.
 - The rest of site/src is the page: game.stet has its state, kept.stet saves the tour, and app.stet
-  puts its views together.
+  puts its views together. A button that's pressed in mid-ride is a `TapButton`, from tap.stet.
 
 The page uses Stet's look, icons, dialog, shortcuts and data_table. Steering and pedaling don't go
 through shortcuts, which reports a key's press and not its release. The keys are listed by hand for
