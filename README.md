@@ -226,9 +226,9 @@ before the sprint on five who share the work.
 - Proved: the share that a rider is judged by is their percentage of this race's time in front, up to
   and including the tick on which they're caught. Nothing that's ridden after that changes it.
 - Proved: every tick takes every bike at least 7.9 cm further, so none can stall.
-- Only tested: the pack's pace, that a race always ends, how times and gaps are written, and the
-  verdict's words. Page tests read back the figures, the bars, the address and some pixels of
-  the canvas, and compare held keys with tapped ones.
+- Only tested: the pack's pace, that a race always ends, how times and gaps are written, and that the
+  verdict's words go by that share. Page tests read back the figures, the bars, the address and some
+  pixels of the canvas, and compare held keys with tapped ones.
 
 **After going back, the same keys give the same finish, however many times you've gone back. A race
 in which you never go back isn't affected.**
@@ -261,9 +261,9 @@ in which you never go back isn't affected.**
   is the one who gives most, or of two who are equal, the nearer along the road. Otherwise it's the
   nearest in line within 8 m ahead.
 - Only tested: that the coach does call each turn, says to hold the wheel and points the right way,
-  that the ring is behind the wheel to follow, and otherwise which remark is made. The page asks the coach every
-  0.4 seconds, so its line can be that much out of date, but the order to ease down the line never
-  outlasts its 10 seconds.
+  that the ring is behind the wheel to follow, and otherwise which remark is made. The page asks the
+  coach every 0.4 seconds, so its line can be that much out of date, but the order to ease down the
+  line never outlasts its 10 seconds.
 
 **Neither a bubble nor the screen's edge hides the player, and nor do the results where there's room.**
 

@@ -64,8 +64,7 @@ pub fn advice(ride: Ride, input: Input) -> Advice {
     }
   }
 
-  // They're only told to hold a wheel that they're up with, or that they're sheltered when they
-  // are.
+  // What's said of their place behind a wheel is true.
   claim if result == :hold_wheel {
     ride.wheel_for_player() is some(ahead)
       and not (place_behind(ride.race, ahead, :you).0 > ride.race.bike(:you).along)
