@@ -59,9 +59,10 @@ li { display: grid; grid-template-columns: 3.6rem 1fr 3.7rem 2.6rem; align-items
 footer button { height: 2.6rem }
 footer .primary { flex: 1 }
 
-/* This makes room for the second line of buttons on an upright phone. */
+/* This makes room on an upright phone for a second line of buttons, and a second of the verdict. */
 @media (max-width: 899px) {
   .finish:has(.go-back) { gap: 0.55rem; padding-block: 0.9rem }
+  .finish:has(.go-back) .placings :global(:is(th, td)) { height: 1.75rem }
 }
 
 @media (min-width: 900px) {
