@@ -1,6 +1,6 @@
 import test_tabs { BrowserTab, css, role, wait }
 import ./rules/road { Seed }
-import ./steps { open_page, start_race }
+import ./steps { open_page, readings, start_race }
 
 with test_tabs
 
@@ -106,6 +106,25 @@ test "going to another tab from the menu doesn't" {
   tab.hide()
   tab.show()
   expect tab.is_visible("Start the race") and not tab.is_visible(role(:dialog, "Paused"))
+}
+
+test "at two frames a second, the race slows down and doesn't jump" {
+  tab = start_race(width: 200, height: 150, road: 42)
+  tab.set_frame_rate(2)
+  wait(20s)
+  expect tab.texts(css(".to-go")) == ["1,487 m to go"]
+}
+
+test "the race behind the menu never ends, and leaves no mark on the player's" {
+  set_time_limit(2m)
+  tab = open_page("/?road=42", width: 200, height: 150)
+  wait(200s)
+  expect tab.count(css(".finish")) == 0
+  tab.click("Start the race")
+  wait(3s)
+  expect readings(tab) == (1605.0, 100.0, 100.0)
+  wait(10s)
+  expect readings(tab) == (1487.0, 5.0, 97.0)
 }
 
 test "random clicks and keys don't break the page" {

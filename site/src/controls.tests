@@ -1,5 +1,5 @@
 import test_tabs { BrowserTab, css, role, wait }
-import ./steps { figure, open_page, start_race, untouched_race }
+import ./steps { figure, hold_for, open_page, readings, start_race, untouched_race }
 
 with test_tabs
 
@@ -136,4 +136,36 @@ test "each shortcut does its job throughout a ride, whichever button has the foc
     if key == "m" { has_sound = not has_sound }
     expect (key, is_paused(tab), is_sound_on(tab)) == (key, paused, has_sound)
   }
+}
+
+// The readings after 10 seconds on road 42 with `keys` held, and `brief` for the first quarter
+// second.
+fn after_ten_seconds(keys: [Text], brief: Str? = none) -> (F64, F64, F64) {
+  tab = start_race(width: 200, height: 150, road: 42)
+  for key in keys { tab.key_down(key) }
+  if brief is some(key) { hold_for(tab, key, 250ms) } else { wait(250ms) }
+  wait(9750ms)
+  shown = readings(tab)
+  tab.close()
+  shown
+}
+
+test "Left and Right cancel out, and two keys for Left are let go separately" {
+  set_time_limit(2m)
+  expect after_ten_seconds([]) == (1487.0, 5.0, 97.0)
+  expect after_ten_seconds(["left", "right"]) == (1487.0, 5.0, 97.0)
+  expect after_ten_seconds(["left"]) == (1489.0, 0.0, 86.0)
+  expect after_ten_seconds(["left"], brief: "a") == (1489.0, 0.0, 86.0)
+}
+
+fn expect_same_effort(keys: [Text], alone: Str, to_go: F64, legs: F64) {
+  shown = after_ten_seconds(keys)
+  expect shown == after_ten_seconds([alone]) and (shown.0, shown.2) == (to_go, legs)
+}
+
+test "W is Up, a sprint outranks pedaling harder, and easing off outranks both" {
+  set_time_limit(2m)
+  expect_same_effort(["w"], "up", 1480.0, 76.0)
+  expect_same_effort(["up", "space"], "space", 1468.0, 50.0)
+  expect_same_effort(["s", "up", "space"], "down", 1501.0, 95.0)
 }

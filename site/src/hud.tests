@@ -254,3 +254,33 @@ test "all through a race, each row names the companion whom its rider is shuttin
 
   expect grudges(tab).any(name => name != "")
 }
+
+test "the Legs bar turns red below 20%, and the pack's gap below 2 seconds" {
+  set_time_limit(2m)
+  tab = start_race(width: 200, height: 150, road: 42)
+  wait(68s)
+  expect legs(tab) == 21.0 and tab.count(css(".Legs.low")) == 0
+  wait(2s)
+  expect legs(tab) == 19.0 and tab.count(css(".Legs.low")) == 1
+  wait(49s)
+  expect figure(tab, ".gap") == 2.2 and tab.count(css(".gap.close")) == 0
+  wait(3s)
+  expect figure(tab, ".gap") == 1.7 and tab.count(css(".gap.close")) == 1
+}
+
+test "with no touch screen, the pack's view and the extra words show only where there's room" {
+  (width, height, has_pack, has_words) = each(
+    (639, 600, false, false),
+    (640, 600, true, false),
+    (899, 600, true, false),
+    (900, 520, true, false),
+    (900, 521, true, true),
+  )
+  tab = start_race(width: width, height: height)
+
+  // A word that's hidden has no width, since it's kept for screen readers.
+  expect (tab.bounding_box(css(".turns li:last-child .mood")).width > 50.0) == has_words
+  expect tab.is_visible(css(".turns h3")) == has_words
+    and tab.is_visible(css(".speed")) == has_words
+  expect tab.is_visible(css("#pack")) == has_pack and not tab.is_visible(css(".pad"))
+}

@@ -92,6 +92,28 @@ test "stage 2 shows the carried time without Dawit's sprint, and Anouk comes rou
   expect tab.count(css(".content")) == 4
 }
 
+// This is the very text that an earlier version of the page kept, after a stage on road 42 with
+// Down held. Players' browsers have text like it, so don't write it afresh to make a test pass.
+const kept_earlier: Str = embed "kept_tour.json"
+
+test "a tour that an earlier version of the page kept still continues" {
+  tab = open_page("/?road=7", width: 200, height: 150)
+  tab.store(:local, "tour", kept_earlier)
+  tab.reload()
+  open_panel(tab, "Continue the tour")
+  expect rows(tab) == [
+    "1st Chiara 10 – – 10 Fed up",
+    "2nd Dawit 6 – – 6 Fed up",
+    "3rd Anouk 4 – – 4 Fed up",
+    "4th Bram 2 – – 2 Fed up",
+    "5th You 0 – – 0",
+  ]
+
+  tab.click("Start stage 2")
+  expect tab.texts(css(".leading .name")) == ["You"]
+  expect tab.texts(css(".turns .seconds")) == ["0 s", "31 s", "22 s", "31 s", "29 s"]
+}
+
 fn is_asking(tab: BrowserTab) -> Bool { tab.is_visible("Keep my tour") }
 
 test "another tour discards the kept one only when that's accepted" {

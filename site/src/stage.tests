@@ -93,6 +93,25 @@ test "the ring is behind the rider who shelters the player, though another is ne
   expect is_ring_behind(tab, ride.race, :anouk) and not is_ring_behind(tab, ride.race, :chiara)
 }
 
+test "the ring is red where it's off the road, and the coach says so" {
+  set_time_limit(2m)
+  tab = start_race(width: 200, height: 150, road: 30)
+  wait(88_500ms)
+  expect tab.texts(css(".to-go")) == ["585 m to go"]
+  expect tab.texts(css(".coach")) == ["The shelter is off the edge of the road."]
+  tab.press("p")
+  tab.resize(1200, 800)
+  wait(4s)
+
+  var ride = Ride(30)
+  for _ in 0..4425 { ride.tick(Input {}) }
+  wheel = ride.wheel_for_player() else panic("there's a wheel to follow")
+  (along, across) = place_behind(ride.race, wheel, :you)
+  camera = camera_at_rest(ride.race, :chase, 1200, 800)
+  rim = color_over(tab, camera, ride.race.road.point_at(along, across + across.sign() * 0.42), 0.0)
+  expect rim.r > 200 and max(rim.g, rim.b) < 130
+}
+
 test "a phone's picture slides over for a player who's at the back and in the gutter" {
   (key, steer) = each(("right", 1.0), ("left", -1.0))
   tab = start_race(width: 390, road: 46)

@@ -88,6 +88,11 @@ pub fn figure(tab: BrowserTab, selector: Str) -> F64 {
   number else panic("there's no number in {text}")
 }
 
+// The meters to go, and the percentages of shelter and legs.
+pub fn readings(tab: BrowserTab) -> (F64, F64, F64) {
+  (figure(tab, ".to-go"), figure(tab, ".Shelter strong"), figure(tab, ".Legs strong"))
+}
+
 pub fn hold_for(tab: BrowserTab, key: Str, time: Duration) {
   tab.key_down(key)
   wait(time)
