@@ -1,6 +1,6 @@
-import test_tabs { BrowserTab, css, role, wait }
+import test_tabs { BrowserTab, css, wait }
 import ./rules/road { Seed }
-import ./steps { open_page, readings, start_race }
+import ./steps { is_paused, open_page, readings, start_race, tiny }
 
 with test_tabs
 
@@ -54,7 +54,7 @@ const road_changes: List<RoadChange> = [:roll, :enter(99_999), :ride_and_give_up
 
 test "however a road was come by, the address is a link to it" {
   set_time_limit(5m)
-  tab = open_page(each("/", "/?road=42", "/?road=cobbles"), width: 400, height: 600)
+  tab = open_page(each("/", "/?road=42", "/?road=cobbles"), size: (400, 600))
   expect tab.address() == "/?road={tab.value("Road")}"
   for change in road_changes + road_changes.reversed() {
     change_road(tab, change)
@@ -80,17 +80,17 @@ test "a pause holds the countdown, and Escape ends the pause" {
   tab.click("Start the race")
   tab.press(each("p", "escape"))
   wait(5s)
-  expect tab.is_visible(role(:dialog, "Paused")) and tab.texts(css(".countdown")) == ["3"]
+  expect is_paused(tab) and tab.texts(css(".countdown")) == ["3"]
   tab.press("escape")
   wait(1s)
-  expect not tab.is_visible(role(:dialog, "Paused")) and tab.texts(css(".countdown")) == ["2"]
+  expect not is_paused(tab) and tab.texts(css(".countdown")) == ["2"]
 }
 
 test "giving up goes back to the menu, on the same road" {
   tab = start_race()
   tab.press("p")
   tab.click("Give up")
-  expect tab.value("Road") == "7" and not tab.is_visible(role(:dialog, "Paused"))
+  expect tab.value("Road") == "7" and not is_paused(tab)
 }
 
 test "going to another tab pauses the race" {
@@ -98,18 +98,18 @@ test "going to another tab pauses the race" {
   tab.hide()
   wait(10s)
   tab.show()
-  expect tab.is_visible(role(:dialog, "Paused"))
+  expect is_paused(tab)
 }
 
 test "going to another tab from the menu doesn't" {
   tab = open_page("/")
   tab.hide()
   tab.show()
-  expect tab.is_visible("Start the race") and not tab.is_visible(role(:dialog, "Paused"))
+  expect tab.is_visible("Start the race") and not is_paused(tab)
 }
 
 test "at two frames a second, the race slows down and doesn't jump" {
-  tab = start_race(width: 200, height: 150, road: 42)
+  tab = start_race(road: 42, size: tiny)
   tab.set_frame_rate(2)
   wait(20s)
   expect tab.texts(css(".to-go")) == ["1,487 m to go"]
@@ -117,7 +117,7 @@ test "at two frames a second, the race slows down and doesn't jump" {
 
 test "the race behind the menu never ends, and leaves no mark on the player's" {
   set_time_limit(2m)
-  tab = open_page("/?road=42", width: 200, height: 150)
+  tab = open_page("/?road=42", size: tiny)
   wait(200s)
   expect tab.count(css(".finish")) == 0
   tab.click("Start the race")
@@ -129,7 +129,7 @@ test "the race behind the menu never ends, and leaves no mark on the player's" {
 
 test "random clicks and keys don't break the page" {
   set_time_limit(2m)
-  tab = open_page("/", width: 700, height: 600)
+  tab = open_page("/", size: (700, 600))
   tab.run_random_steps(60)
   expect tab.count(css("#stage")) == 1
 }

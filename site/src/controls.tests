@@ -1,5 +1,8 @@
-import test_tabs { BrowserTab, css, role, wait }
-import ./steps { figure, hold_for, open_page, readings, start_race, untouched_race }
+import test_tabs { BrowserTab, css, wait }
+import ./steps {
+  figure, hold_for, is_paused, is_sound_on, open_page, readings, start_race, tiny, untouched_race,
+  wait_for_results,
+}
 
 with test_tabs
 
@@ -8,7 +11,7 @@ test "holding Escape pauses the race, and doesn't ride on" {
   tab.key_down("escape")
   tab.key_repeat("escape")
   tab.key_up("escape")
-  expect tab.is_visible(role(:dialog, "Paused"))
+  expect is_paused(tab)
 }
 
 test "a Space that's still held from the race doesn't end a pause" {
@@ -17,16 +20,15 @@ test "a Space that's still held from the race doesn't end a pause" {
   tab.click("Pause")
   tab.key_repeat("space")
   tab.key_up("space")
-  expect tab.is_visible(role(:dialog, "Paused"))
+  expect is_paused(tab)
 }
 
 test "a Space that's still held from the sprint doesn't scroll the result out of sight" {
   set_time_limit(5m)
-  tab = start_race(width: 200, height: 150)
+  tab = start_race(size: tiny)
   tab.key_down("down")
   tab.key_down("space")
-  while tab.count(css(".finish")) == 0 { wait(2s) }
-  wait(1500ms)
+  wait_for_results(tab)
   for _ in 0..5 {
     tab.key_repeat("space")
     wait(250ms)
@@ -43,7 +45,7 @@ fn state_of(tab: BrowserTab) -> Text {
 
 // A new browser, on the screen that has this button.
 fn with_focus_on(button: Str, browser: Str) -> BrowserTab {
-  tab = open_page("/?road=7", width: 400, height: 300, browser: browser)
+  tab = open_page("/?road=7", size: (400, 300), browser: browser)
   if button != "Start the race" { tab.click("Start the race") }
   if button is "Ride on" | "Start again" | "Give up" { tab.click("Pause") }
   tab.focus(button)
@@ -80,7 +82,7 @@ fn expect_nothing_from_held_keys(tab: BrowserTab, heading: Str) {
 
 test "keys that are still held from riding do nothing in a pause, or to the results" {
   set_time_limit(5m)
-  tab = start_race(width: 200, height: 150)
+  tab = start_race(size: tiny)
   for key in riding_keys { tab.key_down(key) }
   if each(true, false) {
     tab.hide()
@@ -88,17 +90,13 @@ test "keys that are still held from riding do nothing in a pause, or to the resu
     wait(500ms)
     expect_nothing_from_held_keys(tab, ".paused h2")
   } else {
-    while tab.count(css(".finish")) == 0 { wait(2s) }
-    wait(1500ms)
+    wait_for_results(tab)
     expect_nothing_from_held_keys(tab, ".finish h2")
   }
 }
 
-fn is_paused(tab: BrowserTab) -> Bool { tab.is_visible(role(:dialog, "Paused")) }
-fn is_sound_on(tab: BrowserTab) -> Bool { tab.count(css(".buttons [aria-pressed=true]")) == 1 }
-
 test "in a pause, M switches the sound and P rides on from where the race stopped" {
-  tab = start_race(width: 400, height: 300)
+  tab = start_race(size: (400, 300))
   wait(2s)
   tab.press("p")
   tab.press("m")
@@ -113,7 +111,7 @@ test "in a pause, M switches the sound and P rides on from where the race stoppe
 }
 
 test "holding P for two seconds pauses a race, or ends a pause, just once" {
-  tab = start_race(width: 400, height: 300)
+  tab = start_race(size: (400, 300))
   for should_pause in [true, false] {
     tab.key_down("p")
     for _ in 0..8 {
@@ -141,7 +139,7 @@ test "each shortcut does its job throughout a ride, whichever button has the foc
 // The readings after 10 seconds on road 42 with `keys` held, and `brief` for the first quarter
 // second.
 fn after_ten_seconds(keys: [Text], brief: Str? = none) -> (F64, F64, F64) {
-  tab = start_race(width: 200, height: 150, road: 42)
+  tab = start_race(road: 42, size: tiny)
   for key in keys { tab.key_down(key) }
   if brief is some(key) { hold_for(tab, key, 250ms) } else { wait(250ms) }
   wait(9750ms)

@@ -1,11 +1,8 @@
 // Tapping a button while other fingers are on the screen.
-import test_tabs { BrowserTab, css, role, wait }
-import ./steps { figure, open_phone }
+import test_tabs { BrowserTab, css, wait }
+import ./steps { is_paused, is_sound_on, shelter, start_race }
 
 with test_tabs
-
-fn is_paused(tab: BrowserTab) -> Bool { tab.is_visible(role(:dialog, "Paused")) }
-fn is_sound_on(tab: BrowserTab) -> Bool { tab.count(css(".buttons [aria-pressed=true]")) == 1 }
 
 fn tap_with_spare_finger(tab: BrowserTab, button: Str) {
   tab.finger_down(button, 20.0, 20.0, finger: 3)
@@ -13,12 +10,12 @@ fn tap_with_spare_finger(tab: BrowserTab, button: Str) {
 }
 
 test "a second finger switches the sound, and pauses, while a thumb holds Left" {
-  tab = open_phone(390, 800)
+  tab = start_race(size: (390, 800), has_touch: true)
   tab.finger_down("Left", 20.0, 20.0)
   tap_with_spare_finger(tab, "Sound")
   wait(1s)
   expect not is_sound_on(tab) and tab.texts(css(".held")) == ["Left"]
-  expect figure(tab, ".Shelter strong") == 0.0
+  expect shelter(tab) == 0.0
   tap_with_spare_finger(tab, "Sound")
   expect is_sound_on(tab)
 
@@ -32,7 +29,7 @@ test "a second finger switches the sound, and pauses, while a thumb holds Left" 
 }
 
 test "with no finger on a pad, a tap, a click or Enter switches the sound just once" {
-  tab = open_phone(390, 800)
+  tab = start_race(size: (390, 800), has_touch: true)
   var should_sound = true
   for way in ["tap", "tap", "click", "tap", "enter", "click", "enter", "tap"] {
     match way {
@@ -73,7 +70,7 @@ fn after_pressing(tab: BrowserTab, button: Str, grip: [Text], press: fn()) -> Te
 
 test "a tap on any button of a ride does just what one click does, whatever else is held" {
   set_time_limit(5m)
-  tab = open_phone(568, 320)
+  tab = start_race(size: (568, 320), has_touch: true)
   button = each("Sound", "Pause", "Ride on", "Start again", "Give up")
   clicked = after_pressing(tab, button, [], () => tab.click(button))
   for grip in grips {
@@ -83,7 +80,7 @@ test "a tap on any button of a ride does just what one click does, whatever else
 }
 
 test "a finger that slides off a button, or that the browser takes back, hasn't tapped it" {
-  tab = open_phone(390, 800)
+  tab = start_race(size: (390, 800), has_touch: true)
   if each(true, false) { tab.finger_down("Left", 20.0, 20.0) }
   for button in ["Sound", "Pause"] {
     tab.finger_down(button, 20.0, 20.0, finger: 3)

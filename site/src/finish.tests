@@ -1,19 +1,10 @@
-import test_tabs { BrowserTab, css, wait }
+import test_tabs { BrowserTab, css }
 import ./rules/player { Input }
 import ./rules/ride { Ride }
 import ./rules/riders { companions }
-import ./steps { ride_as_coached, start_race }
+import ./steps { desktop, heading, resize, ride_as_coached, start_race, tiny, wait_for_results }
 
 with test_tabs
-
-// A small window makes a whole race much quicker to draw.
-fn start_small_race() -> BrowserTab { start_race(width: 200, height: 150) }
-
-fn see_results(tab: BrowserTab) {
-  while tab.count(css(".finish")) == 0 { wait(2s) }
-  tab.resize(1200, 800)
-  wait(1500ms)
-}
 
 // Road 7 with no key held, worked out without the page.
 fn untouched_result() -> Race {
@@ -71,10 +62,11 @@ fn expect_timeline(tab: BrowserTab, race: Race) {
 
 test "the finish gives the placings and the work of the race that was ridden" {
   set_time_limit(5m)
-  tab = start_small_race()
-  see_results(tab)
+  tab = start_race(size: tiny)
+  wait_for_results(tab)
+  resize(tab, desktop)
   race = untouched_result()
-  expect tab.texts(css(".finish h2")) == ["Caught by the pack"]
+  expect heading(tab) == ["Caught by the pack"]
   expect tab.texts(css(".verdict"))
     == ["Until then, you did more than your share. Nobody did more."]
   expect_placings(tab, race)
@@ -87,13 +79,14 @@ test "the finish gives the placings and the work of the race that was ridden" {
 
 test "a player who sits up is caught, and a Space that's still held doesn't skip the results" {
   set_time_limit(5m)
-  tab = start_small_race()
+  tab = start_race(size: tiny)
   tab.key_down("down")
   tab.key_down("space")
-  see_results(tab)
+  wait_for_results(tab)
+  resize(tab, desktop)
   tab.key_repeat("space")
   tab.key_up("space")
-  expect tab.texts(css(".finish h2")) == ["Caught by the pack"]
+  expect heading(tab) == ["Caught by the pack"]
   expect tab.has_text(css(".verdict"), "You never took a turn.")
   expect tab.texts(css("tbody .name"))[4] == "You"
   expect tab.has_text(css("tbody tr:last-child"), "Caught at")
@@ -104,11 +97,12 @@ test "a player who sits up is caught, and a Space that's still held doesn't skip
 
 test "a player who does as the coach says reaches the line, with a share of the work" {
   set_time_limit(5m)
-  tab = start_small_race()
+  tab = start_race(size: tiny)
   ride_as_coached(tab)
-  see_results(tab)
+  wait_for_results(tab)
+  resize(tab, desktop)
   [place] = tab.texts(css("tr:has(.you) td:first-child")) else panic("the player has one row")
-  expect tab.texts(css(".finish h2")) == [if place == "1st" { "You win!" } else { "{place} place" }]
+  expect heading(tab) == [if place == "1st" { "You win!" } else { "{place} place" }]
   expect tab.has_text(css(".verdict"), "You did your share.")
   expect tab.is_visible("Ride the finish again")
 

@@ -1,25 +1,17 @@
 // Riding the finish again, on the page.
 import json
-import test_tabs { BrowserTab, css, role, wait }
+import test_tabs { BrowserTab, css, wait }
 import ./rules/player { Input }
 import ./rules/riders { Rider }
 import ./rules/tour { Tour, after_dawits_sprint, after_stage }
 import ./steps {
-  expect_readable, figure, get_caught, go_on, is_on_screen, open_panel, open_with_kept, screens,
-  start_race,
+  expect_readable, figure, get_caught, go_on, heading, is_on_screen, is_paused, open_page,
+  open_panel, resize, screens, start_race, tiny, wait_for_results,
 }
 
 with test_tabs
 
 const again = "Ride the finish again"
-
-// A small window makes a whole race much quicker to draw.
-fn start_road_42() -> BrowserTab { start_race(width: 200, height: 150, road: 42) }
-
-fn see_results(tab: BrowserTab) {
-  while tab.count(css(".finish")) == 0 { wait(2s) }
-  wait(1500ms)
-}
 
 fn kicker(tab: BrowserTab) -> List<Text> { tab.texts(css(".finish .kicker")) }
 fn players_row(tab: BrowserTab) -> List<Text> { tab.texts(css("tr:has(.you)")) }
@@ -49,15 +41,15 @@ fn expect_countdown_at_400_m(tab: BrowserTab) {
 
 test "the finish of road 42 can be ridden again and again, until the race is begun afresh" {
   set_time_limit(5m)
-  tab = start_road_42()
-  see_results(tab)
+  tab = start_race(road: 42, size: tiny)
+  wait_for_results(tab)
   expect_untouched_results(tab)
   expect kicker(tab) == ["Road 42"]
   first = results(tab)
 
   tab.click(again)
   expect_countdown_at_400_m(tab)
-  see_results(tab)
+  wait_for_results(tab)
   expect results(tab) == first and kicker(tab) == ["Road 42 · Try 2 at the finish"]
 
   tab.click(again)
@@ -66,7 +58,7 @@ test "the finish of road 42 can be ridden again and again, until the race is beg
   expect kicker(tab) == ["Road 42 · Try 3 at the finish"]
 
   tab.click(again)
-  see_results(tab)
+  wait_for_results(tab)
   expect results(tab) == first and kicker(tab) == ["Road 42 · Try 4 at the finish"]
 
   tab.click("Ride it again")
@@ -78,13 +70,13 @@ test "the finish of road 42 can be ridden again and again, until the race is beg
 // Pauses, and stays paused.
 fn is_offered_in_pause(tab: BrowserTab) -> Bool {
   tab.press("p")
-  expect tab.is_visible(role(:dialog, "Paused"))
+  expect is_paused(tab)
   tab.is_visible(again)
 }
 
 test "the pause offers it from 400 m on, and a try that's left from there counts" {
   set_time_limit(5m)
-  tab = start_road_42()
+  tab = start_race(road: 42, size: tiny)
   wait(105s)
   expect not is_offered_in_pause(tab)
   tab.click("Ride on")
@@ -97,14 +89,14 @@ test "the pause offers it from 400 m on, and a try that's left from there counts
   expect is_offered_in_pause(tab)
   tab.click(again)
   expect_countdown_at_400_m(tab)
-  see_results(tab)
+  wait_for_results(tab)
   expect_untouched_results(tab)
   expect kicker(tab) == ["Road 42 · Try 3 at the finish"]
 }
 
 test "starting again, the menu and a reload each forget the moment and the number" {
   set_time_limit(5m)
-  tab = start_road_42()
+  tab = start_race(road: 42, size: tiny)
   wait(108s)
   for button in ["Pause", again, "Pause"] { tab.click(button) }
   way_out = each("Start again", "Give up", "reload")
@@ -125,7 +117,7 @@ fn expect_nothing_from_held_space(tab: BrowserTab) {
 
 test "the pause and the results fit each screen, work by keyboard, and ignore a held Space" {
   set_time_limit(5m)
-  tab = start_road_42()
+  tab = start_race(road: 42, size: tiny)
   wait(108s)
   tab.key_down("space")
   tab.press("p")
@@ -136,10 +128,10 @@ test "the pause and the results fit each screen, work by keyboard, and ignore a 
     expect is_on_screen(tab, css(".paused, .paused :is(h2, p, button)"), width, height)
   }
 
-  tab.resize(200, 150)
+  resize(tab, tiny)
   go_on(tab, again, tabs: 5)
   tab.key_down("space")
-  see_results(tab)
+  wait_for_results(tab)
   expect_nothing_from_held_space(tab)
 
   // The keys ride the bike again at once, though the button that had the focus has gone.
@@ -159,7 +151,7 @@ test "the pause and the results fit each screen, work by keyboard, and ignore a 
 }
 
 fn pause_stage_2_at_350_m(tour: Tour) -> BrowserTab {
-  tab = open_with_kept(tour)
+  tab = open_page("/?road=7", size: tiny, kept: tour)
   open_panel(tab, "Continue the tour")
   tab.click("Start stage 2")
   wait(100s)
@@ -170,7 +162,7 @@ fn pause_stage_2_at_350_m(tour: Tour) -> BrowserTab {
 
 // The stage's results, its standings, and the start of the next.
 fn screens_to_stage_3(tab: BrowserTab) -> List<Text> {
-  see_results(tab)
+  wait_for_results(tab)
   var shown = results(tab)
   open_panel(tab, "Standings")
   shown.push(tab.screen())
@@ -222,6 +214,6 @@ test "nor can the finish be ridden again once another tab has counted the stage"
   tab.store(:local, "tour", other, is_heard: false)
   tab.click(again)
   wait(1500ms)
-  expect tab.texts(css(".finish h2")) == ["This ride didn't count"] and not tab.is_visible(again)
+  expect heading(tab) == ["This ride didn't count"] and not tab.is_visible(again)
   expect tab.stored(:local, "tour") == other
 }

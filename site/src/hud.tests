@@ -3,12 +3,9 @@ import ./rules/player { Input }
 import ./rules/race { Race }
 import ./rules/ride { Ride }
 import ./rules/riders { companions }
-import ./steps { figure, hold_for, open_page, start_race, untouched_race }
+import ./steps { figure, hold_for, legs, open_page, shelter, start_race, tiny, untouched_race }
 
 with test_tabs
-
-fn shelter(tab: BrowserTab) -> F64 { figure(tab, ".Shelter strong") }
-fn legs(tab: BrowserTab) -> F64 { figure(tab, ".Legs strong") }
 
 test "the player starts third, 4.2 m behind the start, fresh and sheltered" {
   tab = start_race()
@@ -51,7 +48,7 @@ fn fullness(tab: BrowserTab, selector: Str) -> List<F64> {
 }
 
 test "the bars are as long as their figures say" {
-  tab = start_race(width: 900, height: 530)
+  tab = start_race(size: (900, 530))
   wait(40s)
   race = untouched_race(40)
   expect fullness(tab, ".Legs")[0].is_near(race.bike(:you).legs, 0.02)
@@ -155,7 +152,7 @@ test "the coach calls the player's turn, and says when it's been long enough" {
 // The player last leads at 26.8 seconds. The coach is asked at 36.8, and isn't due again until
 // 37.2.
 test "the order to ease down the line doesn't stay up for more than 10 seconds after leading" {
-  tab = start_race(width: 200, height: 150, road: 42)
+  tab = start_race(road: 42, size: tiny)
   wait(25s)
   hold_for(tab, "down", 2s)
   wait(6s)
@@ -167,7 +164,7 @@ test "the order to ease down the line doesn't stay up for more than 10 seconds a
 }
 
 test "on road 934, the coach says to hold the wheel, and then calls the player's turn" {
-  tab = start_race(width: 200, height: 150, road: 934)
+  tab = start_race(road: 934, size: tiny)
   wait(9500ms)
   tab.set_frame_rate(50)
   wait(100ms)
@@ -182,7 +179,7 @@ test "on road 934, the coach says to hold the wheel, and then calls the player's
 
 test "the companions sour on a player who won't lead, each by their own count" {
   set_time_limit(2m)
-  tab = start_race(width: 900, height: 530)
+  tab = start_race(size: (900, 530))
   expect tab.texts(css(".mood")) == ["Happy", "Happy", "Happy", "Happy"]
   while figure(tab, ".turns li:nth-child(2) .seconds") < 18.0 {
     if tab.has_text(css(".coach"), "Your turn") { hold_for(tab, "down", 6s) } else { wait(500ms) }
@@ -205,7 +202,7 @@ test "the second camera has the road below the pack, and the sky above" {
 // Chiara is Anouk's shirker from 60 to 63 seconds into road 81, if the player sprints all the way.
 test "a companion who's fed up with another says so, beside what they think of the player" {
   set_time_limit(2m)
-  tab = start_race(width: 200, height: 150, road: 81)
+  tab = start_race(road: 81, size: tiny)
   tab.key_down("space")
   wait(61s)
   tab.resize(1200, 750)
@@ -240,7 +237,7 @@ test "all through a race, each row names the companion whom its rider is shuttin
     (46, ["right", "space"], Input { steer: 1.0, pedaling: :sprinting }),
     (149, ["left", "up"], Input { steer: -1.0, pedaling: :pushing }),
   )
-  tab = open_page("/?road={road}", width: 200, height: 150)
+  tab = open_page("/?road={road}", size: tiny)
   tab.click("Start the race")
   for key in keys { tab.key_down(key) }
   wait(3s)
@@ -257,7 +254,7 @@ test "all through a race, each row names the companion whom its rider is shuttin
 
 test "the Legs bar turns red below 20%, and the pack's gap below 2 seconds" {
   set_time_limit(2m)
-  tab = start_race(width: 200, height: 150, road: 42)
+  tab = start_race(road: 42, size: tiny)
   wait(68s)
   expect legs(tab) == 21.0 and tab.count(css(".Legs.low")) == 0
   wait(2s)
@@ -276,7 +273,7 @@ test "with no touch screen, the pack's view and the extra words show only where 
     (900, 520, true, false),
     (900, 521, true, true),
   )
-  tab = start_race(width: width, height: height)
+  tab = start_race(size: (width, height))
 
   // A word that's hidden has no width, since it's kept for screen readers.
   expect (tab.bounding_box(css(".turns li:last-child .mood")).width > 50.0) == has_words

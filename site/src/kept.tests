@@ -1,11 +1,12 @@
-import test_tabs { BrowserTab, css, role, wait }
+import test_tabs { BrowserTab, css, wait }
 import ./rules/standings { close_stages, tour_of }
 import ./rules/tour { after_dawits_sprint }
-import ./steps { get_caught, open_page, open_panel, open_with_kept, ride_as_coached }
+import ./steps {
+  get_caught, heading, is_paused, open_page, open_panel, ride_as_coached, rows, tiny,
+}
 
 with test_tabs
 
-fn rows(tab: BrowserTab) -> List<Text> { tab.texts(css(".finish tbody tr")) }
 fn can_continue(tab: BrowserTab) -> Bool { tab.is_visible("Continue the tour") }
 
 fn give_up(tab: BrowserTab) {
@@ -20,7 +21,7 @@ fn continue_with(tab: BrowserTab, button: Str) {
 
 test "a tour outlasts reloads, giving up and a single race, until its last stage has counted" {
   set_time_limit(5m)
-  tab = open_page("/?road=42", width: 200, height: 150)
+  tab = open_page("/?road=42", size: tiny)
   tab.click("Start a tour")
   get_caught(tab)
   winner = tab.texts(css("tbody .name"))[0]
@@ -62,7 +63,7 @@ test "a tour outlasts reloads, giving up and a single race, until its last stage
 }
 
 test "nothing is kept until the first stage has counted" {
-  tab = open_page("/?road=42", width: 200, height: 150)
+  tab = open_page("/?road=42", size: tiny)
   tab.click("Start a tour")
   wait(5s)
   if each(true, false) { give_up(tab) } else { tab.reload() }
@@ -70,7 +71,7 @@ test "nothing is kept until the first stage has counted" {
 }
 
 test "the standings of a kept tour have its points, and each companion's face" {
-  tab = open_with_kept(tour_of(close_stages()[..2]))
+  tab = open_page("/?road=7", size: tiny, kept: tour_of(close_stages()[..2]))
   open_panel(tab, "Continue the tour")
   expect rows(tab) == [
     "1st Dawit 6 10 – 16 Happy",
@@ -82,7 +83,7 @@ test "the standings of a kept tour have its points, and each companion's face" {
 }
 
 test "stage 2 shows the carried time without Dawit's sprint, and Anouk comes round" {
-  tab = open_with_kept(after_dawits_sprint(42))
+  tab = open_page("/?road=7", size: tiny, kept: after_dawits_sprint(42))
   open_panel(tab, "Continue the tour")
   expect tab.texts(css(".mood")) == ["Wary", "Happy", "Happy", "Happy"]
   tab.click("Start stage 2")
@@ -97,7 +98,7 @@ test "stage 2 shows the carried time without Dawit's sprint, and Anouk comes rou
 const kept_earlier: Str = embed "kept_tour.json"
 
 test "a tour that an earlier version of the page kept still continues" {
-  tab = open_page("/?road=7", width: 200, height: 150)
+  tab = open_page("/?road=7", size: tiny)
   tab.store(:local, "tour", kept_earlier)
   tab.reload()
   open_panel(tab, "Continue the tour")
@@ -117,7 +118,7 @@ test "a tour that an earlier version of the page kept still continues" {
 fn is_asking(tab: BrowserTab) -> Bool { tab.is_visible("Keep my tour") }
 
 test "another tour discards the kept one only when that's accepted" {
-  tab = open_with_kept(after_dawits_sprint(42))
+  tab = open_page("/?road=7", size: tiny, kept: after_dawits_sprint(42))
   for key in ["escape", "enter", "space"] {
     tab.click("Start a tour")
     expect is_asking(tab)
@@ -129,13 +130,13 @@ test "another tour discards the kept one only when that's accepted" {
   tab.click("Discard it and start")
   expect tab.is_visible("Stage 1 of 3") and tab.address() == "/?road=7"
   tab.press("p")
-  expect tab.is_visible(role(:dialog, "Paused"))
+  expect is_paused(tab)
   tab.reload()
   expect not can_continue(tab)
 }
 
 test "an Enter that's still held from \"Start a tour\" doesn't answer the question" {
-  tab = open_with_kept(after_dawits_sprint(42))
+  tab = open_page("/?road=7", size: tiny, kept: after_dawits_sprint(42))
   tab.focus("Start a tour")
   tab.key_down("enter")
   for _ in 0..3 { tab.key_repeat("enter") }
@@ -144,7 +145,7 @@ test "an Enter that's still held from \"Start a tour\" doesn't answer the questi
 
 test "with nonsense in place of the kept tour, there's none, and a new one can be ridden" {
   set_time_limit(2m)
-  tab = open_with_kept(after_dawits_sprint(42))
+  tab = open_page("/?road=7", size: tiny, kept: after_dawits_sprint(42))
   expect can_continue(tab)
   tab.store(:local, "tour", "cobbles")
   tab.reload()
@@ -155,9 +156,6 @@ test "with nonsense in place of the kept tour, there's none, and a new one can b
   continue_with(tab, "Start stage 2")
   expect tab.address() == "/?road=8"
 }
-
-fn another_tab() -> BrowserTab { open_page("/?road=42", width: 200, height: 150) }
-fn heading(tab: BrowserTab) -> List<Text> { tab.texts(css(".finish h2")) }
 
 // Starts a stage, and goes to another tab, which pauses it.
 fn start_and_leave(tab: BrowserTab, button: Str) {
@@ -172,7 +170,8 @@ fn come_back(tab: BrowserTab) {
 
 test "of two tabs on one stage, the first to end it counts, and the other says so" {
   set_time_limit(10m)
-  (first, second) = (open_with_kept(after_dawits_sprint(42)), another_tab())
+  first = open_page("/?road=7", size: tiny, kept: after_dawits_sprint(42))
+  second = open_page("/?road=42", size: tiny)
   for tab in [first, second] {
     open_panel(tab, "Continue the tour")
     start_and_leave(tab, "Start stage 2")
@@ -198,13 +197,13 @@ test "of two tabs on one stage, the first to end it counts, and the other says s
 
 test "a ride doesn't count toward a tour that has replaced its own, however alike they are" {
   set_time_limit(5m)
-  first = another_tab()
+  first = open_page("/?road=42", size: tiny)
   first.click("Start a tour")
   get_caught(first)
   open_panel(first, "Standings")
   start_and_leave(first, "Start stage 2")
 
-  second = another_tab()
+  second = open_page("/?road=42", size: tiny)
   second.click("Start a tour")
   second.click("Discard it and start")
   get_caught(second)
@@ -217,7 +216,7 @@ test "a ride doesn't count toward a tour that has replaced its own, however alik
 
 test "a first stage doesn't replace a tour that another tab has begun, even unheard" {
   set_time_limit(2m)
-  tab = another_tab()
+  tab = open_page("/?road=42", size: tiny)
   tab.click("Start a tour")
   other = json.encode(after_dawits_sprint(9))
   tab.store(:local, "tour", other, is_heard: false)
@@ -226,7 +225,7 @@ test "a first stage doesn't replace a tour that another tab has begun, even unhe
 }
 
 test "a stage that has counted elsewhere can't be started, or started again" {
-  tab = open_with_kept(tour_of(close_stages()[..1]))
+  tab = open_page("/?road=7", size: tiny, kept: tour_of(close_stages()[..1]))
   open_panel(tab, "Continue the tour")
   is_riding = each(true, false)
   if is_riding {
@@ -244,7 +243,7 @@ test "a stage that has counted elsewhere can't be started, or started again" {
 }
 
 test "the menu follows another tab, and asks before discarding a tour that it hasn't heard of" {
-  tab = another_tab()
+  tab = open_page("/?road=42", size: tiny)
   text = json.encode(after_dawits_sprint(9))
   tab.store(:local, "tour", text)
   expect can_continue(tab)
@@ -264,7 +263,7 @@ fn is_unsaved_after_stage(tab: BrowserTab) -> Bool {
 
 test "with the storage full, the whole tour can be ridden, and the standings say it isn't saved" {
   set_time_limit(5m)
-  tab = another_tab()
+  tab = open_page("/?road=42", size: tiny)
   tab.set_storage_full(true)
   tab.click("Start a tour")
   expect is_unsaved_after_stage(tab)
@@ -277,7 +276,7 @@ test "with the storage full, the whole tour can be ridden, and the standings say
 
 test "a stage that couldn't be saved isn't offered again after a reload" {
   set_time_limit(2m)
-  tab = open_with_kept(after_dawits_sprint(42))
+  tab = open_page("/?road=7", size: tiny, kept: after_dawits_sprint(42))
   tab.set_storage_full(true)
   continue_with(tab, "Start stage 2")
   expect is_unsaved_after_stage(tab) and tab.is_visible("Start stage 3")
@@ -287,7 +286,7 @@ test "a stage that couldn't be saved isn't offered again after a reload" {
 
 test "once there's room again, the next stage saves the whole tour" {
   set_time_limit(2m)
-  tab = another_tab()
+  tab = open_page("/?road=42", size: tiny)
   tab.set_storage_full(true)
   tab.click("Start a tour")
   expect is_unsaved_after_stage(tab)

@@ -1,15 +1,15 @@
 import test_tabs { BoundingBox, BrowserTab, css, wait }
 import ./rules/tour { after_dawits_sprint }
-import ./steps { figure, open_panel, open_phone, open_with_kept }
+import ./steps { legs, open_page, open_panel, shelter, start_race, tiny }
 
 with test_tabs
 
 test "two thumbs steer and sprint at once, and each lets go by itself" {
-  tab = open_phone(390, 800)
+  tab = start_race(size: (390, 800), has_touch: true)
   tab.finger_down("Right", 20.0, 20.0, finger: 1)
   tab.finger_down("Sprint", 20.0, 20.0, finger: 2)
   wait(1500ms)
-  expect figure(tab, ".Shelter strong") == 0.0 and figure(tab, ".Legs strong") < 95.0
+  expect shelter(tab) == 0.0 and legs(tab) < 95.0
   tab.finger_up(finger: 1)
   expect tab.texts(css(".held")) == ["Sprint"]
   tab.finger_move(css("#stage"), 100.0, 300.0, finger: 2)
@@ -18,7 +18,7 @@ test "two thumbs steer and sprint at once, and each lets go by itself" {
 }
 
 test "a touch that the browser takes back is let go" {
-  tab = open_phone(390, 800)
+  tab = start_race(size: (390, 800), has_touch: true)
   tab.finger_down("Left", 20.0, 20.0)
   expect tab.texts(css(".held")) == ["Left"]
   tab.cancel_touch()
@@ -27,12 +27,12 @@ test "a touch that the browser takes back is let go" {
 
 test "everything fits on a phone, held either way, without overlapping" {
   (width, height) = each((340, 640), (390, 800), (800, 360))
-  expect_fit(open_phone(width, height), width, height)
+  expect_fit(start_race(size: (width, height), has_touch: true), width, height)
 }
 
 test "so does a later stage of a tour, with its name and the word that time is carried" {
   (width, height) = each((340, 640), (390, 800), (568, 320), (800, 360))
-  tab = open_with_kept(after_dawits_sprint(42), width: width, height: height, is_phone: true)
+  tab = open_page("/?road=7", size: (width, height), has_touch: true, kept: after_dawits_sprint(42))
   open_panel(tab, "Continue the tour")
   tab.tap("Start stage 2")
   expect tab.is_visible("Stage 2 of 3") and tab.is_visible("Carried time + this stage")
@@ -62,7 +62,7 @@ fn layouts(tab: BrowserTab) -> List<BoundingBox> {
 // Chiara, whose name is the longest, is Anouk's shirker from 60 to 63 seconds into this race.
 test "a row's \"Fed up with\" fits inside it on every screen, and moves nothing" {
   set_time_limit(2m)
-  tab = open_phone(200, 150, road: 81)
+  tab = start_race(road: 81, size: tiny, has_touch: true)
   tab.key_down("space")
   wait(58s)
   expect not tab.has_text(css(".turns"), "Fed up with")

@@ -16,7 +16,7 @@ import ./scene/camera { Area, Camera, Pixel }
 import ./scene/cast { breakaway_cyclist, position_now }
 import ./scene/cyclist { cyclist_area }
 import ./scene/director { Director, Shot }
-import ./steps { open_panel, open_phone, open_with_kept }
+import ./steps { WindowSize, open_page, open_panel, resize, start_race, tiny }
 
 with test_tabs
 
@@ -121,16 +121,16 @@ fn expect_race_in_view(tab: BrowserTab, ride: Ride, width: Int, height: Int) {
   expect_panels_fit(tab)
 }
 
-// A small window makes a race much quicker to draw.
+// Rides on in the page and in `ride` alike.
 fn ride_on(tab: BrowserTab, edit ride: Ride, seconds: Int, input: Input = Input {}) {
-  tab.resize(200, 150)
+  resize(tab, tiny)
   wait(1s * seconds)
   for _ in 0..seconds * 50 { ride.tick(input) }
 }
 
 test "road 42 is in view after 5, 30 and 70 seconds, with Chiara and the ring at first" {
   set_time_limit(5m)
-  tab = open_phone(568, 320, road: 42)
+  tab = start_race(road: 42, size: (568, 320), has_touch: true)
   var ride = Ride(42)
   for seconds in [5, 25, 40] {
     ride_on(tab, edit ride, seconds)
@@ -150,8 +150,8 @@ fn lopsided_tour() -> Tour {
   ])
 }
 
-fn start_stage_2(width: Int, height: Int) -> BrowserTab {
-  tab = open_with_kept(lopsided_tour(), width: width, height: height, is_phone: true)
+fn start_stage_2(size: WindowSize) -> BrowserTab {
+  tab = open_page("/?road=7", size: size, has_touch: true, kept: lopsided_tour())
   open_panel(tab, "Continue the tour")
   tab.tap("Start stage 2")
   wait(3s)
@@ -160,7 +160,7 @@ fn start_stage_2(width: Int, height: Int) -> BrowserTab {
 
 test "so is a player who's last in line in stage 2, beside rows that say \"Fed up with Bram\"" {
   set_time_limit(5m)
-  (tab, ride) = (start_stage_2(568, 320), lopsided_tour().next_ride())
+  (tab, ride) = (start_stage_2((568, 320)), lopsided_tour().next_ride())
   expect line_up(ride.race).last() == Rider.you
   for (width, height) in phones {
     expect_race_in_view(tab, ride, width, height)
@@ -176,7 +176,7 @@ test "so is a player who's last in line in stage 2, beside rows that say \"Fed u
 test "so is one whom Left or Right has taken to the road's edge" {
   set_time_limit(5m)
   (key, steer) = each(("left", -1.0), ("right", 1.0))
-  tab = start_stage_2(568, 320)
+  tab = start_stage_2((568, 320))
   var ride = lopsided_tour().next_ride()
   tab.key_down(key)
   ride_on(tab, edit ride, 4, input: Input { steer })
@@ -185,7 +185,7 @@ test "so is one whom Left or Right has taken to the road's edge" {
 }
 
 test "when the screen is turned in mid-race, the very next frame fits it" {
-  (tab, race) = (start_stage_2(690, 700), lopsided_tour().next_ride().race)
+  (tab, race) = (start_stage_2((690, 700)), lopsided_tour().next_ride().race)
   tab.press("p")
   tab.resize(700, 690)
   wait(250ms)
@@ -197,7 +197,7 @@ test "when the screen is turned in mid-race, the very next frame fits it" {
 
 // Stage 2 begins with every line that the panels can show, and with the longest of the coach's.
 fn open_largest_panels() -> BrowserTab {
-  tab = start_stage_2(200, 150)
+  tab = start_stage_2(tiny)
   expect Advice.all.all(advice => advice.words.size <= tab.texts(css(".coach"))[0].size)
   tab
 }

@@ -10,13 +10,15 @@ import ./scene/camera { Area, Camera }
 import ./scene/cast { breakaway_cyclist }
 import ./scene/cyclist { cyclist_area }
 import ./scene/director { beside_results }
-import ./steps { ride_as_coached, start_race, untouched_race }
+import ./steps {
+  desktop, resize, ride_as_coached, start_race, tiny, untouched_race, wait_for_results,
+}
 
 with test_tabs
 
 // The race paused after so many seconds, once the camera has come to rest.
 fn paused_at(seconds: Int, road: Seed = 7, width: Int = 1200) -> (BrowserTab, Race, Camera) {
-  tab = start_race(width: width, road: road)
+  tab = start_race(road: road, size: (width, 800))
   wait(1s * seconds)
   tab.press("p")
   wait(4s)
@@ -95,12 +97,12 @@ test "the ring is behind the rider who shelters the player, though another is ne
 
 test "the ring is red where it's off the road, and the coach says so" {
   set_time_limit(2m)
-  tab = start_race(width: 200, height: 150, road: 30)
+  tab = start_race(road: 30, size: tiny)
   wait(88_500ms)
   expect tab.texts(css(".to-go")) == ["585 m to go"]
   expect tab.texts(css(".coach")) == ["The shelter is off the edge of the road."]
   tab.press("p")
-  tab.resize(1200, 800)
+  resize(tab, desktop)
   wait(4s)
 
   var ride = Ride(30)
@@ -114,7 +116,7 @@ test "the ring is red where it's off the road, and the coach says so" {
 
 test "a phone's picture slides over for a player who's at the back and in the gutter" {
   (key, steer) = each(("right", 1.0), ("left", -1.0))
-  tab = start_race(width: 390, road: 46)
+  tab = start_race(road: 46, size: (390, 800))
   tab.key_down(key)
   wait(8s)
   tab.press("p")
@@ -184,12 +186,12 @@ fn expect_player_in_view(tab: BrowserTab, race: Race, camera: Camera) {
 // other takes the camera past every angle in between.
 test "the finish of road 42 is a good picture, on each screen and on the way to it" {
   set_time_limit(10m)
-  tab = start_race(width: 200, height: 150, road: 42)
+  tab = start_race(road: 42, size: tiny)
   ride_as_coached(tab)
   wait(5s)
   race = Race(42)
   var director = Director()
-  director.follow(race, :photo_finish, 200.0, 60.0)
+  director.follow(race, :photo_finish, F64(tiny.0), 60.0)
   for (width, height) in [(1200, 750), (390, 800), (800, 380)] {
     // On the shortest, the letters are too thin to fill a pixel unless the screen is a sharp one.
     tab.resize(width, height, pixel_ratio: if height < 400 { 2.0 } else { 1.0 })
@@ -255,10 +257,10 @@ test "on going back, every frame of the countdown shows the player's whole rider
   set_time_limit(10m)
   var ride = Ride(42)
   while ride.race.meters_to_go(:you) > 400.0 { ride.tick(Input {}) }
-  tab = start_race(width: 200, height: 150, road: 42)
+  tab = start_race(road: 42, size: tiny)
   for (width, height) in [(1200, 750), (390, 800), (800, 380)] {
-    tab.resize(200, 150)
-    while tab.count(css(".finish")) == 0 { wait(2s) }
+    resize(tab, tiny)
+    wait_for_results(tab)
     tab.resize(width, height)
     wait(2s)
     tab.click("Ride the finish again")

@@ -1,41 +1,51 @@
 // Steps that the page tests share.
 import json
-import test_tabs { BrowserTab, css, open_blank_tab, wait }
+import test_tabs { BrowserTab, css, open_blank_tab, role, wait }
 import ./rules/player { Input }
 import ./rules/race { Race }
 import ./rules/ride { Ride }
 import ./rules/road { Seed }
 import ./rules/tour { Tour }
 
-// Four frames a second is the fewest at which the race keeps real time.
+// A window's width and height.
+pub type WindowSize = (Int, Int)
+
+pub const desktop: WindowSize = (1200, 800)
+
+// A race is much quicker to draw in this, so it suits any test that doesn't look at the layout.
+pub const tiny: WindowSize = (200, 150)
+
+pub fn resize(tab: BrowserTab, size: WindowSize) { tab.resize(size.0, size.1) }
+
+// The menu, in a new tab. `kept` is a tour that the browser has from before.
 pub fn open_page(
   address: Str,
-  width: Int = 1200,
-  height: Int = 800,
+  size: WindowSize = desktop,
+  has_touch: Bool = false,
+  kept: Tour? = none,
   browser: Str = "tab",
 ) -> BrowserTab {
   tab = open_blank_tab(browser: browser)
-  tab.resize(width, height)
+  if has_touch { tab.add_touch_screen() }
+  resize(tab, size)
+
+  // Four frames a second is the fewest at which the race keeps real time.
   tab.set_frame_rate(4)
+  if kept is some(tour) { tab.store(:local, "tour", json.encode(tour)) }
   tab.visit(address)
   wait(500ms)
   tab
 }
 
-// The menu on road 7, in a browser that keeps this tour.
-pub fn open_with_kept(
-  tour: Tour,
-  width: Int = 200,
-  height: Int = 150,
-  is_phone: Bool = false,
+// Opens the page, starts a race, and waits out the countdown.
+pub fn start_race(
+  road: Seed = 7,
+  size: WindowSize = desktop,
+  has_touch: Bool = false,
 ) -> BrowserTab {
-  tab = open_blank_tab()
-  if is_phone { tab.add_touch_screen() }
-  tab.resize(width, height)
-  tab.set_frame_rate(4)
-  tab.store(:local, "tour", json.encode(tour))
-  tab.visit("/?road=7")
-  wait(500ms)
+  tab = open_page("/?road={road}", size: size, has_touch: has_touch)
+  if has_touch { tab.tap("Start the race") } else { tab.click("Start the race") }
+  wait(3s)
   tab
 }
 
@@ -45,35 +55,25 @@ pub fn open_panel(tab: BrowserTab, button: Str) {
   wait(750ms)
 }
 
-// Starts a race, and waits out the countdown.
-pub fn start_race(width: Int = 1200, height: Int = 800, road: Seed = 7) -> BrowserTab {
-  tab = open_page("/?road={road}", width: width, height: height)
-  tab.click("Start the race")
-  wait(3s)
-  tab
-}
-
-// The same on a touch screen.
-pub fn open_phone(width: Int, height: Int, road: Int = 7) -> BrowserTab {
-  tab = open_blank_tab()
-  tab.add_touch_screen()
-  tab.resize(width, height)
-  tab.set_frame_rate(4)
-  tab.visit("/?road={road}")
-  wait(500ms)
-  tab.tap("Start the race")
-  wait(3s)
-  tab
-}
-
-// Sits up, which soon ends a race. A small window makes it much quicker to draw.
-pub fn get_caught(tab: BrowserTab) {
-  tab.resize(200, 150)
-  tab.key_down("down")
+// Waits for the player's race to end, and then for its results to arrive.
+pub fn wait_for_results(tab: BrowserTab) {
   while tab.count(css(".finish")) == 0 { wait(2s) }
-  tab.key_up("down")
   wait(1500ms)
 }
+
+// Sits up, which soon ends a race.
+pub fn get_caught(tab: BrowserTab) {
+  tab.key_down("down")
+  wait_for_results(tab)
+  tab.key_up("down")
+}
+
+pub fn is_paused(tab: BrowserTab) -> Bool { tab.is_visible(role(:dialog, "Paused")) }
+pub fn is_sound_on(tab: BrowserTab) -> Bool { tab.count(css(".buttons [aria-pressed=true]")) == 1 }
+
+// These read the results or the standings, whichever is showing.
+pub fn heading(tab: BrowserTab) -> List<Text> { tab.texts(css(".finish h2")) }
+pub fn rows(tab: BrowserTab) -> List<Text> { tab.texts(css(".finish tbody tr")) }
 
 // The first number in the text of the one element that `selector` matches.
 pub fn figure(tab: BrowserTab, selector: Str) -> F64 {
@@ -88,9 +88,12 @@ pub fn figure(tab: BrowserTab, selector: Str) -> F64 {
   number else panic("there's no number in {text}")
 }
 
+pub fn shelter(tab: BrowserTab) -> F64 { figure(tab, ".Shelter strong") }
+pub fn legs(tab: BrowserTab) -> F64 { figure(tab, ".Legs strong") }
+
 // The meters to go, and the percentages of shelter and legs.
 pub fn readings(tab: BrowserTab) -> (F64, F64, F64) {
-  (figure(tab, ".to-go"), figure(tab, ".Shelter strong"), figure(tab, ".Legs strong"))
+  (figure(tab, ".to-go"), shelter(tab), legs(tab))
 }
 
 pub fn hold_for(tab: BrowserTab, key: Str, time: Duration) {

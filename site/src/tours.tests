@@ -8,7 +8,8 @@ import ./rules/riders { Rider }
 import ./rules/standings { close_stages, tour_of }
 import ./rules/tour { Tour, after_dawits_sprint }
 import ./steps {
-  expect_readable, get_caught, go_on, is_on_screen, open_page, open_panel, open_with_kept, screens,
+  expect_readable, get_caught, go_on, heading, is_on_screen, open_page, open_panel, rows, screens,
+  tiny,
 }
 
 with test_tabs
@@ -20,7 +21,6 @@ fn sat_up(tour: Tour) -> Race {
   ride.played_out()
 }
 
-fn rows(tab: BrowserTab) -> List<Text> { tab.texts(css(".finish tbody tr")) }
 fn chart(tab: BrowserTab) -> List<Text> { tab.texts(css(".work li")) }
 fn buttons(tab: BrowserTab) -> List<Text> { tab.texts(css(".finish footer button")) }
 
@@ -50,7 +50,7 @@ fn expect_points(tab: BrowserTab, races: [Race]) {
 
 test "a whole tour from road 99998 can be ridden by keyboard, and each screen has its figures" {
   set_time_limit(5m)
-  tab = open_page("/?road=99998", width: 200, height: 150)
+  tab = open_page("/?road=99998", size: tiny)
   go_on(tab, "Start a tour")
   var tour = Tour("", 99_998), races = List<Race>()
   for stage, road in [99_998, 99_999, 1] {
@@ -75,8 +75,7 @@ test "a whole tour from road 99998 can be ridden by keyboard, and each screen ha
     }
   }
 
-  expect tab.texts(css(".finish h2")) == ["5th in the tour"]
-    and buttons(tab) == ["Another tour", "Menu"]
+  expect heading(tab) == ["5th in the tour"] and buttons(tab) == ["Another tour", "Menu"]
   expect_chart(tab, races)
   go_on(tab, "Another tour")
   expect tab.is_visible("Stage 1 of 3") and tab.address() != "/?road=1"
@@ -86,7 +85,7 @@ test "a whole tour from road 99998 can be ridden by keyboard, and each screen ha
 test "stage 1 has the same results as a single race, which speaks of no stage" {
   set_time_limit(5m)
   results = ["Start the race", "Start a tour"].map(button => {
-    tab = open_page("/?road=99998", width: 200, height: 150)
+    tab = open_page("/?road=99998", size: tiny)
     tab.click(button)
     expect tab.is_visible("Stage 1 of 3") == (button == "Start a tour")
     get_caught(tab)
@@ -100,7 +99,7 @@ test "stage 1 has the same results as a single race, which speaks of no stage" {
 
 test "stage 2 begins with the shirker in front, and starting again begins it just the same" {
   set_time_limit(5m)
-  tab = open_page("/?road=42", width: 200, height: 150)
+  tab = open_page("/?road=42", size: tiny)
   tab.click("Start a tour")
   get_caught(tab)
   open_panel(tab, "Standings")
@@ -117,7 +116,7 @@ test "stage 2 begins with the shirker in front, and starting again begins it jus
 }
 
 test "a tour can't be started on a road that doesn't exist" {
-  tab = open_page("/?road=42", width: 200, height: 150)
+  tab = open_page("/?road=42", size: tiny)
   tab.type("Road", "0")
   expect tab.is_disabled("Start a tour")
   tab.type("Road", "99999")
@@ -127,7 +126,12 @@ test "a tour can't be started on a road that doesn't exist" {
 
 test "the menu with a tour to continue fits each screen" {
   set_time_limit(2m)
-  tab = open_with_kept(after_dawits_sprint(42), is_phone: each(true, false))
+  tab = open_page(
+    "/?road=7",
+    size: tiny,
+    has_touch: each(true, false),
+    kept: after_dawits_sprint(42),
+  )
   for (width, height) in screens {
     expect_readable(tab, width, height)
     expect not tab.overflows_horizontally(css(".panel button"))
@@ -140,7 +144,12 @@ test "the menu with a tour to continue fits each screen" {
 
 test "so do the last standings, where a Space that's still held presses nothing" {
   set_time_limit(5m)
-  tab = open_with_kept(tour_of(close_stages()[..2]), is_phone: each(true, false))
+  tab = open_page(
+    "/?road=7",
+    size: tiny,
+    has_touch: each(true, false),
+    kept: tour_of(close_stages()[..2]),
+  )
   open_panel(tab, "Continue the tour")
   tab.click("Start stage 3")
   tab.key_down("space")
