@@ -1,12 +1,13 @@
 // Riding the finish again, on the page.
 import json
 import test_tabs { BrowserTab, css, wait }
+import ./fitting { expect_on_screen, expect_readable, usual_sizes }
 import ./rules/player { Input }
 import ./rules/riders { Rider }
 import ./rules/tour { Tour, after_dawits_sprint, after_stage }
 import ./steps {
-  expect_readable, figure, get_caught, go_on, heading, is_on_screen, is_paused, open_page,
-  open_panel, resize, screens, start_race, tiny, wait_for_results,
+  figure, get_caught, go_on, heading, is_paused, open_page, open_panel, resize, start_race, tiny,
+  wait_for_results,
 }
 
 with test_tabs
@@ -122,10 +123,10 @@ test "the pause and the results fit each screen, work by keyboard, and ignore a 
   tab.key_down("space")
   tab.press("p")
   expect_nothing_from_held_space(tab)
-  for (width, height) in screens {
-    tab.resize(width, height)
+  for size in usual_sizes {
+    resize(tab, size)
     expect not tab.overflows_horizontally(css("html, .paused, .paused button"))
-    expect is_on_screen(tab, css(".paused, .paused :is(h2, p, button)"), width, height)
+    expect_on_screen(tab, ".paused, .paused :is(h2, p, button)", size)
   }
 
   resize(tab, tiny)
@@ -139,12 +140,12 @@ test "the pause and the results fit each screen, work by keyboard, and ignore a 
   get_caught(tab)
   expect players_row(tab) == ["5th You Caught at 1,445 m"]
   expect kicker(tab) == ["Road 42 · Try 3 at the finish"]
-  for (width, height) in screens {
-    expect_readable(tab, width, height)
+  for size in usual_sizes {
+    expect_readable(tab, size)
     expect not tab.overflows_horizontally(css(".panel button"))
 
     // A tall screen shows the top of the results and their last button at once.
-    if height >= 750 {
+    if size.1 >= 750 {
       expect tab.bounding_box(css(".try")).y > tab.bounding_box(css(".panel")).y
     }
   }

@@ -1,6 +1,8 @@
-import test_tabs { BoundingBox, BrowserTab, css, wait }
+import test_tabs { BrowserTab, css, wait }
+import ./fitting { area_of, areas, expect_hud_fits, expect_inside, expect_uncovered }
 import ./rules/tour { after_dawits_sprint }
-import ./steps { legs, open_page, open_panel, shelter, start_race, tiny }
+import ./scene/camera { Area }
+import ./steps { WindowSize, legs, open_page, open_panel, resize, shelter, start_race, tiny }
 
 with test_tabs
 
@@ -26,36 +28,29 @@ test "a touch that the browser takes back is let go" {
 }
 
 test "everything fits on a phone, held either way, without overlapping" {
-  (width, height) = each((340, 640), (390, 800), (800, 360))
-  expect_fit(start_race(size: (width, height), has_touch: true), width, height)
+  size = each((340, 640), (390, 800), (800, 360))
+  expect_hud_fits(start_race(size: size, has_touch: true), size)
 }
 
 test "so does a later stage of a tour, with its name and the word that time is carried" {
-  (width, height) = each((340, 640), (390, 800), (568, 320), (800, 360))
-  tab = open_page("/?road=7", size: (width, height), has_touch: true, kept: after_dawits_sprint(42))
+  size = each((340, 640), (390, 800), (568, 320), (800, 360))
+  tab = open_page("/?road=7", size: size, has_touch: true, kept: after_dawits_sprint(42))
   open_panel(tab, "Continue the tour")
   tab.tap("Start stage 2")
   expect tab.is_visible("Stage 2 of 3") and tab.is_visible("Carried time + this stage")
-  expect_fit(tab, width, height)
+  expect_hud_fits(tab, size)
 }
 
-fn expect_fit(tab: BrowserTab, width: Int, height: Int) {
-  boxes = tab.bounding_boxes(css(".plate, .pad, .buttons button"))
-  for i, box in boxes {
-    expect box.x >= 0.0 and box.x + box.width <= F64(width) and box.y + box.height <= F64(height)
-    expect boxes[..i].all(other => not other.overlaps(box))
-  }
-}
-
-const screens: List<(Int, Int)> = [
+// The rows of "Time in front" have least room on a sideways phone, so this has three of those.
+const sizes_for_rows: List<WindowSize> = [
   (340, 640), (390, 800), (568, 320), (640, 360), (800, 360), (1200, 750),
 ]
 
 // Where the panel and its rows are on each of those.
-fn layouts(tab: BrowserTab) -> List<BoundingBox> {
-  screens.flat_map(((width, height)) => {
-    tab.resize(width, height)
-    tab.bounding_boxes(css(".turns, .turns li, .turns .bar"))
+fn layouts(tab: BrowserTab) -> List<Area> {
+  sizes_for_rows.flat_map(size => {
+    resize(tab, size)
+    areas(tab, ".turns, .turns li, .turns .bar")
   })
 }
 
@@ -70,12 +65,11 @@ test "a row's \"Fed up with\" fits inside it on every screen, and moves nothing"
 
   wait(3s)
   expect layouts(tab) == without
-  for (width, height) in screens {
-    tab.resize(width, height)
-    words = tab.bounding_box(css(".grudge > span", text: "Fed up with Chiara"))
-    row = tab.bounding_box(css(".turns li:nth-child(2)"))
-    expect words.x >= row.x and words.x + words.width <= row.x + row.width
-    expect words.height >= 12.0 and words.y + words.height <= row.y + row.height
-    expect tab.bounding_boxes(css(".turns .bar, .mood, .pad")).all(it => not it.overlaps(words))
+  for size in sizes_for_rows {
+    resize(tab, size)
+    words = area_of(tab.bounding_box(css(".grudge > span", text: "Fed up with Chiara")))
+    expect words.bottom - words.top >= 12.0
+    expect_inside([words], areas(tab, ".turns li:nth-child(2)")[0])
+    expect_uncovered([words], areas(tab, ".turns .bar, .mood, .pad"))
   }
 }

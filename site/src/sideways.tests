@@ -1,7 +1,11 @@
 // What covers what, while racing on a touch screen that's held sideways.
 import math { tau }
 import random
-import test_tabs { BoundingBox, BrowserTab, TestColor, css, wait }
+import test_tabs { BrowserTab, css, wait }
+import ./fitting {
+  areas, expect_apart_and_inside, expect_hud_fits, expect_inside, expect_uncovered, hud_areas,
+  window_area,
+}
 import ./rules/coach { Advice }
 import ./rules/line { place_behind }
 import ./rules/player { Input, Pedaling }
@@ -16,53 +20,15 @@ import ./scene/camera { Area, Camera, Pixel }
 import ./scene/cast { breakaway_cyclist, position_now }
 import ./scene/cyclist { cyclist_area }
 import ./scene/director { Director, Shot }
-import ./steps { WindowSize, open_page, open_panel, resize, start_race, tiny }
+import ./steps {
+  WindowSize, camera_at_rest, is_yellow_at, open_page, open_panel, resize, start_race, tiny,
+}
 
 with test_tabs
 
-const phones: List<(Int, Int)> = [(568, 320), (568, 280), (639, 360), (740, 280), (800, 300)]
-
-fn area_of(box: BoundingBox) -> Area {
-  Area { left: box.x, top: box.y, right: box.x + box.width, bottom: box.y + box.height }
-}
-
-fn areas(tab: BrowserTab, selector: Str) -> List<Area> {
-  tab.bounding_boxes(css(selector)).map(area_of)
-}
-
-fn panels(tab: BrowserTab) -> List<Area> { areas(tab, ".plate, .rear, .pad, .buttons button") }
-
-fn is_inside(inner: Area, outer: Area) -> Bool {
-  outer.left <= inner.left
-    and inner.right <= outer.right
-    and outer.top <= inner.top
-    and inner.bottom <= outer.bottom
-}
-
-fn expect_apart_and_inside(parts: [Area], outer: Area) {
-  for i, part in parts {
-    expect is_inside(part, outer)
-    expect parts[..i].filter(other => other.overlaps(part)) == []
-  }
-}
-
-// Every figure and control is there, whole, on the screen, and clear of the others.
-fn expect_panels_fit(tab: BrowserTab) {
-  expect_apart_and_inside(panels(tab), areas(tab, "#stage")[0])
-  for (panel, parts, count) in [
-    (".turns", ".turns li", 5),
-    (".turns", ".turns :is(.name, .seconds, .bar, .mood svg)", 19),
-    (".progress", ".gap, .to-go, .route", 3),
-    (".gauges", ".dial, .gauge > *", 7),
-  ] {
-    expect tab.count(css(parts)) == count
-    expect_apart_and_inside(areas(tab, parts), areas(tab, panel)[0])
-  }
-
-  expect tab.count(css(".coach")) == 1 and not tab.overflows_horizontally(css(".plate, .pad"))
-  controls = tab.bounding_boxes(css(".pad, .buttons button"))
-  expect controls.size == 7 and controls.all(box => box.width >= 44.0 and box.height >= 44.0)
-}
+const sideways_phones: List<WindowSize> = [
+  (568, 320), (568, 280), (639, 360), (740, 280), (800, 300),
+]
 
 fn chase(tab: BrowserTab) -> Shot { :chase_in(tab.bounding_box(css(".clearing")).width) }
 
@@ -91,34 +57,29 @@ fn sights(camera: Camera, ride: Ride) -> List<Area> {
   player + ring + [cyclist_area(camera, breakaway_cyclist(race, wheel, 0.0))]
 }
 
-fn expect_uncovered(seen: [Area], covers: [Area], screen: Area) {
-  for sight in seen {
-    expect is_inside(sight, screen)
-    expect covers.filter(cover => cover.overlaps(sight)) == []
-  }
+fn expect_in_view(seen: [Area], covers: [Area], size: WindowSize) {
+  expect_inside(seen, window_area(size))
+  expect_uncovered(seen, covers)
 }
 
 // The marker's paint shows that the page's camera is at rest on this shot.
-fn expect_camera(tab: BrowserTab, race: Race, shot: Shot, width: Int, height: Int) -> Camera {
-  var director = Director()
-  director.cut_to(race, shot, F64(width))
-  camera = director.on_player(race, 0.0, F64(width), F64(height))
+fn expect_camera(tab: BrowserTab, race: Race, shot: Shot, size: WindowSize) -> Camera {
+  camera = camera_at_rest(race, shot, size)
   tip = marker_tip(camera, race)
-  expect tab.color_at(css("#stage"), tip.x, tip.y - 7.0)
-    == TestColor { r: 255, g: 210, b: 31, a: 255 }
+  expect is_yellow_at(tab, tip.x, tip.y - 7.0)
   camera
 }
 
 // `ride` is where the page's race has got to. A pause lets the camera come to rest.
-fn expect_race_in_view(tab: BrowserTab, ride: Ride, width: Int, height: Int) {
+fn expect_race_in_view(tab: BrowserTab, ride: Ride, size: WindowSize) {
   tab.press("p")
-  tab.resize(width, height)
+  resize(tab, size)
   wait(3s)
   tab.press("p")
 
-  camera = expect_camera(tab, ride.race, chase(tab), width, height)
-  expect_uncovered(sights(camera, ride), panels(tab), areas(tab, "#stage")[0])
-  expect_panels_fit(tab)
+  camera = expect_camera(tab, ride.race, chase(tab), size)
+  expect_in_view(sights(camera, ride), hud_areas(tab), size)
+  expect_hud_fits(tab, size)
 }
 
 // Rides on in the page and in `ride` alike.
@@ -138,7 +99,7 @@ test "road 42 is in view after 5, 30 and 70 seconds, with Chiara and the ring at
       expect ride.wheel_for_player() == Rider.chiara and ride.race.air(:you).shelter >= 60
     }
 
-    for (width, height) in phones { expect_race_in_view(tab, ride, width, height) }
+    for size in sideways_phones { expect_race_in_view(tab, ride, size) }
   }
 }
 
@@ -162,8 +123,8 @@ test "so is a player who's last in line in stage 2, beside rows that say \"Fed u
   set_time_limit(5m)
   (tab, ride) = (start_stage_2((568, 320)), lopsided_tour().next_ride())
   expect line_up(ride.race).last() == Rider.you
-  for (width, height) in phones {
-    expect_race_in_view(tab, ride, width, height)
+  for size in sideways_phones {
+    expect_race_in_view(tab, ride, size)
     expect tab.is_visible("Stage 2 of 3") and tab.is_visible("Carried time + this stage")
     expect tab.texts(css(".grudge > span")) == List.filled(3, "Fed up with Bram")
     expect_apart_and_inside(
@@ -181,7 +142,7 @@ test "so is one whom Left or Right has taken to the road's edge" {
   tab.key_down(key)
   ride_on(tab, edit ride, 4, input: Input { steer })
   expect ride.race.bike(:you).across == steer * 3.1
-  for (width, height) in phones { expect_race_in_view(tab, ride, width, height) }
+  for size in sideways_phones { expect_race_in_view(tab, ride, size) }
 }
 
 test "when the screen is turned in mid-race, the very next frame fits it" {
@@ -189,10 +150,10 @@ test "when the screen is turned in mid-race, the very next frame fits it" {
   tab.press("p")
   tab.resize(700, 690)
   wait(250ms)
-  _ = expect_camera(tab, race, chase(tab), 700, 690)
+  _ = expect_camera(tab, race, chase(tab), (700, 690))
   tab.resize(690, 700)
   wait(250ms)
-  _ = expect_camera(tab, race, :chase, 690, 700)
+  _ = expect_camera(tab, race, :chase, (690, 700))
 }
 
 // Stage 2 begins with every line that the panels can show, and with the longest of the coach's.
@@ -213,15 +174,16 @@ fn moments_of(seed: Seed, keys: fn(Ride) -> Input) -> List<Ride> {
   moments
 }
 
-fn expect_nothing_covered(tab: BrowserTab, width: Int, height: Int, moments: [Ride]) {
-  tab.resize(width, height)
-  expect_panels_fit(tab)
-  (covers, screen, shot) = (panels(tab), areas(tab, "#stage")[0], chase(tab))
+fn expect_nothing_covered(tab: BrowserTab, size: WindowSize, moments: [Ride]) {
+  resize(tab, size)
+  expect_hud_fits(tab, size)
+  (covers, shot) = (hud_areas(tab), chase(tab))
+  (width, height) = (F64(size.0), F64(size.1))
   var director = Director()
   for moment in moments {
-    director.follow(moment.race, shot, F64(width), 1.0)
-    camera = director.on_player(moment.race, 0.0, F64(width), F64(height))
-    expect_uncovered(sights(camera, moment), covers, screen)
+    director.follow(moment.race, shot, width, 1.0)
+    camera = director.on_player(moment.race, 0.0, width, height)
+    expect_in_view(sights(camera, moment), covers, size)
   }
 }
 
@@ -246,7 +208,7 @@ test "on any sideways touch screen, however the race is ridden, nothing covers i
     moments = drawn_race(edit rng)
     for (widest, tallest) in [(700, 400), (1000, 520), (1400, 1000), (2560, 1600)] {
       width = 568 + rng.below(widest - 567)
-      expect_nothing_covered(tab, width, 280 + rng.below(min(width, tallest) - 280), moments)
+      expect_nothing_covered(tab, (width, 280 + rng.below(min(width, tallest) - 280)), moments)
     }
   }
 }
@@ -259,7 +221,7 @@ test "nor on the screens with the least room, for a shirker who's at the back an
   moments = moments_of(42, ride => player.input(ride))
   for width in [568, 639, 640, 899, 900, 2560] {
     for height in [280, 340, 341, 380, 381, 520, 521, min(width - 1, 1600)] {
-      expect_nothing_covered(tab, width, height, moments)
+      expect_nothing_covered(tab, (width, height), moments)
     }
   }
 }

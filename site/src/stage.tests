@@ -1,4 +1,5 @@
 import test_tabs { BrowserTab, TestColor, css, wait }
+import ./fitting { areas, expect_uncovered }
 import ./rules/line { place_behind }
 import ./rules/player { Input }
 import ./rules/race { Race }
@@ -6,12 +7,13 @@ import ./rules/ride { Ride }
 import ./rules/riders { Rider, companions }
 import ./rules/road { Seed }
 import ./rules/vector { Vector, mix }
-import ./scene/camera { Area, Camera }
+import ./scene/camera { Camera }
 import ./scene/cast { breakaway_cyclist }
 import ./scene/cyclist { cyclist_area }
 import ./scene/director { beside_results }
 import ./steps {
-  desktop, resize, ride_as_coached, start_race, tiny, untouched_race, wait_for_results,
+  WindowSize, camera_at_rest, desktop, is_yellow_at, resize, ride_as_coached, start_race, tiny,
+  untouched_race, wait_for_results,
 }
 
 with test_tabs
@@ -24,13 +26,7 @@ fn paused_at(seconds: Int, road: Seed = 7, width: Int = 1200) -> (BrowserTab, Ra
   wait(4s)
 
   race = untouched_race(seconds, road: road)
-  (tab, race, camera_at_rest(race, :chase, width, 800))
-}
-
-fn camera_at_rest(race: Race, shot: Shot, width: Int, height: Int) -> Camera {
-  var director = Director()
-  director.follow(race, shot, F64(width), 60.0)
-  director.on_player(race, 0.0, F64(width), F64(height))
+  (tab, race, camera_at_rest(race, :chase, (width, 800)))
 }
 
 fn color_over(tab: BrowserTab, camera: Camera, point: Vector, up: F64) -> TestColor {
@@ -75,7 +71,7 @@ test "the ring is around the player, who starts on the sweet spot" {
 
 fn is_ring_behind(tab: BrowserTab, race: Race, wheel: Rider) -> Bool {
   (along, across) = place_behind(race, wheel, :you)
-  camera = camera_at_rest(race, :chase, 1200, 800)
+  camera = camera_at_rest(race, :chase, desktop)
   [-0.42, 0.42].all(side => {
     rim = color_over(tab, camera, race.road.point_at(along, across + side), 0.0)
     min(rim.r, rim.b) > 170
@@ -109,7 +105,7 @@ test "the ring is red where it's off the road, and the coach says so" {
   for _ in 0..4425 { ride.tick(Input {}) }
   wheel = ride.wheel_for_player() else panic("there's a wheel to follow")
   (along, across) = place_behind(ride.race, wheel, :you)
-  camera = camera_at_rest(ride.race, :chase, 1200, 800)
+  camera = camera_at_rest(ride.race, :chase, desktop)
   rim = color_over(tab, camera, ride.race.road.point_at(along, across + across.sign() * 0.42), 0.0)
   expect rim.r > 200 and max(rim.g, rim.b) < 130
 }
@@ -124,13 +120,9 @@ test "a phone's picture slides over for a player who's at the back and in the gu
 
   var ride = Ride(46)
   for _ in 0..400 { ride.tick(Input { steer }) }
-  (camera, bike) = (camera_at_rest(ride.race, :chase, 390, 800), ride.race.bike(:you))
+  (camera, bike) = (camera_at_rest(ride.race, :chase, (390, 800)), ride.race.bike(:you))
   back = camera.project(ride.race.road.point_at(bike.along + 0.05, bike.across), up: 1.18)
   expect (camera.center - 195.0).abs() > 20.0 and is_yellow_at(tab, back.x + steer * 8.0, back.y)
-}
-
-fn is_yellow_at(tab: BrowserTab, x: F64, y: F64) -> Bool {
-  y >= 0.0 and tab.color_at(css("#stage"), x, y) == TestColor { r: 255, g: 210, b: 31, a: 255 }
 }
 
 // Lets a frame pass, and keeps `director` in step with the page's own.
@@ -236,21 +228,14 @@ test "the first \"Your turn!\" on road 42 shows, and covers none of the player" 
 }
 
 // The rider's back is where the racing camera has it, and no figure or edge cuts into the rider.
-fn expect_rider_from_behind(tab: BrowserTab, race: Race, width: Int, height: Int) {
-  (camera, bike) = (camera_at_rest(race, :chase, width, height), race.bike(:you))
+fn expect_rider_from_behind(tab: BrowserTab, race: Race, size: WindowSize) {
+  (camera, bike) = (camera_at_rest(race, :chase, size), race.bike(:you))
   back = camera.project(race.road.point_at(bike.along + 0.05, bike.across), up: 1.18)
   expect is_yellow_at(tab, back.x, back.y)
 
   rider = cyclist_area(camera, breakaway_cyclist(race, :you, 0.0))
-  expect 0.0 < rider.left and rider.right < F64(width) and rider.bottom < F64(height)
-  for box in tab.bounding_boxes(css(".plate, .rear, .countdown")) {
-    expect not rider.overlaps(Area {
-      left: box.x,
-      top: box.y,
-      right: box.x + box.width,
-      bottom: box.y + box.height,
-    })
-  }
+  expect 0.0 < rider.left and rider.right < camera.width and rider.bottom < camera.height
+  expect_uncovered([rider], areas(tab, ".plate, .rear, .countdown"))
 }
 
 test "on going back, every frame of the countdown shows the player's whole rider from behind" {
@@ -258,15 +243,15 @@ test "on going back, every frame of the countdown shows the player's whole rider
   var ride = Ride(42)
   while ride.race.meters_to_go(:you) > 400.0 { ride.tick(Input {}) }
   tab = start_race(road: 42, size: tiny)
-  for (width, height) in [(1200, 750), (390, 800), (800, 380)] {
+  for size in [(1200, 750), (390, 800), (800, 380)] {
     resize(tab, tiny)
     wait_for_results(tab)
-    tab.resize(width, height)
+    resize(tab, size)
     wait(2s)
     tab.click("Ride the finish again")
     for _ in 0..11 {
       wait(250ms)
-      expect_rider_from_behind(tab, ride.race, width, height)
+      expect_rider_from_behind(tab, ride.race, size)
     }
   }
 }

@@ -1,11 +1,13 @@
 // Steps that the page tests share.
 import json
-import test_tabs { BrowserTab, css, open_blank_tab, role, wait }
+import test_tabs { BrowserTab, TestColor, css, open_blank_tab, role, wait }
 import ./rules/player { Input }
 import ./rules/race { Race }
 import ./rules/ride { Ride }
 import ./rules/road { Seed }
 import ./rules/tour { Tour }
+import ./scene/camera { Camera }
+import ./scene/director { Director, Shot }
 
 // A window's width and height.
 pub type WindowSize = (Int, Int)
@@ -138,23 +140,14 @@ pub fn go_on(tab: BrowserTab, button: Str, tabs: Int = 3) {
   tab.press("enter")
 }
 
-pub const screens: List<(Int, Int)> = [(340, 640), (390, 800), (800, 380), (1200, 750)]
-
-pub fn is_on_screen(tab: BrowserTab, target: Str, width: Int, height: Int) -> Bool {
-  tab.bounding_boxes(target).all(
-    box => box.x >= 0.0
-      and box.x + box.width <= F64(width)
-      and box.y >= 0.0
-      and box.y + box.height <= F64(height)
-  )
+// The page's camera, once it has glided to this shot.
+pub fn camera_at_rest(race: Race, shot: Shot, size: WindowSize) -> Camera {
+  var director = Director()
+  director.cut_to(race, shot, F64(size.0))
+  director.on_player(race, 0.0, F64(size.0), F64(size.1))
 }
 
-// The panel may scroll up and down, from its heading to its buttons, but nothing scrolls sideways.
-pub fn expect_readable(tab: BrowserTab, width: Int, height: Int) {
-  tab.resize(width, height)
-  expect not tab.overflows_horizontally(css("html, .panel"))
-  tab.scroll_by(css(".panel"), 0.0, -2000.0)
-  expect is_on_screen(tab, css(".panel .kicker"), width, height)
-  tab.scroll_by(css(".panel"), 0.0, 2000.0)
-  expect is_on_screen(tab, css(".panel button"), width, height)
+// Whether the picture has the player's color there.
+pub fn is_yellow_at(tab: BrowserTab, x: F64, y: F64) -> Bool {
+  y >= 0.0 and tab.color_at(css("#stage"), x, y) == TestColor { r: 255, g: 210, b: 31, a: 255 }
 }

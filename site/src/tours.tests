@@ -1,16 +1,14 @@
 // A tour, as it's ridden on the page.
 import json
 import test_tabs { BrowserTab, css, wait }
+import ./fitting { expect_on_screen, expect_readable, usual_sizes }
 import ./rules/player { Input }
 import ./rules/race { Race }
 import ./rules/results { place_of }
 import ./rules/riders { Rider }
 import ./rules/standings { close_stages, tour_of }
 import ./rules/tour { Tour, after_dawits_sprint }
-import ./steps {
-  expect_readable, get_caught, go_on, heading, is_on_screen, open_page, open_panel, rows, screens,
-  tiny,
-}
+import ./steps { get_caught, go_on, heading, open_page, open_panel, rows, tiny }
 
 with test_tabs
 
@@ -132,13 +130,13 @@ test "the menu with a tour to continue fits each screen" {
     has_touch: each(true, false),
     kept: after_dawits_sprint(42),
   )
-  for (width, height) in screens {
-    expect_readable(tab, width, height)
+  for size in usual_sizes {
+    expect_readable(tab, size)
     expect not tab.overflows_horizontally(css(".panel button"))
 
     // It opens with the tour's buttons in sight.
     tab.reload()
-    expect is_on_screen(tab, css(".tours button"), width, height)
+    expect_on_screen(tab, ".tours button", size)
   }
 }
 
@@ -160,8 +158,8 @@ test "so do the last standings, where a Space that's still held presses nothing"
   tab.key_repeat("space")
   tab.key_up("space")
   expect buttons(tab) == ["Another tour", "Menu"]
-  for (width, height) in screens {
-    expect_readable(tab, width, height)
+  for size in usual_sizes {
+    expect_readable(tab, size)
     panel = tab.bounding_box(css(".panel"))
     for box in tab.bounding_boxes(css(".points th, .points td, .mood > span, .work li")) {
       expect panel.x + 16.0 <= box.x and box.x + box.width <= panel.x + panel.width - 16.0
