@@ -2,9 +2,10 @@
 import json
 import test_tabs { BrowserTab, css, wait }
 import ./fitting { expect_on_screen, expect_readable, usual_sizes }
+import ./rules/fixtures { after_dawits_sprint, after_stage }
 import ./rules/player { Input }
 import ./rules/riders { Rider }
-import ./rules/tour { Tour, after_dawits_sprint, after_stage }
+import ./rules/tour { Tour }
 import ./steps {
   figure, get_caught, go_on, heading, is_paused, open_page, open_panel, resize, start_race, tiny,
   wait_for_results,

@@ -1,6 +1,5 @@
 import test_tabs { BrowserTab, css, wait }
-import ./rules/standings { close_stages, tour_of }
-import ./rules/tour { after_dawits_sprint }
+import ./rules/fixtures { after_dawits_sprint, close_stages, tour_of }
 import ./steps {
   get_caught, heading, is_paused, open_page, open_panel, ride_as_coached, rows, tiny,
 }

@@ -1,6 +1,6 @@
 import test_tabs { BrowserTab, css, wait }
 import ./fitting { area_of, areas, expect_hud_fits, expect_inside, expect_uncovered }
-import ./rules/tour { after_dawits_sprint }
+import ./rules/fixtures { after_dawits_sprint }
 import ./scene/camera { Area }
 import ./steps { WindowSize, legs, open_page, open_panel, resize, shelter, start_race, tiny }
 

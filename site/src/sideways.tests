@@ -7,14 +7,15 @@ import ./fitting {
   window_area,
 }
 import ./rules/coach { Advice }
+import ./rules/fixtures { after_stage, front_to_back }
 import ./rules/line { place_behind }
 import ./rules/player { Input, Pedaling }
 import ./rules/players { Player, Style }
-import ./rules/race { Race, line_up }
+import ./rules/race { Race }
 import ./rules/ride { Ride }
 import ./rules/riders { Rider }
 import ./rules/road { Seed }
-import ./rules/tour { Tour, after_stage }
+import ./rules/tour { Tour }
 import ./rules/vector { Vector }
 import ./scene/camera { Area, Camera, Pixel }
 import ./scene/cast { breakaway_cyclist, position_now }
@@ -122,7 +123,7 @@ fn start_stage_2(size: WindowSize) -> BrowserTab {
 test "so is a player who's last in line in stage 2, beside rows that say \"Fed up with Bram\"" {
   set_time_limit(5m)
   (tab, ride) = (start_stage_2((568, 320)), lopsided_tour().next_ride())
-  expect line_up(ride.race).last() == Rider.you
+  expect front_to_back(ride.race).last() == Rider.you
   for size in sideways_phones {
     expect_race_in_view(tab, ride, size)
     expect tab.is_visible("Stage 2 of 3") and tab.is_visible("Carried time + this stage")

@@ -2,12 +2,12 @@
 import json
 import test_tabs { BrowserTab, css, wait }
 import ./fitting { expect_on_screen, expect_readable, usual_sizes }
+import ./rules/fixtures { after_dawits_sprint, close_stages, tour_of }
 import ./rules/player { Input }
 import ./rules/race { Race }
 import ./rules/results { place_of }
 import ./rules/riders { Rider }
-import ./rules/standings { close_stages, tour_of }
-import ./rules/tour { Tour, after_dawits_sprint }
+import ./rules/tour { Tour }
 import ./steps { get_caught, go_on, heading, open_page, open_panel, rows, tiny }
 
 with test_tabs

@@ -1,7 +1,7 @@
-import ./ledger { Carried, ledger_of }
+import ./fixtures { ledger_of, race_with }
+import ./ledger { Carried }
 import ./player { Input }
 import ./players { ridden_by }
-import ./race { race_with }
 import ./ride { Ride }
 import ./road { Seed }
 

@@ -1,9 +1,6 @@
-import ./fairness { opinion }
-import ./ledger { ledger_of }
+import ./fixtures { faces, ledger_of, race_with, ride_of }
 import ./player { Pedaling }
 import ./players { Player }
-import ./race { race_with }
-import ./ride { ride_of }
 import ./road { Seed }
 
 // What someone presses who knows nothing but the coach's last line.
@@ -86,8 +83,6 @@ test "a shirker isn't told to make amends once the leader is inside 310 m" {
   expect advice_to_shirker(310.0) == :make_amends
   expect advice_to_shirker(309.0) == :move_left
 }
-
-fn faces(race: Race) -> List<Opinion> { companions.map(judge => opinion(race.ledger, judge, :you)) }
 
 // The player carries nothing, Anouk 33 seconds, Bram 25, Chiara 32 and Dawit 30.
 test "a player who carries a debt is kept in front until it's paid" {

@@ -1,8 +1,8 @@
 import ./banter { remark }
 import ./bike { Controls }
+import ./fixtures { ledger_of, race_with }
 import ./help { shirkers }
-import ./ledger { ledger_of }
-import ./race { Race, race_with }
+import ./race { Race }
 import ./riders { companions }
 
 fn anouk_after_leading(ticks: Int) -> Opinion {

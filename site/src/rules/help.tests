@@ -1,6 +1,5 @@
 import ./echelon
-import ./ledger { ledger_of }
-import ./race { race_with }
+import ./fixtures { faces, ledger_of, race_with }
 
 // Anouk leads Bram, Chiara and Dawit, with the player last and this far behind her.
 fn anouk_leading(player_ticks: Int, player_gap: F64) -> Race {
@@ -70,7 +69,7 @@ fn with_bram_behind(gap: F64) -> Race {
 
 test "only a companion who's shutting Bram out is fed up with him, whatever they think of the player" {
   race = with_bram_behind(8.0)
-  expect companions.all(judge => opinion(race.ledger, judge, :you) == :content)
+  expect faces(race) == [:content, :content, :content, :content]
   expect companions.map(judge => grudge(race, judge)) == [some(Rider.bram), none, none, none]
   expect companions.all(judge => grudge(with_bram_behind(17.0), judge) is none)
 }

@@ -1,7 +1,6 @@
-import ./race { ended }
+import ./fixtures { after_dawits_sprint, close_stages, ended, fates_of, tour_of }
 import ./riders { Rider }
-import ./standings { close_stages, finish, stage_points, tour_of }
-import ./tour { after_dawits_sprint }
+import ./standings { stage_points }
 
 test "a tour reads back as it was, if it's under way" {
   tour = after_dawits_sprint(42)
@@ -43,7 +42,7 @@ test "nor is a tour of four stages" {
 
 fn next_stage(tour: Tour, order: List<List<Rider>>) -> Race {
   start = tour.next_ride().race
-  ended(start, finish(order), start.ledger)
+  ended(start, fates_of(order), start.ledger)
 }
 
 test "a player who's 4th in one tab, and afterward wins in another, has 2 points" {

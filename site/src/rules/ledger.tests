@@ -1,12 +1,4 @@
-// A ledger of these turns, each of which lasts the given number of ticks, and is judged in full.
-pub fn ledger_of(turns: [(Rider, Int)], carried: Carried = nothing_carried) -> Ledger {
-  var ledger = Ledger(carried: carried)
-  for (rider, ticks) in turns {
-    for _ in 0..ticks { ledger.credit(rider, true) }
-  }
-
-  ledger
-}
+import ./fixtures { ledger_of }
 
 test "ticks in a row make one turn, and a rider's turns add up" {
   ledger = ledger_of([(:bram, 3), (:you, 2), (:you, 2), (:bram, 4)])

@@ -1,5 +1,5 @@
+import ./fixtures { race_with }
 import ./ledger { Ledger }
-import ./race { race_with }
 
 // Whether the player counts as in line, this far behind Anouk and to the right of her. The wind
 // puts her shelter about 0.6 m to her left.

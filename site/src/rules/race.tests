@@ -1,44 +1,18 @@
+import ./fixtures { abreast, front_to_back, race_with }
 import ./riders { companions }
+import ./riding { ride_out }
 
-// A race that has got this far, with the riders at these places in the order of `Rider.all`.
-pub fn race_with(places: [(F64, F64)], take ledger: Ledger, pack_along: F64 = -100.0) -> Race {
-  require places.size == rider_count
+// Only this file can fill in a Race, so it does that for fixtures.tests.
+pub fn race_from_parts(
+  take road: Frozen<Road>,
+  take bikes: List<Bike>,
+  take fates: List<Fate>,
+  pack: Pack,
+  take ledger: Ledger,
+) -> Race {
+  require bikes.size == rider_count, fates.size == rider_count
 
-  Race {
-    road: Frozen.of(Road(1)),
-    bikes: places.map(((along, across)) => Bike { along, across, speed: 10.0 }),
-    fates: List.filled(rider_count, Fate.racing),
-    pack: Pack { along: pack_along, speed: 12.0 },
-    ticks: ledger.ticks,
-    ledger,
-  }
-}
-
-// Five abreast, at these distances along the road.
-pub fn abreast(alongs: [F64], pack_along: F64 = -100.0) -> Race {
-  places = List.filled_by(rider_count, i => (alongs[i], F64(i) - 2.0))
-  race_with(places, Ledger(), pack_along: pack_along)
-}
-
-// Road 97, with these bikes. Those that are past the line have finished.
-pub fn finale_with(take bikes: List<Bike>) -> Race {
-  require bikes.size == rider_count
-
-  fates: List<Fate> = bikes.map(bike => if bike.along >= 1600.0 { :finished(0) } else { :racing })
-  Race { ..Race(97), bikes, fates }
-}
-
-// `race` as it ended, with these fates and this ledger.
-pub fn ended(race: Race, take fates: List<Fate>, take ledger: Ledger) -> Race {
-  require fates.size == rider_count
-
-  Race { ..race, fates, ticks: ledger.ticks, ledger }
-}
-
-pub fn ride_out(edit race: Race, speeds: [F64]) {
-  while not race.is_over() {
-    race.advance(speeds.map(speed => Controls { steer: 0.0, speed }))
-  }
+  Race { road, bikes, fates, pack, ticks: ledger.ticks, ledger }
 }
 
 test "the riders start on the road, each in the shelter of the one in front" (seed: Seed) {
@@ -101,16 +75,14 @@ test "the gap is the pack's time to reach a rider" {
   expect abreast([20.0, 0.0, 0.0, 0.0, 0.0]).seconds_clear(:you) == 10.0
 }
 
-// The riders, from the front to the back.
-pub fn line_up(race: Race) -> List<Rider> { Rider.all.sorted_by(rider => -race.bike(rider).along) }
-
 test "whoever carries least starts in front, and equals keep the usual order" {
-  expect line_up(Race(7, carried: [9, 9, 9, 9, 9])) == [:anouk, :chiara, :you, :dawit, :bram]
-  expect line_up(Race(7, carried: [5, 4, 3, 2, 1])) == [:dawit, :chiara, :bram, :anouk, :you]
-  expect line_up(Race(7, carried: [1, 2, 1, 2, 1])) == [:you, :dawit, :bram, :anouk, :chiara]
+  expect front_to_back(Race(7, carried: [9, 9, 9, 9, 9])) == [:anouk, :chiara, :you, :dawit, :bram]
+  expect front_to_back(Race(7, carried: [5, 4, 3, 2, 1])) == [:dawit, :chiara, :bram, :anouk, :you]
+  expect front_to_back(Race(7, carried: [1, 2, 1, 2, 1])) == [:you, :dawit, :bram, :anouk, :chiara]
 }
 
 test "whatever is carried, the same five bikes start" (seed: Seed, ticks: [u8; 5]) {
   (stage, single) = (Race(seed, carried: ticks.map(it => Int(it))), Race(seed))
-  expect line_up(stage).map(it => stage.bike(it)) == line_up(single).map(it => single.bike(it))
+  expect front_to_back(stage).map(it => stage.bike(it))
+    == front_to_back(single).map(it => single.bike(it))
 }

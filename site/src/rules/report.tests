@@ -1,9 +1,10 @@
-import ./ledger { ledger_of }
+import ./fixtures { abreast, ended, ledger_of, race_with }
 import ./player { Input, Pedaling }
-import ./race { Fate, abreast, ended, race_with, ride_out }
+import ./race { Fate }
 import ./results { percent_led }
 import ./ride { Ride }
 import ./riders { seconds_of }
+import ./riding { ride_out }
 
 test clock_text {
   125_049 => "2:05.04"

@@ -1,5 +1,5 @@
-import ./ledger { ledger_of }
-import ./race { abreast, ride_out }
+import ./fixtures { abreast, ledger_of }
+import ./riding { ride_out }
 
 test "finishers are placed by time, a dead heat is shared, and the caught come last" {
   var race = abreast([1580.0, 1590.0, 1500.0, 1580.0, 1510.0], pack_along: 1495.0)

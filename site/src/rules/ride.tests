@@ -1,15 +1,17 @@
 import ./banter { remark }
 import ./bike { Bike }
 import ./fairness { Opinion, opinion, standing }
+import ./fixtures { finale_with, race_with, ride_of }
 import ./ledger { Ledger }
 import ./players { Player, Style, ridden_by }
-import ./race { finale_with, race_with }
 import ./results { place_of }
 import ./riders { seconds_of }
 
-// A race that has got this far, in which every rider is just following.
-pub fn ride_of(take race: Race) -> Ride {
-  Ride { race, roles: List.filled(rider_count, Role.following) }
+// Only this file can fill in a Ride, so it does that for fixtures.tests.
+pub fn ride_from_parts(take race: Race, take roles: List<Role>) -> Ride {
+  require roles.size == rider_count
+
+  Ride { race, roles }
 }
 
 fn seconds_led(ride: Ride, rider: Rider) -> F64 { seconds_of(ride.race.ledger.ticks_led(rider)) }

@@ -1,34 +1,10 @@
-import ./race { Fate }
+import ./fixtures { after_dawits_sprint, close_stages, fates_of, tour_of }
 import ./riders { companions }
-import ./tour { after_dawits_sprint, after_stage }
-
-// Each list has riders who cross the line together. Anyone who's in none of them is caught.
-pub fn finish(groups: List<List<Rider>>) -> List<Fate> {
-  Rider.all.map(rider => match groups.find_where(group => group.has(rider)) {
-    some(index) => Fate.finished(index)
-    none => Fate.caught(100 * Int(rider), 0)
-  })
-}
-
-pub fn tour_of(stages: List<List<Fate>>) -> Tour {
-  var tour = Tour("a", 42)
-  for fates in stages { tour = after_stage(tour, fates: fates) }
-  tour
-}
 
 fn table_of(tour: Tour) -> Text {
   standings_order(tour)
     .map(rider => "{place_in_tour(tour, rider)} {rider.label} {total_points(tour, rider)}")
     .join(", ")
-}
-
-// After these, three riders have 20 points and two have 6.
-pub fn close_stages() -> List<List<Fate>> {
-  [
-    finish([[:you], [:dawit], [:chiara], [:bram], [:anouk]]),
-    finish([[:dawit, :chiara], [:anouk], [:bram]]),
-    finish([[:you], [:chiara], [:dawit], [:bram], [:anouk]]),
-  ]
 }
 
 test "a dead heat shares the higher points, and a caught rider gets none" {
@@ -45,16 +21,16 @@ test "riders who are level on points go by the latest stage" {
 
 test "if they were level in that too, they go by the stage before" {
   tour = tour_of([
-    finish([[:bram], [:you], [:anouk]]),
-    finish([[:bram], [:anouk], [:you]]),
-    finish([[:bram], [:you, :anouk]]),
+    fates_of([[:bram], [:you], [:anouk]]),
+    fates_of([[:bram], [:anouk], [:you]]),
+    fates_of([[:bram], [:you, :anouk]]),
   ])
   expect table_of(tour) == "1 Bram 30, 2 Anouk 16, 3 You 16, 4 Dawit 0, 5 Chiara 0"
   expect tour_headline(tour) == "3rd in the tour"
 }
 
 test "riders who are level in everything share a place, and a shared first is a win" {
-  tour = tour_of(List.filled(3, finish([[:you, :dawit], [:chiara], [:bram], [:anouk]])))
+  tour = tour_of(List.filled(3, fates_of([[:you, :dawit], [:chiara], [:bram], [:anouk]])))
   expect table_of(tour) == "1 You 30, 1 Dawit 30, 3 Chiara 12, 4 Bram 6, 5 Anouk 3"
   expect tour_headline(tour) == "You win the tour!"
 }

@@ -1,5 +1,4 @@
-import ./ledger { ledger_of }
-import ./race { race_with }
+import ./fixtures { ledger_of, race_with }
 
 // Whether Bram swings off after a turn of so many ticks, when Anouk has led for `owed` more than he
 // has in all.

@@ -1,31 +1,8 @@
 import ./coach { advice }
-import ./fairness { Opinion, opinion }
-import ./ledger { ledger_of }
+import ./fixtures { after_dawits_sprint, after_stage, faces, front_to_back }
 import ./player { Input }
 import ./players { Player, Style, ridden_by, ridden_on }
-import ./race { Fate, ended, line_up }
 import ./riders { companions }
-
-const bunch_finish: List<Fate> = [
-  :finished(1), :finished(2), :finished(3), :finished(4), :finished(5),
-]
-
-// The tour after a stage with these turns, of which `sprint` came once opinions had settled.
-pub fn after_stage(
-  tour: Tour,
-  fates: List<Fate> = bunch_finish,
-  turns: List<(Rider, Int)> = [],
-  sprint: List<(Rider, Int)> = [],
-) -> Tour {
-  var ledger = ledger_of(turns, carried: tour.carried())
-  for (rider, ticks) in sprint {
-    for _ in 0..ticks { ledger.credit(rider, false) }
-  }
-
-  tour.after(ended(tour.next_ride().race, fates, ledger))
-}
-
-fn faces(race: Race) -> List<Opinion> { companions.map(judge => opinion(race.ledger, judge, :you)) }
 
 test "a tour from road 99998 is ridden on 99998, 99999 and 1" {
   var tour = Tour("a", 99_998), roads = List<Int>()
@@ -42,18 +19,9 @@ test "with the same keys, stage 1 is the same race as a single one" {
   expect ridden_on(Tour("a", 99_998).next_ride(), style) == ridden_by(style, 99_998)
 }
 
-// Anouk leads for 30.5 seconds, Chiara 26, Dawit 22, the player and Bram 20, and Dawit's sprint 24.
-pub fn after_dawits_sprint(first_road: Seed) -> Tour {
-  after_stage(
-    Tour("a", first_road),
-    turns: [(:anouk, 1525), (:chiara, 1300), (:you, 1000), (:bram, 1000), (:dawit, 1100)],
-    sprint: [(:dawit, 1200)],
-  )
-}
-
 test "the turns are carried into stage 2, and the sprint isn't" {
   var ride = after_dawits_sprint(42).next_ride()
-  expect line_up(ride.race) == [:you, :bram, :dawit, :chiara, :anouk]
+  expect front_to_back(ride.race) == [:you, :bram, :dawit, :chiara, :anouk]
   expect ride.race.ledger.ticks_in_front(:dawit) == 1100 and ride.race.ledger.ticks == 0
   expect advice(ride, Input {}) == :lead_on
   for _ in 0..=24 {

@@ -1,10 +1,10 @@
+import ./fixtures { ended, race_with, ride_of }
 import ./ledger { Ledger }
 import ./player { Input, Pedaling }
-import ./players { Player, Style }
-import ./race { Race, ended, race_with }
+import ./players { Player }
+import ./race { Race }
 import ./report { outcome }
 import ./results { place_of, workers }
-import ./ride { ride_of }
 import ./riders { seconds_of }
 import ./road { Seed }
 

@@ -1,7 +1,7 @@
+import ../rules/fixtures { race_with }
 import ../rules/ledger { Ledger }
 import ../rules/player { Input, Pedaling }
 import ../rules/players { Player }
-import ../rules/race { race_with }
 import ../rules/ride { Ride }
 import ../rules/road { Seed }
 import ./cast { breakaway_cyclist }
