@@ -2,16 +2,10 @@ import test_tabs { BrowserTab, css }
 import ./rules/player { Input }
 import ./rules/ride { Ride }
 import ./rules/riders { companions }
+import ./rules/riding { is_race_over, ridden_until }
 import ./steps { desktop, heading, resize, ride_as_coached, start_race, tiny, wait_for_results }
 
 with test_tabs
-
-// Road 7 with no key held, worked out without the page.
-fn untouched_result() -> Race {
-  var ride = Ride(7)
-  while not ride.race.is_over() { ride.tick(Input {}) }
-  ride.race
-}
 
 fn finish_time(race: Race, rider: Rider) -> Int {
   :finished(time) = race.fate(rider) else panic("every companion finishes this race")
@@ -65,7 +59,7 @@ test "the finish gives the placings and the work of the race that was ridden" {
   tab = start_race(size: tiny)
   wait_for_results(tab)
   resize(tab, desktop)
-  race = untouched_result()
+  race = ridden_until(Ride(7), is_race_over, _ => Input {}).race
   expect heading(tab) == ["Caught by the pack"]
   expect tab.texts(css(".verdict"))
     == ["Until then, you did more than your share. Nobody did more."]

@@ -3,8 +3,8 @@ import json
 import test_tabs { BrowserTab, css, wait }
 import ./fitting { expect_on_screen, expect_readable, usual_sizes }
 import ./rules/fixtures { after_dawits_sprint, after_stage }
-import ./rules/player { Input }
 import ./rules/riders { Rider }
+import ./rules/riding { results_of, ridden_to_400_m, sitting_up }
 import ./rules/tour { Tour }
 import ./steps {
   figure, get_caught, go_on, heading, is_paused, open_page, open_panel, resize, start_race, tiny,
@@ -180,8 +180,7 @@ test "a stage goes back with its carried time, and the same keys leave the tour 
   (expected, kept) = (screens_to_stage_3(straight), straight.stored(:local, "tour"))
   straight.close()
 
-  var model = tour.next_ride()
-  while model.race.meters_to_go(:you) > 400.0 { model.tick(Input {}) }
+  model = ridden_to_400_m(tour.next_ride())
   tab = pause_stage_2_at_350_m(tour)
   tab.click(again)
   expect tab.is_visible("Stage 2 of 3") and tab.is_visible("Carried time + this stage")
@@ -202,10 +201,8 @@ test "the try that reaches a stage's results is the one that counts, and there's
   expect kicker(tab) == ["Road 43 · Try 2 at the finish"]
   expect tab.texts(css("footer button")) == ["Standings"]
 
-  var model = tour.next_ride()
-  while model.race.meters_to_go(:you) > 400.0 { model.tick(Input {}) }
-  while model.race.is_racing(:you) { model.tick(Input { pedaling: :easing }) }
-  expect tab.stored(:local, "tour") == json.encode(tour.after(model.played_out()))
+  model = results_of(ridden_to_400_m(tour.next_ride()), sitting_up)
+  expect tab.stored(:local, "tour") == json.encode(tour.after(model))
 }
 
 test "nor can the finish be ridden again once another tab has counted the stage" {

@@ -3,6 +3,7 @@ import ./rules/player { Input }
 import ./rules/race { Race }
 import ./rules/ride { Ride }
 import ./rules/riders { companions }
+import ./rules/riding { ridden_for }
 import ./steps { figure, hold_for, legs, open_page, shelter, start_race, tiny, untouched_race }
 
 with test_tabs
@@ -245,7 +246,7 @@ test "all through a race, each row names the companion whom its rider is shuttin
   var ride = Ride(road)
   for _ in 0..110 {
     wait(1s)
-    for _ in 0..50 { ride.tick(input) }
+    ride = ridden_for(ride, 1s, input: input)
     expect grudges(tab) == modeled_grudges(ride.race)
   }
 

@@ -14,6 +14,7 @@ import ./rules/players { Player, Style }
 import ./rules/race { Race }
 import ./rules/ride { Ride }
 import ./rules/riders { Rider }
+import ./rules/riding { ridden_for }
 import ./rules/road { Seed }
 import ./rules/tour { Tour }
 import ./rules/vector { Vector }
@@ -87,7 +88,7 @@ fn expect_race_in_view(tab: BrowserTab, ride: Ride, size: WindowSize) {
 fn ride_on(tab: BrowserTab, edit ride: Ride, seconds: Int, input: Input = Input {}) {
   resize(tab, tiny)
   wait(1s * seconds)
-  for _ in 0..seconds * 50 { ride.tick(input) }
+  ride = ridden_for(ride, 1s * seconds, input: input)
 }
 
 test "road 42 is in view after 5, 30 and 70 seconds, with Chiara and the ring at first" {

@@ -5,6 +5,7 @@ import ./rules/player { Input }
 import ./rules/race { Race }
 import ./rules/ride { Ride }
 import ./rules/riders { Rider, companions }
+import ./rules/riding { ridden_for, ridden_to_400_m }
 import ./rules/road { Seed }
 import ./rules/vector { Vector, mix }
 import ./scene/camera { Camera }
@@ -86,8 +87,7 @@ test "the ring is behind the rider who shelters the player, though another is ne
   tab.press("p")
   wait(4s)
 
-  var ride = Ride(17)
-  for _ in 0..100 { ride.tick(Input { pedaling: :pushing }) }
+  ride = ridden_for(Ride(17), 2s, input: Input { pedaling: :pushing })
   expect is_ring_behind(tab, ride.race, :anouk) and not is_ring_behind(tab, ride.race, :chiara)
 }
 
@@ -101,8 +101,7 @@ test "the ring is red where it's off the road, and the coach says so" {
   resize(tab, desktop)
   wait(4s)
 
-  var ride = Ride(30)
-  for _ in 0..4425 { ride.tick(Input {}) }
+  ride = ridden_for(Ride(30), 88_500ms)
   wheel = ride.wheel_for_player() else panic("there's a wheel to follow")
   (along, across) = place_behind(ride.race, wheel, :you)
   camera = camera_at_rest(ride.race, :chase, desktop)
@@ -118,8 +117,7 @@ test "a phone's picture slides over for a player who's at the back and in the gu
   tab.press("p")
   wait(4s)
 
-  var ride = Ride(46)
-  for _ in 0..400 { ride.tick(Input { steer }) }
+  ride = ridden_for(Ride(46), 8s, input: Input { steer })
   (camera, bike) = (camera_at_rest(ride.race, :chase, (390, 800)), ride.race.bike(:you))
   back = camera.project(ride.race.road.point_at(bike.along + 0.05, bike.across), up: 1.18)
   expect (camera.center - 195.0).abs() > 20.0 and is_yellow_at(tab, back.x + steer * 8.0, back.y)
@@ -240,8 +238,7 @@ fn expect_rider_from_behind(tab: BrowserTab, race: Race, size: WindowSize) {
 
 test "on going back, every frame of the countdown shows the player's whole rider from behind" {
   set_time_limit(10m)
-  var ride = Ride(42)
-  while ride.race.meters_to_go(:you) > 400.0 { ride.tick(Input {}) }
+  ride = ridden_to_400_m(Ride(42))
   tab = start_race(road: 42, size: tiny)
   for size in [(1200, 750), (390, 800), (800, 380)] {
     resize(tab, tiny)

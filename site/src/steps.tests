@@ -1,9 +1,9 @@
 // Steps that the page tests share.
 import json
 import test_tabs { BrowserTab, TestColor, css, open_blank_tab, role, wait }
-import ./rules/player { Input }
 import ./rules/race { Race }
 import ./rules/ride { Ride }
+import ./rules/riding { ridden_for }
 import ./rules/road { Seed }
 import ./rules/tour { Tour }
 import ./scene/camera { Camera }
@@ -106,9 +106,7 @@ pub fn hold_for(tab: BrowserTab, key: Str, time: Duration) {
 
 // The race after so many seconds with no key held, worked out without the page.
 pub fn untouched_race(seconds: Int, road: Seed = 7) -> Race {
-  var ride = Ride(road)
-  for _ in 0..seconds * 50 { ride.tick(Input {}) }
-  ride.race
+  ridden_for(Ride(road), 1s * seconds).race
 }
 
 table keys_for(advice: Str) -> List<Text> {

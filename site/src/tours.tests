@@ -3,21 +3,14 @@ import json
 import test_tabs { BrowserTab, css, wait }
 import ./fitting { expect_on_screen, expect_readable, usual_sizes }
 import ./rules/fixtures { after_dawits_sprint, close_stages, tour_of }
-import ./rules/player { Input }
 import ./rules/race { Race }
 import ./rules/results { place_of }
 import ./rules/riders { Rider }
+import ./rules/riding { results_of, sitting_up }
 import ./rules/tour { Tour }
 import ./steps { get_caught, go_on, heading, open_page, open_panel, rows, tiny }
 
 with test_tabs
-
-// The next stage for a player who sits up, worked out without the page.
-fn sat_up(tour: Tour) -> Race {
-  var ride = tour.next_ride()
-  while ride.race.is_racing(:you) { ride.tick(Input { pedaling: :easing }) }
-  ride.played_out()
-}
 
 fn chart(tab: BrowserTab) -> List<Text> { tab.texts(css(".work li")) }
 fn buttons(tab: BrowserTab) -> List<Text> { tab.texts(css(".finish footer button")) }
@@ -58,7 +51,7 @@ test "a whole tour from road 99998 can be ridden by keyboard, and each screen ha
       == Rider.all.map(rider => "{races.sum(race => race.ledger.ticks_judged(rider)) / 50} s")
 
     get_caught(tab)
-    race = sat_up(tour)
+    race = results_of(tour.next_ride(), sitting_up)
     tour = tour.after(race)
     races.push(race)
     expect buttons(tab) == ["Standings"]

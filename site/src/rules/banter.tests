@@ -3,6 +3,7 @@ import ./ledger { Carried }
 import ./player { Input }
 import ./players { ridden_by }
 import ./ride { Ride }
+import ./riding { sitting_up_from }
 import ./road { Seed }
 
 fn said_after(turns: List<(Rider, Int)>) -> Text {
@@ -53,10 +54,10 @@ test said_after_short_turn {
 }
 
 // Each remark that begins between these seconds, and each change of lead that passes in silence.
-fn heard(seed: Seed, from: Int, to: Int, keys: fn(Race) -> Input) -> List<Text> {
+fn heard(seed: Seed, from: Int, to: Int, keys: fn(Ride) -> Input) -> List<Text> {
   var ride = Ride(seed), lines = List<Text>(), showing: Remark? = none
   while ride.race.ticks < to * 50 {
-    ride.tick(keys(ride.race))
+    ride.tick(keys(ride))
     (said, turn) = (remark(ride.race), ride.race.ledger.turns.last() else panic("somebody led"))
     is_news = turn.ticks == 1 or (said is not none and said != showing)
     if is_news and ride.race.ticks >= from * 50 {
@@ -80,11 +81,7 @@ test "nor on road 93 with Up held, or on road 24 with Space held" {
   expect heard(24, 31, 33, _ => Input { pedaling: :sprinting }) == ["32.0 Chiara leads"]
 }
 
-fn sitting_up_from(seconds: Int, race: Race) -> Input {
-  Input { pedaling: if race.ticks < seconds * 50 { :steady } else { :easing } }
-}
-
 test "on road 42, Dawit still says it of a short first turn, and praises a longer one" {
-  expect heard(42, 21, 25, race => sitting_up_from(19, race)) == ["21.7 Dawit: Is that all?"]
-  expect heard(42, 25, 30, race => sitting_up_from(25, race)) == ["26.8 Dawit: Good turn!"]
+  expect heard(42, 21, 25, now => sitting_up_from(19, now)) == ["21.7 Dawit: Is that all?"]
+  expect heard(42, 25, 30, now => sitting_up_from(25, now)) == ["26.8 Dawit: Good turn!"]
 }

@@ -18,25 +18,37 @@ fn obeying(said: Advice, race: Race) -> Input {
   }
 }
 
-fn coached_race(seed: Seed) -> Race {
-  var ride = Ride(seed), input = Input {}
+// What the coach said, and how many ticks it then was since the player had led, if they had.
+data Line { tick: Int, said: Advice, since_leading: Int? }
+
+data CoachedRace { lines: List<Line>, race: Race }
+
+// The coach is asked every 20 ticks, as on the page, and `keys` is given its last line.
+fn coached(seed: Seed, keys: fn(Advice, Race) -> Input) -> CoachedRace {
+  var ride = Ride(seed), said = advice(ride, Input {}), lines = List<Line>(), last_led: Int? = none
   while ride.race.is_racing(:you) {
-    if ride.race.ticks % 10 == 0 { input = obeying(advice(ride, input), ride.race) }
+    input = keys(said, ride.race)
+    if ride.race.leader() == Rider.you { last_led = ride.race.ticks + 1 }
     ride.tick(input)
+    tick = ride.race.ticks
+    if tick % 20 == 0 {
+      said = advice(ride, input)
+      lines.push(Line { tick, said, since_leading: last_led.map(it => tick - it) })
+    }
   }
 
-  ride.race
+  CoachedRace { lines, race: ride.race }
 }
 
 test "someone who only does as the coach says takes a fair share, and finishes" {
-  race = coached_race(each(1..=30))
+  race = coached(each(1..=30), obeying).race
   expect race.fate(:you) is :finished(_)
   expect 15.0 < seconds_of(race.ledger.ticks_led(:you)) < 45.0
 }
 
 // On each of these, a companion leads for most of the sprint.
 test "someone who does as the coach says isn't blamed for another rider's sprint" {
-  race = coached_race(each(1, 2, 13, 42))
+  race = coached(each(1, 2, 13, 42), obeying).race
   expect standing(race.ledger, companions, :you) == :content
 }
 
@@ -66,8 +78,8 @@ test "a player who's far from everyone isn't told to follow a wheel and wait" {
 }
 
 test "a player who's last, after the others have finished, isn't told that they're in front" {
-  var ride = Ride(85), player = Player(:martyr)
-  while companions.any(rider => ride.race.is_racing(rider)) { ride.tick(player.input(ride)) }
+  var player = Player(:martyr)
+  ride = player.ride(Ride(85), now => companions.all(rider => not now.race.is_racing(rider)))
   expect ride.race.is_racing(:you) and ride.race.meters_to_go(:you) > 100.0
   expect advice(ride, Input {}) == :keep_going
 }
@@ -101,28 +113,8 @@ test "a player who carries a debt is kept in front until it's paid" {
   expect ride.race.ledger.ticks_led(:you) == 1175
 }
 
-// What the coach said, and how many ticks it then was since the player had led, if they had.
-data Line { tick: Int, said: Advice, since_leading: Int? }
-
-// The coach is asked as often as the page asks, and `keys` is given its last line.
-fn lines_heard(take start: Ride, keys: fn(Advice, Race) -> Input) -> (List<Line>, Race) {
-  var ride = start, said = advice(ride, Input {}), lines = List<Line>(), last_led: Int? = none
-  while ride.race.is_racing(:you) {
-    input = keys(said, ride.race)
-    if ride.race.leader() == Rider.you { last_led = ride.race.ticks + 1 }
-    ride.tick(input)
-    tick = ride.race.ticks
-    if tick % 20 == 0 {
-      said = advice(ride, input)
-      lines.push(Line { tick, said, since_leading: last_led.map(it => tick - it) })
-    }
-  }
-
-  (lines, ride.race)
-}
-
 test "on road 934, a player who's second in line is told to hold the wheel, and takes their turn" {
-  (lines, race) = lines_heard(Ride(934), (said, now) => {
+  CoachedRace { lines, race } = coached(934, (said, now) => {
     expect standing(now.ledger, companions, :you) != :fed_up
     obeying(said, now)
   })
@@ -138,7 +130,7 @@ test "on road 934, a player who's second in line is told to hold the wheel, and 
 }
 
 test "an obedient player is only sent down the line within 10 seconds of leading" {
-  (lines, _) = lines_heard(Ride(each(16, 534, 934)), obeying)
+  lines = coached(each(16, 534, 934), obeying).lines
   orders = lines.filter(line => line.said == :drop_back)
   expect not orders.is_empty()
   expect orders.filter(line => not (line.since_leading is some(ticks) and ticks <= 500)) == []

@@ -3,6 +3,7 @@ import ./line { lead_over, place_behind, wheel_for }
 import ./player { Input, Pedaling }
 import ./ride { Ride }
 import ./riders { Rider, companions, seconds_of }
+import ./riding { is_race_over, ridden_until }
 import ./road { Seed }
 
 // How long each stays in front before easing to the back. A penitent also rides up there at once.
@@ -42,6 +43,11 @@ pub fn Player.input(edit self, ride: Ride) -> Input {
   Input { steer: key_toward(across - bike.across), pedaling }
 }
 
+// Rides on from `start`. The player remembers whether they were dropping back, for the next call.
+pub fn Player.ride(edit self, take start: Ride, is_done: fn(Ride) -> Bool) -> Ride {
+  ridden_until(start, is_done, now => @input(now))
+}
+
 fn key_toward(distance: F64) -> F64 {
   if distance.abs() < 0.2 { 0.0 } else { distance.sign() }
 }
@@ -70,7 +76,6 @@ pub fn ridden_by(style: Style, seed: Seed, seconds: F64 = 1000.0) -> Ride {
 }
 
 pub fn ridden_on(take start: Ride, style: Style, seconds: F64 = 1000.0) -> Ride {
-  var ride = start, player = Player(style)
-  while not ride.race.is_over() and ride.race.seconds() < seconds { ride.tick(player.input(ride)) }
-  ride
+  var player = Player(style)
+  player.ride(start, now => is_race_over(now) or now.race.seconds() >= seconds)
 }

@@ -1,10 +1,10 @@
 import ./fixtures { abreast, ended, ledger_of, race_with }
-import ./player { Input, Pedaling }
+import ./player { Pedaling }
 import ./race { Fate }
 import ./results { percent_led }
 import ./ride { Ride }
 import ./riders { seconds_of }
-import ./riding { ride_out }
+import ./riding { results_of, ride_out, sitting_up_from }
 
 test clock_text {
   125_049 => "2:05.04"
@@ -63,12 +63,7 @@ test verdict_when_caught {
 
 // The player holds `first` for so many seconds, and then Down until they're caught.
 fn caught_on_road_42(first: Pedaling, seconds: Int) -> Race {
-  var ride = Ride(42)
-  while ride.race.is_racing(:you) {
-    ride.tick(Input { pedaling: if ride.race.ticks < seconds * 50 { first } else { :easing } })
-  }
-
-  ride.played_out()
+  results_of(Ride(42), now => sitting_up_from(seconds, now, before: first))
 }
 
 fn results_on_road_42(first: Pedaling, seconds: Int) -> Text {

@@ -6,6 +6,7 @@ import ./ledger { Ledger }
 import ./players { Player, Style, ridden_by }
 import ./results { place_of }
 import ./riders { seconds_of }
+import ./riding { is_player_done, is_race_over, ridden_until }
 
 // Only this file can fill in a Ride, so it does that for fixtures.tests.
 pub fn ride_from_parts(take race: Race, take roles: List<Role>) -> Ride {
@@ -17,15 +18,16 @@ pub fn ride_from_parts(take race: Race, take roles: List<Role>) -> Ride {
 fn seconds_led(ride: Ride, rider: Rider) -> F64 { seconds_of(ride.race.ledger.ticks_led(rider)) }
 
 fn expect_shared_work(seed: Seed) {
-  var ride = Ride(seed), player = Player(:fair)
-  while companions.all(rider => ride.role(rider) != :sprinting) and not ride.race.is_over() {
-    ride.tick(player.input(ride))
-  }
+  var player = Player(:fair)
+  before_sprint = player.ride(
+    Ride(seed),
+    now => companions.any(rider => now.role(rider) == :sprinting) or is_race_over(now),
+  )
 
   // Nobody swings off once the sprint has begun, so its 20 seconds or so may all go to one rider.
-  expect Rider.all.all(rider => seconds_led(ride, rider) < 36.0)
+  expect Rider.all.all(rider => seconds_led(before_sprint, rider) < 36.0)
 
-  while not ride.race.is_over() { ride.tick(player.input(ride)) }
+  ride = player.ride(before_sprint, is_race_over)
   first_turns = ride.race.ledger.turns[..5].map(turn => turn.rider)
   expect first_turns == [:anouk, :chiara, :you, :dawit, :bram]
   expect ride.race.fates.all(fate => fate is :finished(_))
@@ -54,11 +56,11 @@ test "left to themselves, the riders are in shelter for most of the way" (seed: 
 }
 
 fn expect_martyrdom(seed: Seed) {
-  var ride = Ride(seed), player = Player(:martyr)
-  while ride.race.is_racing(:you) { ride.tick(player.input(ride)) }
-  expect ride.race.bike(:you).legs < 0.1
+  var player = Player(:martyr)
+  spent = player.ride(Ride(seed), is_player_done)
+  expect spent.race.bike(:you).legs < 0.1
 
-  while not ride.race.is_over() { ride.tick(player.input(ride)) }
+  ride = player.ride(spent, is_race_over)
   expect companions.all(rider => seconds_led(ride, rider) < seconds_led(ride, :you))
 }
 
@@ -112,15 +114,16 @@ test "the squeeze still shows when one of the roads has little crosswind" {
   expect_squeeze(each(600, 1877))
 }
 
+fn reputation(ride: Ride) -> Opinion { standing(ride.race.ledger, companions, :you) }
+
 // The ledger when a companion first stops helping the fair player, if one does before the finale.
 fn falling_out(seed: Seed) -> Ledger? {
-  var ride = Ride(seed), player = Player(:fair)
-  while ride.race.meters_to_go(:you) > 300.0 {
-    ride.tick(player.input(ride))
-    if standing(ride.race.ledger, companions, :you) == :fed_up { return ride.race.ledger }
-  }
-
-  none
+  var player = Player(:fair)
+  ride = player.ride(
+    Ride(seed),
+    now => reputation(now) == :fed_up or now.race.meters_to_go(:you) <= 300.0,
+  )
+  if reputation(ride) == :fed_up { ride.race.ledger } else { none }
 }
 
 // On this one road of them all, the scripted player loses the wheel in a gust and so misses a turn.
@@ -137,15 +140,12 @@ test "a player who misses a turn is judged by the record, however willing they w
 }
 
 fn expect_forgiveness(seed: Seed) {
-  var ride = ridden_by(:shirker, seed, seconds: 50.0)
-  expect standing(ride.race.ledger, companions, :you) == :fed_up
+  shirked = ridden_by(:shirker, seed, seconds: 50.0)
+  expect reputation(shirked) == :fed_up
 
   var penitent = Player(:penitent)
-  while ride.race.seconds() < 90.0 and standing(ride.race.ledger, companions, :you) != :content {
-    ride.tick(penitent.input(ride))
-  }
-
-  expect standing(ride.race.ledger, companions, :you) == :content
+  ride = penitent.ride(shirked, now => now.race.seconds() >= 90.0 or reputation(now) == :content)
+  expect reputation(ride) == :content
 }
 
 test "a shirker who goes to the front for long enough is forgiven" (seed: Seed) {
@@ -204,10 +204,11 @@ test "from the last 310 m to the end of a race, no opinion changes and no remark
   seed: Seed,
   style: Style,
 ) {
-  var ride = Ride(seed), player = Player(style)
-  while ride.race.leader() is some(leader) and ride.race.bike(leader).along <= 1290.0 {
-    ride.tick(player.input(ride))
-  }
+  var player = Player(style)
+  var ride = player.ride(
+    Ride(seed),
+    now => not (now.race.leader() is some(leader) and now.race.bike(leader).along <= 1290.0),
+  )
 
   settled = opinions(ride.race)
   while not ride.race.is_over() {
@@ -247,9 +248,8 @@ fn player_across_with_dawit_at(along: F64) -> F64 {
   you = Bike { along: 1596.7, across: 0.7, speed: 14.0 }
   bram = Bike { along: 1597.0, across: 0.1, speed: 14.0 }
   dawit = Bike { along, across: 0.0, speed: 8.0 }
-  var ride = ride_of(finale_with([you, far_back, bram, far_back, dawit]))
-  while ride.race.is_racing(:you) { ride.tick(Input { pedaling: :sprinting }) }
-  ride.race.bike(:you).across
+  start = ride_of(finale_with([you, far_back, bram, far_back, dawit]))
+  ridden_until(start, is_player_done, _ => Input { pedaling: :sprinting }).race.bike(:you).across
 }
 
 test "a rider who has finished doesn't make a companion swerve into the player" {
@@ -307,9 +307,8 @@ test "of two who shelter the player equally, the nearer has the ring" {
 
 // How far behind the pack is when the turns stop, if everyone has shared the work.
 fn gap_before_sprint(seed: Seed) -> F64 {
-  var ride = Ride(seed), player = Player(:fair)
-  while not ride.race.are_opinions_settled() { ride.tick(player.input(ride)) }
-  ride.race.seconds_clear(:you)
+  var player = Player(:fair)
+  player.ride(Ride(seed), now => now.race.are_opinions_settled()).race.seconds_clear(:you)
 }
 
 test "the pack closes to about 4 seconds before the sprint" {

@@ -3,6 +3,7 @@ import ./fixtures { after_dawits_sprint, after_stage, faces, front_to_back }
 import ./player { Input }
 import ./players { Player, Style, ridden_by, ridden_on }
 import ./riders { companions }
+import ./riding { is_player_done, ridden_until, sitting_up }
 
 test "a tour from road 99998 is ridden on 99998, 99999 and 1" {
   var tour = Tour("a", 99_998), roads = List<Int>()
@@ -43,8 +44,7 @@ test "the tour's chart has each tick once, sprints included" {
 
 test "a caught player carries what's ridden unseen, and starts again with full legs" {
   tour = Tour("a", 7)
-  var ride = tour.next_ride()
-  while ride.race.is_racing(:you) { ride.tick(Input { pedaling: :easing }) }
+  ride = ridden_until(tour.next_ride(), is_player_done, sitting_up)
   race = ride.played_out()
   next = tour.after(race).next_ride().race
   expect race.fate(:you) is :caught(_, _) and next.bikes.all(bike => bike.legs == 1.0)

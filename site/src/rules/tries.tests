@@ -6,9 +6,10 @@ import ./race { Race }
 import ./report { outcome }
 import ./results { place_of, workers }
 import ./riders { seconds_of }
+import ./riding { results_of, sitting_up }
 import ./road { Seed }
 
-// Rides as the page does until the player's race is over, and returns the results.
+// This is `results_of`, but `tries` watches every tick, as it does on the page.
 fn ridden(edit tries: Tries, take start: Ride, keys: fn(Ride) -> Input) -> Race {
   var ride = start
   while ride.race.is_racing(:you) {
@@ -60,7 +61,7 @@ test "a fair player's second finish takes the place of their first, chart and al
 
 test "a player who's caught early has no moment to go back to" {
   var tries = Tries()
-  race = ridden(edit tries, Ride(42), _ => Input { pedaling: :easing })
+  race = ridden(edit tries, Ride(42), sitting_up)
   expect outcome(race, :you) == "Caught at 552 m" and tries.moment is none
 }
 
@@ -87,13 +88,13 @@ test "a try ends as a whole race with the same keys would, whatever was tried be
 ) {
   set_time_limit(2m)
   steer = if is_left { -1.0 } else { 1.0 }
-  var model = Ride(seed), player = Player(:fair)
-  while model.race.bike(:you).along < 1200.0 { model.tick(player.input(model)) }
-  while model.race.is_racing(:you) { model.tick(Input { steer, pedaling: latest }) }
+  var player = Player(:fair)
+  at_400_m = player.ride(Ride(seed), now => now.race.bike(:you).along >= 1200.0)
+  model = results_of(at_400_m, _ => Input { steer, pedaling: latest })
 
   var tries = Tries()
   player = Player(:fair)
   _ = ridden(edit tries, Ride(seed), ride => player.input(ride))
   _ = ridden_again(edit tries, earlier)
-  expect ridden_again(edit tries, latest, steer: steer) == model.played_out()
+  expect ridden_again(edit tries, latest, steer: steer) == model
 }
