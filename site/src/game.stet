@@ -5,7 +5,7 @@ import ./controls
 import ./kept
 import ./rules/bike { tick_seconds }
 import ./rules/coach { Advice }
-import ./rules/keeping { is_due }
+import ./rules/keeping { is_still_to_count }
 import ./rules/player { Input }
 import ./rules/race { Race }
 import ./rules/ride { Ride }
@@ -97,7 +97,7 @@ pub fn start_stage(so_far: Tour) {
 
 fn is_overtaken(so_far: Tour) -> Bool {
   kept.look_again()
-  not is_due(so_far, kept.tour)
+  not is_still_to_count(so_far, kept.tour)
 }
 
 fn show_overtaken() {

@@ -73,7 +73,7 @@ table mood(thinks: Opinion) -> Str {
 view Turns() {
   live ledger = game.ride.race.ledger
   live leader = game.ride.race.leader()
-  live longest = max(Rider.all.map(rider => @ledger.ticks_in_front(rider)).max() else 0, 500)
+  live longest = max(Rider.all.map(rider => @ledger.ticks_led_or_carried(rider)).max() else 0, 500)
 
   <section class="plate turns" aria-label="Time in front">
     <h3 class="kicker">"Time in front"</h3>
@@ -82,7 +82,7 @@ view Turns() {
     }
     <ul>
       for rider in Rider.all {
-        ticks = @ledger.ticks_in_front(rider)
+        ticks = @ledger.ticks_led_or_carried(rider)
         <li class.leading={@leader == rider} style.--rider={rider.color}>
           <span class="name">{rider.label}</span>
           <span class="seconds">"{seconds_of(ticks).floor().to_fixed(0)} s"</span>

@@ -22,8 +22,8 @@ pub fn remark(race: Race) -> Remark? {
   // scolded by a companion who's 10 seconds or less ahead of them.
   claim if result is some(said) and said.words == "Is that all?" {
     race.ledger.turns.last() is some(latest)
-      and 5 * race.ledger.ticks_in_front(:you)
-        < Rider.all.sum(rider => race.ledger.ticks_in_front(rider)) - latest.ticks
+      and 5 * race.ledger.ticks_led_or_carried(:you)
+        < Rider.all.sum(rider => race.ledger.ticks_led_or_carried(rider)) - latest.ticks
   }
 
   claim if result is some(said)
@@ -60,7 +60,8 @@ pub fn remark(race: Race) -> Remark? {
 
 // Whether the player had a fifth of all the time in front when a companion began the latest turn.
 fn had_done_share(ledger: Ledger, latest: Turn) -> Bool {
-  ledger.ticks_in_front(:you) * rider_count >= ledger.all_ticks_in_front() - latest.ticks
+  ledger.ticks_led_or_carried(:you) * rider_count
+    >= ledger.all_ticks_led_or_carried() - latest.ticks
 }
 
 // Once opinions have settled, a remark can only run its course, and no new one begins.

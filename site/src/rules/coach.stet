@@ -1,6 +1,6 @@
 // One line of advice for the player, whatever is going on.
 import ./bike { edge }
-import ./fairness { Opinion, standing }
+import ./fairness { Opinion, worst_opinion }
 import ./line { lead_over, next_ahead, place_behind, within_reach }
 import ./player { Input }
 import ./race { Race, finale_meters }
@@ -104,7 +104,7 @@ pub fn has_just_led(race: Race) -> Bool {
 
 // The worst that any companion who's still racing thinks of the player.
 fn reputation(race: Race) -> Opinion {
-  standing(race.ledger, companions.filter(rider => race.is_racing(rider)), :you)
+  worst_opinion(race.ledger, companions.filter(rider => race.is_racing(rider)), :you)
 }
 
 fn has_company(race: Race) -> Bool {

@@ -49,7 +49,7 @@ test "someone who only does as the coach says takes a fair share, and finishes" 
 // On each of these, a companion leads for most of the sprint.
 test "someone who does as the coach says isn't blamed for another rider's sprint" {
   race = coached(each(1, 2, 13, 42), obeying).race
-  expect standing(race.ledger, companions, :you) == :content
+  expect worst_opinion(race.ledger, companions, :you) == :content
 }
 
 // The player has led for 7 seconds, and the others are in a line that begins `gap` meters back.
@@ -115,7 +115,7 @@ test "a player who carries a debt is kept in front until it's paid" {
 
 test "on road 934, a player who's second in line is told to hold the wheel, and takes their turn" {
   CoachedRace { lines, race } = coached(934, (said, now) => {
-    expect standing(now.ledger, companions, :you) != :fed_up
+    expect worst_opinion(now.ledger, companions, :you) != :fed_up
     obeying(said, now)
   })
 

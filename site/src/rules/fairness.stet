@@ -17,11 +17,6 @@ pub table patience_seconds(judge: Rider) -> Int {
 // How much longer again they'll lead before they stop helping.
 pub const warning_seconds = 4
 
-// How many more ticks `judge` has led than `rider`, whether carried, judged or neither.
-pub fn debt(ledger: Ledger, judge: Rider, rider: Rider) -> Int {
-  ledger.ticks_in_front(judge) - ledger.ticks_in_front(rider)
-}
-
 pub fn opinion(ledger: Ledger, judge: Rider, rider: Rider) -> Opinion {
   spec owed = ledger.ticks_remembered(judge) - ledger.ticks_remembered(rider)
 
@@ -43,7 +38,7 @@ pub fn opinion(ledger: Ledger, judge: Rider, rider: Rider) -> Opinion {
 }
 
 // The worst that any of `judges` thinks of `rider`.
-pub fn standing(ledger: Ledger, judges: [Rider], rider: Rider) -> Opinion {
+pub fn worst_opinion(ledger: Ledger, judges: [Rider], rider: Rider) -> Opinion {
   claim (result == :fed_up) == judges.any(judge => opinion(ledger, judge, rider) == :fed_up)
   claim (result == :content) == judges.all(judge => opinion(ledger, judge, rider) == :content)
 

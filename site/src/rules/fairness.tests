@@ -21,10 +21,10 @@ test "each companion judges by their own work and their own patience" {
   ledger = ledger_of([(:anouk, 750), (:bram, 750), (:chiara, 400)])
   expect companions.map(judge => opinion(ledger, judge, :you))
     == [:fed_up, :wary, :content, :content]
-  expect standing(ledger, companions, :you) == :fed_up
-  expect standing(ledger, [:bram, :chiara], :you) == :wary
-  expect standing(ledger, companions, :chiara) == :content
-  expect standing(ledger, [], :you) == :content
+  expect worst_opinion(ledger, companions, :you) == :fed_up
+  expect worst_opinion(ledger, [:bram, :chiara], :you) == :wary
+  expect worst_opinion(ledger, companions, :chiara) == :content
+  expect worst_opinion(ledger, [], :you) == :content
 }
 
 test "a turn at the front wins a companion back" {
@@ -41,7 +41,6 @@ test "a tick sways an opinion the same, whether it was carried or led in this st
   stage = ledger_of(Rider.all.map(it => (it, after[Int(it)])), carried: before)
   single = ledger_of(Rider.all.map(it => (it, before[Int(it)] + after[Int(it)])))
   expect opinion(stage, judge, rider) == opinion(single, judge, rider)
-  expect debt(stage, judge, rider) == debt(single, judge, rider)
 }
 
 // Anouk has led for `owed` ticks more than the player. They're at these distances from the line,

@@ -16,7 +16,7 @@ pub fn read_kept(text: Str) -> Tour? {
 }
 
 // Whether the next stage of a tab's `tour` is still to be counted, when the browser has `kept`.
-pub fn is_due(tour: Tour, kept: Tour?) -> Bool {
+pub fn is_still_to_count(tour: Tour, kept: Tour?) -> Bool {
   claim result == match tour.stages.size {
     0 => kept is none
     1 | 2 => kept == tour
@@ -28,15 +28,15 @@ pub fn is_due(tour: Tour, kept: Tour?) -> Bool {
 
 // The tour with `race` as its next stage, unless another tab has got there first.
 pub fn counted(tour: Tour, race: Race, kept: Tour?) -> Tour? {
-  claim result == if is_due(tour, kept) { some(tour.after(race)) } else { none }
+  claim result == if is_still_to_count(tour, kept) { some(tour.after(race)) } else { none }
 
   // Once a stage has counted, no tab can count it again.
-  claim if result is some(next) { not is_due(tour, to_keep(next)) }
+  claim if result is some(next) { not is_still_to_count(tour, to_keep(next)) }
 
   // A ride never takes the place of a kept tour, or of any of its stages.
   claim if result is some(next) and kept is some(was) {
     next.first_road == was.first_road and next.stages[..next.stages.size - 1] == was.stages
   }
 
-  if is_due(tour, kept) { tour.after(race) } else { none }
+  if is_still_to_count(tour, kept) { tour.after(race) } else { none }
 }

@@ -50,7 +50,7 @@ test "a player who's 4th in one tab, and afterward wins in another, has 2 points
   fourth = next_stage(tour, [[:anouk], [:bram], [:chiara], [:you]])
   kept = counted(tour, fourth, tour) else panic("the first ride counts")
   expect counted(tour, next_stage(tour, [[:you]]), kept) is none
-  expect stage_points(kept, :you) == [10, 2] and is_due(kept, kept)
+  expect stage_points(kept, :you) == [10, 2] and is_still_to_count(kept, kept)
 }
 
 type Tab = Int where 0 <= it <= 2

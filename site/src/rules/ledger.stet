@@ -24,6 +24,7 @@ pub fn Ledger.new(carried: Carried = nothing_carried) -> Ledger { Ledger { carri
 
 pub fn Ledger.ticks_carried(self, rider: Rider) -> Int { @carried[Int(rider)] }
 
+// In this race alone, with the sprint.
 pub fn Ledger.ticks_led(self, rider: Rider) -> Int {
   claim result >= 0
   claim result == @turns.filter(turn => turn.rider == rider).sum(turn => turn.ticks)
@@ -38,18 +39,18 @@ pub fn Ledger.ticks_judged(self, rider: Rider) -> Int {
   @turns.sum(turn => if turn.rider == rider { turn.judged } else { 0 })
 }
 
-// What "Time in front" shows.
-pub fn Ledger.ticks_in_front(self, rider: Rider) -> Int {
+// What "Time in front" shows, which in a tour includes the earlier stages.
+pub fn Ledger.ticks_led_or_carried(self, rider: Rider) -> Int {
   claim result == @carried[Int(rider)] + @ticks_led(rider)
 
   @ticks_carried(rider) + @ticks_led(rider)
 }
 
-pub fn Ledger.all_ticks_in_front(self) -> Int {
+pub fn Ledger.all_ticks_led_or_carried(self) -> Int {
   claim result == Rider.all.sum(rider => @ticks_carried(rider)) + @ticks
 
   proof totals_add_up(self)
-  Rider.all.sum(rider => @ticks_in_front(rider))
+  Rider.all.sum(rider => @ticks_led_or_carried(rider))
 }
 
 // All that opinions go by. A tick counts the same, whichever stage it was in.

@@ -16,6 +16,6 @@ test "carried ticks are remembered and shown, but aren't credited again" {
   var ledger = ledger_of([(:bram, 3)], carried: [10, 20, 30, 40, 50])
   ledger.credit(:bram, false)
   expect (ledger.ticks, ledger.ticks_led(:bram), ledger.ticks_judged(:bram)) == (4, 4, 3)
-  expect (ledger.ticks_remembered(:bram), ledger.ticks_in_front(:bram)) == (33, 34)
-  expect (ledger.ticks_led(:dawit), ledger.ticks_in_front(:dawit)) == (0, 50)
+  expect (ledger.ticks_remembered(:bram), ledger.ticks_led_or_carried(:bram)) == (33, 34)
+  expect (ledger.ticks_led(:dawit), ledger.ticks_led_or_carried(:dawit)) == (0, 50)
 }

@@ -276,7 +276,7 @@ pub fn Race.advance(edit self, controls: [Controls]) {
   // A rider finishes on reaching the line, and is caught when the pack reaches them, and no sooner.
   claim every i in 0..rider_count {
     if old @fates[i] == :racing {
-      is_due(@fates[i], old @bikes[i].along, @bikes[i].along, @pack.along, old @seconds())
+      is_right_fate(@fates[i], old @bikes[i].along, @bikes[i].along, @pack.along, old @seconds())
     }
   }
 
@@ -351,7 +351,7 @@ fn chased(pack: Pack, wind: Wind) -> Pack {
 
 // Whether this is the right fate for a rider who rode from `from` to `to`, in the tick that began
 // at `seconds`, and at whose end the pack was at `pack`.
-spec fn is_due(fate: Fate, from: F64, to: F64, pack: F64, seconds: F64) -> Bool {
+spec fn is_right_fate(fate: Fate, from: F64, to: F64, pack: F64, seconds: F64) -> Bool {
   match fate {
     :racing => not (to >= 1600.0) and not (pack >= to)
     :caught(meters, _) => to < 1600.0 and pack >= to and (to < 0.0 or F64(meters) == to.floor())
@@ -361,7 +361,12 @@ spec fn is_due(fate: Fate, from: F64, to: F64, pack: F64, seconds: F64) -> Bool 
 
 // The fate of a rider who rode from `from` to `to`, in the tick that began at `seconds`.
 fn fate_after(fate: Fate, from: F64, to: F64, pack: Pack, seconds: F64, ledger_ticks: Int) -> Fate {
-  claim if fate == :racing { is_due(result, from, to, pack.along, seconds) } else { result == fate }
+  claim if fate == :racing {
+    is_right_fate(result, from, to, pack.along, seconds)
+  } else {
+    result == fate
+  }
+
   claim if fate == :racing and result is :caught(_, recorded) { recorded == ledger_ticks }
 
   if fate != :racing { return fate }

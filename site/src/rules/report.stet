@@ -1,6 +1,6 @@
 // The results, in words.
 import ./race { Race }
-import ./results { finishing_order, percent_judged, place_of, workers }
+import ./results { finishing_order, percent_for_verdict, place_of, workers }
 import ./riders { Rider }
 
 pub table ordinal(place: Int) -> Str {
@@ -32,7 +32,7 @@ table judgment(percent: Int) -> Str {
 }
 
 pub fn verdict(race: Race) -> Text {
-  percent = percent_judged(race, :you)
+  percent = percent_for_verdict(race, :you)
   hardest = workers(race.ledger)[0]
   credit = if hardest == :you { "Nobody did more." } else { "{hardest.label} did the most." }
   if race.ledger.ticks_led(:you) == 0 { return "You never took a turn. {credit}" }

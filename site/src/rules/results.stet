@@ -61,16 +61,16 @@ fn nearest_percent(part: Int, whole: Int) -> Int {
   if whole == 0 { 0 } else { (200 * part + whole) / (2 * whole) }
 }
 
-// The share that a rider is judged by. One who's caught never leads again, so all the ticks that
-// they led are among those that had been credited by then.
-pub fn percent_judged(race: Race, rider: Rider) -> Int {
+// The share that the verdict goes by, sprint included. A rider who's caught never leads again, so
+// all the ticks that they led are among those that had been credited by then.
+pub fn percent_for_verdict(race: Race, rider: Rider) -> Int {
   :caught(_, ledger_ticks) = race.fate(rider) else return percent_led(race.ledger, rider)
   nearest_percent(race.ledger.ticks_led(rider), ledger_ticks)
 }
 
-// A rider is judged by their share on the chart, up to the tick on which they're caught. Nothing
+// The verdict goes by a rider's share on the chart, up to the tick on which they're caught. Nothing
 // that the others ride after that changes it.
-pub fn judging_stops_when_caught(race: Race, rider: Rider, controls: [Controls]) -> Bool {
+pub fn verdict_stops_when_caught(race: Race, rider: Rider, controls: [Controls]) -> Bool {
   require controls.size == rider_count
 
   claim result
@@ -78,9 +78,9 @@ pub fn judging_stops_when_caught(race: Race, rider: Rider, controls: [Controls])
   var after = copy race
   after.advance(controls)
   if race.fate(rider) is :caught(_, _) {
-    percent_judged(after, rider) == percent_judged(race, rider)
+    percent_for_verdict(after, rider) == percent_for_verdict(race, rider)
   } else {
-    percent_judged(after, rider) == percent_led(after.ledger, rider)
+    percent_for_verdict(after, rider) == percent_led(after.ledger, rider)
   }
 }
 

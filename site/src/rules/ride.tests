@@ -1,6 +1,6 @@
 import ./banter { remark }
 import ./bike { Bike }
-import ./fairness { Opinion, opinion, standing }
+import ./fairness { Opinion, opinion, worst_opinion }
 import ./fixtures { finale_with, race_with, ride_of }
 import ./ledger { Ledger }
 import ./players { Player, Style, ridden_by }
@@ -114,7 +114,7 @@ test "the squeeze still shows when one of the roads has little crosswind" {
   expect_squeeze(each(600, 1877))
 }
 
-fn reputation(ride: Ride) -> Opinion { standing(ride.race.ledger, companions, :you) }
+fn reputation(ride: Ride) -> Opinion { worst_opinion(ride.race.ledger, companions, :you) }
 
 // The ledger when a companion first stops helping the fair player, if one does before the finale.
 fn falling_out(seed: Seed) -> Ledger? {

@@ -2,8 +2,8 @@
 import ./bike { Bike, Controls, cruising_speed, edge, meters }
 import ./bunch { bike_length, bike_width }
 import ./echelon { lee_side }
-import ./fairness { debt }
 import ./help { Pull, pull, shirkers, sulking_watts }
+import ./ledger { Ledger }
 import ./line {
   Aim, alongside, controls_for, following, is_just_ahead, lead_over, place_behind, steers_for,
   wheel_for, within_reach,
@@ -70,10 +70,15 @@ fn sprint_distance(race: Race, rider: Rider) -> F64 {
 fn is_turn_over(race: Race, line: [Rider], rider: Rider, since: Int) -> Bool {
   if not line.any(other => 0.0 < lead_over(race, rider, other) < within_reach) { return false }
   seconds = seconds_of(race.ticks - since)
-  owed = companions.map(judge => debt(race.ledger, judge, rider)).max() else 0
+  owed = companions.map(other => debt(race.ledger, other, rider)).max() else 0
   seconds > longest_turn_seconds
     or race.bike(rider).legs < spent_legs
     or (seconds > habit(rider).turn_seconds and seconds_of(owed) <= habit(rider).dares_to_owe)
+}
+
+// How many more ticks `other` has led than `rider`. Unlike an opinion, this counts the sprint too.
+fn debt(ledger: Ledger, other: Rider, rider: Rider) -> Int {
+  ledger.ticks_led_or_carried(other) - ledger.ticks_led_or_carried(rider)
 }
 
 // A player who hangs back isn't waited for, and the rider slots in ahead of them.

@@ -58,3 +58,15 @@ test "a rider who carries a debt stays in front for longer" {
   race = race_with([(42.0, 0.0), (48.0, 0.0), (50.0, 0.0), (46.0, 0.0), (44.0, 0.0)], ledger)
   expect next_role(race, [:anouk, :chiara], :bram, :pulling(0)) == role
 }
+
+test "a tick adds to a debt the same, whether it was carried or led in this stage" (
+  earlier: [u8; 5],
+  now: [u8; 5],
+  other: Rider,
+  rider: Rider,
+) {
+  (before, after) = (earlier.map(it => Int(it) * 4), now.map(it => Int(it) * 4))
+  stage = ledger_of(Rider.all.map(it => (it, after[Int(it)])), carried: before)
+  single = ledger_of(Rider.all.map(it => (it, before[Int(it)] + after[Int(it)])))
+  expect debt(stage, other, rider) == debt(single, other, rider)
+}

@@ -23,7 +23,7 @@ test "with the same keys, stage 1 is the same race as a single one" {
 test "the turns are carried into stage 2, and the sprint isn't" {
   var ride = after_dawits_sprint(42).next_ride()
   expect front_to_back(ride.race) == [:you, :bram, :dawit, :chiara, :anouk]
-  expect ride.race.ledger.ticks_in_front(:dawit) == 1100 and ride.race.ledger.ticks == 0
+  expect ride.race.ledger.ticks_led_or_carried(:dawit) == 1100 and ride.race.ledger.ticks == 0
   expect advice(ride, Input {}) == :lead_on
   for _ in 0..=24 {
     expect faces(ride.race) == [:wary, :content, :content, :content]
