@@ -24,7 +24,7 @@ main {
   font-variant-numeric: tabular-nums;
 }
 
-#stage {
+#race {
   position: absolute;
   inset: 0;
   width: 100%;

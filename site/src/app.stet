@@ -1,12 +1,12 @@
 // Your Turn in Front: a bicycle race about shelter, and about who has paid for it.
 import widgets/shortcuts
+import ./canvas { RaceCanvas }
 import ./controls
-import ./finish { Finish, Overtaken, Standings }
+import ./finish { Finish, Standings, TourMovedOn }
 import ./game
 import ./hud { Hud }
 import ./menu { DiscardTour, Menu, Paused }
 import ./sound
-import ./stage { Stage }
 
 type Shortcut = pause | sound
 
@@ -46,7 +46,7 @@ view Page() {
     on.keydown={press(event)}
     on.keyup={controls.release(event.code)}
   >
-    <Stage/>
+    <RaceCanvas/>
     if game.is_riding { <Hud/> }
     match game.phase {
       :menu => <Menu/>
@@ -54,7 +54,7 @@ view Page() {
       :racing => {}
       :finished(race) => <Finish race={race}/>
       :standings(tour) => <Standings tour={tour}/>
-      :overtaken(was_riding) => <Overtaken was_riding={was_riding}/>
+      :tour_moved_on(was_riding) => <TourMovedOn was_riding={was_riding}/>
     }
     if game.is_paused { <Paused on.key={press(value)}/> }
     if game.proposed_road is not none { <DiscardTour/> }

@@ -6,9 +6,9 @@ with test_tabs
 
 test "the picture has sky at the top and road at the bottom" {
   tab = start_race()
-  sky = tab.color_at(css("#stage"), 600.0, 1.0)
+  sky = tab.color_at(css("#race"), 600.0, 1.0)
   expect sky.b > 200 and sky.r < 150
-  road = tab.color_at(css("#stage"), 840.0, 790.0)
+  road = tab.color_at(css("#race"), 840.0, 790.0)
   expect (road.r - 86).abs() < 12 and (road.b - 102).abs() < 12
 }
 
@@ -131,5 +131,5 @@ test "random clicks and keys don't break the page" {
   set_time_limit(2m)
   tab = open_page("/", size: (700, 600))
   tab.run_random_steps(60)
-  expect tab.count(css("#stage")) == 1
+  expect tab.count(css("#race")) == 1
 }

@@ -44,11 +44,11 @@ pub view Finish(race: Race) {
   </section>
 }
 
-data Placing { place: Text, rider: Rider, time: Text }
-Placing is fields.Fields
+data PlacingsRow { place: Text, rider: Rider, time: Text }
+PlacingsRow is fields.Fields
 
-fn placings(race: Race) -> List<Placing> {
-  finishing_order(race).map(rider => Placing {
+fn placings_rows(race: Race) -> List<PlacingsRow> {
+  finishing_order(race).map(rider => PlacingsRow {
     place: ordinal(place_of(race, rider)),
     rider,
     time: outcome(race, rider),
@@ -61,7 +61,7 @@ view Placings(race: Race) {
     data_table.column("rider", "Rider", sortable: false),
     data_table.column("time", "Time", sortable: false, numeric: true),
   ]
-  live table = data_table.table(placings(race), row => row.rider.name, @columns)
+  live table = data_table.table(placings_rows(race), row => row.rider.name, @columns)
 
   <data_table.Table table={@table} label="Placings" cards={false} class="placings">
     view cell(row, field) {
@@ -106,7 +106,7 @@ pub view Standings(tour: Tour) {
   </section>
 }
 
-pub view Overtaken(was_riding: Bool) {
+pub view TourMovedOn(was_riding: Bool) {
   live heading = if was_riding { "This ride didn't count" } else { "The tour has moved on" }
 
   <section class="panel finish" aria-label={@heading} tabindex="-1" autofocus>
@@ -122,13 +122,21 @@ pub view Overtaken(was_riding: Bool) {
   </section>
 }
 
-data Standing { place: Text, rider: Rider, stage_1: Text, stage_2: Text, stage_3: Text, total: Int }
-Standing is fields.Fields
+data StandingsRow {
+  place: Text,
+  rider: Rider,
+  stage_1: Text,
+  stage_2: Text,
+  stage_3: Text,
+  total: Int,
+}
 
-fn standing_of(tour: Tour, rider: Rider) -> Standing {
+StandingsRow is fields.Fields
+
+fn standings_row(tour: Tour, rider: Rider) -> StandingsRow {
   scored = stage_points(tour, rider)
   cells = List.filled_by(stage_count, i => scored.get(i).map(points => "{points}") else "–")
-  Standing {
+  StandingsRow {
     place: ordinal(place_in_tour(tour, rider)),
     rider,
     stage_1: cells[0],
@@ -148,7 +156,7 @@ view Points(tour: Tour) {
     data_table.column("total", "Total", sortable: false),
     data_table.column("mood", "Thinks of you", has_data: false),
   ]
-  live rows = standings_order(tour).map(rider => standing_of(tour, rider))
+  live rows = standings_order(tour).map(rider => standings_row(tour, rider))
   live table = data_table.table(@rows, row => row.rider.name, @columns)
 
   <data_table.Table table={@table} label="Points" cards={false} class="placings points">

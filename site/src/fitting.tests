@@ -48,7 +48,7 @@ pub fn hud_areas(tab: BrowserTab) -> List<Area> {
 // During a ride on a touch screen, the picture fills the window. Every figure and control is there,
 // whole, on the screen, and clear of the others.
 pub fn expect_hud_fits(tab: BrowserTab, size: WindowSize) {
-  expect areas(tab, "#stage") == [window_area(size)]
+  expect areas(tab, "#race") == [window_area(size)]
   expect_apart_and_inside(hud_areas(tab), window_area(size))
   for (panel, parts, count) in [
     (".turns", ".turns li", 5),

@@ -21,15 +21,15 @@ const countdown_seconds = 3.0
 const ticks_per_advice = 20
 
 // Behind the menu, the riders race by themselves. At the finish the picture freezes where the
-// player's race ended, and `result` is the race as it went on to end for everyone. A tab is
-// overtaken when another has counted the stage that it's on, or replaced its tour.
+// player's race ended, and `result` is the race as it went on to end for everyone. A tour has moved
+// on when another tab has counted the stage that this one is on, or has replaced the tour.
 pub type Phase =
   | menu
   | countdown(seconds: F64)
   | racing
   | finished(result: Race)
   | standings(Tour)
-  | overtaken(was_riding: Bool)
+  | tour_moved_on(was_riding: Bool)
 
 pub var phase = Phase.menu
 pub var is_paused = false
@@ -92,16 +92,16 @@ pub fn answer_proposal(is_accepted: Bool) {
 }
 
 pub fn start_stage(so_far: Tour) {
-  if is_overtaken(so_far) { show_overtaken() } else { line_up(so_far.next_ride(), so_far) }
+  if has_tour_moved_on(so_far) { show_tour_moved_on() } else { line_up(so_far.next_ride(), so_far) }
 }
 
-fn is_overtaken(so_far: Tour) -> Bool {
+fn has_tour_moved_on(so_far: Tour) -> Bool {
   kept.look_again()
   not is_still_to_count(so_far, kept.tour)
 }
 
-fn show_overtaken() {
-  @phase = :overtaken(was_riding: @is_riding)
+fn show_tour_moved_on() {
+  @phase = :tour_moved_on(was_riding: @is_riding)
   @is_paused = false
 }
 
@@ -110,7 +110,7 @@ pub fn start_again() {
 }
 
 pub fn ride_finish_again() {
-  if @tour is some(so_far) and is_overtaken(so_far) { return show_overtaken() }
+  if @tour is some(so_far) and has_tour_moved_on(so_far) { return show_tour_moved_on() }
   count_down(@tries.go_back())
 }
 
@@ -163,7 +163,7 @@ pub fn pass_time(frame_seconds: F64) {
   seconds = min(frame_seconds, longest_frame_seconds)
   match @phase {
     :countdown(left) => @phase = if left > seconds { :countdown(left - seconds) } else { :racing }
-    :finished(_) | :standings(_) | :overtaken(_) => return
+    :finished(_) | :standings(_) | :tour_moved_on(_) => return
     :menu | :racing => {
       @spare_seconds += seconds
       while @spare_seconds >= tick_seconds {
@@ -198,7 +198,7 @@ fn finish(take race: Race) {
   if @tour is some(so_far) {
     @tour = kept.count(so_far, race)
     if @tour is none {
-      @phase = :overtaken(was_riding: true)
+      @phase = :tour_moved_on(was_riding: true)
       return
     }
   }

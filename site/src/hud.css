@@ -174,7 +174,7 @@
 .dial svg { width: 100%; fill: none; stroke: var(--track); stroke-width: 2 }
 .dial .arrow { stroke: #fff; stroke-width: 4; stroke-linecap: round; stroke-linejoin: round }
 
-/* Where this shows, the panels keep out of it, and stage.stet fits the race into it. */
+/* Where this shows, the panels keep out of it, and canvas.stet fits the race into it. */
 .clearing { display: none }
 
 @media (min-width: 560px) {

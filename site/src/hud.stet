@@ -1,5 +1,6 @@
 // The figures around the edge of the picture while the player is riding.
 import icons { Icon }
+import ./canvas { PackCamera }
 import ./game
 import ./pads { Pads }
 import ./rules/fairness { Opinion, opinion }
@@ -9,7 +10,6 @@ import ./rules/road { race_length }
 import ./rules/shelter { FeltWind }
 import ./rules/tour { stage_count }
 import ./sound
-import ./stage { PackCamera }
 import ./tap { TapButton }
 
 pub view Hud() {

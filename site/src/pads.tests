@@ -14,7 +14,7 @@ test "two thumbs steer and sprint at once, and each lets go by itself" {
   expect shelter(tab) == 0.0 and legs(tab) < 95.0
   tab.finger_up(finger: 1)
   expect tab.texts(css(".held")) == ["Sprint"]
-  tab.finger_move(css("#stage"), 100.0, 300.0, finger: 2)
+  tab.finger_move(css("#race"), 100.0, 300.0, finger: 2)
   tab.finger_up(finger: 2)
   expect tab.count(css(".held")) == 0
 }

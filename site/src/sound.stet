@@ -83,7 +83,7 @@ table tune_for(advice: Advice) -> List<F64> {
 }
 
 live tune: List<F64> = match game.phase {
-  :menu | :standings(_) | :overtaken(_) => []
+  :menu | :standings(_) | :tour_moved_on(_) => []
   :countdown(_) => [440.0]
   :racing => tune_for(game.advice)
   :finished(race) => if race.fate(:you) is :caught(_, _) {

@@ -147,5 +147,5 @@ pub fn camera_at_rest(race: Race, shot: Shot, size: WindowSize) -> Camera {
 
 // Whether the picture has the player's color there.
 pub fn is_yellow_at(tab: BrowserTab, x: F64, y: F64) -> Bool {
-  y >= 0.0 and tab.color_at(css("#stage"), x, y) == TestColor { r: 255, g: 210, b: 31, a: 255 }
+  y >= 0.0 and tab.color_at(css("#race"), x, y) == TestColor { r: 255, g: 210, b: 31, a: 255 }
 }

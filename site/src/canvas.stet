@@ -75,9 +75,9 @@ fn paint(pen: CanvasRenderingContext2D, director: Director, width: F64, height: 
   if game.is_riding { draw_remark(brush, race, extra) }
 }
 
-pub view Stage() {
+pub view RaceCanvas() {
   <canvas
-    id="stage"
+    id="race"
     role="img"
     aria-label="The breakaway"
     on.mount={await animate(element)}

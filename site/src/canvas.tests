@@ -32,7 +32,7 @@ fn paused_at(seconds: Int, road: Seed = 7, width: Int = 1200) -> (BrowserTab, Ra
 
 fn color_over(tab: BrowserTab, camera: Camera, point: Vector, up: F64) -> TestColor {
   pixel = camera.project(point, up: up)
-  tab.color_at(css("#stage"), pixel.x, pixel.y)
+  tab.color_at(css("#race"), pixel.x, pixel.y)
 }
 
 test "each rider is drawn where they are, in their own jersey" {
@@ -222,7 +222,7 @@ test "the first \"Your turn!\" on road 42 shows, and covers none of the player" 
   speaker = race.bike(:chiara)
   head = camera.project(race.road.point_at(speaker.along, speaker.across), up: 1.8)
   xs = List.filled_by(31, i => head.x + F64(i - 15) * 10.0).filter(x => x >= 0.0)
-  expect xs.count(x => tab.color_at(css("#stage"), x, head.y - 34.0) == chiaras_green) >= 8
+  expect xs.count(x => tab.color_at(css("#race"), x, head.y - 34.0) == chiaras_green) >= 8
 }
 
 // The rider's back is where the racing camera has it, and no figure or edge cuts into the rider.
