@@ -17,8 +17,8 @@ import ./rules/tries { Tries }
 const longest_frame_seconds = 0.25
 const countdown_seconds = 3.0
 
-// Advice that changed on every tick would flicker too fast to read.
-const ticks_per_advice = 20
+// The race behind the menu starts afresh with this many meters to go, so that it never ends.
+const menu_restart_meters = 250.0
 
 // Behind the menu, the riders race by themselves. At the finish the picture freezes where the
 // player's race ended, and `result` is the race as it went on to end for everyone. A tour has moved
@@ -164,37 +164,39 @@ pub fn pass_time(frame_seconds: F64) {
   match @phase {
     :countdown(left) => @phase = if left > seconds { :countdown(left - seconds) } else { :racing }
     :finished(_) | :standings(_) | :tour_moved_on(_) => return
-    :menu | :racing => {
-      @spare_seconds += seconds
-      while @spare_seconds >= tick_seconds {
-        @spare_seconds -= tick_seconds
-        tick()
-      }
-    }
+    :menu => run_menu_race(seconds)
+    :racing => run_players_race(seconds)
   }
 }
 
-fn tick() {
-  if @phase is :menu {
+// Takes the time for one tick out of what's spare, if there's that much.
+fn take_tick() -> Bool {
+  if @spare_seconds < tick_seconds { return false }
+  @spare_seconds -= tick_seconds
+  true
+}
+
+fn run_menu_race(seconds: F64) {
+  @spare_seconds += seconds
+  while take_tick() {
     @ride.tick(none)
-    if @ride.race.meters_to_go(:you) < 250.0 { @ride = Ride(@road_number) }
-    return
-  }
-
-  @ride.tick(controls.input)
-  @tries.watch(@ride)
-  has_lapsed = @advice == :drop_back and not coach.has_just_led(@ride.race)
-  if has_lapsed or @ride.race.ticks % ticks_per_advice == 0 {
-    @advice = coach.advice(@ride, controls.input)
-  }
-
-  if not @ride.race.is_racing(:you) {
-    @spare_seconds = 0.0
-    finish(@ride.played_out())
+    if @ride.race.meters_to_go(:you) < menu_restart_meters { @ride = Ride(@road_number) }
   }
 }
 
-fn finish(take race: Race) {
+fn run_players_race(seconds: F64) {
+  @spare_seconds += seconds
+  while take_tick() {
+    @ride.tick(controls.input)
+    @tries.watch(@ride)
+    @advice = coach.advice_after_tick(@advice, @ride, controls.input)
+    if not @ride.race.is_racing(:you) { return end_players_race() }
+  }
+}
+
+fn end_players_race() {
+  @spare_seconds = 0.0
+  race = @ride.played_out()
   if @tour is some(so_far) {
     @tour = kept.count(so_far, race)
     if @tour is none {

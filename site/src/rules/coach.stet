@@ -33,6 +33,26 @@ const fair_turn_seconds = 6.0
 // For this long after leading, a player may still be on their way to the back.
 const dropping_ticks: Int = 10 * ticks_per_second
 
+// With fewer meters than this to go, the player is told to sprint.
+const sprint_meters = 100.0
+
+// From the end of the turns until this many meters to go, a player in the group is told to wait.
+const waiting_meters = 260.0
+
+// Advice that changed on every tick would flicker too fast to read.
+const ticks_per_advice = 20
+
+// The line to show after a tick, in place of `showing`. It changes only every so often, except that
+// an order to ease down the line goes as soon as its time is up.
+pub fn advice_after_tick(showing: Advice, ride: Ride, input: Input) -> Advice {
+  claim if result == :drop_back {
+    ride.race.leader() == Rider.you or ride.race.ledger.has_led_within(:you, 500)
+  }
+
+  has_lapsed = showing == :drop_back and not has_just_led(ride.race)
+  if has_lapsed or ride.race.ticks % ticks_per_advice == 0 { advice(ride, input) } else { showing }
+}
+
 pub fn advice(ride: Ride, input: Input) -> Advice {
   spec to_go = ride.race.meters_to_go(:you)
   spec is_leading = ride.race.leader() == Rider.you
@@ -82,7 +102,7 @@ pub fn advice(ride: Ride, input: Input) -> Advice {
   }
 
   race = ride.race
-  if race.meters_to_go(:you) < 100.0 { return :sprint }
+  if race.meters_to_go(:you) < sprint_meters { return :sprint }
   if race.meters_to_go(:you) < finale_meters or race.is_won() { return advice_before_sprint(ride) }
   if race.leader() == Rider.you { return advice_in_front(race, input) }
 
@@ -92,11 +112,13 @@ pub fn advice(ride: Ride, input: Input) -> Advice {
   if reputation(race) == :fed_up and not race.are_opinions_settled() { return :make_amends }
   wheel = ride.wheel_for_player()
     else return if next_ahead(race, others, :you) is none { :lead_on } else { :chase }
-  behind = advice_behind(race, wheel)
-  if behind == :hold_wheel and has_just_led(race) { :drop_back } else { behind }
+  if advice_on_shelter(race, wheel) is some(said) { return said }
+
+  // A player who's up against a wheel just after their turn is still on their way to the back.
+  if has_just_led(race) { :drop_back } else { :hold_wheel }
 }
 
-pub fn has_just_led(race: Race) -> Bool {
+fn has_just_led(race: Race) -> Bool {
   claim result == race.ledger.has_led_within(:you, 500)
 
   race.ledger.ticks_since_led(:you) is some(ticks) and ticks <= dropping_ticks
@@ -116,11 +138,10 @@ fn has_company(race: Race) -> Bool {
 // The companions are about to sprint, or already are, so a turn would be no use to anyone.
 fn advice_before_sprint(ride: Ride) -> Advice {
   race = ride.race
-  if race.meters_to_go(:you) > 260.0 and has_company(race) { return :get_ready }
+  if race.meters_to_go(:you) > waiting_meters and has_company(race) { return :get_ready }
   is_anyone_ahead = next_ahead(race, ride.companions_in_line(), :you) is not none
   wheel = ride.wheel_for_player() else return if is_anyone_ahead { :chase } else { :keep_going }
-  behind = advice_behind(race, wheel)
-  if behind == :hold_wheel { :keep_going } else { behind }
+  advice_on_shelter(race, wheel) else :keep_going
 }
 
 fn advice_in_front(race: Race, input: Input) -> Advice {
@@ -139,7 +160,9 @@ fn seconds_in_turn(race: Race, rider: Rider) -> F64 {
   }
 }
 
-fn advice_behind(race: Race, wheel: Rider) -> Advice {
+// Where the shelter behind `wheel` is. There's nothing to say of it to a player who only lacks it
+// by being too close.
+fn advice_on_shelter(race: Race, wheel: Rider) -> Advice? {
   if race.air(:you).shelter >= good_shelter { return :sheltered }
   (along, across) = place_behind(race, wheel, :you)
   bike = race.bike(:you)
@@ -148,5 +171,5 @@ fn advice_behind(race: Race, wheel: Rider) -> Advice {
     return if across < bike.across { :move_left } else { :move_right }
   }
 
-  if along > bike.along { :close_up } else { :hold_wheel }
+  if along > bike.along { :close_up } else { none }
 }

@@ -1,6 +1,7 @@
 import ./fixtures { faces, ledger_of, race_with, ride_of }
 import ./player { Pedaling }
 import ./players { Player }
+import ./riding { ridden_for }
 import ./road { Seed }
 
 // What someone presses who knows nothing but the coach's last line.
@@ -137,12 +138,16 @@ test "an obedient player is only sent down the line within 10 seconds of leading
 }
 
 // The player is up against Anouk's wheel, out of the shelter, and Bram is on theirs.
-fn advice_when_close(turns: List<(Rider, Int)>, pedaling: Pedaling, to_go: F64 = 900.0) -> Advice {
+fn close_behind_anouk(turns: List<(Rider, Int)>, to_go: F64) -> Ride {
   along = 1600.0 - to_go
   places = [(along, 0.0), (along + 0.5, 0.0), (along - 2.1, 0.0), (600.0, 0.0), (590.0, 0.0)]
   ledger = ledger_of(turns, carried: [500; 5])
   across = place_behind(race_with(places, ledger), :anouk, :you).1
-  advice(ride_of(race_with([(along, across)] + places[1..], ledger)), Input { pedaling })
+  ride_of(race_with([(along, across)] + places[1..], ledger))
+}
+
+fn advice_when_close(turns: List<(Rider, Int)>, pedaling: Pedaling, to_go: F64 = 900.0) -> Advice {
+  advice(close_behind_anouk(turns, to_go), Input { pedaling })
 }
 
 test "the order to ease down the line lasts 10 seconds from leading, and carried time isn't that" {
@@ -151,4 +156,15 @@ test "the order to ease down the line lasts 10 seconds from leading, and carried
   expect advice_when_close([(:you, 300), (:bram, 200), (:anouk, 301)], pedaling) == :hold_wheel
   expect advice_when_close([(:anouk, 100)], pedaling) == :hold_wheel
   expect advice_when_close([(:anouk, 100)], pedaling, to_go: 200.0) == :keep_going
+}
+
+test "the line that's showing changes on every 20th tick, and not in between" {
+  (time, said) = each((380ms, Advice.alone), (400ms, Advice.sheltered), (420ms, Advice.alone))
+  expect advice_after_tick(:alone, ridden_for(Ride(42), time), Input {}) == said
+}
+
+test "but an order to ease down the line goes on the very tick that its 10 seconds are up" {
+  (anouk_ticks, said) = each((500, Advice.drop_back), (501, Advice.hold_wheel))
+  ride = close_behind_anouk([(:you, 301), (:anouk, anouk_ticks)], 900.0)
+  expect ride.race.ticks % 20 != 0 and advice_after_tick(:drop_back, ride, Input {}) == said
 }
