@@ -1,8 +1,10 @@
 // Ledgers, races and tours that are made to order, without being ridden, and ways to look at them.
 import ./bike { Bike }
 import ./fairness { Opinion, opinion }
+import ./fate { Fate }
 import ./ledger { Carried, Ledger, nothing_carried }
-import ./race { Fate, Pack, Race, race_from_parts }
+import ./pack { Pack }
+import ./race { Race, race_from_parts }
 import ./ride { Ride, ride_from_parts }
 import ./riders { Rider, companions, rider_count }
 import ./road { Road, Seed }

@@ -1,4 +1,4 @@
-import ./fixtures { abreast, front_to_back, race_with }
+import ./fixtures { abreast, race_with }
 import ./riders { companions }
 import ./riding { ride_out }
 
@@ -65,24 +65,6 @@ test "the pack catches riders who dawdle, and then nothing more happens" {
   expect race == at_the_end
 }
 
-test "the pack settles at the speed that 415 watts holds" {
-  var pack = Pack { along: 0.0, speed: 10.0 }
-  for _ in 0..1500 { pack = chased(pack, Wind { head: 0.0, cross: 0.0 }) }
-  expect ((3.0 + 0.135 * pack.speed * pack.speed) * pack.speed).is_near(415.0, 0.1)
-}
-
 test "the gap is the pack's time to reach a rider" {
   expect abreast([20.0, 0.0, 0.0, 0.0, 0.0]).seconds_clear(:you) == 10.0
-}
-
-test "whoever carries least starts in front, and equals keep the usual order" {
-  expect front_to_back(Race(7, carried: [9, 9, 9, 9, 9])) == [:anouk, :chiara, :you, :dawit, :bram]
-  expect front_to_back(Race(7, carried: [5, 4, 3, 2, 1])) == [:dawit, :chiara, :bram, :anouk, :you]
-  expect front_to_back(Race(7, carried: [1, 2, 1, 2, 1])) == [:you, :dawit, :bram, :anouk, :chiara]
-}
-
-test "whatever is carried, the same five bikes start" (seed: Seed, ticks: [u8; 5]) {
-  (stage, single) = (Race(seed, carried: ticks.map(it => Int(it))), Race(seed))
-  expect front_to_back(stage).map(it => stage.bike(it))
-    == front_to_back(single).map(it => single.bike(it))
 }

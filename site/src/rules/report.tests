@@ -1,6 +1,6 @@
+import ./fate { Fate }
 import ./fixtures { abreast, ended, ledger_of, race_with }
 import ./player { Pedaling }
-import ./race { Fate }
 import ./results { percent_led }
 import ./ride { Ride }
 import ./riders { seconds_of }

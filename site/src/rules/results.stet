@@ -1,7 +1,8 @@
 // The placings, and the figures behind the chart of who did the work.
 import ./bike { Controls }
+import ./fate { Fate }
 import ./ledger { Ledger }
-import ./race { Fate, Race }
+import ./race { Race }
 import ./riders { Rider, rider_count }
 
 // Finishers come first, by their times, and then the riders who were caught, by how far they got.
