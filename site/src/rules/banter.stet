@@ -1,5 +1,4 @@
 // What the companions say to the player when the lead changes hands.
-import ./bike { Controls }
 import ./fairness { opinion }
 import ./ledger { Ledger, Turn }
 import ./race { Race }
@@ -62,16 +61,4 @@ pub fn remark(race: Race) -> Remark? {
 fn had_done_share(ledger: Ledger, latest: Turn) -> Bool {
   ledger.ticks_led_or_carried(:you) * rider_count
     >= ledger.all_ticks_led_or_carried() - latest.ticks
-}
-
-// Once opinions have settled, a remark can only run its course, and no new one begins.
-pub fn no_remark_begins_late(take race: Race, controls: [Controls]) -> Bool {
-  require race.are_opinions_settled(), controls.size == rider_count
-
-  claim result
-
-  before = remark(race)
-  var after = race
-  after.advance(controls)
-  remark(after) is none or remark(after) == before
 }

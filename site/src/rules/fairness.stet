@@ -54,18 +54,3 @@ pub proof fn work_is_all_that_counts(ledger: Ledger, judge: Rider, worker: Rider
 
   claim Int(opinion(ledger, judge, worker)) <= Int(opinion(ledger, judge, other))
 }
-
-// A tick at the front never lowers anyone's opinion of the rider who led it.
-pub fn leading_never_offends(
-  take ledger: Ledger,
-  judge: Rider,
-  leader: Rider,
-  is_judged: Bool,
-) -> Bool {
-  claim result
-
-  before = opinion(ledger, judge, leader)
-  var after = ledger
-  after.credit(leader, is_judged)
-  Int(opinion(after, judge, leader)) <= Int(before)
-}

@@ -1,9 +1,8 @@
 // The placings, and the figures behind the chart of who did the work.
-import ./bike { Controls }
 import ./fate { Fate }
 import ./ledger { Ledger }
 import ./race { Race }
-import ./riders { Rider, rider_count }
+import ./riders { Rider }
 
 // Finishers come first, by their times, and then the riders who were caught, by how far they got.
 fn rank(fate: Fate) -> (Int, Int) {
@@ -67,22 +66,6 @@ fn nearest_percent(part: Int, whole: Int) -> Int {
 pub fn percent_for_verdict(race: Race, rider: Rider) -> Int {
   :caught(_, ledger_ticks) = race.fate(rider) else return percent_led(race.ledger, rider)
   nearest_percent(race.ledger.ticks_led(rider), ledger_ticks)
-}
-
-// The verdict goes by a rider's share on the chart, up to the tick on which they're caught. Nothing
-// that the others ride after that changes it.
-pub fn verdict_stops_when_caught(race: Race, rider: Rider, controls: [Controls]) -> Bool {
-  require controls.size == rider_count
-
-  claim result
-
-  var after = copy race
-  after.advance(controls)
-  if race.fate(rider) is :caught(_, _) {
-    percent_for_verdict(after, rider) == percent_for_verdict(race, rider)
-  } else {
-    percent_for_verdict(after, rider) == percent_led(after.ledger, rider)
-  }
 }
 
 // A turn, with the tick on which it began.

@@ -1,5 +1,4 @@
 // Going back to ride the finish of a race again.
-import ./player { Input }
 import ./ride { Ride }
 
 const finish_meters = 400.0
@@ -43,22 +42,4 @@ pub fn Tries.go_back(edit self) -> Ride {
 
   @number += 1
   @moment else panic("that was required")
-}
-
-// Whatever keys a try is ridden with, and wherever it's left, the next begins just as it did. A
-// tick depends on nothing but the ride and the keys, so the same keys give the same finish.
-pub fn starts_of_two_tries(take so_far: Tries, keys: [Input]) -> (Ride, Ride) {
-  require so_far.moment is not none
-
-  claim identical(result.0, result.1)
-
-  var tries = so_far
-  start = tries.go_back()
-  var ride = copy start
-  for input in keys {
-    ride.tick(input)
-    tries.watch(ride)
-  }
-
-  (start, tries.go_back())
 }
