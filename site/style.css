@@ -97,11 +97,6 @@ main :where(h1, h2, h3, p, ul, dl, dd, figure, form) { margin: 0 }
   .panel { max-height: 96% }
 }
 
-/* A phone on its side has no room for larger panels, whatever font size the browser is set to. */
-@media (min-width: 560px) and (max-height: 520px) and (any-pointer: coarse) {
-  :root:has(.hud) { font-size: 16px }
-}
-
 .countdown {
   pointer-events: none;
   position: absolute;

@@ -12,12 +12,20 @@ import ./scene/scene { draw_figures, draw_ground }
 fn shot_now() -> Shot {
   match game.phase {
     :menu => :portrait
-    :countdown(_) | :racing => match page.rect(".clearing") {
-      some(clearing) if clearing.width > 0.0 => :chase_in(clearing.width)
-      else => :chase
+    :countdown(_) | :racing => if clearing_width() is some(width) {
+      :chase_in(width)
+    } else {
+      :chase
     }
     else => :photo_finish
   }
+}
+
+// On a touch screen that's held sideways, the race has to fit between the panels. `Hud` has an
+// empty element there to measure, which hud.css hides on any other screen.
+fn clearing_width() -> F64? {
+  clearing = try page.rect(".clearing")
+  if clearing.width > 0.0 { clearing.width } else { none }
 }
 
 // Makes the canvas this many CSS pixels in size, and as sharp as the screen within reason.

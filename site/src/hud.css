@@ -1,16 +1,20 @@
+/* This sheet has four sections.
+   1. The panels, as they are on every screen.
+   2. Their two shapes: stacked across the screen, or in a column at each side.
+   3. Their sizes on a roomy screen and a short one.
+   4. The three layouts, each of which picks a shape. The last is a sideways touch screen's. */
+
+/* ---- 1. The panels ---- */
+
 .hud {
+  --inset: 0.5rem;
+  --side: clamp(10rem, 21vw, 17rem);
   position: absolute;
   inset: 0;
+  container-type: inline-size;
   display: grid;
-  grid-template:
-    "progress buttons" auto
-    "turns turns" auto
-    "coach coach" auto
-    ". ." 1fr
-    "gauges gauges" auto
-    "pads pads" auto / minmax(0, 1fr) auto;
   gap: 0.4rem;
-  padding: 0.5rem;
+  padding: var(--inset);
   user-select: none;
   -webkit-user-select: none;
 }
@@ -36,13 +40,17 @@
 
 .rear {
   position: relative;
-  display: none;
   grid-area: rear;
   align-self: start;
   overflow: hidden;
   border: 3px solid var(--navy);
   border-radius: 12px;
   background: var(--navy);
+}
+
+/* canvas.stet stops painting the pack at the same width. */
+@media (width < 640px) {
+  .rear { display: none }
 }
 
 .rear :global(canvas) { display: block; width: 100%; aspect-ratio: 16 / 9 }
@@ -67,7 +75,6 @@
   grid-template-columns: auto auto;
   justify-content: stretch;
   gap: 0.35rem;
-  font-size: 0.75rem;
   white-space: nowrap;
 }
 
@@ -117,11 +124,10 @@
 .turns { grid-area: turns; padding: 0.3rem; font-size: 0.75rem }
 .turns h3 { display: none; font-style: normal }
 .carried { padding-inline: 0.4rem; font-size: 0.75rem; line-height: 1.3 }
-.turns ul { display: grid; grid-template-columns: repeat(5, 1fr); padding: 0; list-style: none }
+.turns ul { display: grid; padding: 0; list-style: none }
 
 .turns li {
   display: grid;
-  grid-template: "name name" "seconds mood" "bar bar" "grudge grudge" / 1fr auto;
   align-content: start;
   align-items: center;
   margin: 0;
@@ -145,18 +151,15 @@
 .grudge {
   grid-area: grudge;
   contain: size;
-  height: 2.3em;
-  margin-inline: -0.4rem;
+  height: 1.2em;
   color: var(--bad);
   font-size: min(0.75rem, 3.3vw);
   line-height: 1.1;
-  text-align: center;
 }
 
 .gauges {
   grid-area: gauges;
   display: grid;
-  grid-template-columns: auto 1fr 1fr;
   align-items: center;
   gap: 0.2rem 0.9rem;
 }
@@ -174,49 +177,40 @@
 .dial svg { width: 100%; fill: none; stroke: var(--track); stroke-width: 2 }
 .dial .arrow { stroke: #fff; stroke-width: 4; stroke-linecap: round; stroke-linejoin: round }
 
-/* Where this shows, the panels keep out of it, and canvas.stet fits the race into it. */
+/* Only the sideways layout has a clearing. */
 .clearing { display: none }
 
-@media (min-width: 560px) {
-  .grudge { height: 1.2em }
-}
+/* ---- 2. Their shapes. A layout picks one by its `container-name`, and any width will do. ---- */
 
-@media (min-width: 640px) {
-  .rear { display: block }
-}
+@container stacked (min-width: 0) {
+  .progress { font-size: 0.75rem }
+  .turns ul { grid-template-columns: repeat(5, 1fr) }
+  .turns li { grid-template: "name name" "seconds mood" "bar bar" "grudge grudge" / 1fr auto }
+  .grudge { margin-inline: -0.4rem; text-align: center }
+  .gauges { grid-template-columns: auto 1fr 1fr }
 
-@media (min-width: 640px), (min-width: 560px) and (orientation: landscape) and (any-pointer: coarse) {
-  .hud {
-    grid-template:
-      "rear progress buttons" auto
-      "rear coach turns" auto
-      "rear . turns" 1fr
-      "gauges . ." auto
-      "pads pads pads" auto / clamp(10rem, 21vw, 17rem) minmax(0, 1fr) clamp(10rem, 21vw, 17rem);
+  /* "Fed up with Chiara" takes two lines. */
+  @media (width < 560px) {
+    .grudge { height: 2.3em }
   }
+}
 
-  .progress, .gauges { font-size: 0.85rem }
-  .progress { justify-self: center; width: min(100%, 30rem) }
+@container at-the-sides (min-width: 0) {
+  .progress { justify-self: center; width: min(100%, 30rem); font-size: 0.85rem }
   .turns { align-self: start }
   .turns ul { grid-template-columns: 1fr }
   .turns li { grid-template: "name seconds mood" "bar bar mood" "grudge grudge grudge" / 1fr auto 1.4rem; column-gap: 0.6rem }
   .turns li:first-child { padding-bottom: 0.6rem }
-  .grudge { margin-inline: 0; text-align: left }
-  .gauges { grid-template-columns: auto 1fr }
+  .grudge { text-align: left }
+  .gauges { grid-template-columns: auto 1fr; font-size: 0.85rem }
   .dial { grid-row: span 2 }
 }
 
-@media (max-height: 520px) {
-  .turns li { line-height: 1.15 }
-  .carried { line-height: 1 }
-}
+/* ---- 3. Their sizes ---- */
 
-@media (max-height: 340px) {
-  .hud:has(.carried) { row-gap: 0.15rem }
-}
-
+/* A roomy screen has larger words, and some that the others leave out. No phone is this large. */
 @media (min-width: 900px) and (min-height: 521px) {
-  .hud { gap: 0.6rem; padding: 1rem }
+  .hud { --inset: 1rem; gap: 0.6rem }
   .progress, .gauges, .turns { font-size: 0.95rem }
   .coach { padding-inline: 1.1rem; font-size: 1.1rem }
   .turns { padding: 0.5rem }
@@ -231,29 +225,74 @@
   .speed { display: flex }
 }
 
-/* A touch screen that's held sideways has a column of panels on each side, and two lines on top. */
+/* A short screen has its lines closer together. */
+@media (max-height: 520px) {
+  .turns li { line-height: 1.15 }
+  .carried { line-height: 1 }
+
+  /* From stage 2, "Carried time + this stage" adds a line. The shortest screens have no height to
+     spare for it, so it comes out of the gaps between the panels. */
+  @media (max-height: 340px) {
+    .hud:has(.carried) { row-gap: 0.15rem }
+  }
+}
+
+/* ---- 4. The layouts. Each has a whole grid of its own, and the last that matches is used. ---- */
+
+/* A narrow screen has the panels above and below the race. */
+.hud {
+  container-name: stacked;
+  grid-template:
+    "progress buttons" auto
+    "turns turns" auto
+    "coach coach" auto
+    ". ." 1fr
+    "gauges gauges" auto
+    "pads pads" auto / minmax(0, 1fr) auto;
+}
+
+/* A wider one has them in its corners. */
+@media (min-width: 640px) {
+  .hud {
+    container-name: at-the-sides;
+    grid-template:
+      "rear progress buttons" auto
+      "rear coach turns" auto
+      "rear . turns" 1fr
+      "gauges . ." auto
+      "pads pads pads" auto / var(--side) minmax(0, 1fr) var(--side);
+  }
+}
+
+/* A touch screen that's held sideways has a column of panels on each side, two lines on top, and a
+   clearing between them. canvas.stet measures that, and the camera fits the race into its width. */
 @media (min-width: 560px) and (orientation: landscape) and (any-pointer: coarse) {
   .hud {
-    --inset: 0.5rem;
-    --side: clamp(10rem, 21vw, 17rem);
     /* The camera has no use for more than 96% of the height, so the pads can have the rest. */
     --clearing: min(96dvh, 100vw - 2 * (var(--inset) + var(--side)));
     --pad-width: min(5.5rem, (50vw - var(--clearing) / 2 - var(--inset) - 0.7rem) / 3);
+    container-name: at-the-sides;
     grid-template:
       "rear progress buttons" auto
       "rear coach turns" auto
       "rear clearing turns" minmax(0, 1fr)
       "gauges clearing turns" auto
       "pads pads pads" auto / var(--side) minmax(0, 1fr) var(--side);
-    padding: var(--inset);
   }
 
   .clearing { display: block; grid-area: clearing; justify-self: center; width: var(--clearing) }
 
+  /* A tablet's columns have to be wide enough for a roomy screen's words. */
   @media (min-width: 900px) and (min-height: 521px) {
-    .hud { --inset: 1rem; --side: clamp(14rem, 21vw, 17rem) }
+    .hud { --side: clamp(14rem, 21vw, 17rem) }
   }
 
+  /* A phone has no room for larger panels, whatever font size the browser is set to. */
+  @media (max-height: 520px) {
+    :root:has(.hud) { font-size: 16px }
+  }
+
+  /* A small phone has everything smaller. */
   @media (max-width: 639px), (max-height: 380px) {
     .hud {
       --inset: 0.25rem;

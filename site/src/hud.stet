@@ -31,6 +31,7 @@ pub view Hud() {
     </div>
     <Turns/>
     <p class="plate coach {game.advice.tone.name}" role="status">{game.advice.words}</p>
+    // It's empty, but the camera in canvas.stet fits the race into whatever width hud.css gives it.
     <div class="clearing"></div>
     <Gauges/>
     <Pads/>
