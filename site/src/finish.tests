@@ -1,9 +1,12 @@
-import test_tabs { BrowserTab, css }
+import test_tabs { BrowserTab, css, wait }
 import ./rules/player { Input }
 import ./rules/ride { Ride }
 import ./rules/riders { companions }
 import ./rules/riding { is_race_over, ridden_until }
-import ./steps { desktop, heading, resize, ride_as_coached, start_race, tiny, wait_for_results }
+import ./steps {
+  desktop, get_caught, heading, open_page, resize, ride_as_coached, rows, start_race, tiny,
+  wait_for_results,
+}
 
 with test_tabs
 
@@ -102,4 +105,22 @@ test "a player who does as the coach says reaches the line, with a share of the 
 
   tab.click("Menu")
   expect tab.value("Road") == "7"
+}
+
+test "the example in README.md runs as it's shown" {
+  set_time_limit(2m)
+  tab = open_page("/?road=42", size: tiny)
+  tab.press("enter")
+  wait(1s)
+  get_caught(tab)
+  expect heading(tab) == ["Caught by the pack"]
+  expect tab.texts(css(".verdict")) == ["You never took a turn. Chiara did the most."]
+  expect rows(tab) == [
+    "1st Chiara 2:17.79",
+    "2nd Dawit +0.09 s",
+    "3rd Anouk +0.67 s",
+    "4th Bram +0.89 s",
+    "5th You Caught at 552 m",
+  ]
+  expect tab.is_visible("Ride it again")
 }
